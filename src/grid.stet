@@ -1,0 +1,66 @@
+// Heights at evenly spaced latitudes and longitudes.
+import ./earth { Place }
+
+// The points run from west to east in each row, and the rows from north to south. A missing height
+// is a NaN, which carries through the vector loops with no branch.
+pub data Grid {
+  north_west: Place,
+  row_step: F64,
+  column_step: F64,
+  rows: Size,
+  columns: Size,
+  heights: List<F32>,
+} where rows >= 2, columns >= 2, heights.size == rows * columns
+
+// A position on the grid, which may be between its points or beyond its edge.
+pub data Spot { row: F64, column: F64 }
+
+pub fn Grid.latitude_of(self, row: F64) -> F64 { @north_west.latitude - row * @row_step }
+
+pub fn Grid.longitude_of(self, column: F64) -> F64 { @north_west.longitude + column * @column_step }
+
+pub fn Grid.place_of(self, spot: Spot) -> Place {
+  Place { latitude: @latitude_of(spot.row), longitude: earth.turn(0.0, @longitude_of(spot.column)) }
+}
+
+// Longitude is measured from the middle column, so that a grid may cross the date line.
+pub fn Grid.spot_of(self, place: Place) -> Spot {
+  middle = F64(@columns - 1) / 2.0
+  Spot {
+    row: (@north_west.latitude - place.latitude) / @row_step,
+    column: middle + earth.turn(@longitude_of(middle), place.longitude) / @column_step,
+  }
+}
+
+pub fn Grid.row(self, row: Int) -> [F32] { @heights[row * @columns..(row + 1) * @columns] }
+
+// A spot this close to a row or a column, in cells, was meant to be on it.
+const rounding = 1e-6
+
+// Returns the one or two lines of points around a position, each with its share of the height.
+fn lines_around(position: F64, count: Int) -> List<(Int, F64)>? {
+  before = try (position + rounding).floor().to_int(0, count - 1)
+  past = position - F64(before)
+  if past <= rounding { return [(before, 1.0)] }
+  if before + 1 == count { return none }
+  [(before, 1.0 - past), (before + 1, past)]
+}
+
+// Returns none if the spot is off the grid, or needs a height that's missing.
+pub fn Grid.height_at(self, spot: Spot) -> F64? {
+  var height = 0.0
+  for (row, row_share) in try lines_around(spot.row, @rows) {
+    for (column, column_share) in try lines_around(spot.column, @columns) {
+      height += F64(@row(row)[column]) * row_share * column_share
+    }
+  }
+
+  if height.is_nan() { none } else { height }
+}
+
+// Puts the sea's surface wherever a height is missing or below sea level.
+pub simd fn flood(edit heights: [F32]) {
+  for edit height in heights {
+    height = if height > 0.0 { height } else { 0.0 }
+  }
+}
