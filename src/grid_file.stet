@@ -1,0 +1,175 @@
+// Reads a height grid from an Esri ASCII file, which `gdal_translate -of AAIGrid` writes.
+import parallel
+import ./earth { Place }
+import ./grid { Grid }
+
+pub type Problem =
+  | bad_header(key: Text)
+  | not_degrees
+  | wrong_count(rows: Int, columns: Int, found: Int)
+  | bad_height(row: Int, column: Int)
+
+pub Problem is Shown {
+  fn text(self) -> Text {
+    match self {
+      :bad_header(key) => "expected an Esri ASCII grid, with one valid {key} in its header"
+      :not_degrees =>
+        "the grid isn't in degrees of latitude and longitude (try gdalwarp -t_srs EPSG:4326)"
+      :wrong_count(rows, columns, found) =>
+        "expected {rows} rows of {columns} heights, but there are {found} heights"
+      :bad_height(row, column) =>
+        "row {row}, column {column}: expected a height in metres, within 12,000 of sea level"
+    }
+  }
+}
+
+const header_keys: List<Text> = [
+  "ncols", "nrows", "xllcorner", "yllcorner", "xllcenter", "yllcenter", "cellsize", "dx", "dy",
+  "nodata_value",
+]
+
+// The format's own default for a missing height.
+const default_no_data: F32 = -9999.0
+
+const blank = ascii_set(" \t\r\n")
+
+// The heights are read in pieces of about this many bytes, on all cores.
+const piece_bytes = 1 << 18
+
+type Header { values: Map<Text, Text> }
+
+// Returns the header, and the text that follows it.
+fn split_header(text: [u8]) -> (Header, [u8]) {
+  var values = Map<Text, Text>(), rest = text.strip_prefix("\u{feff}") else text
+  loop {
+    (word, after_key) = rest.trim_start().cut_in(blank)
+    key = header_keys.first_where(key => word.equals_no_case_ascii(key)) else break
+    (value, after_value) = (after_key else []).trim_start().cut_in(blank)
+    if values.has(key) { fail Problem.bad_header(key) }
+    values[key] = value.utf8_lossy()
+    rest = after_value else []
+  }
+
+  (Header { values }, rest)
+}
+
+fn Header.number(self, key: Str) -> F64 {
+  @values.get(key)?.to_float() else fail Problem.bad_header(key)
+}
+
+fn Header.count(self, key: Str) -> Size {
+  if @values.get(key)?.to_int() is some(count) and count >= 2 and Size.of(count) is some(size) {
+    return size
+  }
+
+  fail Problem.bad_header(key)
+}
+
+// A grid whose cells aren't square has dx and dy in place of cellsize.
+fn Header.step(self, own_key: Str) -> F64 {
+  key = if @values.has(own_key) { own_key } else { "cellsize" }
+  step = @number(key)
+  if not step > 0.0 { fail Problem.bad_header(key) }
+  step
+}
+
+// Returns the lowest x or y that has a point. Each point is in the centre of its cell.
+fn Header.first_point(self, axis: Str, step: F64) -> F64 {
+  centre = "{axis}llcenter"
+  if @values.has(centre) { @number(centre) } else { @number("{axis}llcorner") + step / 2.0 }
+}
+
+fn Header.no_data(self) -> F32 {
+  word = @values.get("nodata_value") else return default_no_data
+  if word.equals_no_case_ascii("nan") { return F32.nan() }
+  word.to_f32() else fail Problem.bad_header("nodata_value")
+}
+
+pub fn read_ascii(text: [u8], bytes_per_piece: Size = piece_bytes) -> Grid {
+  (header, body) = split_header(text)
+  (columns, rows) = (header.count("ncols"), header.count("nrows"))
+  (column_step, row_step) = (header.step("dx"), header.step("dy"))
+  (west, south) = (header.first_point("x", column_step), header.first_point("y", row_step))
+  north = south + F64(rows - 1) * row_step
+  width = F64(columns - 1) * column_step
+
+  // A header's numbers are rounded, so a grid of the whole world can overshoot a little.
+  if not (-90.001 <= south and north <= 90.001 and west.abs() <= 360.0 and width <= 360.001) {
+    fail Problem.not_degrees
+  }
+
+  heights = read_heights(split_at_blanks(body, bytes_per_piece), rows, columns, header.no_data())
+  north_west = Place { latitude: north, longitude: west }
+  Grid { north_west, row_step, column_step, rows, columns, heights }
+}
+
+fn split_at_blanks(text: [u8], bytes_per_piece: Size) -> List<[u8]> {
+  require bytes_per_piece > 0
+
+  var pieces = List<[u8]>(), rest = text
+  while not rest.is_empty() {
+    least = min(bytes_per_piece, rest.size)
+    end = least + rest[least..].find_in_or_end(blank)
+    pieces.push(rest[..end])
+    rest = rest[end..]
+  }
+
+  pieces
+}
+
+// Counts the words first, so that each piece knows where its heights go, and so that no memory is
+// taken on the header's word alone.
+fn read_heights(pieces: [[u8]], rows: Size, columns: Size, no_data: F32) -> List<F32> {
+  var starts: List<Int> = [0], found = 0
+  for count in parallel.map(pieces, count_words) {
+    found += count
+    starts.push(found)
+  }
+
+  if rows.checked_mul(columns) != found { fail Problem.wrong_count(rows, columns, found) }
+  var heights = List.filled(found, F32(0))
+  parallel.parts(edit heights, starts, (piece, edit part) => {
+    if read_piece(pieces[piece], no_data, edit part) is some(bad) {
+      at = starts[piece] + bad
+      fail Problem.bad_height(at / columns + 1, at % columns + 1)
+    }
+  })
+
+  heights
+}
+
+inline fn is_blank(byte: u8) -> Bool {
+  (byte == ' ') | (byte == '\n') | (byte == '\r') | (byte == '\t')
+}
+
+simd fn count_words(text: [u8]) -> Int {
+  first = text.first() else return 0
+  var count = Int(not is_blank(first))
+  for i in 1..text.size {
+    count += Int(is_blank(text[i - 1]) & (not is_blank(text[i])))
+  }
+
+  count
+}
+
+// Fills `heights` with the text's words. Returns the index of the first that isn't a height.
+fn read_piece(text: [u8], no_data: F32, edit heights: [F32]) -> Int? {
+  var at = 0
+  for i, edit height in heights {
+    while is_blank(text[at]) { at += 1 }
+    start = at
+    while at < text.size and not is_blank(text[at]) { at += 1 }
+    height = read_height(text[start..at], no_data) else return i
+  }
+
+  none
+}
+
+fn read_height(word: [u8], no_data: F32) -> F32? {
+  height = word.to_f32() else {
+    return if word.trim_start_chars("-").equals_no_case_ascii("nan") { F32.nan() } else { none }
+  }
+
+  if height == no_data { return F32.nan() }
+  if F64(height).abs() <= earth.max_height { height } else { none }
+}

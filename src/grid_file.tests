@@ -1,0 +1,51 @@
+const header = "ncols 3\nnrows 2\nxllcorner 146\nyllcorner -42\ncellsize 0.5\n"
+
+test "a corner is half a cell from the first point" {
+  read_in = read_ascii("{header}1 2 3\n4.5 -5 6e2\n")
+  expect read_in.north_west == Place { latitude: -41.25, longitude: 146.25 }
+  expect (read_in.rows, read_in.columns) == (2, 3)
+  expect read_in.heights == [1.0, 2.0, 3.0, 4.5, -5.0, 600.0]
+}
+
+test "a header may be in capitals, with centres and cells that aren't square" {
+  read_in = read_ascii(
+    "\u{feff}NROWS 2\r\nNCOLS  2\r\nXLLCENTER 146\r\nYLLCENTER -42\r\nDX 0.5\r\nDY 0.25\r\n1 2\t3 4"
+  )
+  expect read_in.north_west == Place { latitude: -41.75, longitude: 146.0 }
+  expect (read_in.row_step, read_in.column_step) == (0.25, 0.5)
+}
+
+test "each way to mark a missing height" {
+  (line, mark) = each(
+    ("", "-9999"),
+    ("NODATA_value -32768\n", "-32768.0"),
+    ("NODATA_value nan\n", "-nan"),
+    ("NODATA_value -3.4028234663852885981e+38\n", "-3.4028234663852885981e+38"),
+  )
+  heights = read_ascii("{header}{line}{mark} 2 3 4 5 6").heights
+  expect heights[0].is_nan() and heights[1] == 2.0
+}
+
+test "a damaged grid is refused" {
+  expect read_ascii("") fails :bad_header("ncols")
+  expect read_ascii("ncols 3\n{header}") fails :bad_header("ncols")
+  expect read_ascii(header.replace("nrows 2", "nrows 1")) fails :bad_header("nrows")
+  expect read_ascii(header.replace("0.5", "0")) fails :bad_header("cellsize")
+  expect read_ascii(header.replace("-42", "5360000")) fails :not_degrees
+  expect read_ascii("{header}1 2 3 4 5") fails :wrong_count(2, 3, 5)
+  expect read_ascii("{header}1 2 3 4 5 6 7") fails :wrong_count(2, 3, 7)
+  expect read_ascii(
+    "{header}1 2 3 4 {each("x", "-32768", "1e99", "inf", "1.2.3", "-")} 6"
+  ) fails :bad_height(2, 2)
+}
+
+test "a header can't ask for more memory than the file fills" {
+  huge = "ncols 9000000000000 nrows 9000000000000 xllcorner 0 yllcorner 0 cellsize 1e-20 1 2"
+  expect read_ascii(huge) fails :wrong_count(_, _, 2)
+}
+
+test "the heights are the same wherever the text is cut" (tenths: [i16; 6], piece: u8) {
+  heights = tenths.map(n => F32(n) / 10.0)
+  text = header + heights.map(height => height.to_fixed(1)).join(" \n")
+  expect read_ascii(text, Int(piece) % 12 + 1).heights == heights
+}
