@@ -1,0 +1,46 @@
+// The peak list: a CSV file with the columns name, latitude, longitude and height.
+import csv
+import unicode
+import ./earth { Place }
+
+pub type Latitude = F64 where -90.0 <= it <= 90.0, "must be from -90 to 90"
+pub type Longitude = F64 where -180.0 <= it <= 360.0, "must be from -180 to 360"
+type Height = F64 where it.abs() <= earth.max_height, "must be within 12,000 m of sea level"
+type Name = Text where is_name(it), "must be one line of printable text"
+
+fn is_name(text: Str) -> Bool {
+  unicode.display_width(text) > 0 and not text.char_list().any(c => c.is_unsafe_to_print())
+}
+
+pub data Peak { name: Name, latitude: Latitude, longitude: Longitude, height: Height }
+
+Peak is csv.Csv
+
+pub fn Peak.place(self) -> Place { Place { latitude: @latitude, longitude: @longitude } }
+
+// Gazetteers differ in what they call their columns.
+fn standard_heading(heading: Str) -> Text {
+  word = heading.trim().lower_ascii()
+  match word {
+    "lat" => "latitude"
+    "lon" | "long" | "lng" => "longitude"
+    "ele" | "elevation" => "height"
+    else => word
+  }
+}
+
+pub fn read_list(text: Str) -> List<Peak> {
+  var reader = csv.named_reader(text, ','), list = List<Peak>()
+  reader.rename_columns(standard_heading)
+  while reader.next() {
+    list.push(reader.decode<Peak>(csv.RecordOptions { trim_cells: true }))
+  }
+
+  list
+}
+
+// Returns every peak of that name, whatever its case.
+pub fn named(list: [Peak], name: Str) -> List<Peak> {
+  key = unicode.name_key(name)
+  list.filter(peak => unicode.name_key(peak.name) == key)
+}

@@ -1,0 +1,32 @@
+const headings = "name,latitude,longitude,height\n"
+
+test "columns are found by name, and others are ignored" {
+  list =
+    read_list("Ele, Lon ,Lat,State,Name\r\n1271, 147.237,-42.896,TAS,\"kunanyi, Wellington\"\n")
+  expect list
+    == [Peak { name: "kunanyi, Wellington", latitude: -42.896, longitude: 147.237, height: 1271.0 }]
+}
+
+test "a bad cell is refused, with its line and column" {
+  (row, column) = each(
+    ("Ossa,146,-42,1617", "latitude"),
+    ("Ossa,-42,400,1617", "longitude"),
+    ("Ossa,-42,146,", "height"),
+    ("Ossa,-42,146,NaN", "height"),
+    ("Ossa,-42,146,16170", "height"),
+    (" ,-42,146,1617", "name"),
+    ("\u{1b}[2JOssa,-42,146,1617", "name"),
+  )
+  _ = read_list("{headings}Ida,-42,146,1241\n{row}\n") catch csv.RecordError(e) {
+    expect (e.line, e.column) == (3, column)
+    return
+  }
+
+  panic("the row was accepted")
+}
+
+test "a name finds all of its peaks, in any case" {
+  list = read_list("{headings}Sugarloaf,-42,146,500\nIda,-42,146,1241\nSUGARLOAF,-41,147,600\n")
+  expect named(list, "sugarloaf").map(peak => peak.height) == [500.0, 600.0]
+  expect named(list, "Ossa").is_empty()
+}
