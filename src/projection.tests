@@ -1,0 +1,71 @@
+import random
+import ./earth { Place }
+
+// Projects one row, and compares each point that's in range with the plain version.
+fn expect_as_plain(eye: Eye, latitude: F64, longitudes: [F64], heights: [F32]) {
+  var row = PolarRow(heights.size)
+  row.project(eye, latitude, Meridians(eye, longitudes), heights)
+  for i, longitude in longitudes {
+    plain = eye.look_at(Place { latitude, longitude }, F64(heights[i]))
+    expect 0.0 <= row.bearings[i] <= 360.0
+    expect (F64(row.distances[i]) - plain.distance).abs() <= 0.001 + plain.distance * 1e-6
+    if min_distance <= plain.distance <= max_distance {
+      expect earth.turn(F64(row.bearings[i]), plain.bearing).abs() <= angle_tolerance
+      expect (F64(row.angles[i]) - plain.angle).abs() <= angle_tolerance
+    }
+  }
+}
+
+fn between(edit rng: random.Rng, low: F64, high: F64) -> F64 { low + rng.float() * (high - low) }
+
+test "rows match the plain version, anywhere on earth and from a metre to 1,000 km" (seed: u32) {
+  var rng = random.new(seed)
+  for reach in [0.00002, 0.001, 0.05, 1.0, 9.0] {
+    place = Place {
+      latitude: between(edit rng, -95.0, 95.0).clamp(-90.0, 90.0),
+      longitude: between(edit rng, -180.0, 360.0),
+    }
+
+    height = between(edit rng, -12_000.0, 24_000.0)
+    eye = Eye { place, height, refraction: between(edit rng, -1.0, 1.0) }
+
+    // Ground near eye level is the hardest on the subtraction of heights.
+    for relief in [2.0, 36_000.0] {
+      latitude = (place.latitude + between(edit rng, -reach, reach)).clamp(-90.0, 90.0)
+      longitude_reach = min(180.0, reach / place.latitude.to_radians().cos())
+      var longitudes = List<F64>(), heights = List<F32>()
+      for _ in 0..37 {
+        longitudes.push(place.longitude + between(edit rng, -longitude_reach, longitude_reach))
+        heights.push(F32((height + between(edit rng, -relief, relief)).clamp(-12_000.0, 12_000.0)))
+      }
+
+      expect_as_plain(eye, latitude, longitudes, heights)
+    }
+  }
+}
+
+const ossa = Eye {
+  place: Place { latitude: -41.87, longitude: 146.03 },
+  height: 1619.0,
+  refraction: 0.13,
+}
+
+test "points on the eye's own row and column, and right under it" {
+  latitude = each(-41.88, -41.87, -41.86)
+  expect_as_plain(ossa, latitude, [146.02, 146.03, 146.04], [1619.0, each(1617.0, 1619.0), 0.0])
+}
+
+test "a missing height has a bearing and a distance, but no angle" {
+  var row = PolarRow(2)
+  row.project(ossa, -42.0, Meridians(ossa, [146.2, 146.2]), [F32.nan(), 900.0])
+  expect row.angles[0].is_nan() and not row.angles[1].is_nan()
+  expect (row.bearings[0], row.distances[0]) == (row.bearings[1], row.distances[1])
+}
+
+test "the arctangent is close all the way from level to upright" {
+  for step in 0..=9000 {
+    radians = (F64(step) / 100.0).to_radians()
+    fast = acute_angle(F32(radians.sin()), F32(radians.cos().abs()))
+    expect (F64(fast) - F64(step) / 100.0).abs() < 2e-5
+  }
+}
