@@ -1,0 +1,85 @@
+import random
+import ./worlds
+
+// Returns each ray's crossings, from near to far.
+fn crossings(ground: Grid, eye: Eye, range: F64, bearings: [F64]) -> List<List<Crossing>> {
+  all = collect(
+    ground,
+    eye,
+    range,
+    bearings,
+    List<(Int, Crossing)>(),
+    (edit found, ray, crossing) => found.push((ray, crossing)),
+    (edit found, take more) => found.append(more),
+  )
+  List.filled_by(bearings.size, ray => {
+    all.filter(pair => pair.0 == ray).map(pair => pair.1).sorted_by(crossing => crossing.distance)
+  })
+}
+
+// A fast bearing may be off by 0.00005°, which slides the crossing along its edge, and a long way
+// if the two are nearly parallel. So each is compared with the plain crossings just left and right.
+const slack = 0.00005
+
+fn is_between(value: F64, a: F64, b: F64, tolerance: F64) -> Bool {
+  min(a, b) - tolerance <= value <= max(a, b) + tolerance
+}
+
+test "the sweep finds the crossings that trying every edge does" (seed: u32) {
+  var rng = random.new(seed)
+  (ground, eye) = worlds.any_world(edit rng)
+  range = [40.0, 500.0, 3000.0, 20_000.0][rng.below(4)]
+  bearings = List.filled_by(1 + rng.below(12), _ => rng.float() * 360.0) + [0.0, 180.0, 360.0]
+  edges = worlds.plain_edges(ground, eye)
+  for ray, found in crossings(ground, eye, range, bearings) {
+    left = worlds.plain_crossings(edges, bearings[ray] - slack, range)
+    right = worlds.plain_crossings(edges, bearings[ray] + slack, range)
+
+    // A ray through a grid point may pass on either side, and has the next test to itself.
+    if left.map(cell_of) != right.map(cell_of) { continue }
+    expect found.size == left.size
+    for i, crossing in found {
+      expect is_between(crossing.distance, left[i].distance, right[i].distance, 0.01)
+      expect is_between(crossing.spot.row, left[i].spot.row, right[i].spot.row, 0.001)
+      expect is_between(crossing.spot.column, left[i].spot.column, right[i].spot.column, 0.001)
+      expect crossing.angle.is_nan() == left[i].angle.is_nan()
+      expect crossing.angle.is_nan()
+        or is_between(crossing.angle, left[i].angle, right[i].angle, projection.angle_tolerance)
+    }
+  }
+}
+
+fn cell_of(crossing: Crossing) -> (F64, F64) {
+  ((crossing.spot.row + 1e-9).floor(), (crossing.spot.column + 1e-9).floor())
+}
+
+fn eye_at(ground: Grid, row: F64, column: F64) -> Eye {
+  Eye { place: ground.place_of(Spot { row, column }), height: 2.0, refraction: 0.13 }
+}
+
+test "a lone ray straight through a line of points meets each of them" {
+  (row, column) = (each(0, 4, 8), each(0, 4, 8))
+  if (row, column) == (4, 4) { return }
+  ground = worlds.shaped(9, 9, (r, c) => if (r, c) == ((row + 4) / 2, (column + 4) / 2) {
+    90.0
+  } else {
+    0.0
+  })
+
+  eye = eye_at(ground, 4.0, 4.0)
+  spike = eye.look_at(
+    ground.place_of(Spot { row: F64(row + 4) / 2.0, column: F64(column + 4) / 2.0 }),
+    90.0,
+  )
+  found = crossings(ground, eye, 300.0, [spike.bearing])[0]
+  expect found.any(crossing => (crossing.angle - spike.angle).abs() <= projection.angle_tolerance)
+  expect found.all(crossing => crossing.angle <= spike.angle + projection.angle_tolerance)
+}
+
+test "every ray learns where the grid ends, even from its corner" {
+  ground = worlds.shaped(3, 3, (_, _) => 0.0)
+  eye = eye_at(ground, each(0.0, 1.0, 2.0), each(0.0, 0.5, 2.0))
+  for found in crossings(ground, eye, 9000.0, List.filled_by(24, i => F64(i) * 15.0)) {
+    expect found.last() is some(last) and last.angle.is_nan()
+  }
+}
