@@ -1,0 +1,104 @@
+// Decides whether a peak can be seen, from the ground under the line to it.
+import ./earth { Polar }
+import ./projection { angle_tolerance }
+import ./sweep { Crossing }
+
+// Ground this close in front of a summit is the same hilltop, which a list and a grid never quite
+// agree about. It can't hide the summit.
+pub const summit_radius = 200.0
+
+// Ground near the eye shares its errors with the ground underfoot. So within this distance, the
+// margin shrinks in step with the distance.
+const full_margin_distance = 1000.0
+
+pub type Verdict =
+  | visible
+  | grazing(Crossing)  // too close to call: this ground is within the margin of the line
+  | uncharted(F64)     // too close to call: the grid has no heights at this distance
+  | hidden(Crossing)
+
+// Returns how far off the angle of ground at this distance may be, if heights are off by `margin`.
+fn doubt(margin: F64, distance: F64) -> F64 {
+  angle_tolerance + (margin / max(distance, full_margin_distance)).to_degrees()
+}
+
+pub spec fn stands_in_front(ground: Crossing, summit: Polar) -> Bool {
+  ground.distance < summit.distance and ground.angle > summit.angle
+}
+
+// Returns the verdict on a summit if there were no other ground than this.
+fn judge(summit: Polar, ground: Crossing, margin: F64) -> Verdict {
+  claim if result is :hidden(by) { identical(by, ground) and stands_in_front(ground, summit) }
+
+  // Nearer ground that lets a summit be seen has a height, and is below it or is its own hilltop.
+  claim if result is :visible and ground.distance < summit.distance {
+    not ground.angle.is_nan()
+      and (ground.angle < summit.angle or summit.distance - ground.distance <= summit_radius)
+  }
+
+  // Ground that isn't nearer has no say.
+  claim if not ground.distance < summit.distance { result is :visible }
+
+  if not ground.distance < summit.distance { return :visible }
+  if ground.angle.is_nan() { return :uncharted(ground.distance) }
+
+  is_clear_cut = (ground.angle - summit.angle).abs() > doubt(margin, ground.distance)
+  is_above = is_clear_cut and ground.angle > summit.angle
+  is_below = is_clear_cut and ground.angle < summit.angle
+  if summit.distance - ground.distance <= summit_radius {
+    if is_above { :grazing(ground) } else { :visible }
+  } else if is_above {
+    :hidden(ground)
+  } else if is_below {
+    :visible
+  } else {
+    :grazing(ground)
+  }
+}
+
+fn Verdict.severity(self) -> Int {
+  match self {
+    :visible => 0
+    :grazing(_) => 1
+    :uncharted(_) => 2
+    :hidden(_) => 3
+  }
+}
+
+// Between two verdicts of a kind, the one to report is the highest ground, or the nearest gap.
+fn Verdict.outweighs(self, other: Verdict) -> Bool {
+  match (self, other) {
+    (:grazing(a), :grazing(b)) | (:hidden(a), :hidden(b)) => a.angle > b.angle
+    (:uncharted(a), :uncharted(b)) => a < b
+    else => @severity() > other.severity()
+  }
+}
+
+// A summit, and the verdict on it from the ground that has been met so far.
+pub type Sightline { pub readonly summit: Polar, pub readonly verdict: Verdict }
+  // A peak is called hidden only by nearer ground, which stands above it in the view.
+  claim if @verdict is :hidden(ground) { stands_in_front(ground, @summit) }
+
+// `is_charted` says whether the grid has heights under the summit itself.
+pub fn Sightline.new(summit: Polar, is_charted: Bool) -> Sightline {
+  Sightline { summit, verdict: if is_charted { :visible } else { :uncharted(summit.distance) } }
+}
+
+pub fn Sightline.meet(edit self, ground: Crossing, margin: F64) {
+  // No later ground can clear a doubt or bring a hidden peak back.
+  claim @verdict.severity() >= (old @verdict).severity()
+  claim @verdict.severity() >= judge(@summit, ground, margin).severity()
+  claim identical(@summit, old @summit)
+
+  found = judge(@summit, ground, margin)
+  if found.outweighs(@verdict) { @verdict = found }
+}
+
+// Takes in what another core found on the line to the same summit.
+pub fn Sightline.join(edit self, other: Sightline) {
+  require other.summit.distance == @summit.distance, other.summit.angle == @summit.angle
+
+  claim @verdict.severity() == max((old @verdict).severity(), other.verdict.severity())
+
+  if other.verdict.outweighs(@verdict) { @verdict = other.verdict }
+}

@@ -1,0 +1,58 @@
+import ./grid { Spot }
+
+const far_summit = Polar { bearing: 90.0, distance: 20_000.0, angle: 0.0 }
+
+// Returns ground that stands this many metres above the level line to the summit.
+fn ground_at(distance: F64, above: F64) -> Crossing {
+  angle = (above / distance).atan().to_degrees()
+  Crossing { distance, angle, spot: Spot { row: 0.0, column: 0.0 } }
+}
+
+fn verdict_of(grounds: [Crossing], margin: F64 = 5.0) -> Verdict {
+  var line = Sightline(far_summit, true)
+  for ground in grounds { line.meet(ground, margin) }
+  line.verdict
+}
+
+test "ground within the margin of the line is too close to call" {
+  expect verdict_of([ground_at(10_000.0, -5.5)]) is :visible
+  expect verdict_of([ground_at(10_000.0, each(-4.9, 0.0, 4.9))]) is :grazing(_)
+  expect verdict_of([ground_at(10_000.0, 5.5)]) is :hidden(_)
+}
+
+test "with no margin, the tolerance of the angles is still too close to call" {
+  expect verdict_of([ground_at(10_000.0, each(-0.1, 0.0, 0.1))], 0.0) is :grazing(_)
+  expect verdict_of([ground_at(10_000.0, 0.2)], 0.0) is :hidden(_)
+}
+
+test "the margin shrinks near the eye, so that level ground underfoot casts no doubt" {
+  expect verdict_of([ground_at(30.0, -2.0)]) is :visible
+  expect verdict_of([ground_at(30.0, 1.0)]) is :hidden(_)
+}
+
+test "ground at the summit's distance or beyond has no say" {
+  expect verdict_of([ground_at(each(20_000.0, 20_001.0), each(900.0, F64.nan()))]) is :visible
+}
+
+test "a summit's own hilltop can't hide it" {
+  expect verdict_of([ground_at(19_850.0, 3.0)]) is :visible
+  expect verdict_of([ground_at(19_850.0, 300.0)]) is :grazing(_)
+  expect verdict_of([ground_at(19_750.0, 300.0)]) is :hidden(_)
+}
+
+test "missing heights cast doubt, unless known ground hides the peak anyway" {
+  gaps = [ground_at(9000.0, F64.nan()), ground_at(7000.0, F64.nan())]
+  expect verdict_of(gaps) == :uncharted(7000.0)
+  expect verdict_of(gaps + [ground_at(12_000.0, 50.0)]) is :hidden(_)
+  expect Sightline(far_summit, false).verdict == :uncharted(20_000.0)
+}
+
+test "the ridge to blame is the one that looks highest, however the cores share the ground" {
+  grounds = [ground_at(15_000.0, 200.0), ground_at(4000.0, 100.0), ground_at(2000.0, 30.0)]
+  cut = each(0..=3)
+  var first = Sightline(far_summit, true), second = Sightline(far_summit, true)
+  for ground in grounds[..cut] { first.meet(ground, 5.0) }
+  for ground in grounds[cut..] { second.meet(ground, 5.0) }
+  first.join(second)
+  expect first.verdict == :hidden(grounds[1])
+}
