@@ -1,0 +1,105 @@
+import random
+import ./grid { Spot }
+import ./verdict { Verdict }
+import ./worlds
+
+const usual = Limits { range: 200_000.0, margin: 5.0 }
+
+fn peak_at(ground: Grid, spot: Spot, height: F64) -> Peak {
+  place = ground.place_of(spot)
+  Peak { name: "Peak", latitude: place.latitude, longitude: place.longitude, height }
+}
+
+// Looks due south along the middle of the grid, from its first row to a peak on its last but one.
+fn look_south(ground: Grid, eye_height: F64, peak_height: F64, refraction: F64 = 0.13) -> Verdict {
+  place = ground.place_of(Spot { row: 0.0, column: 1.0 })
+  peak = peak_at(ground, Spot { row: F64(ground.rows - 2), column: 1.0 }, peak_height)
+  eye = Eye { place, height: eye_height, refraction }
+  look_around(ground, eye, [peak], Limits { ..usual, margin: 0.5 })[0].line.verdict
+}
+
+test "a wall hides what's behind it, and not what's in front" {
+  wall_at = each(10, 41)
+  ground = worlds.shaped(42, 3, (row, _) => if row == wall_at { 900.0 } else { 0.0 })
+  match look_south(ground, 100.0, 300.0) {
+    :hidden(by) => expect wall_at == 10 and (by.spot.row - 10.0).abs() < 0.001
+    :visible => expect wall_at == 41
+    :grazing(_) | :uncharted(_) => panic("this isn't close")
+  }
+}
+
+// From 100 m up, the horizon is 35.7 km off, or 38.3 km with refraction. So at 100 km, the sea
+// hides all that's under 325 m, or 261 m.
+test "the sea hides a low island, and the bending of light brings it back" {
+  sea = worlds.shaped(902, 3, (_, _) => 0.0)
+  expect look_south(sea, 100.0, 320.0, 0.0) is :hidden(_)
+  expect look_south(sea, 100.0, 330.0, 0.0) is :visible
+  expect look_south(sea, 100.0, 256.0) is :hidden(_)
+  expect look_south(sea, 100.0, 266.0) is :visible
+}
+
+test "a peak that's listed below the ground is raised to it" {
+  ground =
+    worlds.shaped(12, 3, (row, _) => if row == 10 { 500.0 } else if row == 5 { 150.0 } else { 0.0 })
+  expect look_south(ground, 100.0, 10.0) is :visible
+}
+
+test "the summit underfoot is visible, and a peak off the grid is too close to call" {
+  ground = worlds.shaped(5, 5, (_, _) => 100.0)
+  list = [2.0, 4.2, 40.0].map(row => peak_at(ground, Spot { row, column: 2.0 }, 100.0))
+  eye = Eye { place: list[0].place(), height: 102.0, refraction: 0.13 }
+  verdicts = look_around(ground, eye, list, usual).map(sighting => sighting.line.verdict)
+  expect verdicts[..] is [:visible, :uncharted(_), :uncharted(_)]
+}
+
+// The rules in NOTES.md, from the plain crossings. Each bound allows for the angles' tolerance.
+fn expect_fair(ground: Grid, eye: Eye, edges: [(worlds.Point, worlds.Point)], line: Sightline) {
+  summit = line.summit
+  nearer = worlds.plain_crossings(edges, summit.bearing, summit.distance)
+  var has_gap = false, may_block = false, must_block = false
+  for crossing in nearer {
+    has_gap = has_gap or crossing.angle.is_nan()
+    margin = (5.0 / max(crossing.distance, 1000.0)).to_degrees()
+    above = crossing.angle - summit.angle
+    is_own = summit.distance - crossing.distance <= 200.0
+    may_block = may_block or above > (if is_own { margin } else { -margin - 0.002 })
+    if above > (if is_own { margin + 0.002 } else { -margin }) {
+      expect line.verdict is not :visible
+    }
+
+    must_block = must_block or (not is_own and above > margin + 0.002)
+  }
+
+  if must_block { expect line.verdict is :hidden(_) }
+  match line.verdict {
+    :visible => expect not has_gap
+    :grazing(_) => expect may_block and not has_gap
+    :uncharted(distance) => expect has_gap or distance == summit.distance
+    :hidden(by) => {
+      // The spot that's blamed is real ground, on the line, nearer, and higher in the view.
+      height = ground.height_at(by.spot) else panic("only known ground can hide a peak")
+      seen = eye.look_at(ground.place_of(by.spot), height)
+      expect earth.turn(seen.bearing, summit.bearing).abs() < 0.01
+      expect seen.distance < summit.distance and seen.angle > summit.angle
+    }
+  }
+}
+
+test "each peak within range gets one verdict, which the plain version bears out" (seed: u32) {
+  var rng = random.new(seed)
+  (ground, eye) = worlds.any_world(edit rng)
+  list = List.filled_by(rng.below(25), _ => {
+    peak_at(ground, worlds.any_spot(edit rng, ground), 480.0 + 500.0 * rng.float().powi(3))
+  })
+
+  range = [900.0, 20_000.0][rng.below(2)]
+  sightings = look_around(ground, eye, list, Limits { ..usual, range })
+  expect sightings.map(sighting => sighting.peak)
+    == list.filter(peak => eye.look_at(peak.place(), peak.height).distance <= range)
+
+  edges = worlds.plain_edges(ground, eye)
+  for sighting in sightings {
+    expect sighting.line.summit.bearing == eye.look_at(sighting.peak.place(), 0.0).bearing
+    expect_fair(ground, eye, edges, sighting.line)
+  }
+}
