@@ -1,0 +1,165 @@
+// The list of peaks under the panorama, which says what hides each one that's missing from it.
+import unicode
+import ./earth { Eye, Polar }
+import ./grid { Grid }
+import ./projection
+import ./survey { Sighting }
+import ./sweep { Crossing }
+import ./verdict { Verdict }
+
+table Section | title: Str          | note_heading: Str {
+  visible     | "Visible"           | ""
+  too_close   | "Too close to call" | "Why"
+  hidden      | "Hidden"            | "Behind"
+}
+
+table section_of(found: Verdict) -> Section {
+  :visible                     => :visible
+  :grazing(_) or :uncharted(_) => :too_close
+  :hidden(_)                   => :hidden
+}
+
+// Returns the indexes of a section's sightings, clockwise from north.
+fn members(sightings: [Sighting], section: Section) -> List<Int> {
+  // Each sighting is once in the section for its verdict, and in no other.
+  claim every i, sighting in sightings {
+    result.count(member => member == i) == Int(section_of(sighting.line.verdict) == section)
+  }
+
+  var found = List<Int>()
+  for at, sighting in sightings {
+    invariant every i in 0..sightings.size {
+      found.count(member => member == i)
+        == Int(i < at and section_of(sightings[i].line.verdict) == section)
+    }
+
+    if section_of(sighting.line.verdict) == section { found.push(at) }
+  }
+
+  found.sorted_by(i => sightings[i].line.summit.bearing)
+}
+
+const compass_points: List<Text> = [
+  "N", "NNE", "NE", "ENE", "E", "ESE", "SE", "SSE", "S", "SSW", "SW", "WSW", "W", "WNW", "NW",
+  "NNW",
+]
+
+pub fn compass_point(bearing: F64) -> Str {
+  nearest = (bearing / 22.5).round().to_int() else panic("a bearing is a number")
+  compass_points[nearest.floor_mod(16)]
+}
+
+pub fn length_text(metres: F64) -> Text {
+  if metres < 999.5 { "{metres.to_fixed(0)} m" } else { "{(metres / 1000.0).to_fixed(1)} km" }
+}
+
+// A ridge is named for the nearest listed peak, if one is within this distance.
+const naming_distance = 3000.0
+
+// A listed peak on a flat map around the eye.
+data Landmark { index: Int, distance: F64, east: F64, north: F64 }
+
+fn map_position(bearing: F64, distance: F64) -> (F64, F64) {
+  (distance * bearing.to_radians().sin(), distance * bearing.to_radians().cos())
+}
+
+// The landmarks are sorted by distance, so that a search only visits a ring of them.
+type Reporter { ground: read Grid, sightings: [Sighting], landmarks: List<Landmark> }
+
+fn Reporter.new(ground: Grid, sightings: [Sighting]) -> Reporter {
+  var landmarks = List<Landmark>()
+  for index, sighting in sightings {
+    summit = sighting.line.summit
+    (east, north) = map_position(summit.bearing, summit.distance)
+    landmarks.push(Landmark { index, distance: summit.distance, east, north })
+  }
+
+  landmarks.sort_by(landmark => landmark.distance)
+  Reporter { ground, sightings, landmarks }
+}
+
+fn Reporter.nearest_peak(self, bearing: F64, distance: F64) -> Int? {
+  (east, north) = map_position(bearing, distance)
+  first = @landmarks.partition_point(landmark => landmark.distance < distance - naming_distance)
+  var nearest: Int? = none, least_square = naming_distance * naming_distance
+  for landmark in @landmarks[first..] {
+    if landmark.distance > distance + naming_distance { break }
+    square = (landmark.east - east).powi(2) + (landmark.north - north).powi(2)
+    if square < least_square { (nearest, least_square) = (landmark.index, square) }
+  }
+
+  nearest
+}
+
+// Says where some ground on the line to a sighting is, as in "the ridge 1.2 km NE of Mount Ida".
+fn Reporter.ridge_text(self, index: Int, ridge: Crossing) -> Text {
+  place = @ground.place_of(ridge.spot)
+  position = "{length_text(ridge.distance)} away at {place.latitude.to_fixed(4)},{place.longitude.to_fixed(4)}"
+  nearest = @nearest_peak(@sightings[index].line.summit.bearing, ridge.distance)
+    else return "an unnamed ridge, {position}"
+  peak = @sightings[nearest].peak
+  offset = Eye { place: peak.place(), height: 0.0, refraction: 0.0 }.look_at(place, 0.0)
+  if nearest != index and offset.distance <= verdict.summit_radius {
+    return "{peak.name}, {position}"
+  }
+
+  name: Str = if nearest == index { "its summit" } else { peak.name }
+  "the ridge {length_text(offset.distance)} {compass_point(offset.bearing)} of {name}, {position}"
+}
+
+// Returns how far the ground stands above the line to a summit.
+fn height_above_line(ridge: Crossing, summit: Polar) -> F64 {
+  ridge.distance * (ridge.angle.to_radians().tan() - summit.angle.to_radians().tan())
+}
+
+fn Reporter.note(self, index: Int) -> Text {
+  line = @sightings[index].line
+  match line.verdict {
+    :visible => if line.summit.distance <= verdict.summit_radius { "you are here" } else { "" }
+    :grazing(ridge) => {
+      above = height_above_line(ridge, line.summit)
+      side = if above > 0.0 { "under" } else { "over" }
+      "the line is {above.abs().to_fixed(1)} m {side} {@ridge_text(index, ridge)}"
+    }
+    :uncharted(distance) => "the grid has no heights {length_text(distance)} away"
+    :hidden(ridge) => @ridge_text(index, ridge)
+  }
+}
+
+fn Reporter.row(self, index: Int) -> List<Text> {
+  (peak, summit) = (@sightings[index].peak, @sightings[index].line.summit)
+  has_direction = summit.distance >= projection.min_distance
+  [
+    peak.name,
+    "{peak.height.to_fixed(0)} m",
+    if has_direction { "{summit.bearing.round_to(1).floor_mod(360.0).to_fixed(1)}°" } else { "" },
+    length_text(summit.distance),
+    if has_direction { "{summit.angle.to_fixed(2)}°" } else { "" },
+    @note(index),
+  ]
+}
+
+pub fn list_peaks(ground: Grid, sightings: [Sighting]) -> Text {
+  if sightings.is_empty() { return "\nNo listed peak is within range.\n" }
+
+  reporter = Reporter(ground, sightings)
+  var text = ""
+  for section in Section.all {
+    listed = members(sightings, section)
+    if listed.is_empty() { continue }
+    var rows: List<List<Text>> = [
+      [
+        "{section.title} ({listed.size})",
+        "Height",
+        "Bearing",
+        "Distance",
+        "Angle",
+        section.note_heading,
+      ],
+    ]
+    for index in listed { rows.push(reporter.row(index)) }
+    text.add("\n{unicode.format_table(rows, [:left, :right, :right, :right, :right])}")
+  }
+
+  text
+}

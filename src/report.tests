@@ -1,0 +1,65 @@
+import ./grid { Spot }
+import ./peaks { Peak }
+import ./worlds
+
+// Reports from the north end of a plain that has a wall 300 m high across its row 40.
+fn report_on(places: [(Str, F64, F64, F64)]) -> Text {
+  ground = worlds.shaped(100, 41, (row, _) => if row == 40 { 300.0 } else { 0.0 })
+  list = places.map(((name, row, column, height)) => {
+    place = ground.place_of(Spot { row, column })
+    Peak { name, latitude: place.latitude, longitude: place.longitude, height }
+  })
+
+  eye = Eye {
+    place: ground.place_of(Spot { row: 0.0, column: 20.0 }),
+    height: 100.0,
+    refraction: 0.13,
+  }
+
+  list_peaks(ground, survey.look_around(ground, eye, list, survey.Limits {
+    range: 50_000.0,
+    margin: 5.0,
+  }))
+}
+
+test "each peak is listed under its verdict, with the reason" {
+  expect report_on([
+    ("Home", 0.0, 20.0, 98.0),
+    ("Wall", 40.0, 20.0, 300.0),
+    ("Low", 80.0, 20.0, 400.0),
+    ("Low West", 80.0, 0.0, 400.0),
+    ("Level", 80.0, 20.0, 506.0),
+    ("Tall", 80.0, 30.0, 900.0),
+    ("Beyond", 200.0, 20.0, 5000.0),
+    ("Too far", 500.0, 20.0, 5000.0),
+  ]) == """
+
+    Visible (3)  Height  Bearing  Distance  Angle
+    Home           98 m                0 m         you are here
+    Tall          900 m   174.7°    8.9 km  5.09°
+    Wall          300 m   180.0°    4.4 km  2.56°
+
+    Too close to call (2)  Height  Bearing  Distance   Angle  Why
+    Beyond                 5000 m   180.0°   22.2 km  12.35°  the grid has no heights 11.1 km away
+    Level                   506 m   180.0°    8.9 km   2.58°  the line is 1.6 m over Wall, 4.4 km away at -42.0400,146.0200
+
+    Hidden (2)  Height  Bearing  Distance  Angle  Behind
+    Low          400 m   180.0°    8.9 km  1.90°  Wall, 4.4 km away at -42.0400,146.0200
+    Low West     400 m   190.5°    9.0 km  1.87°  the ridge 827 m W of Wall, 4.5 km away at -42.0400,146.0100
+
+    """
+}
+
+test "a ridge with no other listed peak near it" {
+  expect report_on([("Low", 80.0, 20.0, 400.0)]).contains("an unnamed ridge, 4.4 km away")
+  expect report_on([("Low", 50.0, 20.0, 200.0)]).contains("the ridge 1.1 km N of its summit")
+}
+
+test "an empty list says so" {
+  expect report_on([]) == "\nNo listed peak is within range.\n"
+}
+
+test "compass points wrap at north" {
+  expect [0.0, 11.0, 12.0, 225.0, 349.0, 360.0].map(compass_point)
+    == ["N", "N", "NNE", "SW", "N", "N"]
+}
