@@ -78,7 +78,7 @@ fn describe_view(options: Options) -> Text {
   }
 
   limits = survey.Limits { range: options.range * 1000.0, margin: options.margin }
-  sightings = survey.look_around(ground, eye, list, limits)
+  sightings = survey.look_around(ground, eye, list, limits).sightings
   heading(stand, options) + report.list_peaks(ground, sightings)
 }
 

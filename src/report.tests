@@ -16,10 +16,8 @@ fn report_on(places: [(Str, F64, F64, F64)]) -> Text {
     refraction: 0.13,
   }
 
-  list_peaks(ground, survey.look_around(ground, eye, list, survey.Limits {
-    range: 50_000.0,
-    margin: 5.0,
-  }))
+  limits = survey.Limits { range: 50_000.0, margin: 5.0 }
+  list_peaks(ground, survey.look_around(ground, eye, list, limits).sightings)
 }
 
 test "each peak is listed under its verdict, with the reason" {

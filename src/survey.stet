@@ -1,8 +1,10 @@
-// Gives each listed peak within range its verdict.
+// Gives each listed peak within range its verdict, and finds the picture's ridges in the same
+// sweep.
 import ./earth { Eye }
 import ./grid { Grid }
+import ./layers { Crest, Layers }
 import ./peaks { Peak }
-import ./sweep
+import ./sweep { Crossing }
 import ./verdict { Sightline }
 
 pub data Limits { range: F64, margin: F64 }
@@ -10,7 +12,7 @@ pub data Limits { range: F64, margin: F64 }
 pub data Sighting { peak: Peak, line: Sightline }
 
 // A grid rounds summits off, and a list may be wrong, so a peak gets the higher of its two heights.
-pub fn summit_height(ground: Grid, peak: Peak) -> F64 {
+fn summit_height(ground: Grid, peak: Peak) -> F64 {
   under = ground.height_at(ground.spot_of(peak.place())) else return peak.height
   max(peak.height, under)
 }
@@ -24,24 +26,50 @@ fn line_to(ground: Grid, eye: Eye, peak: Peak) -> Sightline {
   Sightline(summit, ground.height_at(ground.spot_of(peak.place())) is not none)
 }
 
-pub fn look_around(ground: Grid, eye: Eye, list: [Peak], limits: Limits) -> List<Sighting> {
+// The sweep's first rays go to the peaks, and the rest are the picture's.
+type Findings { lines: List<Sightline>, skyline: Layers }
+
+fn Findings.meet(edit self, ray: Int, ground: Crossing, margin: F64) {
+  if ray < @lines.size {
+    @lines[ray].meet(ground, margin)
+  } else {
+    @skyline.meet(ray - @lines.size, ground)
+  }
+}
+
+fn Findings.join(edit self, other: Findings) {
+  for i, line in other.lines { @lines[i].join(line) }
+  @skyline.join(other.skyline)
+}
+
+// `ridges` has a list, from near to far, for each of the picture's bearings.
+pub data View { sightings: List<Sighting>, ridges: List<List<Crest>> }
+
+pub fn look_around(
+  ground: Grid,
+  eye: Eye,
+  list: [Peak],
+  limits: Limits,
+  picture_bearings: [F64] = [],
+) -> View {
   // There's one sighting for each listed peak within range, and no other.
   spec wanted = list.filter(peak => is_in_range(eye, peak, limits.range))
-  claim result.size == wanted.size
-  claim every i, sighting in result { identical(sighting.peak, wanted[i]) }
+  claim result.sightings.size == wanted.size
+  claim every i, sighting in result.sightings { identical(sighting.peak, wanted[i]) }
 
   near = list.filter(peak => is_in_range(eye, peak, limits.range))
-  open_lines = near.map(peak => line_to(ground, eye, peak))
-  lines = sweep.collect(
+  lines = near.map(peak => line_to(ground, eye, peak))
+  findings = sweep.collect(
     ground,
     eye,
     limits.range,
-    open_lines.map(line => line.summit.bearing),
-    open_lines,
-    (edit found, ray, crossing) => found[ray].meet(crossing, limits.margin),
-    (edit found, take more) => {
-      for i, line in more { found[i].join(line) }
-    },
+    lines.map(line => line.summit.bearing) + picture_bearings,
+    Findings { lines, skyline: Layers(picture_bearings.size) },
+    (edit found, ray, crossing) => found.meet(ray, crossing, limits.margin),
+    (edit found, take more) => found.join(more),
   )
-  List.filled_by(near.size, i => Sighting { peak: near[i], line: lines[i] })
+  View {
+    sightings: List.filled_by(near.size, i => Sighting { peak: near[i], line: findings.lines[i] }),
+    ridges: List.filled_by(picture_bearings.size, ray => findings.skyline.ridges(ray)),
+  }
 }

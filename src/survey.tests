@@ -15,7 +15,7 @@ fn look_south(ground: Grid, eye_height: F64, peak_height: F64, refraction: F64 =
   place = ground.place_of(Spot { row: 0.0, column: 1.0 })
   peak = peak_at(ground, Spot { row: F64(ground.rows - 2), column: 1.0 }, peak_height)
   eye = Eye { place, height: eye_height, refraction }
-  look_around(ground, eye, [peak], Limits { ..usual, margin: 0.5 })[0].line.verdict
+  look_around(ground, eye, [peak], Limits { ..usual, margin: 0.5 }).sightings[0].line.verdict
 }
 
 test "a wall hides what's behind it, and not what's in front" {
@@ -48,8 +48,24 @@ test "the summit underfoot is visible, and a peak off the grid is too close to c
   ground = worlds.shaped(5, 5, (_, _) => 100.0)
   list = [2.0, 4.2, 40.0].map(row => peak_at(ground, Spot { row, column: 2.0 }, 100.0))
   eye = Eye { place: list[0].place(), height: 102.0, refraction: 0.13 }
-  verdicts = look_around(ground, eye, list, usual).map(sighting => sighting.line.verdict)
+  verdicts = look_around(ground, eye, list, usual).sightings.map(sighting => sighting.line.verdict)
   expect verdicts[..] is [:visible, :uncharted(_), :uncharted(_)]
+}
+
+test "two walls make two layers, beside a peak's own ray" {
+  ground =
+    worlds.shaped(60, 9, (row, _) => if row == 10 { 50.0 } else if row == 40 { 400.0 } else { 0.0 })
+  eye = Eye {
+    place: ground.place_of(Spot { row: 0.0, column: 4.0 }),
+    height: 100.0,
+    refraction: 0.13,
+  }
+
+  list = [peak_at(ground, Spot { row: 50.0, column: 4.0 }, 100.0)]
+  view = look_around(ground, eye, list, usual, [181.0, 0.0])
+  expect view.ridges[0].map(crest => (crest.distance / 111.1).round()) == [10.0, 40.0]
+  expect view.ridges[1].is_empty()
+  expect view.sightings[0].line.verdict is :hidden(_)
 }
 
 // The rules in NOTES.md, from the plain crossings. Each bound allows for the angles' tolerance.
@@ -93,7 +109,7 @@ test "each peak within range gets one verdict, which the plain version bears out
   })
 
   range = [900.0, 20_000.0][rng.below(2)]
-  sightings = look_around(ground, eye, list, Limits { ..usual, range })
+  sightings = look_around(ground, eye, list, Limits { ..usual, range }).sightings
   expect sightings.map(sighting => sighting.peak)
     == list.filter(peak => eye.look_at(peak.place(), peak.height).distance <= range)
 

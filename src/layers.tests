@@ -1,0 +1,42 @@
+import ./grid { Spot }
+
+// Shares the ground between two cores, out of order, and returns the distances of its ridges.
+fn ridges_of(profile: [(F64, F64)]) -> List<F32> {
+  var cores = [Layers(2), Layers(2)]
+  for i, (distance, angle) in reverse profile {
+    cores[i % 2].meet(1, Crossing { distance, angle, spot: Spot { row: 0.0, column: 0.0 } })
+  }
+
+  var all = Layers(2)
+  for core in cores { all.join(core) }
+  expect all.ridges(0).is_empty()
+  all.ridges(1).map(crest => crest.distance)
+}
+
+test "ridge behind ridge, leaving out one that's hidden" {
+  profile = [
+    (1000.0, -3.0),
+    (2000.0, -5.0),
+    (4000.0, -1.0),
+    (6000.0, -4.0),
+    (8000.0, -2.0),
+    (12_000.0, -3.0),
+    (30_000.0, 0.5),
+    (60_000.0, 0.0),
+  ]
+  expect ridges_of(profile) == [1000.0, 4000.0, 30_000.0]
+}
+
+test "a steady slope has only its skyline, from the nearest ground to the farthest" {
+  expect ridges_of([(1.0, -60.0), (100.0, -9.0), (9000.0, -2.0), (1_000_000.0, -1.0)])
+    == [1_000_000.0]
+}
+
+test "a small dip makes no ridge" {
+  expect ridges_of([(1000.0, 1.0), (1100.0, 0.9), (1200.0, 2.0)]) == [1200.0]
+}
+
+test "missing heights draw nothing" {
+  expect ridges_of([(500.0, F64.nan())]).is_empty()
+  expect ridges_of([(500.0, 1.0), (500.0, F64.nan()), (900.0, F64.nan())]) == [500.0]
+}
