@@ -1,0 +1,106 @@
+// Lays out labels in lanes above the picture. Each is a flag, whose pole drops to its peak:
+//
+//     ┌Barn Bluff
+//     │   ┌Cradle Mountain     Mount Emmett┐
+//     │   │                                │
+
+// `width` counts the pole's corner as well as the text. `id` is the caller's own.
+pub data Wish { id: Int, column: Size, width: Size } where width >= 1
+
+// Lane 0 is the lowest.
+pub data Label { wish: Wish, lane: Size, points_left: Bool }
+
+pub fn Label.start(self) -> Int {
+  if @points_left { @wish.column + 1 - @wish.width } else { @wish.column }
+}
+
+fn Label.end(self) -> Int { @start() + @wish.width }
+
+// Says whether a label's flag or its pole is drawn in this cell.
+pub spec fn covers(label: Label, lane: Int, column: Int) -> Bool {
+  reach = if label.points_left { label.wish.column - column } else { column - label.wish.column }
+  (lane == label.lane and 0 <= reach < label.wish.width) or (lane < label.lane and reach == 0)
+}
+
+fn Label.pierces(self, other: Label) -> Bool {
+  @lane > other.lane and other.start() <= @wish.column < other.end()
+}
+
+// Flags in one lane also keep a space between them.
+fn are_apart(a: Label, b: Label) -> Bool {
+  claim if result {
+    every lane: Int, column: Int { not (covers(a, lane, column) and covers(b, lane, column)) }
+  }
+
+  if a.lane == b.lane {
+    a.end() < b.start() or b.end() < a.start()
+  } else {
+    not a.pierces(b) and not b.pierces(a)
+  }
+}
+
+pub type Layout { pub readonly columns: Size, pub readonly labels: List<Label> = [] }
+  // No cell is used by two labels, or their poles.
+  claim every j in 0..@labels.size {
+    every i in 0..j {
+      every lane: Int, column: Int {
+        not (covers(@labels[i], lane, column) and covers(@labels[j], lane, column))
+      }
+    }
+  }
+
+  // No label runs off the side.
+  claim every label in @labels {
+    every lane: Int, column: Int {
+      if covers(label, lane, column) { 0 <= column < @columns }
+    }
+  }
+
+// Puts a flag in the lowest lane that has room. Returns false if none has.
+fn Layout.raise(edit self, wish: Wish, points_left: Bool, lanes: Size) -> Bool {
+  for lane in 0..lanes {
+    label = Label { wish, lane, points_left }
+    if label.start() < 0 or label.end() > @columns { return false }
+    if @labels.all(other => are_apart(other, label)) {
+      @labels.push(label)
+      return true
+    }
+  }
+
+  false
+}
+
+// Finds room for all of the wishes, or returns none.
+//
+// A flag has to fly above each pole that it reaches across, so those poles go up first. Flags point
+// right, unless they would run off the side or reach the pole of one that points left.
+fn arrange(wishes: [Wish], columns: Size, lanes: Size) -> Layout? {
+  var layout = Layout { columns }, leftward = List<Wish>(), limit = columns
+  for wish in wishes.sorted_by(wish => -wish.column) {
+    if wish.column + wish.width > limit {
+      leftward.push(wish)
+      limit = wish.column
+    } else if not layout.raise(wish, false, lanes) {
+      return none
+    }
+  }
+
+  for wish in reverse leftward {
+    if not layout.raise(wish, true, lanes) { return none }
+  }
+
+  layout
+}
+
+// Grants each wish that fits with those granted before it. Only a column's first wish is tried.
+pub fn lay_out(wishes: [Wish], columns: Size, lanes: Size) -> Layout {
+  var layout = Layout { columns }, tried = Set<Int>()
+  for wish in wishes {
+    if not tried.add(wish.column) { continue }
+    if arrange(layout.labels.map(label => label.wish) + [wish], columns, lanes) is some(fuller) {
+      layout = fuller
+    }
+  }
+
+  layout
+}
