@@ -9,7 +9,7 @@ import random
 
 WEST, SOUTH, STEP, COLUMNS, ROWS = 145.4, -42.4, 0.002, 601, 551
 KM_EAST, KM_NORTH = 82.9, 111.1  # in a degree
-FOOTHILLS_KM = 9
+SUMMIT_KM, FOOTHILLS_KM = 0.12, 9
 
 rng = random.Random(1)
 LATTICE = [[rng.random() for _ in range(64)] for _ in range(64)]
@@ -38,7 +38,7 @@ def height(x, y, peaks):
     lowland = 250 + 950 * roughness**2
     best = lowland
     for peak_x, peak_y, top in peaks:
-        km = math.hypot(x - peak_x, y - peak_y)
+        km = max(0, math.hypot(x - peak_x, y - peak_y) - SUMMIT_KM)
         if km < FOOTHILLS_KM:
             share = math.exp(-km / (0.3 + 2.6 * roughness)) * (1 - km / FOOTHILLS_KM)
             best = max(best, lowland + (top - lowland) * share)
@@ -54,5 +54,5 @@ with open(pathlib.Path(__file__).with_name("peaks.csv")) as file:
 print(f"ncols {COLUMNS}\nnrows {ROWS}\nxllcenter {WEST}\nyllcenter {SOUTH}\ncellsize {STEP}")
 for row in reversed(range(ROWS)):
     y = (SOUTH + row * STEP) * KM_NORTH
-    near = [peak for peak in PEAKS if abs(peak[1] - y) < FOOTHILLS_KM]
+    near = [peak for peak in PEAKS if abs(peak[1] - y) < SUMMIT_KM + FOOTHILLS_KM]
     print(*(round(height((WEST + column * STEP) * KM_EAST, y, near)) for column in range(COLUMNS)))

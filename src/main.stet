@@ -7,6 +7,7 @@ import system
 import ./earth { Eye }
 import ./grid { Grid }
 import ./grid_file
+import ./panorama { Frame, Span, Width }
 import ./peaks { Peak }
 import ./projection
 import ./report
@@ -19,6 +20,7 @@ type Kilometres = F64
   where 0.0 < it <= projection.max_distance / 1000.0, "must be above 0, and at most 1,000"
 
 type Refraction = F64 where -1.0 <= it <= 1.0, "must be from -1 to 1"
+type Bearing = F64 where 0.0 <= it <= 360.0, "must be from 0 to 360"
 
 // Draws the view from a summit, and names the peaks that can be seen.
 data Options {
@@ -30,6 +32,9 @@ data Options {
   refraction: Refraction = 0.13,  // how much light bends, as a share of the earth's curve
   margin: Metres = 5.0,           // how wrong the grid's heights may be
   sea: Bool,                      // take missing and negative heights to be the sea
+  facing: Bearing = 180.0,        // the bearing in the middle of the picture
+  span: Span = 360.0,             // how much of the horizon to draw
+  width: Width?,                  // the picture's width, which is the terminal's by default
 }
 
 Options is cli.Cli {
@@ -64,6 +69,14 @@ fn heading(stand: Viewpoint, options: Options) -> Text {
   "From {stand.title}, {stand.ground_height.to_fixed(0)} m, looking out to {options.range} km\n"
 }
 
+fn usual_width() -> Width {
+  if Terminal.size(:output) is :ok(columns, _) and columns > 0 {
+    columns.clamp(40, 500)
+  } else {
+    100
+  }
+}
+
 fn describe_view(options: Options) -> Text {
   list = load_peaks(options.peaks)
   ground = load_grid(options)
@@ -78,8 +91,14 @@ fn describe_view(options: Options) -> Text {
   }
 
   limits = survey.Limits { range: options.range * 1000.0, margin: options.margin }
-  sightings = survey.look_around(ground, eye, list, limits).sightings
-  heading(stand, options) + report.list_peaks(ground, sightings)
+  frame = Frame {
+    facing: options.facing,
+    span: options.span,
+    width: options.width else usual_width(),
+  }
+
+  view = survey.look_around(ground, eye, list, limits, frame.bearings())
+  heading(stand, options) + panorama.draw(view, frame) + report.list_peaks(ground, view.sightings)
 }
 
 fn main() -> u8 {

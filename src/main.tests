@@ -42,6 +42,22 @@ test "the whole output" with scenarios {
   expected = """
     From Home, 510 m, looking out to 200 km
 
+                                       ┌Wall    ┌Tall
+           │                           │        │
+      9.17°┤                           │       ⡠⠳⡀
+           │                           │      ⡰⠁ ⠘⡄
+           │                     ⣀⣀⣀⣀⠤⠤⠤⠤⠤⠤⣀⣀⣔⣁   ⠘⡄
+      2.92°┤       ⢀⣀⡠⠤⠤⠤⠔⠒⠒⠒⠉⠉⠉⠉              ⠉⠉⠉⠉⠚⠒⠒⠢⠤⠤⠤⢄⣀⡀
+           │      ⡔⠁                                        ⠈⠑⢄⡀
+           │    ⢠⠊                                             ⠈⠢⢄
+     -3.33°┤   ⡰⠁                                                 ⠑⠢
+           │ ⢀⠎
+           │⡰⠁
+     -9.58°┤
+           │
+           └─────────────┬──────────────┬──────────────┬────────────
+                         165°           S              195°
+
     Visible (3)  Height  Bearing  Distance  Angle
     Home          510 m                0 m         you are here
     Wall          700 m   180.0°    2.2 km  4.83°
@@ -54,7 +70,9 @@ test "the whole output" with scenarios {
     Low          400 m   180.0°    4.4 km  -1.46°  Wall, 2.2 km away at -42.0300,146.0200
 
     """
-  with_tool(() => { expect output_of("--from home") == expected })
+  with_tool(() => {
+    expect output_of("--from home --span 56 --width 64") == expected
+  })
 }
 
 test "each option changes the answer" with scenarios {

@@ -1,0 +1,227 @@
+// Draws the ridges and labels the visible peaks, in strips that read clockwise down the page.
+import unicode
+import ./canvas { Canvas, dots_across, dots_down }
+import ./labels { Label, Wish }
+import ./layers { Crest }
+import ./report
+import ./survey { Sighting, View }
+import ./verdict
+
+pub type Width = Int where 40 <= it <= 500, "must be from 40 to 500"
+pub type Span = F64 where 1.0 <= it <= 360.0, "must be from 1 to 360"
+
+// The picture shows `span` degrees, centred on the bearing `facing`, in lines of `width` columns.
+pub data Frame { facing: F64, span: Span, width: Width }
+
+const max_strip_degrees = 60.0
+const picture_rows = 12
+const label_lanes = 16
+const gutter = 8  // the columns for the scale of angles
+
+// Distant mountains are only a degree or two high, so heights are stretched, by up to this much.
+const max_stretch = 5.0
+
+fn Frame.strips(self) -> Int {
+  (@span / max_strip_degrees).ceil().to_int() else panic("a span is at most 360")
+}
+
+fn Frame.columns(self) -> Size { @width - gutter }
+
+fn Frame.left_edge(self) -> F64 { @facing - @span / 2.0 }
+
+fn Frame.rays(self) -> Size { @strips() * @columns() * dots_across }
+
+fn Frame.degrees_per_dot(self) -> F64 { @span / F64(@rays()) }
+
+// Returns a bearing for the middle of each column of dots.
+pub fn Frame.bearings(self) -> List<F64> {
+  List.filled_by(
+    @rays(),
+    ray => (@left_edge() + (F64(ray) + 0.5) * @degrees_per_dot()).floor_mod(360.0),
+  )
+}
+
+// Returns the column of dots that a bearing is in, counted through all the strips.
+fn Frame.ray_of(self, bearing: F64) -> Int? {
+  offset = (bearing - @left_edge()).floor_mod(360.0)
+  if offset > @span { return none }
+  (offset / @degrees_per_dot()).floor().to_int_clamped(0, @rays() - 1)
+}
+
+// The angles that a strip's rows of dots stand for.
+data Scale { top: F64, degrees_per_dot: F64 }
+
+// Fits all of these angles in, with the spare room below them, where the nearer ridges are.
+fn Scale.fitting(angles: [F64], frame: Frame) -> Scale {
+  (low, high) = (angles.min() else 0.0, angles.max() else 0.0)
+  fitted = (high - low) * 1.25 / F64((picture_rows - 1) * dots_down)
+  degrees_per_dot = max(fitted, frame.degrees_per_dot() / max_stretch)
+  Scale { top: high + degrees_per_dot * F64(dots_down), degrees_per_dot }
+}
+
+fn Scale.y_of(self, angle: F64) -> Int {
+  ((@top - angle) / @degrees_per_dot).round().to_int() else panic("a drawn angle is a number")
+}
+
+// Crests on neighbouring rays are one ridge if their distances are within this ratio.
+const same_ridge = F32(1.15)
+
+fn ratio(a: F32, b: F32) -> F32 { max(a, b) / min(a, b) }
+
+// Returns the crest that belongs with ground at this distance, if the ray has one.
+fn crest_near(crests: [Crest], distance: F32) -> Crest? {
+  nearest = try crests.min_by(crest => ratio(crest.distance, distance))
+  if ratio(nearest.distance, distance) < same_ridge { nearest } else { none }
+}
+
+fn draw_ridges(ridges: [List<Crest>], scale: Scale) -> Canvas {
+  var picture = Canvas(ridges.size / dots_across, picture_rows)
+  for x in 0..ridges.size - 1 {
+    next = ridges[x + 1]
+    for layer, crest in ridges[x] {
+      y = scale.y_of(F64(crest.angle))
+      if crest_near(next, crest.distance) is some(other) {
+        picture.connect(x, y, scale.y_of(F64(other.angle)), crest.distance)
+      }
+
+      // The skyline carries on, even where it passes to another ridge.
+      if layer == ridges[x].size - 1 and next.last() is some(skyline) {
+        picture.connect(x, y, scale.y_of(F64(skyline.angle)), crest.distance)
+      }
+    }
+  }
+
+  picture
+}
+
+// A visible peak in a strip. `x` is its column of dots.
+data Mark { name: Text, height: F64, x: Size, angle: F64, distance: F64 }
+
+// The summit underfoot has no place in the picture.
+fn is_drawn(sighting: Sighting) -> Bool {
+  sighting.line.verdict is :visible and sighting.line.summit.distance > verdict.summit_radius
+}
+
+// Returns a strip's peaks, with the highest first, since those get the labels if room is short.
+fn marks_in(sightings: [Sighting], frame: Frame, strip: Int) -> List<Mark> {
+  across = frame.columns() * dots_across
+  var marks = List<Mark>()
+  for sighting in sightings {
+    (peak, summit) = (sighting.peak, sighting.line.summit)
+    if is_drawn(sighting) and frame.ray_of(summit.bearing) is some(ray) and ray / across == strip {
+      // At half the width, a flag always fits on one side of its pole.
+      name = unicode.truncate(peak.name, frame.columns() / 2 - 1)
+      marks.push(Mark {
+        name,
+        height: peak.height,
+        x: ray % across,
+        angle: summit.angle,
+        distance: summit.distance,
+      })
+    }
+  }
+
+  marks.sorted_by(mark => -mark.height)
+}
+
+// Draws one lane: its own flags, and the poles of those above it.
+fn lane_text(placed: [Label], marks: [Mark], lane: Int) -> Text {
+  var pieces = List<(Int, Text)>()
+  for label in placed {
+    name = marks[label.wish.id].name
+    if label.lane > lane { pieces.push((label.wish.column, "│")) }
+    if label.lane == lane {
+      pieces.push((label.start(), if label.points_left { "{name}┐" } else { "┌{name}" }))
+    }
+  }
+
+  spaced_out(pieces.sorted())
+}
+
+// Writes each piece at its column. They have to be in order, and apart.
+fn spaced_out(pieces: [(Int, Text)]) -> Text {
+  var text = "", at = -gutter
+  for (column, piece) in pieces {
+    text.add("{" ".repeat(column - at)}{piece}")
+    at = column + unicode.display_width(piece)
+  }
+
+  text + "\n"
+}
+
+// `pole_ends` has the row that each column's pole stops above, or 0 if it has no pole.
+fn row_text(picture: Canvas, pole_ends: [Int], scale: Scale, row: Int) -> Text {
+  angle = scale.top - (F64(row * dots_down) + 1.5) * scale.degrees_per_dot
+  var text = if row % 3 == 1 {
+    "{angle.to_fixed(2).pad_start(gutter - 2)}°┤"
+  } else {
+    "{" ".repeat(gutter - 1)}│"
+  }
+
+  for column, pole_end in pole_ends {
+    text.push_char(if row < pole_end { '│' } else { picture.cell(column, row).glyph() })
+  }
+
+  "{text.trim_end()}\n"
+}
+
+// Draws the scale of bearings under a strip.
+fn compass_text(frame: Frame, strip: Int) -> Text {
+  degrees_per_column = frame.degrees_per_dot() * F64(dots_across)
+  step = [1, 2, 5, 15].first_where(step => F64(step) / degrees_per_column >= 7.0) else 15
+  var rule = List.filled(frame.columns(), '─'), names = List<(Int, Text)>()
+  for degree in 0..360 by step {
+    ray = frame.ray_of(F64(degree)) else continue
+    if ray / dots_across / frame.columns() != strip { continue }
+    column = ray / dots_across % frame.columns()
+    rule[column] = '┬'
+    name: Text = if degree % 45 == 0 { report.compass_point(F64(degree)) } else { "{degree}°" }
+    if column + unicode.display_width(name) <= frame.columns() { names.push((column, name)) }
+  }
+
+  "{" ".repeat(gutter - 1)}└{rule.map(c => "{c}").join("")}\n{spaced_out(names.sorted())}"
+}
+
+fn strip_text(view: View, frame: Frame, strip: Int) -> Text {
+  across = frame.columns() * dots_across
+  ridges = view.ridges[strip * across..(strip + 1) * across]
+  marks = marks_in(view.sightings, frame, strip)
+  skyline = ridges.filter_map(crests => crests.last().map(crest => F64(crest.angle)))
+  scale = Scale.fitting(skyline + marks.map(mark => mark.angle), frame)
+  wishes = List.filled_by(marks.size, id => {
+    Wish { id, column: marks[id].x / dots_across, width: unicode.display_width(marks[id].name) + 1 }
+  })
+
+  placed = labels.lay_out(wishes, frame.columns(), label_lanes).labels
+
+  var picture = draw_ridges(ridges, scale), pole_ends = List.filled(frame.columns(), 0)
+  for label in placed {
+    // A sharp summit can fall between two rays, or stand above the grid, so it's drawn as a spike.
+    mark = marks[label.wish.id]
+    y = scale.y_of(mark.angle)
+    foot =
+      crest_near(ridges[mark.x], F32(mark.distance)).map(crest => F64(crest.angle)) else mark.angle
+    picture.stroke(mark.x, y, scale.y_of(foot), F32(mark.distance))
+    pole_ends[label.wish.column] = y / dots_down
+  }
+
+  var text = "\n"
+  if placed.map(label => label.lane).max() is some(top_lane) {
+    for lane in reverse 0..=top_lane { text.add(lane_text(placed, marks, lane)) }
+  }
+
+  for row in 0..picture_rows { text.add(row_text(picture, pole_ends, scale, row)) }
+  text.add(compass_text(frame, strip))
+  if placed.size < marks.size {
+    text.add("No room for {(marks.size - placed.size).with_noun("label", "labels")}: try --span.\n")
+  }
+
+  text
+}
+
+// The view's ridges have to be those along `frame.bearings()`.
+pub fn draw(view: View, frame: Frame) -> Text {
+  require view.ridges.size == frame.rays()
+
+  List.filled_by(frame.strips(), strip => strip_text(view, frame, strip)).join("")
+}

@@ -1,0 +1,81 @@
+import random
+import ./earth
+import ./peaks { Peak }
+import ./worlds
+
+// Names of several widths, some with letters that take two columns or none.
+const endings: List<Text> = [
+  "",
+  " Bluff",
+  " 富士山",
+  " Cafe\u{301}",
+  " with a very long name indeed",
+]
+
+fn any_frame(edit rng: random.Rng) -> Frame {
+  Frame {
+    facing: [0.0, 180.0, 360.0, rng.float() * 360.0][rng.below(4)],
+    span: [1.0, 45.0, 61.0, 360.0][rng.below(4)],
+    width: 40 + rng.below(50),
+  }
+}
+
+test "each visible peak is labelled once or counted as left out, and no other is" (seed: u32) {
+  var rng = random.new(seed)
+  (ground, eye) = worlds.any_world(edit rng)
+  list = List.filled_by(rng.below(60), i => {
+    place = ground.place_of(worlds.any_spot(edit rng, ground))
+    Peak {
+      name: "<{i}>{endings[rng.below(endings.size)]}",
+      latitude: place.latitude,
+      longitude: place.longitude,
+      height: 480.0 + 700.0 * rng.float(),
+    }
+  })
+
+  frame = any_frame(edit rng)
+  limits = survey.Limits { range: 20_000.0, margin: 5.0 }
+  view = survey.look_around(ground, eye, list, limits, frame.bearings())
+  text = draw(view, frame)
+
+  var unlabelled = 0
+  for i, sighting in view.sightings {
+    summit = sighting.line.summit
+    is_in_frame = earth.turn(frame.facing, summit.bearing).abs() <= frame.span / 2.0
+    wanted = Int(sighting.line.verdict is :visible and summit.distance > 200.0 and is_in_frame)
+    expect text.count("<{i}>") <= wanted
+    unlabelled += wanted - text.count("<{i}>")
+  }
+
+  counts = text.lines().filter_map(line => line.strip_prefix("No room for ")?.cut(' ').0.to_int())
+  expect counts.sum() == unlabelled
+  expect text.lines().all(line => unicode.display_width(line) <= frame.width)
+  expect_unbroken_poles(text)
+}
+
+// Follows each flag's pole down to the picture, by the columns that a terminal would show.
+fn expect_unbroken_poles(text: Str) {
+  var poles = List<Int>()
+  for line in text.lines() {
+    var column = 0, bars = List<Int>(), corners = List<Int>()
+    for c in line.chars {
+      if c == '│' and column >= gutter { bars.push(column) }
+      if c is '┌' | '┐' { corners.push(column) }
+      column += unicode.char_width(c)
+    }
+
+    if corners.is_empty() {
+      expect poles.is_empty() or bars == poles
+      poles.clear()
+    } else {
+      expect bars == poles
+      poles = (poles + corners).sorted()
+    }
+  }
+}
+
+test "a bearing is drawn in the column whose ray is nearest" (seed: u32) {
+  var rng = random.new(seed)
+  frame = any_frame(edit rng)
+  for ray, bearing in frame.bearings() { expect frame.ray_of(bearing) == ray }
+}
