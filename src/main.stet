@@ -24,17 +24,18 @@ type Bearing = F64 where 0.0 <= it <= 360.0, "must be from 0 to 360"
 
 // Draws the view from a summit, and names the peaks that can be seen.
 data Options {
-  grid: cli.File,                 // heights in metres, as an Esri ASCII grid in degrees
-  peaks: cli.File,                // a CSV file with name, latitude, longitude and height
-  from: Text,                     // a listed peak's name, or LATITUDE,LONGITUDE
-  eye: Metres = 2.0,              // the eye's height above the ground
-  range: Kilometres = 200.0,      // how far to look
+  grid: cli.File,  // heights in metres, as an Esri ASCII grid in degrees
+  peaks: cli.File,  // a CSV file with name, latitude, longitude and height
+  from: Text,  // a listed peak's name, or LATITUDE,LONGITUDE
+  eye: Metres = 2.0,  // the eye's height above the ground
+  range: Kilometres = 200.0,  // how far to look
   refraction: Refraction = 0.13,  // how much light bends, as a share of the earth's curve
-  margin: Metres = 5.0,           // how wrong the grid's heights may be
-  sea: Bool,                      // take missing and negative heights to be the sea
-  facing: Bearing = 180.0,        // the bearing in the middle of the picture
-  span: Span = 360.0,             // how much of the horizon to draw
-  width: Width?,                  // the picture's width, which is the terminal's by default
+  margin: Metres = 5.0,  // how wrong the grid's heights may be
+  sea: Bool,  // take missing and negative heights to be the sea
+  facing: Bearing = 180.0,  // the bearing in the middle of the picture
+  span: Span = 360.0,  // how much of the horizon to draw
+  width: Width?,  // the picture's width, which is the terminal's by default
+  colour: Bool,  // colour the ridges by distance, even if the output isn't a terminal
 }
 
 Options is cli.Cli {
@@ -77,6 +78,10 @@ fn usual_width() -> Width {
   }
 }
 
+fn is_colour_usual() -> Bool {
+  Terminal.is_terminal(:output) and (Env.get("NO_COLOR")?.size else 0) == 0
+}
+
 fn describe_view(options: Options) -> Text {
   list = load_peaks(options.peaks)
   ground = load_grid(options)
@@ -95,6 +100,7 @@ fn describe_view(options: Options) -> Text {
     facing: options.facing,
     span: options.span,
     width: options.width else usual_width(),
+    has_colour: options.colour or is_colour_usual(),
   }
 
   view = survey.look_around(ground, eye, list, limits, frame.bearings())

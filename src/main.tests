@@ -86,6 +86,15 @@ test "each option changes the answer" with scenarios {
   })
 }
 
+test "colour adds a legend, and changes no character of the picture" with scenarios {
+  with_tool(() => {
+    parts = output_of("--from Home --colour").split('\u{1b}').list()
+    expect parts.any(part => part.starts_with("[38;5;34m"))
+    bare = parts[0] + parts[1..].map(part => part.cut('m').1 else "").join("")
+    expect bare.replace("\n⠤⠒3 km ⠤⠒10 km ⠤⠒25 km ⠤⠒60 km ⠤⠒more\n", "") == output_of("--from Home")
+  })
+}
+
 fn refusal(exit_code: u8, message: Str) -> CommandResult {
   CommandResult { exit_code, stderr: "skyline: {message}\n" }
 }

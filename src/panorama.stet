@@ -11,7 +11,7 @@ pub type Width = Int where 40 <= it <= 500, "must be from 40 to 500"
 pub type Span = F64 where 1.0 <= it <= 360.0, "must be from 1 to 360"
 
 // The picture shows `span` degrees, centred on the bearing `facing`, in lines of `width` columns.
-pub data Frame { facing: F64, span: Span, width: Width }
+pub data Frame { facing: F64, span: Span, width: Width, has_colour: Bool = false }
 
 const max_strip_degrees = 60.0
 const picture_rows = 12
@@ -149,20 +149,61 @@ fn spaced_out(pieces: [(Int, Text)]) -> Text {
   text + "\n"
 }
 
+// Ridges fade from green to blue with distance, as they do in the haze. These are xterm's colours,
+// from the middle of its range, so that they show on both dark and light backgrounds.
+data Shade { colour: u8, within_km: F32 }
+
+const shades: List<Shade> = [
+  Shade { colour: 100, within_km: 3.0 },
+  Shade { colour: 34, within_km: 10.0 },
+  Shade { colour: 37, within_km: 25.0 },
+  Shade { colour: 33, within_km: 60.0 },
+  Shade { colour: 105, within_km: F32.infinity() },
+]
+
+fn colour_of(distance: F32) -> u8? {
+  shades.first_where(shade => distance / 1000.0 < shade.within_km)?.colour
+}
+
+fn switch_to(colour: u8?) -> Text {
+  if colour is some(code) { "\u{1b}[38;5;{code}m" } else { "\u{1b}[39m" }
+}
+
+fn legend_text() -> Text {
+  entries = shades.map(shade => {
+    reach = if shade.within_km.is_finite() { "{shade.within_km} km" } else { "more" }
+    "{switch_to(shade.colour)}⠤⠒{switch_to(none)}{reach}"
+  })
+
+  "\n{entries.join(" ")}\n"
+}
+
+fn gutter_text(scale: Scale, row: Int) -> Text {
+  if row % 3 != 1 { return "{" ".repeat(gutter - 1)}│" }
+  middle = scale.top - (F64(row * dots_down) + 1.5) * scale.degrees_per_dot
+  "{middle.to_fixed(2).pad_start(gutter - 2)}°┤"
+}
+
 // `pole_ends` has the row that each column's pole stops above, or 0 if it has no pole.
-fn row_text(picture: Canvas, pole_ends: [Int], scale: Scale, row: Int) -> Text {
-  angle = scale.top - (F64(row * dots_down) + 1.5) * scale.degrees_per_dot
-  var text = if row % 3 == 1 {
-    "{angle.to_fixed(2).pad_start(gutter - 2)}°┤"
-  } else {
-    "{" ".repeat(gutter - 1)}│"
-  }
-
+fn row_text(picture: Canvas, pole_ends: [Int], row: Int, has_colour: Bool) -> Text {
+  var text = "", pen: u8? = none
   for column, pole_end in pole_ends {
-    text.push_char(if row < pole_end { '│' } else { picture.cell(column, row).glyph() })
+    cell = picture.cell(column, row)
+    (glyph, colour) = if row < pole_end {
+      ('│', none)
+    } else {
+      (cell.glyph(), colour_of(cell.distance))
+    }
+
+    if has_colour and glyph != ' ' and colour != pen {
+      text.add(switch_to(colour))
+      pen = colour
+    }
+
+    text.push_char(glyph)
   }
 
-  "{text.trim_end()}\n"
+  "{text.trim_end()}{if pen is none { "" } else { switch_to(none) }}\n"
 }
 
 // Draws the scale of bearings under a strip.
@@ -210,7 +251,10 @@ fn strip_text(view: View, frame: Frame, strip: Int) -> Text {
     for lane in reverse 0..=top_lane { text.add(lane_text(placed, marks, lane)) }
   }
 
-  for row in 0..picture_rows { text.add(row_text(picture, pole_ends, scale, row)) }
+  for row in 0..picture_rows {
+    text.add(gutter_text(scale, row) + row_text(picture, pole_ends, row, frame.has_colour))
+  }
+
   text.add(compass_text(frame, strip))
   if placed.size < marks.size {
     text.add("No room for {(marks.size - placed.size).with_noun("label", "labels")}: try --span.\n")
@@ -223,5 +267,6 @@ fn strip_text(view: View, frame: Frame, strip: Int) -> Text {
 pub fn draw(view: View, frame: Frame) -> Text {
   require view.ridges.size == frame.rays()
 
-  List.filled_by(frame.strips(), strip => strip_text(view, frame, strip)).join("")
+  strips = List.filled_by(frame.strips(), strip => strip_text(view, frame, strip)).join("")
+  if frame.has_colour { strips + legend_text() } else { strips }
 }
