@@ -81,8 +81,9 @@ fn Header.first_point(self, axis: Str, step: F64) -> F64 {
 
 fn Header.no_data(self) -> F32 {
   word = @values.get("nodata_value") else return default_no_data
-  if word.equals_no_case_ascii("nan") { return F32.nan() }
-  word.to_f32() else fail Problem.bad_header("nodata_value")
+  var at: Size = 0
+  if not word.is_empty() and read_number(word, edit at) is some(number) { return number }
+  fail Problem.bad_header("nodata_value")
 }
 
 pub fn read_ascii(text: [u8], bytes_per_piece: Size = piece_bytes) -> Grid {
@@ -154,22 +155,54 @@ simd fn count_words(text: [u8]) -> Int {
 
 // Fills `heights` with the text's words. Returns the index of the first that isn't a height.
 fn read_piece(text: [u8], no_data: F32, edit heights: [F32]) -> Int? {
-  var at = 0
+  var at: Size = 0
   for i, edit height in heights {
     while is_blank(text[at]) { at += 1 }
-    start = at
-    while at < text.size and not is_blank(text[at]) { at += 1 }
-    height = read_height(text[start..at], no_data) else return i
+    number = read_number(text, edit at) else return i
+    height = if number == no_data { F32.nan() } else { number }
+    if height.abs() > F32(earth.max_height) { return i }
   }
 
   none
 }
 
-fn read_height(word: [u8], no_data: F32) -> F32? {
-  height = word.to_f32() else {
-    return if word.trim_start_chars("-").equals_no_case_ascii("nan") { F32.nan() } else { none }
+// This many digits always fit in an Int.
+const max_digits = 18
+const powers_of_ten = List.filled_by(max_digits + 1, n => 10.0.powi(n))
+
+// Reads the word at `at`, and moves past it. Nearly every word is a plain decimal, which is read
+// here in one pass.
+inline fn read_number(text: [u8], edit at: Size) -> F32? {
+  start = at
+  is_negative = text[at] == '-'
+  at += Int(is_negative)
+  var mantissa: u64 = 0, places = 0
+  digits = add_digits(text, edit at, edit mantissa)
+  if at < text.size and text[at] == '.' {
+    at += 1
+    places = add_digits(text, edit at, edit mantissa)
   }
 
-  if height == no_data { return F32.nan() }
-  if F64(height).abs() <= earth.max_height { height } else { none }
+  if 1 <= digits + places <= max_digits and (at == text.size or is_blank(text[at])) {
+    size = F32(F64(Int(mantissa)) / powers_of_ten[places])
+    return if is_negative { -size } else { size }
+  }
+
+  at += text[at..].find_in_or_end(blank)
+  read_unusual_number(text[start..at])
+}
+
+// Returns how many digits there were. If there are too many, `mantissa` wraps and isn't used.
+inline fn add_digits(text: [u8], edit at: Size, edit mantissa: u64) -> Int {
+  start = at
+  while at < text.size and text[at].is_digit() {
+    mantissa = mantissa *% 10 +% u64(text[at] - '0')
+    at += 1
+  }
+
+  at - start
+}
+
+fn read_unusual_number(word: [u8]) -> F32? {
+  if word.trim_start_chars("-").equals_no_case_ascii("nan") { F32.nan() } else { word.to_f32() }
 }
