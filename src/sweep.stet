@@ -125,33 +125,90 @@ fn Scene.load(self, row: Int, edit line: Line) {
 // Visits the edges along each of the band's rows, and those that join it to the row above.
 fn Scene.sweep_band(self, band: Int, visit: fn(Int, Crossing)) {
   first = @window.first_row + band * band_rows
-  var above = Line(@window.width), line = Line(@window.width)
+  var above = Line(@window.width), line = Line(@window.width), crossed = List<u32>()
   if band > 0 { @load(first - 1, edit above) }
   for row in first..min(first + band_rows, @window.last_row + 1) {
     @load(row, edit line)
-    @cross_edges(line, line, 1, visit)
-    if row > @window.first_row { @cross_edges(above, line, 0, visit) }
+    @cross_edges(line, line, 1, edit crossed, visit)
+    if row > @window.first_row { @cross_edges(above, line, 0, edit crossed, visit) }
     swap(edit above, edit line)
   }
 }
 
 // Visits the edge from each point of `from` to the point of `to` that's `shift` columns east.
-fn Scene.cross_edges(self, from: Line, to: Line, shift: Int, visit: fn(Int, Crossing)) {
-  for i in 0..@window.width - shift {
-    passes_north = (from.polar.bearings[i] - to.polar.bearings[i + shift]).abs() > 180.0
-    if from.sectors[i] == to.sectors[i + shift] and not passes_north { continue }
-
+// `crossed` is scratch space.
+fn Scene.cross_edges(
+  self,
+  from: Line,
+  to: Line,
+  shift: Int,
+  edit crossed: List<u32>,
+  visit: fn(Int, Crossing),
+) {
+  count = @window.width - shift
+  crossed.clear()
+  find_crossed(
+    from.polar.bearings[..count],
+    to.polar.bearings[shift..],
+    from.sectors[..count],
+    to.sectors[shift..],
+    edit crossed,
+  )
+  for i in crossed {
     (a, b) = (@end(from, i), @end(to, i + shift))
     if min(a.distance, b.distance) < min_distance { continue }
     (low, high) = if a.bearing < b.bearing { (a, b) } else { (b, a) }
     rays = @fan.bearings[..]
-    if passes_north {
+    if passes_north(from.polar.bearings[i], to.polar.bearings[i + shift]) {
       past = End { ..low, bearing: low.bearing + 360.0 }
       for ray in high.sector..rays.size { visit(ray, cross(high, past, F64(rays[ray]))) }
       for ray in 0..low.sector { visit(ray, cross(high, past, F64(rays[ray]) + 360.0)) }
     } else {
       for ray in low.sector..high.sector { visit(ray, cross(low, high, F64(rays[ray]))) }
     }
+  }
+}
+
+// Such an edge can cross every ray, and so begin and end in one sector.
+inline fn passes_north(a: F32, b: F32) -> Bool { (a - b).abs() > 180.0 }
+
+inline fn may_cross(from: F32, to: F32, from_sector: u32, to_sector: u32) -> Bool {
+  (from_sector != to_sector) | passes_north(from, to)
+}
+
+// Lists the edges that may cross a ray, testing 32 at a time.
+simd fn find_crossed(
+  from: [F32],
+  to: [F32],
+  from_sectors: [u32],
+  to_sectors: [u32],
+  edit crossed: List<u32>,
+) {
+  require to.size == from.size, from_sectors.size == from.size, to_sectors.size == from.size
+  require from.size <= u32.max_value()
+
+  var at: Size = 0
+  while at + 32 <= from.size {
+    var mask: u32 = 0
+    for k in 0..32 {
+      i = at + k
+      mask |= if may_cross(from[i], to[i], from_sectors[i], to_sectors[i]) {
+        u32(1) << k
+      } else {
+        0
+      }
+    }
+
+    while mask != 0 {
+      crossed.push(u32(at + mask.trailing_zeros()))
+      mask &= mask - 1
+    }
+
+    at += 32
+  }
+
+  for i in at..from.size {
+    if may_cross(from[i], to[i], from_sectors[i], to_sectors[i]) { crossed.push(u32(i)) }
   }
 }
 

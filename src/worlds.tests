@@ -23,7 +23,11 @@ pub fn any_spot(edit rng: random.Rng, ground: Grid) -> Spot {
 // Returns rough ground with a few missing heights, and an eye somewhere over it.
 pub fn any_world(edit rng: random.Rng) -> (Grid, Eye) {
   relief = [5.0, 60.0, 400.0][rng.below(3)]
-  var ground = shaped(2 + rng.below(70), 2 + rng.below(14), (_, _) => {
+
+  // A long side takes several bands of rows, or several vectors of columns.
+  (long, short) = (2 + rng.below(70), 2 + rng.below(14))
+  (rows, columns) = if rng.below(2) == 0 { (long, short) } else { (short, long) }
+  var ground = shaped(rows, columns, (_, _) => {
     if rng.below(150) == 0 { F64.nan() } else { 500.0 + relief * rng.float() }
   })
 
