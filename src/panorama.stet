@@ -181,7 +181,7 @@ fn legend_text() -> Text {
 fn gutter_text(scale: Scale, row: Int) -> Text {
   if row % 3 != 1 { return "{" ".repeat(gutter - 1)}│" }
   middle = scale.top - (F64(row * dots_down) + 1.5) * scale.degrees_per_dot
-  "{middle.to_fixed(2).pad_start(gutter - 2)}°┤"
+  "{unicode.pad_start(report.angle_text(middle), gutter - 1)}┤"
 }
 
 // `pole_ends` has the row that each column's pole stops above, or 0 if it has no pole.

@@ -53,6 +53,9 @@ pub fn length_text(metres: F64) -> Text {
   if metres < 999.5 { "{metres.to_fixed(0)} m" } else { "{(metres / 1000.0).to_fixed(1)} km" }
 }
 
+// Adding 0.0 turns a rounded -0.0 into 0.0.
+pub fn angle_text(degrees: F64) -> Text { "{(degrees.round_to(2) + 0.0).to_fixed(2)}°" }
+
 // A ridge is named for the nearest listed peak, if one is within this distance.
 const naming_distance = 3000.0
 
@@ -134,7 +137,7 @@ fn Reporter.row(self, index: Int) -> List<Text> {
     "{peak.height.to_fixed(0)} m",
     if has_direction { "{summit.bearing.round_to(1).floor_mod(360.0).to_fixed(1)}°" } else { "" },
     length_text(summit.distance),
-    if has_direction { "{summit.angle.to_fixed(2)}°" } else { "" },
+    if has_direction { angle_text(summit.angle) } else { "" },
     @note(index),
   ]
 }
