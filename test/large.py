@@ -1,0 +1,77 @@
+#!/usr/bin/env python3
+"""Runs the built program on a one-second tile of 13 million points, with 2,000 peaks.
+
+The ground is sea, with one wall from west to east. So each verdict can be worked out here by the
+surveyor's rule, with none of the program's geometry.
+"""
+import math
+import os
+import random
+import re
+import subprocess
+
+SIZE, WALL_ROW, WALL_HEIGHT, EYE_HEIGHT = 3601, 2160, 700, 500
+EYE_LATITUDE, EYE_LONGITUDE, WALL_LATITUDE = -41.5, 146.5, -41.6
+RANGE = 60_000
+LEEWAY = 15  # metres: the program's margin of 5, and more for the flat map that's used here
+
+with open("tile.asc", "w") as tile:
+    tile.write(f"ncols {SIZE} nrows {SIZE} xllcenter 146 yllcenter -42 cellsize {1 / 3600}\n")
+    for row in range(SIZE):
+        tile.write(f"{WALL_HEIGHT if row == WALL_ROW else 0} " * SIZE + "\n")
+
+rng = random.Random(1)
+peaks = {
+    f"P{i}": (rng.uniform(-41.99, -41.01), rng.uniform(146.01, 146.99), rng.uniform(200, 1600))
+    for i in range(2000)
+}
+with open("peaks.csv", "w") as file:
+    file.write("name,latitude,longitude,height\n")
+    file.writelines(f"{name},{a},{b},{c}\n" for name, (a, b, c) in peaks.items())
+
+options = f"--from {EYE_LATITUDE},{EYE_LONGITUDE} --eye {EYE_HEIGHT} --range {RANGE / 1000}"
+command = [os.environ["PROGRAM"], "tile.asc", "peaks.csv", *options.split()]
+output = subprocess.check_output(command, encoding="utf-8", timeout=60)
+
+listed, labelled, section = {}, [], None
+for line in output.splitlines():
+    if heading := re.match(r"(Visible|Too close to call|Hidden) \(", line):
+        section = heading[1]
+    elif section is None:
+        labelled += re.findall(r"P\d+", line)
+    elif line:
+        name = line.split()[0]
+        assert name not in listed, f"{name} is listed twice"
+        listed[name] = (section, line)
+
+
+def slope(height, distance):
+    return (height - EYE_HEIGHT - 0.0683 * (distance / 1000) ** 2) / distance
+
+
+checked = {"Visible": 0, "Hidden": 0}
+for name, (latitude, longitude, height) in peaks.items():
+    middle = math.radians((latitude + EYE_LATITUDE) / 2)
+    east = (longitude - EYE_LONGITUDE) * 111_484 * math.cos(middle)
+    distance = math.hypot(east, (latitude - EYE_LATITUDE) * 111_064)
+    if abs(distance - RANGE) > 50:
+        assert (name in listed) == (distance < RANGE), f"{name} is {distance:.0f} m away"
+    if name not in listed or abs(latitude - WALL_LATITUDE) < 0.003:
+        continue
+
+    expected = "Visible"
+    if latitude < WALL_LATITUDE:
+        to_wall = distance * (WALL_LATITUDE - EYE_LATITUDE) / (latitude - EYE_LATITUDE)
+        above = (slope(WALL_HEIGHT, to_wall) - slope(height, distance)) * to_wall
+        if abs(above) < LEEWAY:
+            continue
+        if above > 0:
+            expected = "Hidden"
+    section, line = listed[name]
+    assert section == expected, f"expected {expected}: {line}"
+    assert expected == "Visible" or " at -41.6000," in line, f"expected the wall: {line}"
+    checked[expected] += 1
+
+assert min(checked.values()) > 300, checked
+assert len(labelled) == len(set(labelled)) > 100
+assert all(listed[name][0] == "Visible" for name in labelled)
