@@ -14,3 +14,29 @@
 3. A peak is never called visible through a ridge, or across ground that the grid doesn't have.
 4. Labels never overlap, and only visible peaks get one.
 5. The fast bearings and angles are within 0.001° of the plain version's.
+
+## Other rules
+
+- The ground is the net of straight lines between neighbouring grid points, less any line that ends
+  within 1 m of the eye. Ground beyond `--range` isn't drawn.
+- A distance is the straight line between two places at sea level. `--range` is at most 1,000 km,
+  which is as far as the angles keep their tolerance. The longest views on earth are about half that.
+- A peak, and a viewpoint that's named for one, stands at the higher of its listed height and the
+  grid's. The list prints the listed height.
+- Within 1 km of the eye, the margin shrinks in step with the distance. The angles' tolerance is
+  always added to it.
+- Ground within 200 m in front of a summit is its own hilltop. It never hides the summit, and makes
+  it too close to call only if it's above the line by more than the margin.
+- A peak that's off the grid, or behind missing heights, is too close to call, unless known ground
+  hides it. A grid of the whole world doesn't wrap, so its seam and its poles count as missing.
+- Of the ground that hides a peak, the highest in the view is blamed. It's named for the nearest peak
+  that's listed and in range, if one is within 3 km.
+- A visible peak within 200 m of the eye is listed as "you are here", and gets no label.
+- If labels don't all fit, higher peaks come first, and the strip says how many were left out. A name
+  is cut to half the strip's width. The list has every peak in full, whatever `--facing` and `--span` are.
+- Each strip shows up to 60°, on its own scale of angles, with heights stretched up to five times.
+- Two rows of the list are two peaks, even if they're alike. `--from` refuses a name that's on both.
+- The list's headings may be in any case, and may be `lat`, `lon`, `long`, `lng`, `ele` or `elevation`.
+- A height more than 12,000 m from sea level is refused, as is a name with control characters. A
+  missing height is the grid's `NODATA_value` (-9999 if it has none) or `nan`.
+- Setting `NO_COLOR` turns colour off, unless `--colour` is given.
