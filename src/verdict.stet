@@ -89,6 +89,8 @@ pub fn Sightline.meet(edit self, ground: Crossing, margin: F64) {
   claim @verdict.severity() >= (old @verdict).severity()
   claim @verdict.severity() >= judge(@summit, ground, margin).severity()
   claim identical(@summit, old @summit)
+  claim (@verdict is :visible)
+    == ((old @verdict) is :visible and judge(@summit, ground, margin) is :visible)
 
   found = judge(@summit, ground, margin)
   if found.outweighs(@verdict) { @verdict = found }
@@ -99,6 +101,7 @@ pub fn Sightline.join(edit self, other: Sightline) {
   require other.summit.distance == @summit.distance, other.summit.angle == @summit.angle
 
   claim @verdict.severity() == max((old @verdict).severity(), other.verdict.severity())
+  claim (@verdict is :visible) == ((old @verdict) is :visible and other.verdict is :visible)
 
   if other.verdict.outweighs(@verdict) { @verdict = other.verdict }
 }
