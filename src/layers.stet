@@ -3,8 +3,8 @@ import ./sweep { Crossing }
 
 pub data Crest { distance: F32, angle: F32 }
 
-// Crossings come in no order, and are too many to sort. So each ray keeps only the highest in each
-// ring of distance. A ring is 1/16 of a doubling wide, from 16 m out to 2^20 m.
+// Crossings come in no order, and are too many to sort. So only the highest in each ring of
+// distance counts. A ring is 1/16 of a doubling wide, from 16 m out to 2^20 m.
 const rings = 256
 const first_ring_metres = F32(16)
 
@@ -13,44 +13,100 @@ fn ring_of(distance: F32) -> Int {
   Int(max(distance, first_ring_metres).bits() >> 19) - Int(first_ring_metres.bits() >> 19)
 }
 
-const no_ground = Crest { distance: 0.0, angle: -F32.infinity() }
+type Rings { bits: [u64; rings / 64] = [0; rings / 64] }
 
-pub type Layers { highest: List<Crest> }
+fn Rings.has(self, ring: Int) -> Bool { (@bits[ring / 64] >> (ring % 64)) & 1 == 1 }
 
-pub fn Layers.new(rays: Size) -> Layers { Layers { highest: List.filled(rays * rings, no_ground) } }
+fn Rings.add(edit self, ring: Int) { @bits[ring / 64] |= u64(1) << (ring % 64) }
+
+// The highest ground in a ring, which shows above that of every nearer ring.
+data Step { crest: Crest, edge: Int }
+
+fn Step.ring(self) -> Int { ring_of(@crest.distance) }
+
+// What lies along one ray. The steps run from near to far. Of the rings that are hidden, it only
+// matters that they have ground.
+type Profile { steps: List<Step> = [], has_ground: Rings = Rings {} }
+  tested claim every j in 0..@steps.size {
+    every i in 0..j { @steps[i].crest.angle < @steps[j].crest.angle }
+  }
+  tested claim every step in @steps { not step.crest.angle.is_nan() }
+
+// Returns how many steps are in this ring or nearer. Most ground is met after what's in front of
+// it.
+fn Profile.steps_up_to(self, ring: Int) -> Size {
+  var count = @steps.size
+  while count > 0 and @steps[count - 1].ring() > ring { count -= 1 }
+  count
+}
+
+fn Profile.add(edit self, step: Step) {
+  require not step.crest.angle.is_nan()
+
+  (ring, angle) = (step.ring(), step.crest.angle)
+  @has_ground.add(ring)
+  var at = @steps_up_to(ring), takes_its_place = false
+  if at > 0 {
+    front = @steps[at - 1]
+    takes_its_place = front.ring() == ring
+    wins_tie = takes_its_place and angle == front.crest.angle and step.edge < front.edge
+    if angle <= front.crest.angle and not wins_tie { return }
+  }
+
+  if takes_its_place {
+    @steps[at - 1] = step
+  } else {
+    @steps.insert(at, step)
+    at += 1
+  }
+
+  while at < @steps.size and @steps[at].crest.angle <= angle { _ = @steps.remove(at) }
+}
+
+pub type Layers { profiles: List<Profile> }
+
+pub fn Layers.new(rays: Size) -> Layers { Layers { profiles: List.filled(rays, Profile {}) } }
 
 pub fn Layers.meet(edit self, ray: Int, ground: Crossing) {
   require ground.distance <= 1_000_000.0
 
+  if ground.angle.is_nan() { return }
   crest = Crest { distance: F32(ground.distance), angle: F32(ground.angle) }
-  edit kept = @highest[ray * rings + ring_of(crest.distance)]
-  if crest.angle > kept.angle { kept = crest }
+  @profiles[ray].add(Step { crest, edge: ground.edge })
 }
 
 pub fn Layers.join(edit self, other: Layers) {
-  for i, edit kept in @highest {
-    if other.highest[i].angle > kept.angle { kept = other.highest[i] }
+  for ray, edit profile in @profiles {
+    for step in other.profiles[ray].steps { profile.add(step) }
+    for i, bits in other.profiles[ray].has_ground.bits { profile.has_ground.bits[i] |= bits }
   }
 }
 
 // A bump only counts as a ridge if the next ground in sight is this many times as far away.
 const ridge_depth = F32(1.25)
 
+// Says whether a crest is a ridge, given the next one that shows above it.
+fn Profile.is_ridge(self, crest: Crest, next: Crest) -> Bool {
+  if not next.distance > crest.distance * ridge_depth { return false }
+  for ring in ring_of(crest.distance) + 1..ring_of(next.distance) {
+    if @has_ground.has(ring) { return true }
+  }
+
+  false
+}
+
 // Returns a ray's ridges from near to far. The last is the skyline.
 pub fn Layers.ridges(self, ray: Int) -> List<Crest> {
   // Each ridge shows above the one before.
-  claim every i in 1..result.size { result[i - 1].angle < result[i].angle }
+  tested claim every i in 1..result.size { result[i - 1].angle < result[i].angle }
 
-  var found = List<Crest>(), top = no_ground, hides_ground = false
-  for crest in @highest[ray * rings..(ray + 1) * rings] {
-    if crest.angle > top.angle {
-      if hides_ground and crest.distance > top.distance * ridge_depth { found.push(top) }
-      (top, hides_ground) = (crest, false)
-    } else if crest != no_ground {
-      hides_ground = true
+  profile = @profiles[ray]
+  var found = List<Crest>()
+  for i, step in profile.steps {
+    if i + 1 == profile.steps.size or profile.is_ridge(step.crest, profile.steps[i + 1].crest) {
+      found.push(step.crest)
     }
   }
 
-  if top != no_ground { found.push(top) }
   found
 }

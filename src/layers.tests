@@ -1,4 +1,6 @@
+import random
 import ./grid { Spot }
+import ./plain_layers
 
 // Shares the ground between two cores, out of order, and returns the distances of its ridges.
 fn ridges_of(profile: [(F64, F64)]) -> List<F32> {
@@ -39,4 +41,24 @@ test "a small dip makes no ridge" {
 test "missing heights draw nothing" {
   expect ridges_of([(500.0, F64.nan())]).is_empty()
   expect ridges_of([(500.0, 1.0), (500.0, F64.nan()), (900.0, F64.nan())]) == [500.0]
+}
+
+test "the ridges are the plain version's, in whatever order the ground comes" (seed: u32) {
+  var rng = random.new(seed)
+
+  // There are few angles, so that many are tied.
+  doublings = [0.5, 3.0, 16.0][rng.below(3)]
+  var ground = List.filled_by(rng.below(60), edge => {
+    distance = 12.0 * (rng.float() * doublings).exp2()
+    angle = if rng.below(9) == 0 { F64.nan() } else { distance.ln().round() + F64(rng.below(3)) }
+    Crossing { distance, angle, spot: Spot { row: 0.0, column: 0.0 }, edge }
+  })
+
+  expected = plain_layers.ridges(ground)
+  rng.shuffle(edit ground)
+  var cores = [Layers(1), Layers(1)]
+  for crossing in ground { cores[rng.below(2)].meet(0, crossing) }
+  var all = Layers(1)
+  for core in cores { all.join(core) }
+  expect all.ridges(0) == expected
 }

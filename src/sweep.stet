@@ -10,7 +10,8 @@ import ./grid { Grid, Spot }
 import ./projection { Meridians, PolarRow, min_distance }
 
 // Where a ray passes over an edge. The angle is NaN if the grid has no height there, or has ended.
-pub data Crossing { distance: F64, angle: F64, spot: Spot }
+// `edge` numbers the edges row by row. It settles ties, so that the order of the work doesn't.
+pub data Crossing { distance: F64, angle: F64, spot: Spot, edge: Int = 0 }
 
 // Each band of rows is one job. The parts are fixed, so that every machine gives the same answer.
 const band_rows = 32
@@ -159,12 +160,13 @@ fn Scene.cross_edges(
     if min(a.distance, b.distance) < min_distance { continue }
     (low, high) = if a.bearing < b.bearing { (a, b) } else { (b, a) }
     rays = @fan.bearings[..]
+    edge = ((to.row - @window.first_row) * 2 + 1 - shift) * @window.width + i
     if passes_north(from.polar.bearings[i], to.polar.bearings[i + shift]) {
       past = End { ..low, bearing: low.bearing + 360.0 }
-      for ray in high.sector..rays.size { visit(ray, cross(high, past, F64(rays[ray]))) }
-      for ray in 0..low.sector { visit(ray, cross(high, past, F64(rays[ray]) + 360.0)) }
+      for ray in high.sector..rays.size { visit(ray, cross(edge, high, past, F64(rays[ray]))) }
+      for ray in 0..low.sector { visit(ray, cross(edge, high, past, F64(rays[ray]) + 360.0)) }
     } else {
-      for ray in low.sector..high.sector { visit(ray, cross(low, high, F64(rays[ray]))) }
+      for ray in low.sector..high.sector { visit(ray, cross(edge, low, high, F64(rays[ray]))) }
     }
   }
 }
@@ -230,11 +232,11 @@ const small_angle = 0.1
 fn mix(from: F64, to: F64, share: F64) -> F64 { from + (to - from) * share }
 
 // Returns the point of an edge that's on a bearing from `left`'s to `right`'s.
-fn cross(left: End, right: End, bearing: F64) -> Crossing {
+fn cross(edge: Int, left: End, right: End, bearing: F64) -> Crossing {
   (before, after, across) =
     (bearing - left.bearing, right.bearing - bearing, right.bearing - left.bearing)
   if across == 0.0 {
-    return Crossing { distance: left.distance, angle: left.angle, spot: left.spot }
+    return Crossing { distance: left.distance, angle: left.angle, spot: left.spot, edge }
   }
 
   is_large = across > small_angle or (right.angle - left.angle).abs() > small_angle
@@ -259,7 +261,7 @@ fn cross(left: End, right: End, bearing: F64) -> Crossing {
     column: mix(left.spot.column, right.spot.column, along),
   }
 
-  Crossing { distance, angle, spot }
+  Crossing { distance, angle, spot, edge }
 }
 
 fn rise(end: End) -> F64 { end.distance * end.angle.to_radians().tan() }

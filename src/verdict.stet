@@ -68,7 +68,8 @@ fn Verdict.severity(self) -> Int {
 // Between two verdicts of a kind, the one to report is the highest ground, or the nearest gap.
 fn Verdict.outweighs(self, other: Verdict) -> Bool {
   match (self, other) {
-    (:grazing(a), :grazing(b)) | (:hidden(a), :hidden(b)) => a.angle > b.angle
+    (:grazing(a), :grazing(b)) | (:hidden(a), :hidden(b)) =>
+      a.angle > b.angle or (a.angle == b.angle and a.edge < b.edge)
     (:uncharted(a), :uncharted(b)) => a < b
     else => @severity() > other.severity()
   }

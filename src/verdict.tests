@@ -56,3 +56,8 @@ test "the ridge to blame is the one that looks highest, however the cores share 
   first.join(second)
   expect first.verdict == :hidden(grounds[1])
 }
+
+test "of two ridges that look as high, the first in the grid is blamed, whichever is met first" {
+  (first, second) = (ground_at(4000.0, 100.0), Crossing { ..ground_at(8000.0, 200.0), edge: 7 })
+  expect verdict_of(each([first, second], [second, first])) == :hidden(first)
+}
