@@ -1,5 +1,6 @@
 // The layered skyline: for each ray of the picture, the ridges that show one behind another.
-import ./sweep { Crossing }
+import ./crossing { Crossing }
+import ./sweep { Patch }
 
 pub data Crest { distance: F32, angle: F32 }
 
@@ -73,6 +74,19 @@ pub fn Layers.meet(edit self, ray: Int, ground: Crossing) {
   if ground.angle.is_nan() { return }
   crest = Crest { distance: F32(ground.distance), angle: F32(ground.angle) }
   @profiles[ray].add(Step { crest, edge: ground.edge })
+}
+
+// Returns the angle under which no ground in the patch could change the ray's ridges.
+pub fn Layers.floor(edit self, ray: Int, patch: Patch) -> F32 {
+  edit profile = @profiles[ray]
+  (first, last) = (ring_of(patch.near), ring_of(patch.far))
+  if patch.is_solid and first == last { profile.has_ground.add(first) }
+  for ring in first..=last {
+    if not profile.has_ground.has(ring) { return -F32.infinity() }
+  }
+
+  count = profile.steps_up_to(first)
+  if count == 0 { -F32.infinity() } else { profile.steps[count - 1].crest.angle }
 }
 
 pub fn Layers.join(edit self, other: Layers) {

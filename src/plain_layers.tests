@@ -1,6 +1,6 @@
 // The plain version of `layers`, which keeps the highest ground in every ring of every ray.
 import ./layers { Crest }
-import ./sweep { Crossing }
+import ./crossing { Crossing }
 
 const rings = 256
 const no_ground = Crest { distance: 0.0, angle: -F32.infinity() }

@@ -1,9 +1,10 @@
-// Turns a row of ground points into bearings, distances and angles, a vector at a time.
+// Turns a tile of ground points into bearings, distances and angles, a vector at a time.
 //
 // This gives the answers of `Eye.look_at`, in F32. That can't hold an earth-centred coordinate to
 // better than half a metre, so everything here is an offset from the eye. The sines and the large
 // subtractions are done in F64, once for each row and each column, which leaves only arithmetic for
 // each point.
+import masks
 import math { pi }
 import ./earth { Eye }
 
@@ -14,7 +15,7 @@ pub const min_distance = 1.0
 pub const max_distance = 1_000_000.0
 
 // The sine and the versine (1 - cosine) of each column's longitude, counted from the eye's.
-pub type Meridians { sines: List<F32>, versines: List<F32> } where sines.size == versines.size
+pub data Meridians { sines: List<F32>, versines: List<F32> } where sines.size == versines.size
 
 // Unlike 1 - cos, this keeps its precision for a small angle.
 fn versine_of(radians: F64) -> F64 { 2.0 * (radians / 2.0).sin().powi(2) }
@@ -22,14 +23,6 @@ fn versine_of(radians: F64) -> F64 { 2.0 * (radians / 2.0).sin().powi(2) }
 pub fn Meridians.new(eye: Eye, longitudes: [F64]) -> Meridians {
   turns = longitudes.map(longitude => earth.turn(eye.place.longitude, longitude).to_radians())
   Meridians { sines: turns.map(t => F32(t.sin())), versines: turns.map(t => F32(versine_of(t))) }
-}
-
-// How a row of points appears. A missing height has a bearing and a distance, and its angle is NaN.
-pub data PolarRow { bearings: List<F32>, distances: List<F32>, angles: List<F32> }
-
-pub fn PolarRow.new(size: Size) -> PolarRow {
-  zeros = List.filled(size, F32(0))
-  PolarRow { bearings: zeros, distances: zeros, angles: zeros }
 }
 
 // A vector in the eye's frame that depends on the column, and is shared by a row.
@@ -49,7 +42,7 @@ inline fn RowVector.at(self, sine: F32, versine: F32) -> (F32, F32, F32) {
   )
 }
 
-data RowTerms {
+pub type RowTerms {
   chord: RowVector,  // from sea level under the eye to sea level under the point
   tilt: RowVector,   // the point's vertical, less the eye's
   eye_height: F32,
@@ -57,7 +50,7 @@ data RowTerms {
   lift_per_metre: F32,
 }
 
-fn RowTerms.new(eye: Eye, latitude: F64) -> RowTerms {
+pub fn RowTerms.new(eye: Eye, latitude: F64) -> RowTerms {
   (own, other) = (earth.parallel_at(eye.place.latitude), earth.parallel_at(latitude))
   (outward, northward) = (other.radius - own.radius, other.z - own.z)
   (sine, cosine) = (eye.place.latitude.to_radians().sin(), eye.place.latitude.to_radians().cos())
@@ -84,64 +77,133 @@ fn RowTerms.new(eye: Eye, latitude: F64) -> RowTerms {
   }
 }
 
-// Fills the row from one height for each meridian.
-pub fn PolarRow.project(edit self, eye: Eye, latitude: F64, meridians: Meridians, heights: [F32]) {
-  terms = RowTerms.new(eye, latitude)
-  project_points(
-    terms,
-    meridians.sines,
-    meridians.versines,
-    heights,
-    edit @bearings,
-    edit @distances,
-    edit @angles,
-  )
+pub const tile_rows = 17
+pub const tile_columns = 32
+const tile_points = tile_rows * tile_columns
+
+// How a small rectangle of points appears, row after row. A missing height has a bearing and a
+// distance, and its angle is NaN.
+pub data Tile {
+  bearings: [F32; tile_points] = [0.0; tile_points],
+  distances: [F32; tile_points] = [0.0; tile_points],
+  angles: [F32; tile_points] = [0.0; tile_points],
+
+  // The two sides of each angle.
+  rises: [F32; tile_points] = [0.0; tile_points],
+  levels: [F32; tile_points] = [0.0; tile_points],
 }
 
-simd fn project_points(
+// The bounds of a tile's bearings, distances and known angles, and whether any angle is missing.
+pub data Extent { left: F32, right: F32, near: F32, far: F32, top: F32, has_gap: Bool }
+
+// Fills the tile. The heights of each row start `stride` after those of the row before.
+//
+// Each point takes a long chain of steps that wait for one another. Three short loops keep the
+// processor busier than one long one would.
+pub simd fn Tile.project(
+  edit self,
+  rows: [RowTerms],
+  sines: [F32],
+  versines: [F32],
+  heights: [F32],
+  stride: Size,
+) -> Extent {
+  require rows.size == tile_rows, sines.size == tile_columns, versines.size == tile_columns
+  require heights.size >= (tile_rows - 1) * stride + tile_columns
+
+  for row, terms in rows {
+    @measure_row(row, terms, sines, versines, heights[row * stride..row * stride + tile_columns])
+  }
+
+  for row, terms in rows { @find_bearings(row, terms, sines, versines) }
+  var bounds = Bounds {}
+  for row, terms in rows {
+    @find_angles(row, terms)
+    for at in row * tile_columns..(row + 1) * tile_columns by lanes { bounds.widen(self, at) }
+  }
+
+  bounds.extent()
+}
+
+type Row = Int where 0 <= it < tile_rows
+type Lanes = [F32; tile_columns]
+
+inline fn store(edit points: [F32; tile_points], row: Row, values: Lanes) {
+  for k in 0..tile_columns { points[row * tile_columns + k] = values[k] }
+}
+
+// Leaves a tangent in place of each bearing.
+inline fn Tile.measure_row(
+  edit self,
+  row: Row,
   terms: RowTerms,
   sines: [F32],
   versines: [F32],
   heights: [F32],
-  edit bearings: [F32],
-  edit distances: [F32],
-  edit angles: [F32],
 ) {
-  require sines.size == heights.size, versines.size == heights.size
-  require bearings.size == heights.size, distances.size == heights.size, angles.size == heights.size
+  require sines.size == tile_columns, versines.size == tile_columns, heights.size == tile_columns
 
-  for i, height in heights {
-    (east, north, up) = terms.chord.at(sines[i], versines[i])
-    (tilt_east, tilt_north, tilt_up) = terms.tilt.at(sines[i], versines[i])
-    distance = east.mul_add(east, north.mul_add(north, up * up)).sqrt()
+  var distances: Lanes = [0.0; tile_columns], tangents: Lanes = [0.0; tile_columns]
+  var rises: Lanes = [0.0; tile_columns], levels: Lanes = [0.0; tile_columns]
+  for k in 0..tile_columns {
+    (east, north, up) = terms.chord.at(sines[k], versines[k])
+    (tilt_east, tilt_north, tilt_up) = terms.tilt.at(sines[k], versines[k])
+    distances[k] = east.mul_add(east, north.mul_add(north, up * up)).sqrt()
+    tangents[k] = least_tangent(east.abs(), north.abs())
 
-    sight_east = height.mul_add(tilt_east, east)
-    sight_north = height.mul_add(tilt_north, north)
-    sight_up = height.mul_add(tilt_up, up) + (height - terms.eye_height - terms.eye_height_rest)
-    level = sight_east.mul_add(sight_east, sight_north * sight_north).sqrt()
-
-    bearings[i] = bearing_of(east, north)
-    distances[i] = distance
-    angles[i] =
-      distance.mul_add(terms.lift_per_metre, acute_angle(sight_up.abs(), level).copysign(sight_up))
+    height = heights[k]
+    (sight_east, sight_north) = (height.mul_add(tilt_east, east), height.mul_add(tilt_north, north))
+    rises[k] = height.mul_add(tilt_up, up) + (height - terms.eye_height - terms.eye_height_rest)
+    levels[k] = sight_east.mul_add(sight_east, sight_north * sight_north).sqrt()
   }
+
+  store(edit @distances, row, distances)
+  store(edit @rises, row, rises)
+  store(edit @levels, row, levels)
+  store(edit @bearings, row, tangents)
 }
 
-inline fn bearing_of(east: F32, north: F32) -> F32 {
-  off_meridian = acute_angle(east.abs(), north.abs())
-  off_north = if north < 0.0 { 180.0 - off_meridian } else { off_meridian }
-  if east < 0.0 { 360.0 - off_north } else { off_north }
+// Leaves a tangent in place of each angle.
+inline fn Tile.find_bearings(edit self, row: Row, terms: RowTerms, sines: [F32], versines: [F32]) {
+  require sines.size == tile_columns, versines.size == tile_columns
+
+  var bearings: Lanes = [0.0; tile_columns], tangents: Lanes = [0.0; tile_columns]
+  for k in 0..tile_columns {
+    at = row * tile_columns + k
+    (east, north, _) = terms.chord.at(sines[k], versines[k])
+    off_meridian = acute_angle(east.abs(), north.abs(), @bearings[at])
+    off_north = if north < 0.0 { 180.0 - off_meridian } else { off_meridian }
+    bearings[k] = if east < 0.0 { 360.0 - off_north } else { off_north }
+    tangents[k] = least_tangent(@rises[at].abs(), @levels[at])
+  }
+
+  store(edit @bearings, row, bearings)
+  store(edit @angles, row, tangents)
+}
+
+inline fn Tile.find_angles(edit self, row: Row, terms: RowTerms) {
+  var angles: Lanes = [0.0; tile_columns]
+  for k in 0..tile_columns {
+    at = row * tile_columns + k
+    size = acute_angle(@rises[at].abs(), @levels[at], @angles[at])
+    straight_angle = if @rises[at] < 0.0 { -size } else { size }
+    angles[k] = @distances[at].mul_add(terms.lift_per_metre, straight_angle)
+  }
+
+  store(edit @angles, row, angles)
+}
+
+// Returns the tangent of a right triangle's smallest angle, for sides that aren't negative. It's
+// NaN if `opposite` is, and 0 if both sides are 0.
+inline fn least_tangent(opposite: F32, adjacent: F32) -> F32 {
+  (short, long) = if opposite > adjacent { (adjacent, opposite) } else { (opposite, adjacent) }
+  short / (long + F32.smallest_normal())
 }
 
 const degrees_per_radian = F32(180.0 / pi)
 
-// Returns atan(opposite / adjacent) in degrees, for sides that aren't negative. It's NaN if
-// `opposite` is, and 0 if both sides are 0.
-inline fn acute_angle(opposite: F32, adjacent: F32) -> F32 {
-  is_steep = opposite > adjacent
-  (short, long) = if is_steep { (adjacent, opposite) } else { (opposite, adjacent) }
-  x = short / (long + F32.smallest_normal())
-
+// Returns atan(opposite / adjacent) in degrees, where `x` is the `least_tangent` of those sides.
+inline fn acute_angle(opposite: F32, adjacent: F32, x: F32) -> F32 {
   // Abramowitz and Stegun 4.4.49, which is within 2e-8 radians for x from 0 to 1.
   square = x * x
   var series = F32(0.0028662257)
@@ -153,5 +215,56 @@ inline fn acute_angle(opposite: F32, adjacent: F32) -> F32 {
   series = series.mul_add(square, 0.1999355085)
   series = series.mul_add(square, -0.3333314528)
   shallow = series.mul_add(square, 1.0) * x * degrees_per_radian
-  if is_steep { 90.0 - shallow } else { shallow }
+  if opposite > adjacent { 90.0 - shallow } else { shallow }
+}
+
+const lanes = 16
+
+// An extent for each lane of a vector. A missing angle makes its lane's sum NaN.
+type Bounds {
+  left: [F32; lanes] = [F32.infinity(); lanes],
+  right: [F32; lanes] = [0.0; lanes],
+  near: [F32; lanes] = [F32.infinity(); lanes],
+  far: [F32; lanes] = [0.0; lanes],
+  top: [F32; lanes] = [-F32.infinity(); lanes],
+  sum: [F32; lanes] = [0.0; lanes],
+}
+
+// Unlike min and max, these are one instruction each. They return `b` if either is NaN.
+pub inline fn lesser(a: F32, b: F32) -> F32 {
+  if a < b { a } else { b }
+}
+
+pub inline fn greater(a: F32, b: F32) -> F32 {
+  if a > b { a } else { b }
+}
+
+inline fn Bounds.widen(edit self, tile: Tile, at: Size) {
+  require at + lanes <= tile_points
+
+  for k in 0..lanes {
+    (bearing, distance) = (tile.bearings[at + k], tile.distances[at + k])
+    (@left[k], @right[k]) = (lesser(bearing, @left[k]), greater(bearing, @right[k]))
+    (@near[k], @far[k]) = (lesser(distance, @near[k]), greater(distance, @far[k]))
+    @top[k] = greater(tile.angles[at + k], @top[k])
+    @sum[k] += tile.angles[at + k]
+  }
+}
+
+inline fn Bounds.extent(self) -> Extent {
+  Extent {
+    left: pick(@left, lesser),
+    right: pick(@right, greater),
+    near: pick(@near, lesser),
+    far: pick(@far, greater),
+    top: pick(@top, greater),
+    has_gap: masks.bitmask_x16(k => @sum[k].is_nan()) != 0,
+  }
+}
+
+inline fn pick(values: [F32; lanes], better: fn(F32, F32) -> F32) -> F32 {
+  var eight = [F32(0); 8], four = [F32(0); 4]
+  for k in 0..8 { eight[k] = better(values[k], values[k + 8]) }
+  for k in 0..4 { four[k] = better(eight[k], eight[k + 4]) }
+  better(better(four[0], four[2]), better(four[1], four[3]))
 }

@@ -1,17 +1,17 @@
 import random
 import ./earth { Place }
+import ./worlds
 
 // Projects one row, and compares each point that's in range with the plain version.
 fn expect_as_plain(eye: Eye, latitude: F64, longitudes: [F64], heights: [F32]) {
-  var row = PolarRow(heights.size)
-  row.project(eye, latitude, Meridians(eye, longitudes), heights)
+  row = worlds.project_row(eye, latitude, longitudes, heights)
   for i, longitude in longitudes {
     plain = eye.look_at(Place { latitude, longitude }, F64(heights[i]))
-    expect 0.0 <= row.bearings[i] <= 360.0
-    expect (F64(row.distances[i]) - plain.distance).abs() <= 0.001 + plain.distance * 1e-6
+    expect 0.0 <= row[i].bearing <= 360.0
+    expect (row[i].distance - plain.distance).abs() <= 0.001 + plain.distance * 1e-6
     if min_distance <= plain.distance <= max_distance {
-      expect earth.turn(F64(row.bearings[i]), plain.bearing).abs() <= angle_tolerance
-      expect (F64(row.angles[i]) - plain.angle).abs() <= angle_tolerance
+      expect earth.turn(row[i].bearing, plain.bearing).abs() <= angle_tolerance
+      expect (row[i].angle - plain.angle).abs() <= angle_tolerance
     }
   }
 }
@@ -56,16 +56,16 @@ test "points on the eye's own row and column, and right under it" {
 }
 
 test "a missing height has a bearing and a distance, but no angle" {
-  var row = PolarRow(2)
-  row.project(ossa, -42.0, Meridians(ossa, [146.2, 146.2]), [F32.nan(), 900.0])
-  expect row.angles[0].is_nan() and not row.angles[1].is_nan()
-  expect (row.bearings[0], row.distances[0]) == (row.bearings[1], row.distances[1])
+  row = worlds.project_row(ossa, -42.0, [146.2, 146.2], [F32.nan(), 900.0])
+  expect row[0].angle.is_nan() and not row[1].angle.is_nan()
+  expect (row[0].bearing, row[0].distance) == (row[1].bearing, row[1].distance)
 }
 
 test "the arctangent is close all the way from level to upright" {
   for step in 0..=9000 {
     radians = (F64(step) / 100.0).to_radians()
-    fast = acute_angle(F32(radians.sin()), F32(radians.cos().abs()))
+    (opposite, adjacent) = (F32(radians.sin()), F32(radians.cos().abs()))
+    fast = acute_angle(opposite, adjacent, least_tangent(opposite, adjacent))
     expect (F64(fast) - F64(step) / 100.0).abs() < 2e-5
   }
 }

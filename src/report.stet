@@ -4,7 +4,7 @@ import ./earth { Eye, Polar }
 import ./grid { Grid }
 import ./projection
 import ./survey { Sighting }
-import ./sweep { Crossing }
+import ./crossing { Crossing }
 import ./verdict { Verdict }
 
 table Section | title: Str          | note_heading: Str {

@@ -4,7 +4,8 @@ import ./earth { Eye }
 import ./grid { Grid }
 import ./layers { Crest, Layers }
 import ./peaks { Peak }
-import ./sweep { Crossing }
+import ./crossing { Crossing }
+import ./sweep { Patch, Watcher }
 import ./verdict { Sightline }
 
 pub data Limits { range: F64, margin: F64 }
@@ -27,19 +28,33 @@ fn line_to(ground: Grid, eye: Eye, peak: Peak) -> Sightline {
 }
 
 // The sweep's first rays go to the peaks, and the rest are the picture's.
-type Findings { lines: List<Sightline>, skyline: Layers }
+type Findings { lines: List<Sightline>, skyline: Layers, margin: F64 }
 
-fn Findings.meet(edit self, ray: Int, ground: Crossing, margin: F64) {
-  if ray < @lines.size {
-    @lines[ray].meet(ground, margin)
-  } else {
-    @skyline.meet(ray - @lines.size, ground)
+Findings is Watcher {
+  fn floor(edit self, ray: Int, patch: Patch) -> F32 {
+    if ray < @lines.size {
+      F32(@lines[ray].floor(F64(patch.near), @margin))
+    } else {
+      @skyline.floor(ray - @lines.size, patch)
+    }
   }
-}
 
-fn Findings.join(edit self, other: Findings) {
-  for i, line in other.lines { @lines[i].join(line) }
-  @skyline.join(other.skyline)
+  fn minds_gap(self, ray: Int, patch: Patch) -> Bool {
+    ray < @lines.size and @lines[ray].minds_gap(F64(patch.near))
+  }
+
+  fn meet(edit self, ray: Int, ground: Crossing) {
+    if ray < @lines.size {
+      @lines[ray].meet(ground, @margin)
+    } else {
+      @skyline.meet(ray - @lines.size, ground)
+    }
+  }
+
+  fn join(edit self, other: Findings) {
+    for i, line in other.lines { @lines[i].join(line) }
+    @skyline.join(other.skyline)
+  }
 }
 
 // `ridges` has a list, from near to far, for each of the picture's bearings.
@@ -51,6 +66,7 @@ pub fn look_around(
   list: [Peak],
   limits: Limits,
   picture_bearings: [F64] = [],
+  workers: Size = 4,
 ) -> View {
   // There's one sighting for each listed peak within range, and no other.
   spec wanted = list.filter(peak => is_in_range(eye, peak, limits.range))
@@ -64,9 +80,8 @@ pub fn look_around(
     eye,
     limits.range,
     lines.map(line => line.summit.bearing) + picture_bearings,
-    Findings { lines, skyline: Layers(picture_bearings.size) },
-    (edit found, ray, crossing) => found.meet(ray, crossing, limits.margin),
-    (edit found, take more) => found.join(more),
+    Findings { lines, skyline: Layers(picture_bearings.size), margin: limits.margin },
+    workers,
   )
   View {
     sightings: List.filled_by(near.size, i => Sighting { peak: near[i], line: findings.lines[i] }),

@@ -1,5 +1,7 @@
 import random
 import ./grid { Spot }
+import ./plain_layers
+import ./plain_sweep
 import ./verdict { Verdict }
 import ./worlds
 
@@ -117,5 +119,29 @@ test "each peak within range gets one verdict, which the plain version bears out
   for sighting in sightings {
     expect sighting.line.summit.bearing == eye.look_at(sighting.peak.place(), 0.0).bearing
     expect_fair(ground, eye, edges, sighting.line)
+  }
+}
+
+test "passing over low ground changes no verdict and no ridge" (seed: u32) {
+  var rng = random.new(seed)
+  (ground, eye) = worlds.any_hills(edit rng)
+  limits = Limits {
+    range: worlds.any_range(edit rng, ground),
+    margin: [0.0, 5.0, 300.0][rng.below(3)],
+  }
+
+  list = List.filled_by(10, _ => {
+    peak_at(ground, worlds.any_spot(edit rng, ground), eye.height * rng.float())
+  })
+
+  bearings = List.filled_by(10, _ => rng.float() * 360.0) + [0.0, 90.0]
+  view = look_around(ground, eye, list, limits, bearings, 1 + rng.below(3))
+  summits = view.sightings.map(sighting => sighting.line.summit.bearing)
+  plain = plain_sweep.crossings(ground, eye, limits.range, bearings + summits)
+  for ray, found in view.ridges { expect found == plain_layers.ridges(plain[ray]) }
+  for i, sighting in view.sightings {
+    var line = line_to(ground, eye, sighting.peak)
+    for crossing in plain[bearings.size + i] { line.meet(crossing, limits.margin) }
+    expect sighting.line.verdict == line.verdict
   }
 }

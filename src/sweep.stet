@@ -1,267 +1,288 @@
-// Finds all the ground under a set of bearings, in one pass over the grid.
+// Finds the ground under a set of bearings, in one pass over the grid.
 //
-// The ground is the net of straight edges that join each point to its neighbours. Each row is
-// projected once, and each point is given a sector: the number of rays that come before its
-// bearing. An edge whose ends are in different sectors crosses the rays between them. So no ray can
-// slip between two points, however near they are, and most far edges cost one comparison.
+// The ground is the net of straight edges that join each point to its neighbours. An edge crosses
+// the rays between the bearings of its ends, so no ray can slip between two points, however near
+// they are. Every point in range is projected, a tile at a time. Most crossings are too low to
+// matter, so before any are worked out, each ray's watcher says how high they would have to be.
 import parallel
-import ./earth { Eye, Place }
+import ./crossing { Crossing, End }
+import ./earth { Eye }
+import ./edges { Edge, EdgeSet, no_edges, own_columns, own_rows }
 import ./grid { Grid, Spot }
-import ./projection { Meridians, PolarRow, min_distance }
+import ./projection { Extent, Meridians, RowTerms, Tile, greater, lesser, tile_columns, tile_rows }
+import ./window { Window }
 
-// Where a ray passes over an edge. The angle is NaN if the grid has no height there, or has ended.
-// `edge` numbers the edges row by row. It settles ties, so that the order of the work doesn't.
-pub data Crossing { distance: F64, angle: F64, spot: Spot, edge: Int = 0 }
+// What's known of a ray's crossings with a tile or an edge, before they're worked out.
+pub data Patch {
+  near: F32,
+  far: F32,
+  is_solid: Bool,  // there's at least one, and all have heights and are within range
+}
 
-// Each band of rows is one job. The parts are fixed, so that every machine gives the same answer.
-const band_rows = 32
-const parts = 16
+pub trait Watcher {
+  // Returns an angle such that no lower crossing in the patch would make any difference.
+  floor(edit self, ray: Int, patch: Patch) -> F32
 
-// Calls `add` with each crossing within `range`, and the index in `bearings` of its ray. The
-// crossings come in no useful order. Each core adds to a copy of `empty`, and `join` merges those.
-pub fn collect<S: Owned + Copy>(
+  // Says whether a crossing in the patch that has no height could make a difference.
+  minds_gap(self, ray: Int, patch: Patch) -> Bool
+
+  meet(edit self, ray: Int, ground: Crossing)
+  join(edit self, other: Self)
+}
+
+// Shows a watcher the crossings within `range`, each with the index in `bearings` of its ray. They
+// come in no fixed order. Each of the workers has a copy of `empty`, and those are then joined.
+pub fn collect<W: Watcher + Owned + Copy>(
   ground: Grid,
   eye: Eye,
   range: F64,
   bearings: [F64],
-  empty: S,
-  add: pure fn(edit S, Int, Crossing),
-  join: pure fn(edit S, take S),
-) -> S {
+  empty: W,
+  workers: Size,
+) -> W {
+  require workers > 0
+
   fan = Fan(bearings)
-  window = Window(ground, eye, range)
-  longitudes = List.filled_by(window.width, i => ground.longitude_of(F64(window.first_column + i)))
-  scene = Scene { ground, eye, window, meridians: Meridians(eye, longitudes), fan }
-  bands = (window.last_row - window.first_row + 1).ceil_div(band_rows)
-  parallel.fold(
-    bands,
-    parts,
-    empty,
-    (edit found, band) => scene.sweep_band(band, (ray, crossing) => {
-      if min_distance <= crossing.distance <= range { add(edit found, fan.indexes[ray], crossing) }
-    }),
-    join,
-  )
+  scene = Scene(ground, eye, range, fan)
+  bands = scene.bands_outward()
+  var all = parallel.filled_by(min(workers, bands.size), first => {
+    var worker = Worker<W> { watcher: empty }
+    for i in first..bands.size by workers { worker.sweep_band(scene, bands[i]) }
+    take worker.watcher
+  })
+
+  var joined = all.pop() else panic("a window has rows")
+  for other in all { joined.join(other) }
+  joined
 }
 
-// The rays in clockwise order, and where each was in the caller's list.
-type Fan { bearings: List<F32>, indexes: List<Int> }
+// The rays in clockwise order, and where each was in the caller's list. `firsts` has the first ray
+// in or after each slot of the compass.
+type Fan { bearings: List<F32>, indexes: List<Int>, firsts: List<u32> }
+
+const slots_per_degree = 16
+
+fn slot_of(bearing: F32) -> Int {
+  (bearing * F32(slots_per_degree)).to_int_clamped(0, 360 * slots_per_degree)
+}
 
 fn Fan.new(bearings: [F64]) -> Fan {
   indexes = List.filled_by(bearings.size, i => i).sorted_by(i => bearings[i])
-  Fan { bearings: indexes.map(i => F32(bearings[i])), indexes }
+  sorted = indexes.map(i => F32(bearings[i]))
+  var firsts = List<u32>()
+  for ray, bearing in sorted { firsts.grow_to(slot_of(bearing) + 1, u32(ray)) }
+  firsts.grow_to(slot_of(360.0) + 1, u32(sorted.size))
+  Fan { bearings: sorted, indexes, firsts }
 }
 
-// Bearings change slowly along a row, so each sector is found by stepping from the last.
-fn Fan.find_sectors(self, bearings: [F32], edit sectors: [u32]) {
-  require sectors.size == bearings.size
+fn Fan.first_after(self, bearing: F32) -> Size {
+  var ray: Size = @firsts[slot_of(bearing)]
+  while ray < @bearings.size and @bearings[ray] <= bearing { ray += 1 }
+  ray
+}
 
-  var sector: Size = 0
-  for i, bearing in bearings {
-    while sector < @bearings.size and @bearings[sector] <= bearing { sector += 1 }
-    while sector > 0 and @bearings[sector - 1] > bearing { sector -= 1 }
-    sectors[i] = u32(sector)
+type Scene {
+  ground: read Grid,
+  eye: Eye,
+  range: F64,
+  window: Window,
+  meridians: Meridians,
+  fan: read Fan,
+}
+
+fn Scene.new(ground: Grid, eye: Eye, range: F64, fan: Fan) -> Scene {
+  window = Window(ground, eye, range)
+
+  // The last tile may overhang the window, and repeats its last column there.
+  longitudes = List.filled_by(window.width + tile_columns, i => {
+    ground.longitude_of(F64(window.first_column + min(i, window.width - 1)))
+  })
+
+  Scene { ground, eye, range, window, meridians: Meridians(eye, longitudes), fan }
+}
+
+// A band is a row of tiles. Returns the top row of each, from the eye outward, since it's the near
+// ground that rules out the far.
+fn Scene.bands_outward(self) -> List<Int> {
+  eye_row = @ground.spot_of(@eye.place).row
+  count = (@window.last_row - @window.first_row + 1).ceil_div(own_rows)
+  tops = List.filled_by(count, band => @window.first_row - 1 + band * own_rows)
+  tops.sorted_by(top => (F64(top + own_rows / 2) - eye_row).abs())
+}
+
+// Fills `heights` with a row, from a column of the window on.
+fn Scene.load(self, row: Int, column: Int, edit heights: [F32]) {
+  first = @window.first_column + column
+  (from, to) = (max(first, 0), min(first + heights.size, @ground.columns))
+  if not 0 <= row < @ground.rows or from >= to {
+    heights.fill(F32.nan())
+    return
+  }
+
+  heights[..from - first].fill(F32.nan())
+  heights[from - first..to - first].copy_from(@ground.row(row)[from..to])
+  heights[to - first..].fill(F32.nan())
+}
+
+// One core's watcher, and the tile that it's working on.
+type Worker<W> {
+  watcher: W,
+  heights: List<F32> = [],  // the band's
+  tile: Tile = Tile {},
+  top_row: Int = 0,
+  column: Int = 0,  // in the window
+  own: EdgeSet = no_edges,
+  passing_north: EdgeSet = no_edges,
+  crossed: List<Edge> = [],
+}
+
+fn Worker.sweep_band<W: Watcher>(edit self, scene: Scene, top_row: Int) {
+  (ground, bounds, meridians) = (scene.ground, scene.window, scene.meridians)
+  latitudes = List.filled_by(tile_rows, i => ground.latitude_of(F64(top_row + i)))
+  terms = latitudes.map(latitude => RowTerms(scene.eye, latitude))
+  versines = meridians.versines[..bounds.width]
+  (from, to) = window.columns_in_reach(ground, scene.eye, scene.range, latitudes, versines)
+  tiles = (to - from).ceil_div(own_columns)
+  stride = tiles * own_columns + 1
+  @heights.grow_to(tile_rows * stride, 0.0)
+  for i in 0..tile_rows {
+    scene.load(top_row + i, from, edit @heights[i * stride..(i + 1) * stride])
+  }
+
+  (rows, is_at_top) = (min(bounds.last_row - top_row, own_rows), top_row < bounds.first_row)
+  all_edges = edges.within(rows, tile_columns, is_at_top)
+  eye_column = ground.spot_of(scene.eye.place).column - F64(bounds.first_column + from)
+  middle = (eye_column / F64(own_columns)).floor().to_int_clamped(0, tiles)
+  for i in 0..tiles {
+    // The tiles go east from the eye, and then west from it.
+    at = (if middle + i < tiles { middle + i } else { tiles - 1 - i }) * own_columns
+    (column, end) = (from + at, from + at + tile_columns)
+    (@top_row, @column) = (top_row, column)
+    @own = if end <= to { all_edges } else { edges.within(rows, to - column, is_at_top) }
+    sines = meridians.sines[column..end]
+    extent = @tile.project(terms, sines, meridians.versines[column..end], @heights[at..], stride)
+    @sweep_tile(scene, extent)
   }
 }
 
-// The points that are within range, and one more on each side. At the grid's edge, that one is
-// outside it and has no height, which is how a ray learns that it has left.
-data Window { first_row: Int, last_row: Int, first_column: Int, width: Size }
+fn Worker.sweep_tile<W: Watcher>(edit self, scene: Scene, extent: Extent) {
+  if not edges.passes_north(extent.left, extent.right) {
+    @follow_rays(scene, extent.left, extent.right, extent, extent.right - extent.left)
+    return
+  }
 
-fn Window.new(ground: Grid, eye: Eye, range: F64) -> Window {
-  spot = ground.spot_of(eye.place)
-  (first_row, last_row) = spread(spot.row, ground.rows, row => {
-    place = Place { ..eye.place, latitude: ground.latitude_of(F64(row)) }
-    eye.look_at(place, 0.0).distance <= range
-  })
-
-  // A meridian is never nearer than this, as the window's parallels are no smaller than its ends'.
-  own = earth.parallel_at(eye.place.latitude).radius
-  smallest = min(radius_of(ground, first_row), radius_of(ground, last_row))
-  (first_column, last_column) = spread(spot.column, ground.columns, column => {
-    turn = earth.turn(eye.place.longitude, ground.longitude_of(F64(column))).to_radians()
-    2.0 * own * smallest * (1.0 - turn.cos()) <= range * range
-  })
-
-  Window { first_row, last_row, first_column, width: last_column - first_column + 1 }
-}
-
-fn radius_of(ground: Grid, row: Int) -> F64 {
-  earth.parallel_at(ground.latitude_of(F64(row))).radius
-}
-
-// Walks both ways from `start`, to the first line that's out of range or off the grid.
-fn spread(start: F64, count: Size, is_in_range: fn(Int) -> Bool) -> (Int, Int) {
-  var first = start.floor().to_int(-1, count - 1) else panic("the eye is over the grid")
-  var last = first + 1
-  while first >= 0 and is_in_range(first) { first -= 1 }
-  while last < count and is_in_range(last) { last += 1 }
-  (first, last)
-}
-
-type Scene { ground: read Grid, eye: Eye, window: Window, meridians: Meridians, fan: read Fan }
-
-// One row of the window.
-type Line { row: Int, heights: List<F32>, polar: PolarRow, sectors: List<u32> }
-
-fn Line.new(width: Size) -> Line {
-  heights = List.filled(width, F32.nan())
-  Line { row: 0, heights, polar: PolarRow(width), sectors: List.filled(width, u32(0)) }
-}
-
-fn Scene.load(self, row: Int, edit line: Line) {
-  line.row = row
-  if 0 <= row < @ground.rows {
-    first = @window.first_column
-    (from, to) = (max(first, 0), min(first + @window.width, @ground.columns))
-    line.heights[from - first..to - first].copy_from(@ground.row(row)[from..to])
+  @passing_north = edges.past_north(@tile)
+  (east, west) = edges.sides_of_north(@tile)
+  spread = east + 360.0 - west
+  if spread < 179.0 {
+    @follow_rays(scene, -1.0, east, extent, spread)
+    @follow_rays(scene, west, 360.0, extent, spread)
   } else {
-    line.heights.fill(F32.nan())
+    @follow_rays(scene, -1.0, 360.0, extent, 180.0)
   }
 
-  line.polar.project(@eye, @ground.latitude_of(F64(row)), @meridians, line.heights)
-  @fan.find_sectors(line.polar.bearings, edit line.sectors)
+  @passing_north = no_edges
 }
 
-// Visits the edges along each of the band's rows, and those that join it to the row above.
-fn Scene.sweep_band(self, band: Int, visit: fn(Int, Crossing)) {
-  first = @window.first_row + band * band_rows
-  var above = Line(@window.width), line = Line(@window.width), crossed = List<u32>()
-  if band > 0 { @load(first - 1, edit above) }
-  for row in first..min(first + band_rows, @window.last_row + 1) {
-    @load(row, edit line)
-    @cross_edges(line, line, 1, edit crossed, visit)
-    if row > @window.first_row { @cross_edges(above, line, 0, edit crossed, visit) }
-    swap(edit above, edit line)
-  }
+// Covers the rounding of F32s, both as a share of a distance and in degrees.
+const rounding = F32(1e-5)
+
+// A straight edge passes nearer than its ends, and so may look higher than both. Returns a bound on
+// the ratio of those distances and angles, for an edge that looks up to this many degrees wide.
+inline fn sag_of(spread: F32) -> F32 {
+  greater(1.0 - rounding - spread * spread * (F32(1).to_radians().powi(2) / 8.0), 0.0)
 }
 
-// Visits the edge from each point of `from` to the point of `to` that's `shift` columns east.
-// `crossed` is scratch space.
-fn Scene.cross_edges(
-  self,
-  from: Line,
-  to: Line,
-  shift: Int,
-  edit crossed: List<u32>,
-  visit: fn(Int, Crossing),
+inline fn Scene.patch(self, near: F32, far: F32, sag: F32, has_gap: Bool) -> Patch {
+  (least, most) = (near * sag, far * (1.0 + rounding))
+  is_solid = (not has_gap) & (F64(least) >= projection.min_distance) & (F64(most) <= @range)
+  Patch { near: least, far: lesser(most, F32(@range)), is_solid }
+}
+
+// Returns how high an edge's ends have to be, for it to reach `floor`. Ground that's thousands of
+// kilometres off can seem to be past the vertical, so an edge that ends there has no bound.
+inline fn floor_of_ends(floor: F32, sag: F32, far: F32) -> F32 {
+  if F64(far) > 2.0 * projection.max_distance { return -F32.infinity() }
+  (if floor > 0.0 { floor * sag } else { floor }) - rounding
+}
+
+// Follows the rays after `left`, and up to `right`, over a tile that looks `spread` degrees wide.
+fn Worker.follow_rays<W: Watcher>(
+  edit self,
+  scene: Scene,
+  left: F32,
+  right: F32,
+  extent: Extent,
+  spread: F32,
 ) {
-  count = @window.width - shift
-  crossed.clear()
-  find_crossed(
-    from.polar.bearings[..count],
-    to.polar.bearings[shift..],
-    from.sectors[..count],
-    to.sectors[shift..],
-    edit crossed,
-  )
-  for i in crossed {
-    (a, b) = (@end(from, i), @end(to, i + shift))
-    if min(a.distance, b.distance) < min_distance { continue }
-    (low, high) = if a.bearing < b.bearing { (a, b) } else { (b, a) }
-    rays = @fan.bearings[..]
-    edge = ((to.row - @window.first_row) * 2 + 1 - shift) * @window.width + i
-    if passes_north(from.polar.bearings[i], to.polar.bearings[i + shift]) {
-      past = End { ..low, bearing: low.bearing + 360.0 }
-      for ray in high.sector..rays.size { visit(ray, cross(edge, high, past, F64(rays[ray]))) }
-      for ray in 0..low.sector { visit(ray, cross(edge, high, past, F64(rays[ray]) + 360.0)) }
-    } else {
-      for ray in low.sector..high.sector { visit(ray, cross(edge, low, high, F64(rays[ray]))) }
-    }
+  sag = sag_of(spread)
+  patch = scene.patch(extent.near, extent.far, sag, extent.has_gap)
+  if patch.near > patch.far { return }
+  fan = scene.fan
+  for i in fan.first_after(left)..fan.bearings.size {
+    (bearing, ray) = (fan.bearings[i], fan.indexes[i])
+    if bearing > right { break }
+    floor = floor_of_ends(@watcher.floor(ray, patch), sag, extent.far)
+    is_low = extent.top < floor or extent.top == -F32.infinity()
+    if is_low and not (extent.has_gap and @watcher.minds_gap(ray, patch)) { continue }
+    edges.find_crossed(@tile, @own, @passing_north, bearing, floor, edit @crossed)
+    @cross_edges(scene, ray, bearing)
   }
 }
 
-// Such an edge can cross every ray, and so begin and end in one sector.
-inline fn passes_north(a: F32, b: F32) -> Bool { (a - b).abs() > 180.0 }
-
-inline fn may_cross(from: F32, to: F32, from_sector: u32, to_sector: u32) -> Bool {
-  (from_sector != to_sector) | passes_north(from, to)
-}
-
-// Lists the edges that may cross a ray, testing 32 at a time.
-simd fn find_crossed(
-  from: [F32],
-  to: [F32],
-  from_sectors: [u32],
-  to_sectors: [u32],
-  edit crossed: List<u32>,
-) {
-  require to.size == from.size, from_sectors.size == from.size, to_sectors.size == from.size
-  require from.size <= u32.max_value()
-
-  var at: Size = 0
-  while at + 32 <= from.size {
-    var mask: u32 = 0
-    for k in 0..32 {
-      i = at + k
-      mask |= if may_cross(from[i], to[i], from_sectors[i], to_sectors[i]) {
-        u32(1) << k
-      } else {
-        0
-      }
-    }
-
-    while mask != 0 {
-      crossed.push(u32(at + mask.trailing_zeros()))
-      mask &= mask - 1
-    }
-
-    at += 32
+// The highest edge goes first, since it may rule out the rest.
+fn Worker.cross_edges<W: Watcher>(edit self, scene: Scene, ray: Int, bearing: F32) {
+  if @crossed.is_empty() { return }
+  var highest: Size = 0, top = -F32.infinity()
+  for i, edge in @crossed {
+    (a, b) = edges.ends_of(edge)
+    angle = @tile.angles[a] + @tile.angles[b]
+    highest = if angle > top { i } else { highest }
+    top = greater(angle, top)
   }
 
-  for i in at..from.size {
-    if may_cross(from[i], to[i], from_sectors[i], to_sectors[i]) { crossed.push(u32(i)) }
+  @crossed.swap(0, highest)
+  for i in 0..@crossed.size {
+    (a, b) = edges.ends_of(@crossed[i])
+    if @may_matter(scene, ray, a, b) { @cross_edge(scene, ray, F64(bearing), a, b) }
   }
 }
 
-data End { bearing: F64, distance: F64, angle: F64, sector: Int, spot: Spot }
+inline fn Worker.may_matter<W: Watcher>(edit self, scene: Scene, ray: Int, a: Int, b: Int) -> Bool {
+  near = lesser(@tile.distances[a], @tile.distances[b])
+  far = greater(@tile.distances[a], @tile.distances[b])
+  sag = sag_of(@tile.bearings[a] - @tile.bearings[b])
+  has_gap = (@tile.angles[a] + @tile.angles[b]).is_nan()
+  patch = scene.patch(near, far, sag, has_gap)
+  if F64(near) < projection.min_distance or patch.near > patch.far { return false }
+  if has_gap and @watcher.minds_gap(ray, patch) { return true }
+  top = greater(@tile.angles[a], @tile.angles[b])
+  not top < floor_of_ends(@watcher.floor(ray, patch), sag, far)
+}
 
-inline fn Scene.end(self, line: Line, i: Int) -> End {
+inline fn Worker.end<W>(self, scene: Scene, point: Int) -> End {
+  (row, column) = (@top_row + point / tile_columns, @column + point % tile_columns)
   End {
-    bearing: F64(line.polar.bearings[i]),
-    distance: F64(line.polar.distances[i]),
-    angle: F64(line.polar.angles[i]),
-    sector: line.sectors[i],
-    spot: Spot { row: F64(line.row), column: F64(@window.first_column + i) },
+    bearing: F64(@tile.bearings[point]),
+    distance: F64(@tile.distances[point]),
+    angle: F64(@tile.angles[point]),
+    spot: Spot { row: F64(row), column: F64(scene.window.first_column + column) },
   }
 }
 
-// An edge that looks smaller than this, both across and up, needs no trigonometry.
-const small_angle = 0.1
+fn Worker.cross_edge<W: Watcher>(edit self, scene: Scene, ray: Int, bearing: F64, a: Int, b: Int) {
+  // The edges along a row are numbered before those that join it to the row above.
+  row = @top_row + b / tile_columns - scene.window.first_row
+  edge = (2 * row + Int(b != a + 1)) * scene.window.width + @column + a % tile_columns
 
-fn mix(from: F64, to: F64, share: F64) -> F64 { from + (to - from) * share }
-
-// Returns the point of an edge that's on a bearing from `left`'s to `right`'s.
-fn cross(edge: Int, left: End, right: End, bearing: F64) -> Crossing {
-  (before, after, across) =
-    (bearing - left.bearing, right.bearing - bearing, right.bearing - left.bearing)
-  if across == 0.0 {
-    return Crossing { distance: left.distance, angle: left.angle, spot: left.spot, edge }
-  }
-
-  is_large = across > small_angle or (right.angle - left.angle).abs() > small_angle
-  (sin_before, sin_after, sin_across) = if is_large {
-    (before.to_radians().sin(), after.to_radians().sin(), across.to_radians().sin())
+  (first, second) = if @tile.bearings[a] < @tile.bearings[b] { (a, b) } else { (b, a) }
+  (low, high) = (@end(scene, first), @end(scene, second))
+  found = if edges.passes_north(@tile.bearings[a], @tile.bearings[b]) {
+    past = End { ..low, bearing: low.bearing + 360.0 }
+    crossing.cross(edge, high, past, if bearing > high.bearing { bearing } else { bearing + 360.0 })
   } else {
-    (before, after, across)
+    crossing.cross(edge, low, high, bearing)
   }
 
-  // The ray cuts the triangle of the eye and the edge in two, and their areas add up to its own.
-  areas = left.distance * sin_before + right.distance * sin_after
-  along = left.distance * sin_before / areas
-  distance = left.distance * right.distance * sin_across / areas
-  angle = if is_large {
-    mix(rise(left), rise(right), along).atan2(distance).to_degrees()
-  } else {
-    mix(left.angle, right.angle, before / across)
-  }
-
-  spot = Spot {
-    row: mix(left.spot.row, right.spot.row, along),
-    column: mix(left.spot.column, right.spot.column, along),
-  }
-
-  Crossing { distance, angle, spot, edge }
+  if projection.min_distance <= found.distance <= scene.range { @watcher.meet(ray, found) }
 }
-
-fn rise(end: End) -> F64 { end.distance * end.angle.to_radians().tan() }

@@ -1,20 +1,36 @@
 import random
+import ./plain_sweep
 import ./worlds
+
+// A watcher that wants every crossing.
+type Hoard { rays: List<List<Crossing>> }
+
+Hoard is Watcher {
+  fn floor(edit self, _ray: Int, _patch: Patch) -> F32 { -F32.infinity() }
+  fn minds_gap(self, _ray: Int, _patch: Patch) -> Bool { true }
+  fn meet(edit self, ray: Int, ground: Crossing) { @rays[ray].push(ground) }
+
+  fn join(edit self, other: Hoard) {
+    for ray, more in other.rays { @rays[ray].extend(more) }
+  }
+}
 
 // Returns each ray's crossings, from near to far.
 fn crossings(ground: Grid, eye: Eye, range: F64, bearings: [F64]) -> List<List<Crossing>> {
-  all = collect(
-    ground,
-    eye,
-    range,
-    bearings,
-    List<(Int, Crossing)>(),
-    (edit found, ray, crossing) => found.push((ray, crossing)),
-    (edit found, take more) => found.append(more),
-  )
-  List.filled_by(bearings.size, ray => {
-    all.filter(pair => pair.0 == ray).map(pair => pair.1).sorted_by(crossing => crossing.distance)
-  })
+  hoard = collect(ground, eye, range, bearings, Hoard { rays: List.filled(bearings.size, []) }, 2)
+  hoard.rays.map(found => found.sorted_by(crossing => crossing.distance))
+}
+
+test "the tiles have exactly the crossings that the plain sweep finds" (seed: u32) {
+  var rng = random.new(seed)
+  (ground, eye) = worlds.any_hills(edit rng)
+  range = worlds.any_range(edit rng, ground)
+  bearings = List.filled_by(6, _ => rng.float() * 360.0) + [0.0, 90.0, 180.0, 270.0, 360.0]
+  plain = plain_sweep.crossings(ground, eye, range, bearings)
+  for ray, found in crossings(ground, eye, range, bearings) {
+    // As text, one NaN equals another.
+    expect "{found.sorted_by(crossing => crossing.edge)}" == "{plain[ray]}"
+  }
 }
 
 // A fast bearing may be off by 0.00005°, which slides the crossing along its edge, and a long way

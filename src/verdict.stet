@@ -1,7 +1,7 @@
 // Decides whether a peak can be seen, from the ground under the line to it.
 import ./earth { Polar }
 import ./projection { angle_tolerance }
-import ./sweep { Crossing }
+import ./crossing { Crossing }
 
 // Ground this close in front of a summit is the same hilltop, which a list and a grid never quite
 // agree about. It can't hide the summit.
@@ -95,6 +95,27 @@ pub fn Sightline.meet(edit self, ground: Crossing, margin: F64) {
 
   found = judge(@summit, ground, margin)
   if found.outweighs(@verdict) { @verdict = found }
+}
+
+// Returns the angle under which no ground that's this far away, or further, could change the
+// verdict.
+pub fn Sightline.floor(self, near: F64, margin: F64) -> F64 {
+  if near >= @summit.distance { return F64.infinity() }
+  match @verdict {
+    :visible => @summit.angle - doubt(margin, near)
+    :grazing(ground) => min(ground.angle, @summit.angle)
+    :uncharted(_) => @summit.angle
+    :hidden(ground) => ground.angle
+  }
+}
+
+// Says whether a missing height that's this far away, or further, could change the verdict.
+pub fn Sightline.minds_gap(self, near: F64) -> Bool {
+  match @verdict {
+    :visible | :grazing(_) => near < @summit.distance
+    :uncharted(distance) => near < distance
+    :hidden(_) => false
+  }
 }
 
 // Takes in what another core found on the line to the same summit.

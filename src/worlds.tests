@@ -1,8 +1,9 @@
 // Made-up ground for the tests, and a plain version of the sweep.
 import random
-import ./earth { Eye, Place }
+import ./earth { Eye, Place, Polar }
+import ./projection { Meridians, RowTerms, Tile, tile_columns, tile_rows }
 import ./grid { Grid, Spot }
-import ./sweep { Crossing }
+import ./crossing { Crossing }
 
 // Returns a grid with points 0.001° apart, about 111 m by 83 m, whose first is at 42° S, 146° E.
 pub fn shaped(rows: Size, columns: Size, height: fn(Int, Int) -> F64) -> Grid {
@@ -38,6 +39,51 @@ pub fn any_world(edit rng: random.Rng) -> (Grid, Eye) {
 
   place = ground.place_of(any_spot(edit rng, ground))
   (ground, Eye { place, height: 502.0 + relief * rng.float() * 1.5, refraction: 0.13 })
+}
+
+// Returns rolling hills that fill several tiles, with or without a blank sea, and an eye over them.
+// Their points are from a few centimetres to many degrees apart.
+pub fn any_hills(edit rng: random.Rng) -> (Grid, Eye) {
+  (rows, columns) = (2 + rng.below(50), 2 + rng.below(100))
+  (across, down, phase) = (rng.float() * 0.4, rng.float() * 0.4, rng.float() * 6.0)
+  (relief, roughness) = ([0.0, 30.0, 900.0, 9000.0][rng.below(4)], [0.0, 0.1][rng.below(2)])
+  sea = [0.0, F64.nan()][rng.below(2)]
+  var ground = shaped(rows, columns, (row, column) => {
+    wave = (F64(row) * down + phase).sin() * (F64(column) * across).cos()
+    if wave < -0.2 { sea } else { (relief * (wave + roughness * rng.float())).round() }
+  })
+
+  step = [0.000_004, 0.000_3, 0.01, 0.2, 3.5][rng.below(5)]
+  (ground.row_step, ground.column_step) = (step * [1.0, 0.3][rng.below(2)], step)
+  height = F64(rows - 1) * ground.row_step
+  ground.north_west.latitude = [90.0, height / 2.0, max(-41.0, height - 90.0)][rng.below(3)]
+  spot = any_spot(edit rng, ground)
+  on_a_point = Spot { row: spot.row.round(), column: spot.column.round() }
+  place = ground.place_of(if rng.below(2) == 0 { spot } else { on_a_point })
+  (ground, Eye { place, height: 2.0 + relief * rng.float(), refraction: rng.float() * 2.0 - 1.0 })
+}
+
+// Returns a range that may end inside the grid, or take in all of it.
+pub fn any_range(edit rng: random.Rng, ground: Grid) -> F64 {
+  min(ground.column_step * 111_000.0 * [3.0, 30.0, 300.0][rng.below(3)], 1_000_000.0)
+}
+
+// Projects a row of points the fast way, as the first row of as many tiles as it takes.
+pub fn project_row(eye: Eye, latitude: F64, longitudes: [F64], heights: [F32]) -> List<Polar> {
+  padding = [0.0; tile_columns]
+  (meridians, padded) = (Meridians(eye, longitudes + padding), heights + [F32(0); tile_columns])
+  terms = List.filled(tile_rows, RowTerms(eye, latitude))
+  var tile = Tile {}, seen = List<Polar>()
+  for at in 0..heights.size by tile_columns {
+    end = at + tile_columns
+    _ = tile.project(terms, meridians.sines[at..end], meridians.versines[at..end], padded[at..], 0)
+    for k in 0..min(tile_columns, heights.size - at) {
+      (bearing, distance, angle) = (tile.bearings[k], tile.distances[k], tile.angles[k])
+      seen.push(Polar { bearing: F64(bearing), distance: F64(distance), angle: F64(angle) })
+    }
+  }
+
+  seen
 }
 
 pub data Point { east: F64, north: F64, up: F64, spot: Spot }

@@ -1,0 +1,58 @@
+// The plain version of `sweep`, which works out every crossing of every ray, row by row.
+import ./crossing { Crossing, End }
+import ./earth { Eye }
+import ./grid { Grid, Spot }
+import ./window { Window }
+import ./worlds
+
+// Returns each ray's crossings, in the order of their edges.
+pub fn crossings(ground: Grid, eye: Eye, range: F64, bearings: [F64]) -> List<List<Crossing>> {
+  bounds = Window(ground, eye, range)
+  var edges = List<(Int, End, End)>(), above = List<End>()
+  for row in bounds.first_row..=bounds.last_row {
+    line = ends_of_row(ground, eye, bounds, row)
+    first_edge = (row - bounds.first_row) * 2 * bounds.width
+    for i in 1..line.size { edges.push((first_edge + i - 1, line[i - 1], line[i])) }
+    for i in 0..above.size {
+      edges.push((first_edge + bounds.width + i, above[i], line[i]))
+    }
+
+    above = line
+  }
+
+  bearings.map(bearing => {
+    all = edges.filter_map(((edge, a, b)) => cross(edge, a, b, F64(F32(bearing))))
+    all.filter(found => 1.0 <= found.distance <= range)
+  })
+}
+
+fn ends_of_row(ground: Grid, eye: Eye, bounds: Window, row: Int) -> List<End> {
+  spots = List.filled_by(bounds.width, i => {
+    Spot { row: F64(row), column: F64(bounds.first_column + i) }
+  })
+
+  longitudes = spots.map(spot => ground.longitude_of(spot.column))
+  heights = spots.map(spot => F32(ground.height_at(spot) else F64.nan()))
+  seen = worlds.project_row(eye, ground.latitude_of(F64(row)), longitudes, heights)
+  List.filled_by(spots.size, i => {
+    End {
+      bearing: seen[i].bearing,
+      distance: seen[i].distance,
+      angle: seen[i].angle,
+      spot: spots[i],
+    }
+  })
+}
+
+fn cross(edge: Int, a: End, b: End, bearing: F64) -> Crossing? {
+  if min(a.distance, b.distance) < 1.0 { return none }
+  (low, high) = if a.bearing < b.bearing { (a, b) } else { (b, a) }
+  is_between = low.bearing < bearing <= high.bearing
+  if F32(high.bearing) - F32(low.bearing) <= 180.0 {
+    return if is_between { crossing.cross(edge, low, high, bearing) } else { none }
+  }
+
+  if is_between { return none }
+  past = End { ..low, bearing: low.bearing + 360.0 }
+  crossing.cross(edge, high, past, if bearing > high.bearing { bearing } else { bearing + 360.0 })
+}
