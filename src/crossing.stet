@@ -1,11 +1,29 @@
 // Where a ray passes over an edge, which joins a point of the grid to one of its neighbours.
-import ./grid { Spot }
+import ./earth { Eye }
+import ./grid { Grid, Spot }
 
 // The angle is NaN if the grid has no height there, or has ended. `edge` numbers the edges row by
 // row. It settles ties, so that the order of the work doesn't.
 pub data Crossing { distance: F64, angle: F64, spot: Spot, edge: Int = 0 }
 
 pub data End { bearing: F64, distance: F64, angle: F64, spot: Spot }
+
+// An edge that looks wider than this passes right by the eye. How near it passes depends on the
+// last digits of its ends' bearings, and an F32 has too few.
+const wide_angle = 175.0
+
+// Returns an edge's ends with exact bearings, if it needs them and the ray is still between them.
+pub inline fn sharpened(ground: Grid, eye: Eye, left: End, right: End, bearing: F64) -> (End, End) {
+  if right.bearing - left.bearing <= wide_angle { return (left, right) }
+  (a, b) = (left.exactly(ground, eye), right.exactly(ground, eye))
+  is_between = a.bearing <= bearing <= b.bearing and b.bearing - a.bearing < 180.0
+  if is_between { (a, b) } else { (left, right) }
+}
+
+fn End.exactly(self, ground: Grid, eye: Eye) -> End {
+  bearing = eye.look_at(ground.place_of(@spot), 0.0).bearing
+  End { ..self, bearing: @bearing + earth.turn(@bearing, bearing) }
+}
 
 // An edge that looks smaller than this, both across and up, needs no trigonometry.
 const small_angle = 0.1

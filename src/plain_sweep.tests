@@ -21,7 +21,7 @@ pub fn crossings(ground: Grid, eye: Eye, range: F64, bearings: [F64]) -> List<Li
   }
 
   bearings.map(bearing => {
-    all = edges.filter_map(((edge, a, b)) => cross(edge, a, b, F64(F32(bearing))))
+    all = edges.filter_map(((edge, a, b)) => cross(ground, eye, edge, a, b, F64(F32(bearing))))
     all.filter(found => 1.0 <= found.distance <= range)
   })
 }
@@ -44,15 +44,18 @@ fn ends_of_row(ground: Grid, eye: Eye, bounds: Window, row: Int) -> List<End> {
   })
 }
 
-fn cross(edge: Int, a: End, b: End, bearing: F64) -> Crossing? {
+fn cross(ground: Grid, eye: Eye, edge: Int, a: End, b: End, bearing: F64) -> Crossing? {
+  var left = a, right = b, toward = bearing
+  if left.bearing >= right.bearing { swap(edit left, edit right) }
+  passes_north = F32(right.bearing) - F32(left.bearing) > 180.0
   if min(a.distance, b.distance) < 1.0 { return none }
-  (low, high) = if a.bearing < b.bearing { (a, b) } else { (b, a) }
-  is_between = low.bearing < bearing <= high.bearing
-  if F32(high.bearing) - F32(low.bearing) <= 180.0 {
-    return if is_between { crossing.cross(edge, low, high, bearing) } else { none }
+  if (left.bearing < bearing <= right.bearing) == passes_north { return none }
+  if passes_north {
+    swap(edit left, edit right)
+    right.bearing += 360.0
+    if bearing <= left.bearing { toward += 360.0 }
   }
 
-  if is_between { return none }
-  past = End { ..low, bearing: low.bearing + 360.0 }
-  crossing.cross(edge, high, past, if bearing > high.bearing { bearing } else { bearing + 360.0 })
+  (from, to) = crossing.sharpened(ground, eye, left, right, toward)
+  crossing.cross(edge, from, to, toward)
 }

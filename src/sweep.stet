@@ -277,12 +277,14 @@ fn Worker.cross_edge<W: Watcher>(edit self, scene: Scene, ray: Int, bearing: F64
 
   (first, second) = if @tile.bearings[a] < @tile.bearings[b] { (a, b) } else { (b, a) }
   (low, high) = (@end(scene, first), @end(scene, second))
-  found = if edges.passes_north(@tile.bearings[a], @tile.bearings[b]) {
+  (left, right, toward) = if edges.passes_north(@tile.bearings[a], @tile.bearings[b]) {
     past = End { ..low, bearing: low.bearing + 360.0 }
-    crossing.cross(edge, high, past, if bearing > high.bearing { bearing } else { bearing + 360.0 })
+    (high, past, if bearing > high.bearing { bearing } else { bearing + 360.0 })
   } else {
-    crossing.cross(edge, low, high, bearing)
+    (low, high, bearing)
   }
 
+  (from, to) = crossing.sharpened(scene.ground, scene.eye, left, right, toward)
+  found = crossing.cross(edge, from, to, toward)
   if projection.min_distance <= found.distance <= scene.range { @watcher.meet(ray, found) }
 }

@@ -42,6 +42,15 @@ fn is_between(value: F64, a: F64, b: F64, tolerance: F64) -> Bool {
 }
 
 test "the sweep finds the crossings that trying every edge does" (seed: u32) {
+  expect_as_every_edge(seed)
+}
+
+// In this world, a ray crosses an edge 1.2 m from the eye, and that edge passes 8 cm from it.
+test "an edge that passes right by the eye keeps the tolerance" {
+  expect_as_every_edge(846_331_432)
+}
+
+fn expect_as_every_edge(seed: u32) {
   var rng = random.new(seed)
   (ground, eye) = worlds.any_world(edit rng)
   range = [40.0, 500.0, 3000.0, 20_000.0][rng.below(4)]
