@@ -2,6 +2,7 @@
 import parallel
 import ./earth { Place }
 import ./grid { Grid }
+import ./words { blank }
 
 pub type Problem =
   | bad_header(key: Text)
@@ -31,10 +32,8 @@ const header_keys: List<Text> = [
 // The format's own default for a missing height.
 const default_no_data: F32 = -9999.0
 
-const blank = ascii_set(" \t\r\n")
-
 // The heights are read in pieces of about this many bytes, on all cores.
-const piece_bytes = 1 << 18
+const piece_bytes = 1 << 13
 
 type Header { values: Map<Text, Text> }
 
@@ -82,7 +81,7 @@ fn Header.first_point(self, axis: Str, step: F64) -> F64 {
 fn Header.no_data(self) -> F32 {
   word = @values.get("nodata_value") else return default_no_data
   var at: Size = 0
-  if not word.is_empty() and read_number(word, edit at) is some(number) { return number }
+  if not word.is_empty() and words.read_number(word, edit at) is some(number) { return number }
   fail Problem.bad_header("nodata_value")
 }
 
@@ -104,13 +103,14 @@ pub fn read_ascii(text: [u8], bytes_per_piece: Size = piece_bytes) -> Grid {
   Grid { north_west, row_step, column_step, rows, columns, heights }
 }
 
+// Each piece but the last ends with a blank.
 fn split_at_blanks(text: [u8], bytes_per_piece: Size) -> List<[u8]> {
   require bytes_per_piece > 0
 
   var pieces = List<[u8]>(), rest = text
   while not rest.is_empty() {
-    least = min(bytes_per_piece, rest.size)
-    end = least + rest[least..].find_in_or_end(blank)
+    last = min(bytes_per_piece, rest.size) - 1
+    end = min(last + rest[last..].find_in_or_end(blank) + 1, rest.size)
     pieces.push(rest[..end])
     rest = rest[end..]
   }
@@ -122,87 +122,25 @@ fn split_at_blanks(text: [u8], bytes_per_piece: Size) -> List<[u8]> {
 // taken on the header's word alone.
 fn read_heights(pieces: [[u8]], rows: Size, columns: Size, no_data: F32) -> List<F32> {
   var starts: List<Int> = [0], found = 0
-  for count in parallel.map(pieces, count_words) {
-    found += count
+  outlines = parallel.map(pieces, piece => words.outline(words.with_margins(piece)))
+  for outline in outlines {
+    found += outline.count
     starts.push(found)
   }
 
   if rows.checked_mul(columns) != found { fail Problem.wrong_count(rows, columns, found) }
   var heights = List.filled(found, F32(0))
   parallel.parts(edit heights, starts, (piece, edit part) => {
-    if read_piece(pieces[piece], no_data, edit part) is some(bad) {
+    if words.read_checked(
+      words.with_margins(pieces[piece]),
+      outlines[piece].is_plain,
+      no_data,
+      edit part,
+    ) is some(bad) {
       at = starts[piece] + bad
       fail Problem.bad_height(at / columns + 1, at % columns + 1)
     }
   })
 
   heights
-}
-
-inline fn is_blank(byte: u8) -> Bool {
-  (byte == ' ') | (byte == '\n') | (byte == '\r') | (byte == '\t')
-}
-
-simd fn count_words(text: [u8]) -> Int {
-  first = text.first() else return 0
-  var count = Int(not is_blank(first))
-  for i in 1..text.size {
-    count += Int(is_blank(text[i - 1]) & (not is_blank(text[i])))
-  }
-
-  count
-}
-
-// Fills `heights` with the text's words. Returns the index of the first that isn't a height.
-fn read_piece(text: [u8], no_data: F32, edit heights: [F32]) -> Int? {
-  var at: Size = 0
-  for i, edit height in heights {
-    while is_blank(text[at]) { at += 1 }
-    number = read_number(text, edit at) else return i
-    height = if number == no_data { F32.nan() } else { number }
-    if height.abs() > F32(earth.max_height) { return i }
-  }
-
-  none
-}
-
-// This many digits always fit in an Int.
-const max_digits = 18
-const powers_of_ten = List.filled_by(max_digits + 1, n => 10.0.powi(n))
-
-// Reads the word at `at`, and moves past it. Nearly every word is a plain decimal, which is read
-// here in one pass.
-inline fn read_number(text: [u8], edit at: Size) -> F32? {
-  start = at
-  is_negative = text[at] == '-'
-  at += Int(is_negative)
-  var mantissa: u64 = 0, places = 0
-  digits = add_digits(text, edit at, edit mantissa)
-  if at < text.size and text[at] == '.' {
-    at += 1
-    places = add_digits(text, edit at, edit mantissa)
-  }
-
-  if 1 <= digits + places <= max_digits and (at == text.size or is_blank(text[at])) {
-    size = F32(F64(Int(mantissa)) / powers_of_ten[places])
-    return if is_negative { -size } else { size }
-  }
-
-  at += text[at..].find_in_or_end(blank)
-  read_unusual_number(text[start..at])
-}
-
-// Returns how many digits there were. If there are too many, `mantissa` wraps and isn't used.
-inline fn add_digits(text: [u8], edit at: Size, edit mantissa: u64) -> Int {
-  start = at
-  while at < text.size and text[at].is_digit() {
-    mantissa = mantissa *% 10 +% u64(text[at] - '0')
-    at += 1
-  }
-
-  at - start
-}
-
-fn read_unusual_number(word: [u8]) -> F32? {
-  if word.trim_start_chars("-").equals_no_case_ascii("nan") { F32.nan() } else { word.to_f32() }
 }

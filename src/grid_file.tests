@@ -49,23 +49,3 @@ test "the heights are the same wherever the text is cut" (tenths: [i16; 6], piec
   text = header + heights.map(height => height.to_fixed(1)).join(" \n")
   expect read_ascii(text, Int(piece) % 12 + 1).heights == heights
 }
-
-table Part | text: Str {
-  minus    | "-"
-  point    | "."
-  zero     | "0"
-  digits   | "617"
-  many     | "98765432"
-  exponent | "e"
-}
-
-test "the quick reader of numbers agrees with the library's" (first: Part, rest: List<Part>) {
-  word = first.text + rest.map(part => part.text).join("")
-  var at: Size = 0
-  quick = read_number("{word}{each("", " 5")}", edit at)
-  expect at == word.size
-  expect (quick is none) == (word.to_f32() is none)
-  if quick is some(a) and word.to_f32() is some(b) {
-    expect (a - b).abs() <= b.abs() * F32.epsilon()
-  }
-}
