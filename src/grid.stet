@@ -1,5 +1,6 @@
 // Heights at evenly spaced latitudes and longitudes.
 import ./earth { Place }
+import ./heights { Heights }
 
 // The points run from west to east in each row, and the rows from north to south. A missing height
 // is a NaN, which carries through the vector loops with no branch.
@@ -9,8 +10,8 @@ pub data Grid {
   column_step: F64,
   rows: Size,
   columns: Size,
-  heights: List<F32>,
-} where rows >= 2, columns >= 2, heights.size == rows * columns
+  heights: Heights,
+} where rows >= 2, columns >= 2
 
 // A position on the grid, which may be between its points or beyond its edge.
 pub data Spot { row: F64, column: F64 }
@@ -32,7 +33,19 @@ pub fn Grid.spot_of(self, place: Place) -> Spot {
   }
 }
 
-pub fn Grid.row(self, row: Int) -> [F32] { @heights[row * @columns..(row + 1) * @columns] }
+// Fills `heights` with part of a row. Any of it that's off the grid is missing. `buffer` is scratch
+// space, which starts empty.
+pub fn Grid.read_row(self, row: Int, first: Int, edit heights: [F32], edit buffer: List<u8>) {
+  (from, to) = (max(first, 0), min(first + heights.size, @columns))
+  if not 0 <= row < @rows or from >= to {
+    heights.fill(F32.nan())
+    return
+  }
+
+  heights[..from - first].fill(F32.nan())
+  @heights.read(row * @columns + from, edit heights[from - first..to - first], edit buffer)
+  heights[to - first..].fill(F32.nan())
+}
 
 // A spot this close to a row or a column, in cells, was meant to be on it.
 const rounding = 1e-6
@@ -48,19 +61,12 @@ fn lines_around(position: F64, count: Int) -> List<(Int, F64)>? {
 
 // Returns none if the spot is off the grid, or needs a height that's missing.
 pub fn Grid.height_at(self, spot: Spot) -> F64? {
-  var height = 0.0
+  columns = try lines_around(spot.column, @columns)
+  var height = 0.0, points = [F32(0); 2], buffer = List<u8>()
   for (row, row_share) in try lines_around(spot.row, @rows) {
-    for (column, column_share) in try lines_around(spot.column, @columns) {
-      height += F64(@row(row)[column]) * row_share * column_share
-    }
+    @read_row(row, columns[0].0, edit points[..columns.size], edit buffer)
+    for i, (_, column_share) in columns { height += F64(points[i]) * row_share * column_share }
   }
 
   if height.is_nan() { none } else { height }
-}
-
-// Puts the sea's surface wherever a height is missing or below sea level.
-pub simd fn flood(edit heights: [F32]) {
-  for edit height in heights {
-    height = if height > 0.0 { height } else { 0.0 }
-  }
 }

@@ -1,12 +1,11 @@
+import ./worlds
+
 fn sample(west: F64) -> Grid {
-  Grid {
-    north_west: Place { latitude: -41.0, longitude: west },
-    row_step: 0.5,
-    column_step: 0.25,
-    rows: 2,
-    columns: 3,
-    heights: [10.0, 20.0, F32.nan(), 30.0, 60.0, -5.0],
-  }
+  heights = [[10.0, 20.0, F64.nan()], [30.0, 60.0, -5.0]]
+  var grid = worlds.shaped(2, 3, (row, column) => heights[row][column])
+  grid.north_west = Place { latitude: -41.0, longitude: west }
+  (grid.row_step, grid.column_step) = (0.5, 0.25)
+  grid
 }
 
 fn height(grid: Grid, latitude: F64, longitude: F64) -> F64? {
@@ -32,7 +31,7 @@ test "a grid may cross the date line" {
 }
 
 test "the sea covers what's missing or below it" {
-  var heights = copy sample(146.0).heights
-  flood(edit heights)
-  expect heights == [10.0, 20.0, 0.0, 30.0, 60.0, 0.0]
+  var grid = sample(146.0)
+  grid.heights.has_sea = true
+  expect worlds.heights_of(grid) == [10.0, 20.0, 0.0, 30.0, 60.0, 0.0]
 }

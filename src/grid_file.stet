@@ -1,7 +1,9 @@
 // Reads a height grid from an Esri ASCII file, which `gdal_translate -of AAIGrid` writes.
-import parallel
 import ./earth { Place }
 import ./grid { Grid }
+import ./heights { Heights }
+import ./pages
+import ./source { Source }
 import ./words { blank }
 
 pub type Problem =
@@ -32,9 +34,6 @@ const header_keys: List<Text> = [
 // The format's own default for a missing height.
 const default_no_data: F32 = -9999.0
 
-// The heights are read in pieces of about this many bytes, on all cores.
-const piece_bytes = 1 << 13
-
 type Header { values: Map<Text, Text> }
 
 // Returns the header, and the text that follows it.
@@ -50,6 +49,24 @@ fn split_header(text: [u8]) -> (Header, [u8]) {
   }
 
   (Header { values }, rest)
+}
+
+// Returns the header, and where the heights start. It reads more until it has seen a word of them.
+fn read_header(text: Source) -> (Header, Size) {
+  var wanted = 1024
+  loop {
+    bytes = text.bytes_at(0, wanted)
+    is_all = bytes.size == text.size()
+    whole_words = if is_all {
+      bytes[..]
+    } else {
+      bytes[..bytes.find_last_where(words.is_blank) else 0]
+    }
+
+    (header, rest) = split_header(whole_words)
+    if is_all or not rest.trim_start().is_empty() { return (header, whole_words.size - rest.size) }
+    wanted *= 2
+  }
 }
 
 fn Header.number(self, key: Str) -> F64 {
@@ -85,8 +102,9 @@ fn Header.no_data(self) -> F32 {
   fail Problem.bad_header("nodata_value")
 }
 
-pub fn read_ascii(text: [u8], bytes_per_piece: Size = piece_bytes) -> Grid {
-  (header, body) = split_header(text)
+// Checks the whole file, but keeps only an index of it.
+pub fn read_ascii(take text: Source, page_bytes: Size = pages.page_bytes) -> Grid {
+  (header, start) = read_header(text)
   (columns, rows) = (header.count("ncols"), header.count("nrows"))
   (column_step, row_step) = (header.step("dx"), header.step("dy"))
   (west, south) = (header.first_point("x", column_step), header.first_point("y", row_step))
@@ -98,49 +116,15 @@ pub fn read_ascii(text: [u8], bytes_per_piece: Size = piece_bytes) -> Grid {
     fail Problem.not_degrees
   }
 
-  heights = read_heights(split_at_blanks(body, bytes_per_piece), rows, columns, header.no_data())
+  no_data = header.no_data()
+  index = pages.index(text, start, no_data, page_bytes)
+  text.fail_if_changed()
+  if rows.checked_mul(columns) != index.count {
+    fail Problem.wrong_count(rows, columns, index.count)
+  }
+
+  if index.bad is some(at) { fail Problem.bad_height(at / columns + 1, at % columns + 1) }
+  heights = Heights { text, pages: take index.pages, no_data }
   north_west = Place { latitude: north, longitude: west }
   Grid { north_west, row_step, column_step, rows, columns, heights }
-}
-
-// Each piece but the last ends with a blank.
-fn split_at_blanks(text: [u8], bytes_per_piece: Size) -> List<[u8]> {
-  require bytes_per_piece > 0
-
-  var pieces = List<[u8]>(), rest = text
-  while not rest.is_empty() {
-    last = min(bytes_per_piece, rest.size) - 1
-    end = min(last + rest[last..].find_in_or_end(blank) + 1, rest.size)
-    pieces.push(rest[..end])
-    rest = rest[end..]
-  }
-
-  pieces
-}
-
-// Counts the words first, so that each piece knows where its heights go, and so that no memory is
-// taken on the header's word alone.
-fn read_heights(pieces: [[u8]], rows: Size, columns: Size, no_data: F32) -> List<F32> {
-  var starts: List<Int> = [0], found = 0
-  outlines = parallel.map(pieces, piece => words.outline(words.with_margins(piece)))
-  for outline in outlines {
-    found += outline.count
-    starts.push(found)
-  }
-
-  if rows.checked_mul(columns) != found { fail Problem.wrong_count(rows, columns, found) }
-  var heights = List.filled(found, F32(0))
-  parallel.parts(edit heights, starts, (piece, edit part) => {
-    if words.read_checked(
-      words.with_margins(pieces[piece]),
-      outlines[piece].is_plain,
-      no_data,
-      edit part,
-    ) is some(bad) {
-      at = starts[piece] + bad
-      fail Problem.bad_height(at / columns + 1, at % columns + 1)
-    }
-  })
-
-  heights
 }

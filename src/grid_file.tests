@@ -1,14 +1,22 @@
+import random
+import ./texts
+import ./worlds
+
 const header = "ncols 3\nnrows 2\nxllcorner 146\nyllcorner -42\ncellsize 0.5\n"
 
+fn read_text(text: Str, page_bytes: Size = pages.page_bytes) -> Grid {
+  read_ascii(:memory(copy text.bytes), page_bytes)
+}
+
 test "a corner is half a cell from the first point" {
-  read_in = read_ascii("{header}1 2 3\n4.5 -5 6e2\n")
+  read_in = read_text("{header}1 2 3\n4.5 -5 6e2\n")
   expect read_in.north_west == Place { latitude: -41.25, longitude: 146.25 }
   expect (read_in.rows, read_in.columns) == (2, 3)
-  expect read_in.heights == [1.0, 2.0, 3.0, 4.5, -5.0, 600.0]
+  expect worlds.heights_of(read_in) == [1.0, 2.0, 3.0, 4.5, -5.0, 600.0]
 }
 
 test "a header may be in capitals, with centres and cells that aren't square" {
-  read_in = read_ascii(
+  read_in = read_text(
     "\u{feff}NROWS 2\r\nNCOLS  2\r\nXLLCENTER 146\r\nYLLCENTER -42\r\nDX 0.5\r\nDY 0.25\r\n1 2\t3 4"
   )
   expect read_in.north_west == Place { latitude: -41.75, longitude: 146.0 }
@@ -22,30 +30,66 @@ test "each way to mark a missing height" {
     ("NODATA_value nan\n", "-nan"),
     ("NODATA_value -3.4028234663852885981e+38\n", "-3.4028234663852885981e+38"),
   )
-  heights = read_ascii("{header}{line}{mark} 2 3 4 5 6").heights
+  heights = worlds.heights_of(read_text("{header}{line}{mark} 2 3 4 5 6"))
   expect heights[0].is_nan() and heights[1] == 2.0
 }
 
 test "a damaged grid is refused" {
-  expect read_ascii("") fails :bad_header("ncols")
-  expect read_ascii("ncols 3\n{header}") fails :bad_header("ncols")
-  expect read_ascii(header.replace("nrows 2", "nrows 1")) fails :bad_header("nrows")
-  expect read_ascii(header.replace("0.5", "0")) fails :bad_header("cellsize")
-  expect read_ascii(header.replace("-42", "5360000")) fails :not_degrees
-  expect read_ascii("{header}1 2 3 4 5") fails :wrong_count(2, 3, 5)
-  expect read_ascii("{header}1 2 3 4 5 6 7") fails :wrong_count(2, 3, 7)
-  expect read_ascii(
+  expect read_text("") fails :bad_header("ncols")
+  expect read_text("ncols 3\n{header}") fails :bad_header("ncols")
+  expect read_text(header.replace("nrows 2", "nrows 1")) fails :bad_header("nrows")
+  expect read_text(header.replace("0.5", "0")) fails :bad_header("cellsize")
+  expect read_text(header.replace("-42", "5360000")) fails :not_degrees
+  expect read_text("{header}1 2 3 4 5") fails :wrong_count(2, 3, 5)
+  expect read_text("{header}1 2 3 4 5 6 7") fails :wrong_count(2, 3, 7)
+  expect read_text(
     "{header}1 2 3 4 {each("x", "-32768", "1e99", "inf", "1.2.3", "-")} 6"
   ) fails :bad_height(2, 2)
 }
 
 test "a header can't ask for more memory than the file fills" {
   huge = "ncols 9000000000000 nrows 9000000000000 xllcorner 0 yllcorner 0 cellsize 1e-20 1 2"
-  expect read_ascii(huge) fails :wrong_count(_, _, 2)
+  expect read_text(huge) fails :wrong_count(_, _, 2)
 }
 
 test "the heights are the same wherever the text is cut" (tenths: [i16; 6], piece: u8) {
   heights = tenths.map(n => F32(n) / 10.0)
   text = header + heights.map(height => height.to_fixed(1)).join(" \n")
-  expect read_ascii(text, Int(piece) % 12 + 1).heights == heights
+  expect worlds.heights_of(read_text(text, Int(piece) % 12 + 1)) == heights
+}
+
+test "a header or a word may be longer than what's read at once" (length: u16) {
+  (spaces, zeros) = (" ".repeat(length % 3000), "0".repeat(length % 3000))
+  text = "{header.replace("\nnrows", "{spaces}\nnrows")}{spaces}1 2 {zeros}3 4 5 6{spaces}"
+  expect worlds.heights_of(read_text(text, 2)) == [1.0, 2.0, 3.0, 4.0, 5.0, 6.0]
+}
+
+test "any part of any grid is read as it is a word at a time, or refused at the same word" (
+  seed: u32,
+) {
+  var rng = random.new(seed)
+  (rows, columns) = (2 + rng.below(4), 2 + rng.below(200))
+  body = texts.any_words(edit rng, rows * columns, has_damage: rng.below(3) == 0)
+  no_data = [F32(-9999), 0.0][rng.below(2)]
+  text = "ncols {columns} nrows {rows} xllcorner 0 yllcorner 0 cellsize 0.1 nodata_value {no_data} {body}"
+  page_bytes = [1, 7, 150, 900][rng.below(4)]
+  plain = texts.plain_heights(body, no_data)
+  if plain.find_where(height => height is none) is some(at) {
+    found = read_text(text, page_bytes) catch Problem(problem) {
+      expect problem == :bad_height(at / columns + 1, at % columns + 1)
+      return
+    }
+
+    panic("{found.rows} rows were accepted")
+  }
+
+  ground = read_text(text, page_bytes)
+  var buffer = List<u8>()
+  for _ in 0..4 {
+    first = rng.below(plain.size)
+    var heights = List.filled(1 + rng.below(plain.size - first), F32(1))
+    ground.heights.read(first, edit heights, edit buffer)
+    expect heights.map(height => height.bits())
+      == plain[first..first + heights.size].filter_map(height => height?.bits())
+  }
 }

@@ -2,6 +2,7 @@
 //
 // Reads the files and the options, and prints. The other modules use no ports.
 import cli
+import cores
 import io
 import system
 import ./earth { Eye }
@@ -11,6 +12,7 @@ import ./panorama { Frame, Span, Width }
 import ./peaks { Peak }
 import ./projection
 import ./report
+import ./source
 import ./survey
 import ./viewpoint { Viewpoint }
 
@@ -52,12 +54,11 @@ Options is cli.Cli {
 data BadInput { message: Text }
 
 fn load_grid(options: Options) -> Grid {
-  bytes = io.read(options.grid.path())
-  var ground = grid_file.read_ascii(bytes) catch e {
+  var ground = grid_file.read_ascii(source.open(options.grid.path())) catch grid_file.Problem(e) {
     fail BadInput { message: "{options.grid.text()}: {e}" }
   }
 
-  if options.sea { grid.flood(edit ground.heights) }
+  ground.heights.has_sea = options.sea
   ground
 }
 
@@ -82,10 +83,9 @@ fn is_colour_usual() -> Bool {
   Terminal.is_terminal(:output) and (Env.get("NO_COLOR")?.size else 0) == 0
 }
 
-fn describe_view(options: Options) -> Text {
-  list = load_peaks(options.peaks)
+fn describe_view(options: Options, list: [Peak]) -> Text {
   ground = load_grid(options)
-  stand = viewpoint.locate(ground, list, options.from) catch problem {
+  stand = viewpoint.locate(ground, list, options.from) catch viewpoint.Problem(problem) {
     fail BadInput { message: "\"{options.from}\" {problem.message}" }
   }
 
@@ -103,13 +103,26 @@ fn describe_view(options: Options) -> Text {
     has_colour: options.colour or is_colour_usual(),
   }
 
-  view = survey.look_around(ground, eye, list, limits, frame.bearings())
+  view = survey.look_around(ground, eye, list, limits, frame.bearings(), cores.count())
+  ground.heights.text.fail_if_changed()
   heading(stand, options) + panorama.draw(view, frame) + report.list_peaks(ground, view.sightings)
+}
+
+// The grid is read in parts, so if another program rewrites it meanwhile, the work starts again.
+const retries = 3
+
+fn describe_steady_view(options: Options) -> Text {
+  list = load_peaks(options.peaks)
+  for _ in 0..retries {
+    return describe_view(options, list) catch io.Error { reason: :changed, .. } { continue }
+  }
+
+  describe_view(options, list)
 }
 
 fn main() -> u8 {
   options = cli.read<Options>("skyline") catch e { return cli.report(e) }
-  text = describe_view(options) catch failure {
+  text = describe_steady_view(options) catch failure {
     return match failure {
       BadInput(bad) => io.report(1, "skyline: {system.unquoted_line(bad.message)}")
       io.Error(e) => io.report(2, "skyline: {e}")

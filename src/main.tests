@@ -137,3 +137,11 @@ test "a reader that goes away ends the tool with 141" with scenarios {
     expect process.wait_for_exit(1m) == 141
   })
 }
+
+test "a grid that's too large to read whole gives the same answer" with scenarios {
+  with_tool(() => {
+    expected = output_of("--from Home")
+    write_file("g.asc", valley.replace("\n0 ", "{" ".repeat(10_000)}\n0 "))
+    expect output_of("--from Home") == expected
+  })
+}

@@ -1,5 +1,6 @@
 // Gives each listed peak within range its verdict, and finds the picture's ridges in the same
 // sweep.
+import cores
 import ./earth { Eye }
 import ./grid { Grid }
 import ./layers { Crest, Layers }
@@ -12,20 +13,18 @@ pub data Limits { range: F64, margin: F64 }
 
 pub data Sighting { peak: Peak, line: Sightline }
 
-// A grid rounds summits off, and a list may be wrong, so a peak gets the higher of its two heights.
-fn summit_height(ground: Grid, peak: Peak) -> F64 {
-  under = ground.height_at(ground.spot_of(peak.place())) else return peak.height
-  max(peak.height, under)
-}
-
 fn is_in_range(eye: Eye, peak: Peak, range: F64) -> Bool {
   eye.look_at(peak.place(), 0.0).distance <= range
 }
 
+// A grid rounds summits off, and a list may be wrong, so a peak gets the higher of its two heights.
 fn line_to(ground: Grid, eye: Eye, peak: Peak) -> Sightline {
-  summit = eye.look_at(peak.place(), summit_height(ground, peak))
-  Sightline(summit, ground.height_at(ground.spot_of(peak.place())) is not none)
+  under = ground.height_at(ground.spot_of(peak.place()))
+  Sightline(eye.look_at(peak.place(), max(peak.height, under else peak.height)), under is not none)
 }
+
+// Each core looks up this many peaks at a time.
+const peaks_per_job = 64
 
 // The sweep's first rays go to the peaks, and the rest are the picture's.
 type Findings { lines: List<Sightline>, skyline: Layers, margin: F64 }
@@ -70,11 +69,14 @@ pub fn look_around(
 ) -> View {
   // There's one sighting for each listed peak within range, and no other.
   spec wanted = list.filter(peak => is_in_range(eye, peak, limits.range))
-  claim result.sightings.size == wanted.size
-  claim every i, sighting in result.sightings { identical(sighting.peak, wanted[i]) }
+  tested claim if succeeds { result.sightings.size == wanted.size }
+  tested claim if succeeds {
+    every i, sighting in result.sightings { identical(sighting.peak, wanted[i]) }
+  }
 
   near = list.filter(peak => is_in_range(eye, peak, limits.range))
-  lines = near.map(peak => line_to(ground, eye, peak))
+  jobs = near.chunks(peaks_per_job).list()
+  lines = cores.map(jobs, job => job.map(peak => line_to(ground, eye, peak))).flatten()
   findings = sweep.collect(
     ground,
     eye,

@@ -4,7 +4,7 @@
 // the rays between the bearings of its ends, so no ray can slip between two points, however near
 // they are. Every point in range is projected, a tile at a time. Most crossings are too low to
 // matter, so before any are worked out, each ray's watcher says how high they would have to be.
-import parallel
+import cores
 import ./crossing { Crossing, End }
 import ./earth { Eye }
 import ./edges { Edge, EdgeSet, no_edges, own_columns, own_rows }
@@ -45,7 +45,7 @@ pub fn collect<W: Watcher + Owned + Copy>(
   fan = Fan(bearings)
   scene = Scene(ground, eye, range, fan)
   bands = scene.bands_outward()
-  var all = parallel.filled_by(min(workers, bands.size), first => {
+  var all = cores.map(List.filled_by(min(workers, bands.size), i => i), first => {
     var worker = Worker<W> { watcher: empty }
     for i in first..bands.size by workers { worker.sweep_band(scene, bands[i]) }
     take worker.watcher
@@ -110,24 +110,11 @@ fn Scene.bands_outward(self) -> List<Int> {
   tops.sorted_by(top => (F64(top + own_rows / 2) - eye_row).abs())
 }
 
-// Fills `heights` with a row, from a column of the window on.
-fn Scene.load(self, row: Int, column: Int, edit heights: [F32]) {
-  first = @window.first_column + column
-  (from, to) = (max(first, 0), min(first + heights.size, @ground.columns))
-  if not 0 <= row < @ground.rows or from >= to {
-    heights.fill(F32.nan())
-    return
-  }
-
-  heights[..from - first].fill(F32.nan())
-  heights[from - first..to - first].copy_from(@ground.row(row)[from..to])
-  heights[to - first..].fill(F32.nan())
-}
-
 // One core's watcher, and the tile that it's working on.
 type Worker<W> {
   watcher: W,
   heights: List<F32> = [],  // the band's
+  buffer: List<u8> = [],
   tile: Tile = Tile {},
   top_row: Int = 0,
   column: Int = 0,  // in the window
@@ -146,7 +133,8 @@ fn Worker.sweep_band<W: Watcher>(edit self, scene: Scene, top_row: Int) {
   stride = tiles * own_columns + 1
   @heights.grow_to(tile_rows * stride, 0.0)
   for i in 0..tile_rows {
-    scene.load(top_row + i, from, edit @heights[i * stride..(i + 1) * stride])
+    edit row = @heights[i * stride..(i + 1) * stride]
+    ground.read_row(top_row + i, bounds.first_column + from, edit row, edit @buffer)
   }
 
   (rows, is_at_top) = (min(bounds.last_row - top_row, own_rows), top_row < bounds.first_row)

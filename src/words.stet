@@ -9,10 +9,6 @@ pub const margin_before = 8
 pub const margin_after = 136
 pub const margins = margin_before + margin_after
 
-pub fn with_margins(page: [u8]) -> List<u8> {
-  concat([" ".repeat(margin_before), page, " ".repeat(margin_after)])
-}
-
 pub const blank = ascii_set(" \t\r\n")
 
 // Each blank is at the index of its own low four bits.
@@ -104,6 +100,47 @@ inline fn shape_lasts(text: [u8], stride: Size) -> Size {
   }
 
   size
+}
+
+fn is_missing(word: [u8], no_data: F32) -> Bool {
+  var at: Size = 0
+  not word.is_empty()
+    and read_number(word, edit at) is some(number)
+    and (number == no_data or number.is_nan())
+}
+
+// Returns the size in bytes of a run of missing heights that starts the text, and their number.
+pub simd fn missing_at_start(text: [u8], no_data: F32) -> (Size, Size) {
+  start = text.skip(0, blank)
+  rest = text[start..]
+  stride = (rest.find_in(blank) else return (0, 0)) + 1
+  if not is_missing(rest[..stride - 1], no_data) { return (0, 0) }
+  var end: Size = stride
+  while end + block <= rest.size {
+    (earlier, later) = (rest[end - stride..end - stride + block], rest[end..end + block])
+    if masks.bitmask_x64(k => earlier[k] != later[k]) != 0 { break }
+    end += block
+  }
+
+  while end < rest.size and rest[end] == rest[end - stride] { end += 1 }
+  (start + end / stride * stride, end / stride)
+}
+
+// Returns the size in bytes of a run of missing heights that ends the text, but isn't all of it.
+pub simd fn missing_at_end(text: [u8], no_data: F32) -> Size {
+  if not (text.last() is some(last) and is_blank(last)) { return 0 }
+  before = text[..text.size - 1].find_last_where(is_blank) else return 0
+  if not is_missing(text[before + 1..text.size - 1], no_data) { return 0 }
+  stride = text.size - 1 - before
+  var start: Size = before
+  while start >= block {
+    (earlier, later) = (text[start - block..start], text[start - block + stride..start + stride])
+    if masks.bitmask_x64(k => earlier[k] != later[k]) != 0 { break }
+    start -= block
+  }
+
+  while start > 0 and text[start - 1] == text[start - 1 + stride] { start -= 1 }
+  (text.size - 1 - start) / stride * stride
 }
 
 // Makes the first `count` of `heights` the page's words after the first `skip`, and may scribble on

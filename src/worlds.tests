@@ -3,18 +3,26 @@ import random
 import ./earth { Eye, Place, Polar }
 import ./projection { Meridians, RowTerms, Tile, tile_columns, tile_rows }
 import ./grid { Grid, Spot }
+import ./grid_file
 import ./crossing { Crossing }
 
 // Returns a grid with points 0.001° apart, about 111 m by 83 m, whose first is at 42° S, 146° E.
 pub fn shaped(rows: Size, columns: Size, height: fn(Int, Int) -> F64) -> Grid {
-  Grid {
-    north_west: Place { latitude: -42.0, longitude: 146.0 },
-    row_step: 0.001,
-    column_step: 0.001,
-    rows,
-    columns,
-    heights: List.filled_by(rows * columns, i => F32(height(i / columns, i % columns))),
-  }
+  var text =
+    "ncols {columns} nrows {rows} xllcenter 0 yllcenter 0 cellsize 0.001 nodata_value nan\n"
+  for i in 0..rows * columns { text.add("{F32(height(i / columns, i % columns))} ") }
+
+  // The plain versions look up one height at a time, which is quicker in small pages.
+  var ground = grid_file.read_ascii(:memory(text.into_bytes()), 100)
+  ground.north_west = Place { latitude: -42.0, longitude: 146.0 }
+  ground
+}
+
+// Returns all of a grid's heights, row by row.
+pub fn heights_of(ground: Grid) -> List<F32> {
+  var heights = List.filled(ground.rows * ground.columns, F32(0)), buffer = List<u8>()
+  ground.heights.read(0, edit heights, edit buffer)
+  heights
 }
 
 pub fn any_spot(edit rng: random.Rng, ground: Grid) -> Spot {
