@@ -3,17 +3,17 @@
 // A tile shares its first row with the tile above, and its last column with the next one east. The
 // edges along those belong to the other tiles.
 import masks
-import ./projection { Tile, greater, lesser, tile_columns, tile_rows }
+import ./projection { Point, Tile, greater, lesser, tile_columns, tile_rows }
 
 pub const own_rows = tile_rows - 1
 pub const own_columns = tile_columns - 1
 
 // An edge's number in its tile. Each column has 16 edges from a point up to the one above it, and
 // then 16 from a point to the one east of it.
-pub type Edge = Int where 0 <= it < tile_columns * 32
+pub type Edge = Int where 0 <= it < own_columns * 32
 
 // Returns the indexes in the tile of an edge's ends, with the north or west one first.
-pub inline fn ends_of(edge: Edge) -> (Int, Int) {
+pub inline fn ends_of(edge: Edge) -> (Point, Point) {
   (point, is_eastward) = ((edge % own_rows + 1) * tile_columns + edge / 32, edge / own_rows % 2)
   (point - tile_columns + tile_columns * is_eastward, point + is_eastward)
 }

@@ -1,5 +1,6 @@
 // The layered skyline: for each ray of the picture, the ridges that show one behind another.
 import ./crossing { Crossing }
+import ./projection { greater }
 import ./sweep { Patch }
 
 pub data Crest { distance: F32, angle: F32 }
@@ -9,16 +10,21 @@ pub data Crest { distance: F32, angle: F32 }
 const rings = 256
 const first_ring_metres = F32(16)
 
+type Ring = Int where 0 <= it < rings
+
 // A float's exponent and first four bits count sixteenths of a doubling.
-fn ring_of(distance: F32) -> Int {
-  Int(max(distance, first_ring_metres).bits() >> 19) - Int(first_ring_metres.bits() >> 19)
+inline fn ring_of(distance: F32) -> Ring {
+  Int(greater(distance, first_ring_metres).bits() >> 19) - Int(first_ring_metres.bits() >> 19)
 }
+
+// The narrowest ring is wide enough that unbroken ground can't step over it.
+expect sweep.unbroken_spacing < 1.0 / 32.0
 
 type Rings { bits: [u64; rings / 64] = [0; rings / 64] }
 
-fn Rings.has(self, ring: Int) -> Bool { (@bits[ring / 64] >> (ring % 64)) & 1 == 1 }
+inline fn Rings.has(self, ring: Ring) -> Bool { (@bits[ring / 64] >> (ring % 64)) & 1 == 1 }
 
-fn Rings.add(edit self, ring: Int) { @bits[ring / 64] |= u64(1) << (ring % 64) }
+inline fn Rings.add(edit self, ring: Ring) { @bits[ring / 64] |= u64(1) << (ring % 64) }
 
 // The highest ground in a ring, which shows above that of every nearer ring.
 data Step { crest: Crest, edge: Int }
@@ -80,9 +86,14 @@ pub fn Layers.meet(edit self, ray: Int, ground: Crossing) {
 pub fn Layers.floor(edit self, ray: Int, patch: Patch) -> F32 {
   edit profile = @profiles[ray]
   (first, last) = (ring_of(patch.near), ring_of(patch.far))
-  if patch.is_solid and first == last { profile.has_ground.add(first) }
-  for ring in first..=last {
-    if not profile.has_ground.has(ring) { return -F32.infinity() }
+  if patch.is_unbroken or (patch.is_solid and first == last) {
+    profile.has_ground.add(first)
+    profile.has_ground.add(last)
+    for ring in first + 1..last { profile.has_ground.add(ring) }
+  } else {
+    for ring in first..=last {
+      if not profile.has_ground.has(ring) { return -F32.infinity() }
+    }
   }
 
   count = profile.steps_up_to(first)

@@ -32,7 +32,8 @@ fn ends_of_row(ground: Grid, eye: Eye, bounds: Window, row: Int) -> List<End> {
   })
 
   longitudes = spots.map(spot => ground.longitude_of(spot.column))
-  heights = spots.map(spot => F32(ground.height_at(spot) else F64.nan()))
+  var heights = List.filled(bounds.width, F32(0)), buffer = List<u8>()
+  ground.read_row(row, bounds.first_column, edit heights, edit buffer)
   seen = worlds.project_row(eye, ground.latitude_of(F64(row)), longitudes, heights)
   List.filled_by(spots.size, i => {
     End {

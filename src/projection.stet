@@ -81,6 +81,9 @@ pub const tile_rows = 17
 pub const tile_columns = 32
 const tile_points = tile_rows * tile_columns
 
+// An index into a tile.
+pub type Point = Int where 0 <= it < tile_points
+
 // How a small rectangle of points appears, row after row. A missing height has a bearing and a
 // distance, and its angle is NaN.
 pub data Tile {
@@ -119,7 +122,7 @@ pub simd fn Tile.project(
   var bounds = Bounds {}
   for row, terms in rows {
     @find_angles(row, terms)
-    for at in row * tile_columns..(row + 1) * tile_columns by lanes { bounds.widen(self, at) }
+    for at in 0..tile_columns by lanes { bounds.widen(self, row * tile_columns + at) }
   }
 
   bounds.extent()

@@ -125,6 +125,16 @@ test "each peak within range gets one verdict, which the plain version bears out
 test "passing over low ground changes no verdict and no ridge" (seed: u32) {
   var rng = random.new(seed)
   (ground, eye) = worlds.any_hills(edit rng)
+  expect_as_plain(edit rng, ground, eye)
+}
+
+test "nor does passing over unbroken ground, far from the grid's edges" {
+  var rng = random.new(each(0..12))
+  (ground, eye) = worlds.any_wide_hills(edit rng)
+  expect_as_plain(edit rng, ground, eye)
+}
+
+fn expect_as_plain(edit rng: random.Rng, ground: Grid, eye: Eye) {
   limits = Limits {
     range: worlds.any_range(edit rng, ground),
     margin: [0.0, 5.0, 300.0][rng.below(3)],

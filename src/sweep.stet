@@ -9,15 +9,21 @@ import ./crossing { Crossing, End }
 import ./earth { Eye }
 import ./edges { Edge, EdgeSet, no_edges, own_columns, own_rows }
 import ./grid { Grid, Spot }
-import ./projection { Extent, Meridians, RowTerms, Tile, greater, lesser, tile_columns, tile_rows }
-import ./window { Window }
+import ./projection {
+  Extent, Meridians, Point, RowTerms, Tile, greater, lesser, tile_columns, tile_rows,
+}
+import ./window { CellSize, Window }
 
 // What's known of a ray's crossings with a tile or an edge, before they're worked out.
 pub data Patch {
   near: F32,
   far: F32,
-  is_solid: Bool,  // there's at least one, and all have heights and are within range
+  is_solid: Bool,             // there's at least one, and all have heights and are within range
+  is_unbroken: Bool = false,  // they carry on past both ends, at most `unbroken_spacing` apart
 }
+
+// As a share of the distance.
+pub const unbroken_spacing = F32(1) / 40.0
 
 pub trait Watcher {
   // Returns an angle such that no lower crossing in the patch would make any difference.
@@ -86,6 +92,7 @@ type Scene {
   eye: Eye,
   range: F64,
   window: Window,
+  cell: CellSize,
   meridians: Meridians,
   fan: read Fan,
 }
@@ -98,7 +105,15 @@ fn Scene.new(ground: Grid, eye: Eye, range: F64, fan: Fan) -> Scene {
     ground.longitude_of(F64(window.first_column + min(i, window.width - 1)))
   })
 
-  Scene { ground, eye, range, window, meridians: Meridians(eye, longitudes), fan }
+  Scene {
+    ground,
+    eye,
+    range,
+    window,
+    cell: window.cell_size(ground),
+    meridians: Meridians(eye, longitudes),
+    fan,
+  }
 }
 
 // A band is a row of tiles. Returns the top row of each, from the eye outward, since it's the near
@@ -194,6 +209,23 @@ inline fn floor_of_ends(floor: F32, sag: F32, far: F32) -> F32 {
   (if floor > 0.0 { floor * sag } else { floor }) - rounding
 }
 
+// Says whether the ground is sure to carry on all around the tile, for further than the patch is
+// deep. With the sea in place of missing heights, it only stops at the range and the grid's edges.
+fn Worker.is_unbroken<W>(self, scene: Scene, patch: Patch) -> Bool {
+  (ground, cell) = (scene.ground, scene.cell)
+  column = scene.window.first_column + @column
+  rows_to_edge = min(@top_row, ground.rows - @top_row - tile_rows)
+  columns_to_edge = min(column, ground.columns - column - tile_columns)
+  room = lesser(F32(rows_to_edge) * cell.least_height, F32(columns_to_edge) * cell.least_width)
+  beyond = 2.0 * cell.most_across
+  ground.heights.has_sea
+    and patch.is_solid
+    and cell.most_across < patch.near * unbroken_spacing
+    and F64(patch.near - beyond) > 2.0 * projection.min_distance
+    and F64(patch.far + beyond) < scene.range
+    and room > 2.0 * (patch.far - patch.near + beyond)
+}
+
 // Follows the rays after `left`, and up to `right`, over a tile that looks `spread` degrees wide.
 fn Worker.follow_rays<W: Watcher>(
   edit self,
@@ -204,8 +236,9 @@ fn Worker.follow_rays<W: Watcher>(
   spread: F32,
 ) {
   sag = sag_of(spread)
-  patch = scene.patch(extent.near, extent.far, sag, extent.has_gap)
+  var patch = scene.patch(extent.near, extent.far, sag, extent.has_gap)
   if patch.near > patch.far { return }
+  patch.is_unbroken = @is_unbroken(scene, patch)
   fan = scene.fan
   for i in fan.first_after(left)..fan.bearings.size {
     (bearing, ray) = (fan.bearings[i], fan.indexes[i])
@@ -214,13 +247,20 @@ fn Worker.follow_rays<W: Watcher>(
     is_low = extent.top < floor or extent.top == -F32.infinity()
     if is_low and not (extent.has_gap and @watcher.minds_gap(ray, patch)) { continue }
     edges.find_crossed(@tile, @own, @passing_north, bearing, floor, edit @crossed)
-    @cross_edges(scene, ray, bearing)
+    if @crossed.is_empty() { continue }
+
+    // The highest edge goes first, since it may rule out the rest.
+    @try_edge(scene, ray, bearing, @crossed.swap_remove(@highest_crossed()))
+    raised = floor_of_ends(@watcher.floor(ray, patch), sag, extent.far)
+    for k in 0..@crossed.size {
+      (a, b) = edges.ends_of(@crossed[k])
+      if (@tile.angles[a] < raised) & (@tile.angles[b] < raised) { continue }
+      @try_edge(scene, ray, bearing, @crossed[k])
+    }
   }
 }
 
-// The highest edge goes first, since it may rule out the rest.
-fn Worker.cross_edges<W: Watcher>(edit self, scene: Scene, ray: Int, bearing: F32) {
-  if @crossed.is_empty() { return }
+inline fn Worker.highest_crossed<W>(self) -> Size {
   var highest: Size = 0, top = -F32.infinity()
   for i, edge in @crossed {
     (a, b) = edges.ends_of(edge)
@@ -229,14 +269,21 @@ fn Worker.cross_edges<W: Watcher>(edit self, scene: Scene, ray: Int, bearing: F3
     top = greater(angle, top)
   }
 
-  @crossed.swap(0, highest)
-  for i in 0..@crossed.size {
-    (a, b) = edges.ends_of(@crossed[i])
-    if @may_matter(scene, ray, a, b) { @cross_edge(scene, ray, F64(bearing), a, b) }
-  }
+  highest
 }
 
-inline fn Worker.may_matter<W: Watcher>(edit self, scene: Scene, ray: Int, a: Int, b: Int) -> Bool {
+fn Worker.try_edge<W: Watcher>(edit self, scene: Scene, ray: Int, bearing: F32, edge: Edge) {
+  (a, b) = edges.ends_of(edge)
+  if @may_matter(scene, ray, a, b) { @cross_edge(scene, ray, F64(bearing), a, b) }
+}
+
+inline fn Worker.may_matter<W: Watcher>(
+  edit self,
+  scene: Scene,
+  ray: Int,
+  a: Point,
+  b: Point,
+) -> Bool {
   near = lesser(@tile.distances[a], @tile.distances[b])
   far = greater(@tile.distances[a], @tile.distances[b])
   sag = sag_of(@tile.bearings[a] - @tile.bearings[b])
@@ -248,7 +295,7 @@ inline fn Worker.may_matter<W: Watcher>(edit self, scene: Scene, ray: Int, a: In
   not top < floor_of_ends(@watcher.floor(ray, patch), sag, far)
 }
 
-inline fn Worker.end<W>(self, scene: Scene, point: Int) -> End {
+inline fn Worker.end<W>(self, scene: Scene, point: Point) -> End {
   (row, column) = (@top_row + point / tile_columns, @column + point % tile_columns)
   End {
     bearing: F64(@tile.bearings[point]),
@@ -258,7 +305,14 @@ inline fn Worker.end<W>(self, scene: Scene, point: Int) -> End {
   }
 }
 
-fn Worker.cross_edge<W: Watcher>(edit self, scene: Scene, ray: Int, bearing: F64, a: Int, b: Int) {
+fn Worker.cross_edge<W: Watcher>(
+  edit self,
+  scene: Scene,
+  ray: Int,
+  bearing: F64,
+  a: Point,
+  b: Point,
+) {
   // The edges along a row are numbered before those that join it to the row above.
   row = @top_row + b / tile_columns - scene.window.first_row
   edge = (2 * row + Int(b != a + 1)) * scene.window.width + @column + a % tile_columns

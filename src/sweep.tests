@@ -3,15 +3,20 @@ import ./plain_sweep
 import ./worlds
 
 // A watcher that wants every crossing.
-type Hoard { rays: List<List<Crossing>> }
+type Hoard { rays: List<List<Crossing>>, patches: List<(Int, Patch)> = [] }
 
 Hoard is Watcher {
-  fn floor(edit self, _ray: Int, _patch: Patch) -> F32 { -F32.infinity() }
+  fn floor(edit self, ray: Int, patch: Patch) -> F32 {
+    @patches.push((ray, patch))
+    -F32.infinity()
+  }
+
   fn minds_gap(self, _ray: Int, _patch: Patch) -> Bool { true }
   fn meet(edit self, ray: Int, ground: Crossing) { @rays[ray].push(ground) }
 
   fn join(edit self, other: Hoard) {
     for ray, more in other.rays { @rays[ray].extend(more) }
+    @patches.extend(other.patches)
   }
 }
 
@@ -31,6 +36,34 @@ test "the tiles have exactly the crossings that the plain sweep finds" (seed: u3
     // As text, one NaN equals another.
     expect "{found.sorted_by(crossing => crossing.edge)}" == "{plain[ray]}"
   }
+}
+
+test "a patch that's called solid or unbroken has the crossings that it promises" {
+  var unbroken = 0
+  for seed in 0..30 {
+    var rng = random.new(seed)
+    (ground, eye) = worlds.any_wide_hills(edit rng)
+    range = min(ground.column_step * 111_000.0 * 250.0, 1_000_000.0)
+    bearings = List.filled_by(6, _ => rng.float() * 360.0) + [0.0, 90.0]
+    hoard = collect(ground, eye, range, bearings, Hoard { rays: List.filled(8, []) }, 2)
+    known = hoard.rays.map(found => {
+      found.filter(one => not one.angle.is_nan()).map(one => F32(one.distance)).sorted()
+    })
+
+    for (ray, patch) in hoard.patches {
+      distances = known[ray]
+      first = distances.partition_point(distance => distance < patch.near)
+      after = distances.partition_point(distance => distance <= patch.far)
+      if patch.is_solid { expect first < after }
+      if not patch.is_unbroken { continue }
+      unbroken += 1
+      for i in first..=after {
+        expect distances[i] - distances[i - 1] <= patch.near * unbroken_spacing
+      }
+    }
+  }
+
+  expect unbroken > 20
 }
 
 // A fast bearing may be off by 0.00005°, which slides the crossing along its edge, and a long way

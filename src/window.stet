@@ -37,8 +37,21 @@ fn spread(start: F64, count: Size, is_in_range: fn(Int) -> Bool) -> (Int, Int) {
   (first, last)
 }
 
-// No degree on earth is longer than this.
+// No degree on earth is longer than this, and none of latitude is shorter than that.
 const metres_per_degree = 112_000.0
+const least_metres_per_degree = 110_000.0
+
+// Bounds in metres on the size of a window's cells.
+pub data CellSize { least_height: F32, least_width: F32, most_across: F32 }
+
+pub fn Window.cell_size(self, ground: Grid) -> CellSize {
+  radius = min(radius_of(ground, @first_row), radius_of(ground, @last_row))
+  CellSize {
+    least_height: F32(ground.row_step * least_metres_per_degree),
+    least_width: F32(ground.column_step.to_radians() * radius),
+    most_across: F32(ground.row_step.hypot(ground.column_step) * metres_per_degree),
+  }
+}
 
 // Returns the run of columns that some rows need, given each column's versine from the eye. The
 // rest are so far out of range that no edge between them comes within it.

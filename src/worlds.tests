@@ -52,7 +52,17 @@ pub fn any_world(edit rng: random.Rng) -> (Grid, Eye) {
 // Returns rolling hills that fill several tiles, with or without a blank sea, and an eye over them.
 // Their points are from a few centimetres to many degrees apart.
 pub fn any_hills(edit rng: random.Rng) -> (Grid, Eye) {
-  (rows, columns) = (2 + rng.below(50), 2 + rng.below(100))
+  hills(edit rng, 2 + rng.below(50), 2 + rng.below(100))
+}
+
+// Returns hills that are wide enough for some of their tiles to be far from every edge.
+pub fn any_wide_hills(edit rng: random.Rng) -> (Grid, Eye) {
+  var world = hills(edit rng, 350, 400)
+  world.0.heights.has_sea = rng.below(4) > 0
+  world
+}
+
+fn hills(edit rng: random.Rng, rows: Size, columns: Size) -> (Grid, Eye) {
   (across, down, phase) = (rng.float() * 0.4, rng.float() * 0.4, rng.float() * 6.0)
   (relief, roughness) = ([0.0, 30.0, 900.0, 9000.0][rng.below(4)], [0.0, 0.1][rng.below(2)])
   sea = [0.0, F64.nan()][rng.below(2)]
@@ -61,7 +71,8 @@ pub fn any_hills(edit rng: random.Rng) -> (Grid, Eye) {
     if wave < -0.2 { sea } else { (relief * (wave + roughness * rng.float())).round() }
   })
 
-  step = [0.000_004, 0.000_3, 0.01, 0.2, 3.5][rng.below(5)]
+  widest = min(180.0 / F64(rows), 360.0 / F64(columns))
+  step = min([0.000_004, 0.000_3, 0.01, 0.2, 3.5][rng.below(5)], widest)
   (ground.row_step, ground.column_step) = (step * [1.0, 0.3][rng.below(2)], step)
   height = F64(rows - 1) * ground.row_step
   ground.north_west.latitude = [90.0, height / 2.0, max(-41.0, height - 90.0)][rng.below(3)]
