@@ -1,6 +1,7 @@
 // Heights at evenly spaced latitudes and longitudes.
 import ./earth { Place }
 import ./heights { Heights }
+import ./source { Reader }
 
 // The points run from west to east in each row, and the rows from north to south. A missing height
 // is a NaN, which carries through the vector loops with no branch.
@@ -33,9 +34,10 @@ pub fn Grid.spot_of(self, place: Place) -> Spot {
   }
 }
 
-// Fills `heights` with part of a row. Any of it that's off the grid is missing. `buffer` is scratch
-// space, which starts empty.
-pub fn Grid.read_row(self, row: Int, first: Int, edit heights: [F32], edit buffer: List<u8>) {
+pub fn Grid.reader(self) -> Reader { Reader(@heights.text) }
+
+// Fills `heights` with part of a row. Any of it that's off the grid is missing.
+pub fn Grid.read_row(self, row: Int, first: Int, edit heights: [F32], edit reader: Reader) {
   (from, to) = (max(first, 0), min(first + heights.size, @columns))
   if not 0 <= row < @rows or from >= to {
     heights.fill(F32.nan())
@@ -43,7 +45,7 @@ pub fn Grid.read_row(self, row: Int, first: Int, edit heights: [F32], edit buffe
   }
 
   heights[..from - first].fill(F32.nan())
-  @heights.read(row * @columns + from, edit heights[from - first..to - first], edit buffer)
+  @heights.read(row * @columns + from, edit heights[from - first..to - first], edit reader)
   heights[to - first..].fill(F32.nan())
 }
 
@@ -61,10 +63,15 @@ fn lines_around(position: F64, count: Int) -> List<(Int, F64)>? {
 
 // Returns none if the spot is off the grid, or needs a height that's missing.
 pub fn Grid.height_at(self, spot: Spot) -> F64? {
+  var reader = @reader()
+  @read_height(spot, edit reader)
+}
+
+pub fn Grid.read_height(self, spot: Spot, edit reader: Reader) -> F64? {
   columns = try lines_around(spot.column, @columns)
-  var height = 0.0, points = [F32(0); 2], buffer = List<u8>()
+  var height = 0.0, points = [F32(0); 2]
   for (row, row_share) in try lines_around(spot.row, @rows) {
-    @read_row(row, columns[0].0, edit points[..columns.size], edit buffer)
+    @read_row(row, columns[0].0, edit points[..columns.size], edit reader)
     for i, (_, column_share) in columns { height += F64(points[i]) * row_share * column_share }
   }
 

@@ -3,7 +3,7 @@ import ./earth { Place }
 import ./grid { Grid }
 import ./heights { Heights }
 import ./pages
-import ./source { Source }
+import ./source { Reader, Source }
 import ./words { blank }
 
 pub type Problem =
@@ -53,9 +53,9 @@ fn split_header(text: [u8]) -> (Header, [u8]) {
 
 // Returns the header, and where the heights start. It reads more until it has seen a word of them.
 fn read_header(text: Source) -> (Header, Size) {
-  var wanted = 1024
+  var reader = Reader(text), wanted = 1024
   loop {
-    bytes = text.bytes_at(0, wanted)
+    bytes = reader.bytes_at(0, wanted)
     is_all = bytes.size == text.size()
     whole_words = if is_all {
       bytes[..]

@@ -84,11 +84,11 @@ test "any part of any grid is read as it is a word at a time, or refused at the 
   }
 
   ground = read_text(text, page_bytes)
-  var buffer = List<u8>()
+  var reader = ground.reader()
   for _ in 0..4 {
     first = rng.below(plain.size)
     var heights = List.filled(1 + rng.below(plain.size - first), F32(1))
-    ground.heights.read(first, edit heights, edit buffer)
+    ground.heights.read(first, edit heights, edit reader)
     expect heights.map(height => height.bits())
       == plain[first..first + heights.size].filter_map(height => height?.bits())
   }

@@ -1,7 +1,7 @@
 // A grid's heights, which stay in its text and are read when they're needed.
 import ./pages { Page }
-import ./source { Source }
-import ./words { margin_before, margins }
+import ./source { Reader, Source }
+import ./words { margins }
 
 // If `has_sea`, the sea's surface is wherever a height is missing or below sea level.
 pub data Heights { text: Source, pages: List<Page>, no_data: F32, has_sea: Bool = false }
@@ -9,9 +9,8 @@ pub data Heights { text: Source, pages: List<Page>, no_data: F32, has_sea: Bool 
 // Pages that follow one another are read together, up to about this many bytes.
 const read_bytes = 1 << 16
 
-// Fills `heights` with those from the index `first` on. A missing one is NaN. `buffer` is scratch
-// space, which starts empty.
-pub fn Heights.read(self, first: Size, edit heights: [F32], edit buffer: List<u8>) {
+// Fills `heights` with those from the index `first` on. A missing one is NaN.
+pub fn Heights.read(self, first: Size, edit heights: [F32], edit reader: Reader) {
   end = first + heights.size
   var page = @pages.partition_point(page => page.first <= first) - 1
   while @pages[page].first < end {
@@ -29,21 +28,20 @@ pub fn Heights.read(self, first: Size, edit heights: [F32], edit buffer: List<u8
       last += 1
     }
 
-    @read_pages(@pages[page..=last], first, edit heights, edit buffer)
+    @read_pages(@pages[page..=last], first, edit heights, edit reader)
     page = last
   }
 }
 
 // Reads the wanted part of each of these pages but the last, which only marks the end.
-fn Heights.read_pages(self, run: [Page], first: Size, edit heights: [F32], edit buffer: List<u8>) {
+fn Heights.read_pages(self, run: [Page], first: Size, edit heights: [F32], edit reader: Reader) {
   (start, bytes) = (run[0].at, run[run.size - 1].at - run[0].at)
-  buffer.grow_to(bytes + margins, ' ')
-  @text.read(start, edit buffer[margin_before..margin_before + bytes])
+  text = reader.padded(start, bytes)
   for i in 1..run.size {
     (page, next) = (run[i - 1], run[i])
     from = max(page.first, first)
     count = min(next.first, first + heights.size) - from
-    padded = buffer[page.at - start..next.at - start + margins]
+    padded = text[page.at - start..next.at - start + margins]
     edit rest = heights[from - first..]
     bad = words.read(padded, page.kind is :plain, from - page.first, count, @no_data, edit rest)
     if bad is not none { @text.fail_as_changed() }

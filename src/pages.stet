@@ -1,6 +1,6 @@
 // Checks every height in a grid's text, and cuts it into pages, so that any can be found again.
 import cores
-import ./source { Source }
+import ./source { Reader, Source }
 import ./words { blank, margin_after, margin_before, margins }
 
 // A page that's `missing` has no heights at all, and needn't be read again.
@@ -20,9 +20,9 @@ pub const page_bytes = 1 << 13
 pub fn index(text: Source, start: Size, no_data: F32, size: Size) -> Index {
   require size > 0
 
-  var stretches = List<(Size, Size)>(), at = start
+  var stretches = List<(Size, Size)>(), at = start, reader = Reader(text)
   while at < text.size() {
-    end = after_word(text, min(at + 512 * size, text.size()))
+    end = after_word(edit reader, min(at + 512 * size, text.size()))
     stretches.push((at, end))
     at = end
   }
@@ -39,15 +39,14 @@ pub fn index(text: Source, start: Size, no_data: F32, size: Size) -> Index {
 }
 
 // Returns the place after the next blank, or the end of the text.
-fn after_word(text: Source, from: Size) -> Size {
+fn after_word(edit reader: Reader, from: Size) -> Size {
   var at = from
-  while at < text.size() {
-    bytes = text.bytes_at(at, 64 + min(at - from, 1 << 16))
+  loop {
+    bytes = reader.bytes_at(at, 64 + min(at - from, 1 << 16))
+    if bytes.is_empty() { return at }
     if bytes.find_in(blank) is some(found) { return at + found + 1 }
     at += bytes.size
   }
-
-  at
 }
 
 fn Index.append(edit self, part: Index) {
@@ -57,21 +56,20 @@ fn Index.append(edit self, part: Index) {
 }
 
 fn index_stretch(text: Source, from: Size, to: Size, no_data: F32, size: Size) -> Index {
-  var found = Index {}, buffer = List<u8>(), wanted = 16 * size, at = from
+  var found = Index {}, reader = Reader(text), wanted = 16 * size, at = from
   while at < to {
     bytes = min(wanted, to - at)
-    buffer.grow_to(bytes + margins, ' ')
-    text.read(at, edit buffer[margin_before..margin_before + bytes])
+    padded = reader.padded(at, bytes)
 
     // The last word may have been cut short, and so is read again.
     var whole: Size = bytes
     if at + bytes < to {
       whole =
-        (buffer[margin_before..margin_before + bytes].find_last_where(words.is_blank) else -1) + 1
+        (padded[margin_before..margin_before + bytes].find_last_where(words.is_blank) else -1) + 1
     }
 
     if whole == 0 { wanted *= 2 }
-    found.add_pages(buffer[..whole + margins], at, no_data, size)
+    found.add_pages(padded[..whole + margins], at, no_data, size)
     at += whole
   }
 

@@ -32,8 +32,8 @@ fn ends_of_row(ground: Grid, eye: Eye, bounds: Window, row: Int) -> List<End> {
   })
 
   longitudes = spots.map(spot => ground.longitude_of(spot.column))
-  var heights = List.filled(bounds.width, F32(0)), buffer = List<u8>()
-  ground.read_row(row, bounds.first_column, edit heights, edit buffer)
+  var heights = List.filled(bounds.width, F32(0)), reader = ground.reader()
+  ground.read_row(row, bounds.first_column, edit heights, edit reader)
   seen = worlds.project_row(eye, ground.latitude_of(F64(row)), longitudes, heights)
   List.filled_by(spots.size, i => {
     End {

@@ -1,16 +1,16 @@
 // The bytes of a grid's file. A large one stays on disk, and is read a part at a time.
 import io
+import ./words { margin_before, margins }
 
-pub type Source = file(io.File, io.Stat) | memory(List<u8>)
+// A file keeps what it was like when it was first opened, since its parts have to belong together.
+pub type Source = file(Path, io.Stat) | memory(List<u8>)
 
 // A file that's no larger than this is read whole, as is a pipe.
 const small_bytes = 1 << 16
 
 pub fn open(path: Path) -> Source {
   if io.stat(path) is some(stat) and stat.kind is :file and stat.size > small_bytes {
-    file = io.open(path)
-    opened = file.stat()
-    return :file(file, opened)
+    return :file(path, stat)
   }
 
   :memory(io.read(path))
@@ -23,29 +23,46 @@ pub fn Source.size(self) -> Size {
   }
 }
 
-pub fn Source.read(self, at: Size, edit into: [u8]) {
-  match self {
-    :file(file, _) => if file.read_at(at, edit into) < into.size { @fail_as_changed() }
-    :memory(bytes) => into.copy_from(bytes[at..at + into.size])
-  }
-}
-
-// Returns up to `most` bytes.
-pub fn Source.bytes_at(self, at: Size, most: Size) -> List<u8> {
-  var bytes = List.filled(min(most, @size() - at), u8(0))
-  @read(at, edit bytes)
-  bytes
-}
-
 // Fails if the parts that have been read may be from different versions of the file.
-pub fn Source.fail_if_changed(self) {
-  :file(file, opened) = self else return
-  now = file.stat()
-  if (now.size, now.modified) != (opened.size, opened.modified) { @fail_as_changed() }
-}
+pub fn Source.fail_if_changed(self) { _ = Reader(self) }
 
 // For when a part isn't what it was before.
 pub fn Source.fail_as_changed(self) {
-  :file(file, _) = self else panic("bytes in memory can't change")
-  fail file.error(:changed)
+  :file(path, _) = self else panic("bytes in memory can't change")
+  fail io.error(path, :changed)
+}
+
+// Each core opens the file for itself, as cores that share an open file slow one another down.
+pub type Reader { source: read Source, file: io.File?, buffer: List<u8> = [] }
+
+pub fn Reader.new(source: Source) -> Reader {
+  :file(path, first) = source else return Reader { source, file: none }
+  file = io.open(path)
+  now = file.stat()
+  if (now.size, now.modified) != (first.size, first.modified) { source.fail_as_changed() }
+  Reader { source, file }
+}
+
+// The system copies fastest between places that are as far into their cache lines.
+const cache_line = 64
+
+// Returns some of the bytes, which start after a blank, with the margins that `words` needs.
+pub fn Reader.padded(edit self, at: Size, size: Size) -> edit [u8] fails io.Error {
+  start = cache_line + at % cache_line
+  @buffer.grow_to(start + size + margins, ' ')
+  @buffer[start - 1] = ' '
+  edit bytes = @buffer[start..start + size]
+  if @source is :memory(all) {
+    bytes.copy_from(all[at..at + size])
+  } else if @file is some(file) and file.read_at(at, edit bytes) < size {
+    @source.fail_as_changed()
+  }
+
+  @buffer[start - margin_before..start - margin_before + size + margins]
+}
+
+// Returns up to `most` bytes.
+pub fn Reader.bytes_at(edit self, at: Size, most: Size) -> edit [u8] fails io.Error {
+  size = min(most, @source.size() - at)
+  @padded(at, size)[margin_before..margin_before + size]
 }

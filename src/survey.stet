@@ -18,9 +18,13 @@ fn is_in_range(eye: Eye, peak: Peak, range: F64) -> Bool {
 }
 
 // A grid rounds summits off, and a list may be wrong, so a peak gets the higher of its two heights.
-fn line_to(ground: Grid, eye: Eye, peak: Peak) -> Sightline {
-  under = ground.height_at(ground.spot_of(peak.place()))
-  Sightline(eye.look_at(peak.place(), max(peak.height, under else peak.height)), under is not none)
+fn lines_to(ground: Grid, eye: Eye, list: [Peak]) -> List<Sightline> {
+  var reader = ground.reader()
+  list.map(peak => {
+    under = ground.read_height(ground.spot_of(peak.place()), edit reader)
+    summit = eye.look_at(peak.place(), max(peak.height, under else peak.height))
+    Sightline(summit, under is not none)
+  })
 }
 
 // Each core looks up this many peaks at a time.
@@ -76,7 +80,7 @@ pub fn look_around(
 
   near = list.filter(peak => is_in_range(eye, peak, limits.range))
   jobs = near.chunks(peaks_per_job).list()
-  lines = cores.map(jobs, job => job.map(peak => line_to(ground, eye, peak))).flatten()
+  lines = cores.map(jobs, job => lines_to(ground, eye, job)).flatten()
   findings = sweep.collect(
     ground,
     eye,

@@ -150,7 +150,7 @@ fn expect_as_plain(edit rng: random.Rng, ground: Grid, eye: Eye) {
   plain = plain_sweep.crossings(ground, eye, limits.range, bearings + summits)
   for ray, found in view.ridges { expect found == plain_layers.ridges(plain[ray]) }
   for i, sighting in view.sightings {
-    var line = line_to(ground, eye, sighting.peak)
+    var line = lines_to(ground, eye, [sighting.peak])[0]
     for crossing in plain[bearings.size + i] { line.meet(crossing, limits.margin) }
     expect sighting.line.verdict == line.verdict
   }

@@ -12,6 +12,7 @@ import ./grid { Grid, Spot }
 import ./projection {
   Extent, Meridians, Point, RowTerms, Tile, greater, lesser, tile_columns, tile_rows,
 }
+import ./source { Reader }
 import ./window { CellSize, Window }
 
 // What's known of a ray's crossings with a tile or an edge, before they're worked out.
@@ -52,7 +53,7 @@ pub fn collect<W: Watcher + Owned + Copy>(
   scene = Scene(ground, eye, range, fan)
   bands = scene.bands_outward()
   var all = cores.map(List.filled_by(min(workers, bands.size), i => i), first => {
-    var worker = Worker<W> { watcher: empty }
+    var worker = Worker<W> { watcher: empty, reader: ground.reader() }
     for i in first..bands.size by workers { worker.sweep_band(scene, bands[i]) }
     take worker.watcher
   })
@@ -128,8 +129,8 @@ fn Scene.bands_outward(self) -> List<Int> {
 // One core's watcher, and the tile that it's working on.
 type Worker<W> {
   watcher: W,
+  reader: Reader,
   heights: List<F32> = [],  // the band's
-  buffer: List<u8> = [],
   tile: Tile = Tile {},
   top_row: Int = 0,
   column: Int = 0,  // in the window
@@ -149,7 +150,7 @@ fn Worker.sweep_band<W: Watcher>(edit self, scene: Scene, top_row: Int) {
   @heights.grow_to(tile_rows * stride, 0.0)
   for i in 0..tile_rows {
     edit row = @heights[i * stride..(i + 1) * stride]
-    ground.read_row(top_row + i, bounds.first_column + from, edit row, edit @buffer)
+    ground.read_row(top_row + i, bounds.first_column + from, edit row, edit @reader)
   }
 
   (rows, is_at_top) = (min(bounds.last_row - top_row, own_rows), top_row < bounds.first_row)

@@ -20,8 +20,8 @@ pub fn shaped(rows: Size, columns: Size, height: fn(Int, Int) -> F64) -> Grid {
 
 // Returns all of a grid's heights, row by row.
 pub fn heights_of(ground: Grid) -> List<F32> {
-  var heights = List.filled(ground.rows * ground.columns, F32(0)), buffer = List<u8>()
-  ground.heights.read(0, edit heights, edit buffer)
+  var heights = List.filled(ground.rows * ground.columns, F32(0)), reader = ground.reader()
+  ground.heights.read(0, edit heights, edit reader)
   heights
 }
 
