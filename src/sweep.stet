@@ -51,12 +51,16 @@ pub fn collect<W: Watcher + Owned + Copy>(
 
   fan = Fan(bearings)
   scene = Scene(ground, eye, range, fan)
-  bands = scene.bands_outward()
-  var all = cores.map(List.filled_by(min(workers, bands.size), i => i), first => {
-    var worker = Worker<W> { watcher: empty, reader: ground.reader() }
-    for i in first..bands.size by workers { worker.sweep_band(scene, bands[i]) }
-    take worker.watcher
-  })
+  bands = scene.bands()
+  ids = List.filled_by(min(workers, bands.north.size + bands.south.size), i => i)
+  var all = List<W>()
+  with Dealer = bands {
+    all = cores.map(ids, id => {
+      var worker = Worker<W> { watcher: empty, reader: ground.reader() }
+      while Dealer.next(id % 2 == 0) is some(top_row) { worker.sweep_band(scene, top_row) }
+      take worker.watcher
+    })
+  }
 
   var joined = all.pop() else panic("a window has rows")
   for other in all { joined.join(other) }
@@ -117,13 +121,23 @@ fn Scene.new(ground: Grid, eye: Eye, range: F64, fan: Fan) -> Scene {
   }
 }
 
-// A band is a row of tiles. Returns the top row of each, from the eye outward, since it's the near
-// ground that rules out the far.
-fn Scene.bands_outward(self) -> List<Int> {
+// A band is a row of tiles. These are the top rows of those that are left on each side of the eye,
+// with the nearest last.
+type Bands { north: List<Int>, south: List<Int> }
+
+locked port Dealer = Bands { next }
+
+// It's the near ground that rules out the far, so a worker goes outward on one side while it can.
+fn Bands.next(edit self, prefers_north: Bool) -> Int? {
+  if prefers_north { @north.pop() else @south.pop() } else { @south.pop() else @north.pop() }
+}
+
+fn Scene.bands(self) -> Bands {
   eye_row = @ground.spot_of(@eye.place).row
   count = (@window.last_row - @window.first_row + 1).ceil_div(own_rows)
   tops = List.filled_by(count, band => @window.first_row - 1 + band * own_rows)
-  tops.sorted_by(top => (F64(top + own_rows / 2) - eye_row).abs())
+  middle = tops.partition_point(top => F64(top + own_rows / 2) < eye_row)
+  Bands { north: copy tops[..middle], south: tops[middle..].reversed() }
 }
 
 // One core's watcher, and the tile that it's working on.
