@@ -101,10 +101,10 @@ pub fn Layers.floor(edit self, ray: Int, patch: Patch) -> F32 {
 }
 
 pub fn Layers.join(edit self, other: Layers) {
-  for ray, edit profile in @profiles {
+  @profiles.parallel_each((ray, edit profile) => {
     for step in other.profiles[ray].steps { profile.add(step) }
     for i, bits in other.profiles[ray].has_ground.bits { profile.has_ground.bits[i] |= bits }
-  }
+  })
 }
 
 // A bump only counts as a ridge if the next ground in sight is this many times as far away.

@@ -1,4 +1,5 @@
 // Draws the ridges and labels the visible peaks, in strips that read clockwise down the page.
+import parallel
 import unicode
 import ./canvas { Canvas, dots_across, dots_down }
 import ./labels { Label, Wish }
@@ -267,6 +268,6 @@ fn strip_text(view: View, frame: Frame, strip: Int) -> Text {
 pub fn draw(view: View, frame: Frame) -> Text {
   require view.ridges.size == frame.rays()
 
-  strips = List.filled_by(frame.strips(), strip => strip_text(view, frame, strip)).join("")
+  strips = parallel.filled_by(frame.strips(), strip => strip_text(view, frame, strip)).join("")
   if frame.has_colour { strips + legend_text() } else { strips }
 }

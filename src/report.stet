@@ -1,4 +1,5 @@
 // The list of peaks under the panorama, which says what hides each one that's missing from it.
+import parallel
 import unicode
 import ./earth { Eye, Polar }
 import ./grid { Grid }
@@ -160,7 +161,7 @@ pub fn list_peaks(ground: Grid, sightings: [Sighting]) -> Text {
         section.note_heading,
       ],
     ]
-    for index in listed { rows.push(reporter.row(index)) }
+    rows.append(parallel.map(listed, index => reporter.row(index)))
     text.add("\n{unicode.format_table(rows, [:left, :right, :right, :right, :right])}")
   }
 

@@ -8,7 +8,7 @@ pub data Window { first_row: Int, last_row: Int, first_column: Int, width: Size 
 
 pub fn Window.new(ground: Grid, eye: Eye, range: F64) -> Window {
   spot = ground.spot_of(eye.place)
-  (first_row, last_row) = spread(spot.row, ground.rows, row => {
+  (first_row, last_row) = spread(spot.row, ground.rows, ground.row_step, row => {
     place = Place { ..eye.place, latitude: ground.latitude_of(F64(row)) }
     eye.look_at(place, 0.0).distance <= range
   })
@@ -16,7 +16,7 @@ pub fn Window.new(ground: Grid, eye: Eye, range: F64) -> Window {
   // A meridian is never nearer than this, as the window's parallels are no smaller than its ends'.
   own = earth.parallel_at(eye.place.latitude).radius
   smallest = min(radius_of(ground, first_row), radius_of(ground, last_row))
-  (first_column, last_column) = spread(spot.column, ground.columns, column => {
+  (first_column, last_column) = spread(spot.column, ground.columns, ground.column_step, column => {
     turn = earth.turn(eye.place.longitude, ground.longitude_of(F64(column))).to_radians()
     2.0 * own * smallest * (1.0 - turn.cos()) <= range * range
   })
@@ -28,10 +28,23 @@ fn radius_of(ground: Grid, row: Int) -> F64 {
   earth.parallel_at(ground.latitude_of(F64(row))).radius
 }
 
-// Walks both ways from `start`, to the first line that's out of range or off the grid.
-fn spread(start: F64, count: Size, is_in_range: fn(Int) -> Bool) -> (Int, Int) {
+// Lines only get further off for the first quarter of the way round, so a walk can leap over those.
+const leap = 64
+
+// Walks both ways from `start`, to the first line that's out of range or off the grid. The lines
+// are `step` degrees apart.
+fn spread(start: F64, count: Size, step: F64, is_in_range: fn(Int) -> Bool) -> (Int, Int) {
   var first = start.floor().to_int(-1, count - 1) else panic("the eye is over the grid")
   var last = first + 1
+  quarter = 90.0 / step
+  while first >= leap and start - F64(first - leap) < quarter and is_in_range(first - leap) {
+    first -= leap
+  }
+
+  while last + leap < count and F64(last + leap) - start < quarter and is_in_range(last + leap) {
+    last += leap
+  }
+
   while first >= 0 and is_in_range(first) { first -= 1 }
   while last < count and is_in_range(last) { last += 1 }
   (first, last)
