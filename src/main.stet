@@ -83,6 +83,9 @@ fn is_colour_usual() -> Bool {
   Terminal.is_terminal(:output) and (Env.get("NO_COLOR")?.size else 0) == 0
 }
 
+// Each worker has its own copy of the findings, so more would mostly add memory and joining.
+const most_workers = 16
+
 fn describe_view(options: Options, list: [Peak]) -> Text {
   ground = load_grid(options)
   stand = viewpoint.locate(ground, list, options.from) catch viewpoint.Problem(problem) {
@@ -103,7 +106,8 @@ fn describe_view(options: Options, list: [Peak]) -> Text {
     has_colour: options.colour or is_colour_usual(),
   }
 
-  view = survey.look_around(ground, eye, list, limits, frame.bearings(), cores.count())
+  workers = min(cores.count(), most_workers)
+  view = survey.look_around(ground, eye, list, limits, frame.bearings(), workers)
   ground.heights.text.fail_if_changed()
   heading(stand, options) + panorama.draw(view, frame) + report.list_peaks(ground, view.sightings)
 }

@@ -27,10 +27,13 @@ pub fn index(text: Source, start: Size, no_data: F32, size: Size) -> Index {
     at = end
   }
 
+  // Room that isn't used costs nothing, whereas growing leaves the smaller lists behind.
+  var empty = Index {}
+  empty.pages.reserve(text.size() / size * 2)
   var whole = cores.fold(
     stretches,
     :in_order,
-    Index {},
+    empty,
     ((from, to)) => index_stretch(text, from, to, no_data, size),
     (edit sum, take part) => sum.append(part),
   )
