@@ -12,11 +12,14 @@ pub data End { bearing: F64, distance: F64, angle: F64, spot: Spot }
 // last digits of its ends' bearings, and an F32 has too few.
 const wide_angle = 175.0
 
+// One that looks wider than this runs through the eye, and more digits would only be noise.
+const straight_angle = 179.999
+
 // Returns an edge's ends with exact bearings, if it needs them and the ray is still between them.
 pub inline fn sharpened(ground: Grid, eye: Eye, left: End, right: End, bearing: F64) -> (End, End) {
   if right.bearing - left.bearing <= wide_angle { return (left, right) }
   (a, b) = (left.exactly(ground, eye), right.exactly(ground, eye))
-  is_between = a.bearing <= bearing <= b.bearing and b.bearing - a.bearing < 180.0
+  is_between = a.bearing <= bearing <= b.bearing and b.bearing - a.bearing < straight_angle
   if is_between { (a, b) } else { (left, right) }
 }
 
