@@ -34,14 +34,16 @@ fn Step.ring(self) -> Int { ring_of(@crest.distance) }
 // What lies along one ray. The steps run from near to far. Of the rings that are hidden, it only
 // matters that they have ground.
 type Profile { steps: List<Step> = [], has_ground: Rings = Rings {} }
-  tested claim every j in 0..@steps.size {
+  claim every j in 0..@steps.size {
     every i in 0..j { @steps[i].crest.angle < @steps[j].crest.angle }
   }
-  tested claim every step in @steps { not step.crest.angle.is_nan() }
+  claim every step in @steps { not step.crest.angle.is_nan() }
 
 // Returns how many steps are in this ring or nearer. Most ground is met after what's in front of
 // it.
-fn Profile.steps_up_to(self, ring: Int) -> Size {
+fn Profile.steps_up_to(self, ring: Ring) -> Size {
+  claim result <= @steps.size
+
   var count = @steps.size
   while count > 0 and @steps[count - 1].ring() > ring { count -= 1 }
   count
@@ -52,22 +54,23 @@ fn Profile.add(edit self, step: Step) {
 
   (ring, angle) = (step.ring(), step.crest.angle)
   @has_ground.add(ring)
-  var at = @steps_up_to(ring), takes_its_place = false
-  if at > 0 {
-    front = @steps[at - 1]
-    takes_its_place = front.ring() == ring
-    wins_tie = takes_its_place and angle == front.crest.angle and step.edge < front.edge
+
+  // The step replaces those from `first` up to `end`: its own ring's, and the ones that it hides.
+  var end = @steps_up_to(ring), first = end
+  if end > 0 {
+    front = @steps[end - 1]
+    if front.ring() == ring { first -= 1 }
+    wins_tie = first < end and angle == front.crest.angle and step.edge < front.edge
     if angle <= front.crest.angle and not wins_tie { return }
   }
 
-  if takes_its_place {
-    @steps[at - 1] = step
+  while end < @steps.size and @steps[end].crest.angle <= angle { end += 1 }
+  if first == end {
+    @steps.insert(first, step)
   } else {
-    @steps.insert(at, step)
-    at += 1
+    @steps[first] = step
+    if first + 1 < end { @steps.remove_range(first + 1, end) }
   }
-
-  while at < @steps.size and @steps[at].crest.angle <= angle { _ = @steps.remove(at) }
 }
 
 pub type Layers { profiles: List<Profile> }
@@ -123,7 +126,7 @@ fn Profile.is_ridge(self, crest: Crest, next: Crest) -> Bool {
 // Returns a ray's ridges from near to far. The last is the skyline.
 pub fn Layers.ridges(self, ray: Int) -> List<Crest> {
   // Each ridge shows above the one before.
-  tested claim every i in 1..result.size { result[i - 1].angle < result[i].angle }
+  claim every i in 1..result.size { result[i - 1].angle < result[i].angle }
 
   profile = @profiles[ray]
   var found = List<Crest>()

@@ -73,8 +73,8 @@ pub fn look_around(
 ) -> View {
   // There's one sighting for each listed peak within range, and no other.
   spec wanted = list.filter(peak => is_in_range(eye, peak, limits.range))
-  tested claim if succeeds { result.sightings.size == wanted.size }
-  tested claim if succeeds {
+  claim if succeeds { result.sightings.size == wanted.size }
+  claim if succeeds {
     every i, sighting in result.sightings { identical(sighting.peak, wanted[i]) }
   }
 
