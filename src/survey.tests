@@ -129,7 +129,7 @@ test "passing over low ground changes no verdict and no ridge" (seed: u32) {
 }
 
 test "nor does passing over unbroken ground, far from the grid's edges" {
-  var rng = random.new(each(0..12))
+  var rng = random.new(each(0..24))
   (ground, eye) = worlds.any_wide_hills(edit rng)
   expect_as_plain(edit rng, ground, eye)
 }

@@ -38,32 +38,47 @@ test "the tiles have exactly the crossings that the plain sweep finds" (seed: u3
   }
 }
 
+// Checks that each patch has the crossings that it promises. Returns how many were unbroken.
+fn check_patches(ground: Grid, eye: Eye, range: F64, bearings: [F64]) -> Int {
+  hoard = collect(ground, eye, range, bearings, Hoard { rays: List.filled(bearings.size, []) }, 2)
+  known = hoard.rays.map(found => {
+    found.filter(one => not one.angle.is_nan()).map(one => F32(one.distance)).sorted()
+  })
+
+  for (ray, patch) in hoard.patches {
+    distances = known[ray]
+    first = distances.partition_point(distance => distance < patch.near)
+    after = distances.partition_point(distance => distance <= patch.far)
+    if patch.is_solid { expect first < after }
+    if not patch.is_unbroken { continue }
+    for i in first..=after {
+      expect distances[i] - distances[i - 1] <= patch.near * unbroken_spacing
+    }
+  }
+
+  hoard.patches.count(((_, patch)) => patch.is_unbroken)
+}
+
 test "a patch that's called solid or unbroken has the crossings that it promises" {
   var unbroken = 0
-  for seed in 0..30 {
+  for seed in 0..60 {
     var rng = random.new(seed)
     (ground, eye) = worlds.any_wide_hills(edit rng)
     range = min(ground.column_step * 111_000.0 * 250.0, 1_000_000.0)
     bearings = List.filled_by(6, _ => rng.float() * 360.0) + [0.0, 90.0]
-    hoard = collect(ground, eye, range, bearings, Hoard { rays: List.filled(8, []) }, 2)
-    known = hoard.rays.map(found => {
-      found.filter(one => not one.angle.is_nan()).map(one => F32(one.distance)).sorted()
-    })
-
-    for (ray, patch) in hoard.patches {
-      distances = known[ray]
-      first = distances.partition_point(distance => distance < patch.near)
-      after = distances.partition_point(distance => distance <= patch.far)
-      if patch.is_solid { expect first < after }
-      if not patch.is_unbroken { continue }
-      unbroken += 1
-      for i in first..=after {
-        expect distances[i] - distances[i - 1] <= patch.near * unbroken_spacing
-      }
-    }
+    unbroken += check_patches(ground, eye, range, bearings)
   }
 
   expect unbroken > 20
+}
+
+test "ground isn't called unbroken at a shore, wherever in a tile that falls" {
+  shore = 150 + each(0..16)
+  var ground = worlds.shaped(300, 250, (row, _) => if row < shore { 9.0 } else { F64.nan() })
+  eye = eye_at(ground, 20.0, 125.0)
+  _ = check_patches(ground, eye, 90_000.0, [175.0, 180.0])
+  ground.heights.has_sea = true
+  expect check_patches(ground, eye, 90_000.0, [175.0, 180.0]) > 0
 }
 
 // A fast bearing may be off by 0.00005°, which slides the crossing along its edge, and a long way

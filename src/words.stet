@@ -28,8 +28,7 @@ pub simd fn outline(padded: [u8]) -> Outline {
   require padded.size > margins
 
   size = padded.size - margins
-  var count = 0, odd = [u8(0); block], large = [u8(0); block], at: Size = 0
-  var runs = 0
+  var count = 0, odd = [u8(0); block], large = [u8(0); block], at: Size = 0, runs = 0
   while at + block <= size {
     starts = look_over(padded[at..at + margin_before + block], edit odd, edit large)
     count += starts.count_ones()
@@ -39,6 +38,7 @@ pub simd fn outline(padded: [u8]) -> Outline {
     }
 
     // The words that follow mostly look like the block's last whole one, and need no closer look.
+    // If such runs turn out to be short, the test above stops looking for them.
     last = 63 - starts.leading_zeros()
     stride = last - (63 - (starts ^ (u64(1) << last)).leading_zeros())
     repeats =
@@ -208,6 +208,9 @@ inline fn value_of(digits: u32) -> u32 {
 
 const lanes = 16
 
+// The most that one pass over a run looks at: the longest words, and four bytes before them.
+const run_bytes = lanes * 8 + 4
+
 // The form of a word, such as 123.45, as masks for its four bytes before the point and for the four
 // from there on. The word after it starts `stride` bytes later.
 data Shape { digits: Int, stride: Int, whole_bytes: u32, fraction_bytes: u32, end_byte: u32 }
@@ -268,26 +271,31 @@ simd fn read_runs(
 
 // Returns how many words in a row have the shape. `text` starts four bytes before the first point.
 inline fn read_run<stride>(text: [u8], shape: Shape, no_data: F32, edit heights: [F32]) -> Size {
-  point: u32 = if shape.end_byte == 0xff { 0 } else { 0x2e }
+  // In a plain page, only a digit has bit 4, only a point has all of a point's bits, and only a
+  // blank comes no later than a space.
+  point: u32 = if shape.end_byte == 0xff { 0 } else { u32('.') }
+  whole_bits = shape.whole_bytes & 0x1010_1010
+  fraction_bits = (shape.fraction_bytes & 0x1010_1010) | point
+  last_blank = shape.end_byte & 0x2020_2020
   var done: Size = 0
-  while done + lanes <= heights.size and done * stride + 132 <= text.size {
-    bytes = text[done * stride..done * stride + 132]
+  while done + lanes <= heights.size and done * stride + run_bytes <= text.size {
+    bytes = text[done * stride..done * stride + run_bytes]
     var wholes = [u32(0); lanes], fractions = [u32(0); lanes], numbers = [F32(0); lanes]
     for k in 0..lanes { wholes[k] = bytes.load_le32(k * stride) }
     for k in 0..lanes { fractions[k] = bytes.load_le32(k * stride + 4) }
     for k in 0..lanes {
-      fraction = fractions[k] & shape.fraction_bytes & 0x0f0f_0f0f
-      hundredths = value_of(wholes[k] & shape.whole_bytes & 0x0f0f_0f0f) *% 100
-        +% (((fraction *% (10 * 256 + 1)) >> 16) & 0xff)
+      whole = value_of(wholes[k] & shape.whole_bytes & 0x0f0f_0f0f)
+      decimals = fractions[k] & shape.fraction_bytes & 0x0f0f_0f0f
+      hundredths = whole *% 100 +% (((decimals *% (10 * 256 + 1)) >> 16) & 0xff)
+
+      // The hundredths are exact in an F32, so the quotient is rounded as `read_number` rounds it.
       numbers[k] = unless_missing(F32(i32.wrap(hundredths)) / 100.0, no_data)
     }
 
     for k in 0..lanes { heights[done + k] = numbers[k] }
     misfits = masks.bitmask_x16(k => {
-      not_digits = (~wholes[k] & shape.whole_bytes) | (~fractions[k] & shape.fraction_bytes)
-      ((not_digits & 0x1010_1010) | (~fractions[k] & point) | (fractions[k] & (point >> 1) & 0x10)
-          != 0)
-        | (fractions[k] & shape.end_byte > shape.end_byte & 0x2020_2020)
+      missing_bits = (~wholes[k] & whole_bits) | (~fractions[k] & fraction_bits)
+      (missing_bits != 0) | (fractions[k] & shape.end_byte > last_blank)
     })
 
     if misfits != 0 { return done + misfits.trailing_zeros() }

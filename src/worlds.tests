@@ -52,18 +52,19 @@ pub fn any_world(edit rng: random.Rng) -> (Grid, Eye) {
 // Returns rolling hills that fill several tiles, with or without a blank sea, and an eye over them.
 // Their points are from a few centimetres to many degrees apart.
 pub fn any_hills(edit rng: random.Rng) -> (Grid, Eye) {
-  hills(edit rng, 2 + rng.below(50), 2 + rng.below(100))
+  hills(edit rng, 2 + rng.below(50), 2 + rng.below(100), 0.4)
 }
 
 // Returns hills that are wide enough for some of their tiles to be far from every edge.
 pub fn any_wide_hills(edit rng: random.Rng) -> (Grid, Eye) {
-  var world = hills(edit rng, 350, 400)
-  world.0.heights.has_sea = rng.below(4) > 0
+  var world = hills(edit rng, 350, 400, 0.1)
+  world.0.heights.has_sea = rng.below(2) == 0
   world
 }
 
-fn hills(edit rng: random.Rng, rows: Size, columns: Size) -> (Grid, Eye) {
-  (across, down, phase) = (rng.float() * 0.4, rng.float() * 0.4, rng.float() * 6.0)
+// `pace` is the most that the waves may turn from one point to the next, in radians.
+fn hills(edit rng: random.Rng, rows: Size, columns: Size, pace: F64) -> (Grid, Eye) {
+  (across, down, phase) = (rng.float() * pace, rng.float() * pace, rng.float() * 6.0)
   (relief, roughness) = ([0.0, 30.0, 900.0, 9000.0][rng.below(4)], [0.0, 0.1][rng.below(2)])
   sea = [0.0, F64.nan()][rng.below(2)]
   var ground = shaped(rows, columns, (row, column) => {

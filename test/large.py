@@ -31,7 +31,21 @@ with open("peaks.csv", "w") as file:
 
 options = f"--from {EYE_LATITUDE},{EYE_LONGITUDE} --eye {EYE_HEIGHT} --range {RANGE / 1000}"
 command = [os.environ["PROGRAM"], "tile.asc", "peaks.csv", *options.split()]
-output = subprocess.check_output(command, encoding="utf-8", timeout=60)
+
+
+def run(command, **more):
+    return subprocess.check_output(command, encoding="utf-8", timeout=60, **more)
+
+
+output = run(command)
+
+# None of these may change a byte: how the cores share the work, the short cut that --sea allows on
+# a grid with no gaps, or reading the grid whole from a pipe.
+for cores in ["1", "3"]:
+    assert run(command, env={**os.environ, "STET_CORES": cores}) == output, f"on {cores} cores"
+assert run([*command, "--sea"]) == output, "with --sea"
+with open("tile.asc") as tile:
+    assert run([command[0], "/dev/stdin", *command[2:]], input=tile.read()) == output, "from a pipe"
 
 listed, labelled, section = {}, [], None
 for line in output.splitlines():
