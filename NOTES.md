@@ -6,6 +6,9 @@
   (WGS 84), as the peak list is. A grid in a projection such as MGA is refused, not converted.
 - **What is "too close to call"?** The spec gives no margin. Here it means that the answer would
   change if the grid's heights were wrong by `--margin` (5 m), or that part of the way has no heights.
+- **Does "every ground point" mean every one?** It's taken to mean every point within `--range`, so
+  the SIMD loops project even ground that can't matter. That's about a fifth of the time for the
+  whole horizon.
 
 ## Rules that must always hold
 
@@ -14,6 +17,8 @@
 3. A peak is never called visible through a ridge, or across ground that the grid doesn't have.
 4. Labels never overlap, and only visible peaks get one.
 5. The fast bearings and angles are within 0.001° of the plain version's.
+6. Every height in the grid is checked, even those out of range.
+7. The answer doesn't depend on the number of cores, or on the order of their work.
 
 ## Other rules
 
@@ -39,4 +44,6 @@
 - The list's headings may be in any case, and may be `lat`, `lon`, `long`, `lng`, `ele` or `elevation`.
 - A height more than 12,000 m from sea level is refused, as is a name with control characters. A
   missing height is the grid's `NODATA_value` (-9999 if it has none) or `nan`.
+- If the grid's file changes during a run, the run starts again. After four tries it exits with 2, as
+  it does if the file is removed.
 - Setting `NO_COLOR` turns colour off, unless `--colour` is given.

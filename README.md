@@ -56,13 +56,27 @@ option or a file that can't be read, and 3 if the output can't be written.
 
 ## How it works
 
-`projection` turns each row of the grid into bearings, distances and angles in SIMD loops, and `earth`
-is its plain version. `sweep` finds where each ray passes between neighbouring points. Each peak has a
-ray of its own, which `verdict` judges, and each column of dots has one, from which `layers` picks the
-ridges. `labels`, `panorama` and `report` make the output.
+The grid stays in its file. `pages` checks every height and keeps a small index, and `heights` then
+reads just the parts that are in range. `words` has the SIMD loops that check and read the text.
 
-A grid the size of Tasmania at one second of arc (155 million points, 960 MB of text) with 1,000 peaks
-takes about 2 s on four cores, and 1.5 GB of memory. With 100,000 peaks it takes 17 s.
+`projection` turns every point in range into a bearing, a distance and an angle in SIMD loops, a tile
+at a time, and `earth` is its plain version. `sweep` finds where each ray passes between neighbouring
+points, and passes over ground that's too low to change an answer. Each peak has a ray of its own,
+which `verdict` judges, and each column of dots has one, from which `layers` picks the ridges.
+`labels`, `panorama` and `report` make the output.
+
+These are the times for a grid the size of Tasmania at one second of arc (155 million points), with
+3,000 peaks and `--sea`, on four cores with AVX-512 and with the file already in the system's cache.
+`bench/` makes that load and times it.
+
+| Heights | Whole horizon, 200 km | 60°, 50 km |
+|-|-|-|
+| Whole metres, 725 MB of text | 72 ms | 27 ms |
+| Two decimals, 1,030 MB | 79 ms | 32 ms |
+| Memory | 16 MB | 8 MB |
+
+Without AVX-512, the whole horizon takes about 40% longer. With 100,000 peaks it takes 0.4 s and
+80 MB. A grid that comes through a pipe is held in memory whole.
 
 ## What's proved, and what's tested
 
@@ -72,8 +86,8 @@ Proved:
   Measuring its distance, and printing the sections, are only tested.
 - A peak is called hidden only by ground whose distance is less than its own, and whose angle is
   greater. Ground that's found in front of a peak keeps it from being called visible if it has no
-  height, or is as high in the view and isn't the peak's own hilltop. Finding that ground, and its
-  distance and angle, are only tested.
+  height, or is as high in the view and isn't the peak's own hilltop. Finding that ground, its
+  distance and angle, and which ground is too low to look at, are only tested.
 - The layout gives no cell to two labels or their poles, and runs none off the side. Printing the
   layout is only tested.
 - Along each ray, each ridge is higher in the view than the one in front.
@@ -84,6 +98,9 @@ Only tested:
   plain version is tested against a published survey example.
 - The sweep and the verdicts agree with a slow version that tries every edge, on generated ground, and
   with the surveyor's rule on a tile of 13 million points.
+- Passing over low ground changes no verdict and no ridge, and nor does the number of cores. The
+  tests compare them exactly with a plain sweep that works out every crossing.
+- The SIMD readers give the same heights as reading a word at a time, and refuse the same word.
 - Only visible peaks are labelled, ridges get the right names, and damaged files are refused.
 
 It hasn't been compared with a real height grid or a photograph.

@@ -15,7 +15,10 @@ looks = {"whole horizon": [], "60° at 50 km": ["--span", "60", "--range", "50"]
 
 
 def run(command):
-    """Returns what a command prints, its seconds, and its peak memory in MB."""
+    """Returns what a command prints, its seconds, and its peak memory in MB.
+
+    Linux counts this script's own memory as the child's, so the peak never reads under about 18.
+    """
     start = time.perf_counter()
     child = subprocess.Popen(command, stdout=subprocess.PIPE)
     output = child.stdout.read()
