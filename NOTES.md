@@ -45,5 +45,5 @@
 - A height more than 12,000 m from sea level is refused, as is a name with control characters. A
   missing height is the grid's `NODATA_value` (-9999 if it has none) or `nan`.
 - If the grid's file changes during a run, the run starts again. After four tries it exits with 2, as
-  it does if the file is removed.
+  it does if the file is removed. A write in place that keeps the file's size and time isn't noticed.
 - Setting `NO_COLOR` turns colour off, unless `--colour` is given.

@@ -87,8 +87,15 @@ fn is_colour_usual() -> Bool {
 const most_workers = 16
 
 fn describe_view(options: Options, list: [Peak]) -> Text {
+  // Nothing is drawn until the file has been checked again, after the last of it was read.
+  claim before panorama.draw(_, _) {
+    after survey.look_around returned _ { source.Source.fail_if_changed returned _ }
+  }
+
   ground = load_grid(options)
   stand = viewpoint.locate(ground, list, options.from) catch viewpoint.Problem(problem) {
+    // The missing height may have come from a later version of the file.
+    ground.heights.text.fail_if_changed()
     fail BadInput { message: "\"{options.from}\" {problem.message}" }
   }
 
@@ -116,6 +123,12 @@ fn describe_view(options: Options, list: [Peak]) -> Text {
 const retries = 3
 
 fn describe_steady_view(options: Options) -> Text {
+  // It tries four times at most, and gives up on a changing grid no sooner.
+  claim describe_view.calls.size <= 4
+  claim if fails io.Error { reason: :changed, .. } {
+    load_peaks failed _ or describe_view.calls.size == 4
+  }
+
   list = load_peaks(options.peaks)
   for _ in 0..retries {
     return describe_view(options, list) catch io.Error { reason: :changed, .. } { continue }

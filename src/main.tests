@@ -1,5 +1,10 @@
 // These tests run the real main on a simulated machine.
-import server/scenarios { CommandResult, run_command, start_command, write_file }
+import file_details
+import sim
+import system { FakeDisk, FakeEnv, FakeStdout }
+import tasks
+import unix
+import server/scenarios { CommandResult, main_host, run_command, start_command, write_file }
 
 // From north to south: Home, a wall with a gap in the data beside it, Low, and Tall.
 const valley = """
@@ -138,10 +143,105 @@ test "a reader that goes away ends the tool with 141" with scenarios {
   })
 }
 
+// Spreads a grid's rows out, so that it's too large to read whole.
+fn stretched(grid: Str) -> Text { grid.replace("\n0 ", "{" ".repeat(10_000)}\n0 ") }
+
 test "a grid that's too large to read whole gives the same answer" with scenarios {
   with_tool(() => {
     expected = output_of("--from Home")
-    write_file("g.asc", valley.replace("\n0 ", "{" ".repeat(10_000)}\n0 "))
+    write_file("g.asc", stretched(valley))
     expect output_of("--from Home") == expected
   })
+}
+
+// As many bytes as the valley, but a row further north, with a gap where Home's height was written.
+const other_valley = valley
+  .replace("-42.06", "-42.05")
+  .replace("0 500 0", "0 -9999 0")
+  .replace("600 700 600", "100 1 100")
+
+type Change = rewrite | replace_keeping_time
+
+fn change_grid(how: Change, text: Str) {
+  main_host().run_function(() => {
+    match how {
+      :rewrite => {
+        _ = tasks.sleep(1s)
+        io.open_to_write("g.asc").write_at(0, text)
+      }
+      :replace_keeping_time => {
+        time = io.open("g.asc").stat().modified
+        io.save("g.asc", text)
+        file_details.set_times("g.asc", time, time)
+      }
+    } catch e {
+      panic("{e}")
+    }
+  })
+}
+
+fn remove_grid() {
+  main_host().run_function(() => io.remove("g.asc") catch e { panic("{e}") })
+}
+
+const small_view = "g.asc p.csv --from Home --span 20 --width 40"
+
+// A run makes fewer file operations than this.
+const most_operations = 50
+
+// Runs the tool on the valley, and meddles just before one of its file operations, if it gets that
+// far.
+fn run_disturbed(operation: Int, meddle: concurrent fn()) -> CommandResult {
+  write_file("g.asc", stretched(valley))
+  (result, meddled) =
+    sim.pause_at_file_operation(operation, 1m, () => run_command(small_view), _ => meddle())
+  if operation == most_operations { expect meddled is none }
+  result
+}
+
+test "a grid that changes at any moment gives the new answer or the old, and never a mixture"
+    with scenarios {
+  how = each(Change.all)
+  with_tool(() => {
+    before = run_command(small_view)
+    write_file("g.asc", other_valley)
+    after = run_command(small_view)
+    expect before.exit_code == 0 and after.exit_code == 0 and before != after
+
+    results = List.filled_by(
+      most_operations,
+      i => run_disturbed(i + 1, () => change_grid(how, stretched(other_valley))),
+    )
+    in_time = results.count(result => result == after)
+    expect in_time > 20
+    expect results[in_time..].all(result => result == before)
+  })
+}
+
+test "a grid that's removed at any moment is reported, unless it has all been read" with scenarios {
+  with_tool(() => {
+    before = run_command(small_view)
+    results = List.filled_by(most_operations, i => run_disturbed(i + 1, remove_grid))
+    in_time = results.count(result => result == refusal(2, `"g.asc": no such file or folder`))
+    expect in_time > 20
+    expect results[in_time..].all(result => result == before)
+  })
+}
+
+test "a grid that keeps changing gets four tries"
+    with Fs, Disk, FileInfo, FileControl = FakeDisk.new(),
+      Env = FakeEnv.new(),
+      Stdout = FakeStdout {},
+      Terminal = unix.FakeTerminal.new() {
+  Env.arguments = ["g.asc", "p.csv", "--from", "Home"]
+  io.save("p.csv", valley_peaks)
+  io.save("g.asc", stretched(valley) + " ")
+  earlier = file_details.metadata_of(io.open("g.asc"))
+  io.save("g.asc", stretched(valley))
+
+  // Each of these tries begins while the file is still as it was.
+  changes = each(0..=4)
+  for _ in 0..changes { FileInfo.stat.answer_next(:ok(earlier)) }
+  expect main() == if changes < 4 { 0 } else { 2 }
+  expect Stdout.out.starts_with("From Home") == (changes < 4)
 }

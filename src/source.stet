@@ -38,8 +38,7 @@ pub type Reader { source: read Source, file: io.File?, buffer: List<u8> = [] }
 pub fn Reader.new(source: Source) -> Reader {
   :file(path, first) = source else return Reader { source, file: none }
   file = io.open(path)
-  now = file.stat()
-  if (now.size, now.modified) != (first.size, first.modified) { source.fail_as_changed() }
+  if file.stat() != first { source.fail_as_changed() }
   Reader { source, file }
 }
 
