@@ -75,17 +75,75 @@ fn Verdict.outweighs(self, other: Verdict) -> Bool {
   }
 }
 
+spec fn heavier(kept: Verdict, found: Verdict) -> Verdict {
+  if found.outweighs(kept) { found } else { kept }
+}
+
+// Says whether a verdict has what it takes to be compared.
+spec fn is_comparable(found: Verdict) -> Bool {
+  match found {
+    :visible => true
+    :grazing(ground) | :hidden(ground) => not ground.angle.is_nan()
+    :uncharted(distance) => not distance.is_nan()
+  }
+}
+
+// A ray crosses an edge once, so two verdicts that name the same edge blame the same ground.
+spec fn blame_alike(a: Verdict, b: Verdict) -> Bool {
+  match (a, b) {
+    (:visible, :visible) => true
+    (:grazing(x), :grazing(y)) | (:hidden(x), :hidden(y)) => x.edge == y.edge and x.angle == y.angle
+    (:uncharted(x), :uncharted(y)) => x == y
+    else => false
+  }
+}
+
+// What's left when each of these has been met or joined in turn.
+spec fn heaviest(found: [Verdict]) -> Verdict {
+  require every one in found { is_comparable(one) }
+  claim result is :visible or any one in found { identical(one, result) }
+  claim every one in found { not one.outweighs(result) }
+
+  last = found.last() else return :visible
+  heavier(heaviest(found[..found.size - 1]), last)
+}
+
+// The order of the work can't change the ridge to blame, and nor can meeting some ground twice.
+pub proof fn order_is_ignored(a: [Verdict], b: [Verdict]) {
+  require every one in a {
+    is_comparable(one) and any other in b { identical(one, other) }
+  }
+
+  require every one in b {
+    is_comparable(one) and any other in a { identical(one, other) }
+  }
+
+  claim blame_alike(heaviest(a), heaviest(b))
+}
+
+// Nor can sharing the work between cores.
+pub proof fn sharing_is_ignored(a: [Verdict], b: [Verdict]) {
+  require every one in a { is_comparable(one) }
+  require every one in b { is_comparable(one) }
+  claim blame_alike(heavier(heaviest(a), heaviest(b)), heaviest(a + b))
+}
+
 // A summit, and the verdict on it from the ground that has been met so far.
 pub type Sightline { pub readonly summit: Polar, pub readonly verdict: Verdict }
   // A peak is called hidden only by nearer ground, which stands above it in the view.
   claim if @verdict is :hidden(ground) { stands_in_front(ground, @summit) }
+  claim is_comparable(@verdict)
 
 // `is_charted` says whether the grid has heights under the summit itself.
 pub fn Sightline.new(summit: Polar, is_charted: Bool) -> Sightline {
+  require not summit.distance.is_nan()
+
   Sightline { summit, verdict: if is_charted { :visible } else { :uncharted(summit.distance) } }
 }
 
 pub fn Sightline.meet(edit self, ground: Crossing, margin: F64) {
+  claim identical(@verdict, heavier(old @verdict, judge(@summit, ground, margin)))
+
   // No later ground can clear a doubt or bring a hidden peak back.
   claim @verdict.severity() >= (old @verdict).severity()
   claim @verdict.severity() >= judge(@summit, ground, margin).severity()
@@ -121,6 +179,14 @@ pub fn Sightline.minds_gap(self, near: F64) -> Bool {
 // Takes in what another core found on the line to the same summit.
 pub fn Sightline.join(edit self, other: Sightline) {
   require other.summit.distance == @summit.distance, other.summit.angle == @summit.angle
+
+  claim identical(@verdict, heavier(old @verdict, other.verdict))
+  claim identical(@summit, old @summit)
+
+  // Of two ridges that hide the summit, the higher in the view is blamed.
+  claim if (old @verdict) is :hidden(a) and other.verdict is :hidden(b) {
+    @verdict is :hidden(blamed) and blamed.angle >= a.angle and blamed.angle >= b.angle
+  }
 
   claim @verdict.severity() == max((old @verdict).severity(), other.verdict.severity())
   claim (@verdict is :visible) == ((old @verdict) is :visible and other.verdict is :visible)

@@ -1,3 +1,4 @@
+import random
 import ./grid { Spot }
 
 const far_summit = Polar { bearing: 90.0, distance: 20_000.0, angle: 0.0 }
@@ -60,4 +61,32 @@ test "the ridge to blame is the one that looks highest, however the cores share 
 test "of two ridges that look as high, the first in the grid is blamed, whichever is met first" {
   (first, second) = (ground_at(4000.0, 100.0), Crossing { ..ground_at(8000.0, 200.0), edge: 7 })
   expect verdict_of(each([first, second], [second, first])) == :hidden(first)
+}
+
+// Few values, so that many are tied, and each kind of verdict comes up.
+type Away = near | middle | far | hilltop
+type Above = well_under | just_under | level | well_over | missing
+
+fn any_ground(edge: Int, away: Away, above: Above) -> Crossing {
+  Crossing {
+    distance: [500.0, 5000.0, 15_000.0, 19_900.0][Int(away)],
+    angle: [-1.0, -0.01, 0.0, 1.0, F64.nan()][Int(above)],
+    spot: Spot { row: F64(edge), column: 0.0 },
+    edge,
+  }
+}
+
+test "any ground gives the same verdict, in any order and on any cores" (
+  kinds: List<(Away, Above)>,
+  seed: u32,
+) {
+  var rng = random.new(seed)
+  var grounds = List.filled_by(kinds.size, i => any_ground(i, kinds[i].0, kinds[i].1))
+  expected = verdict_of(grounds)
+  rng.shuffle(edit grounds)
+  var cores = List.filled(3, Sightline(far_summit, true))
+  for ground in grounds { cores[rng.below(3)].meet(ground, 5.0) }
+  var all = Sightline(far_summit, true)
+  for core in cores { all.join(core) }
+  expect all.verdict == expected
 }
