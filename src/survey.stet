@@ -7,9 +7,9 @@ import ./layers { Crest, Layers }
 import ./peaks { Peak }
 import ./crossing { Crossing }
 import ./sweep { Patch, Watcher }
-import ./verdict { Sightline }
+import ./verdict { Margin, Sightline }
 
-pub data Limits { range: F64, margin: F64 }
+pub data Limits { range: F64, margin: Margin }
 
 pub data Sighting { peak: Peak, line: Sightline }
 
@@ -31,7 +31,7 @@ fn lines_to(ground: Grid, eye: Eye, list: [Peak]) -> List<Sightline> {
 const peaks_per_job = 64
 
 // The sweep's first rays go to the peaks, and the rest are the picture's.
-type Findings { lines: List<Sightline>, skyline: Layers, margin: F64 }
+type Findings { lines: List<Sightline>, skyline: Layers, margin: Margin }
 
 Findings is Watcher {
   fn floor(edit self, ray: Int, patch: Patch) -> F32 {

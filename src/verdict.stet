@@ -11,6 +11,9 @@ pub const summit_radius = 200.0
 // margin shrinks in step with the distance.
 const full_margin_distance = 1000.0
 
+// How wrong the grid's heights may be.
+pub type Margin = F64 where 0.0 <= it <= earth.max_height
+
 pub type Verdict =
   | visible
   | grazing(Crossing)  // too close to call: this ground is within the margin of the line
@@ -18,7 +21,7 @@ pub type Verdict =
   | hidden(Crossing)
 
 // Returns how far off the angle of ground at this distance may be, if heights are off by `margin`.
-fn doubt(margin: F64, distance: F64) -> F64 {
+fn doubt(margin: Margin, distance: F64) -> F64 {
   angle_tolerance + (margin / max(distance, full_margin_distance)).to_degrees()
 }
 
@@ -27,7 +30,7 @@ pub spec fn stands_in_front(ground: Crossing, summit: Polar) -> Bool {
 }
 
 // Returns the verdict on a summit if there were no other ground than this.
-fn judge(summit: Polar, ground: Crossing, margin: F64) -> Verdict {
+fn judge(summit: Polar, ground: Crossing, margin: Margin) -> Verdict {
   claim if result is :hidden(by) { identical(by, ground) and stands_in_front(ground, summit) }
 
   // Nearer ground that lets a summit be seen has a height, and is below it or is its own hilltop.
@@ -36,15 +39,26 @@ fn judge(summit: Polar, ground: Crossing, margin: F64) -> Verdict {
       and (ground.angle < summit.angle or summit.distance - ground.distance <= summit_radius)
   }
 
+  // Ground with a height is only too close to call if it's within its doubt, or on the hilltop.
+  spec leeway = doubt(margin, ground.distance)
+  claim if result is :grazing(by) {
+    identical(by, ground)
+      and not ground.angle < summit.angle - leeway
+      and (summit.distance - ground.distance <= summit_radius
+        or not ground.angle > summit.angle + leeway)
+  }
+
+  claim (result is :uncharted(_)) == (ground.distance < summit.distance and ground.angle.is_nan())
+
   // Ground that isn't nearer has no say.
   claim if not ground.distance < summit.distance { result is :visible }
 
   if not ground.distance < summit.distance { return :visible }
   if ground.angle.is_nan() { return :uncharted(ground.distance) }
 
-  is_clear_cut = (ground.angle - summit.angle).abs() > doubt(margin, ground.distance)
-  is_above = is_clear_cut and ground.angle > summit.angle
-  is_below = is_clear_cut and ground.angle < summit.angle
+  // `Sightline.floor` makes the same subtraction, so that the two round alike.
+  is_below = ground.angle < summit.angle - doubt(margin, ground.distance)
+  is_above = ground.angle > summit.angle + doubt(margin, ground.distance)
   if summit.distance - ground.distance <= summit_radius {
     if is_above { :grazing(ground) } else { :visible }
   } else if is_above {
@@ -128,6 +142,13 @@ pub proof fn sharing_is_ignored(a: [Verdict], b: [Verdict]) {
   claim blame_alike(heavier(heaviest(a), heaviest(b)), heaviest(a + b))
 }
 
+// Nor can passing over ground that wouldn't have changed the verdict at the time.
+pub proof fn passing_over_is_ignored(earlier: [Verdict], passed: Verdict, later: [Verdict]) {
+  require every one in earlier + [passed] + later { is_comparable(one) }
+  require not passed.outweighs(heaviest(earlier))
+  claim blame_alike(heaviest(earlier + later), heaviest(earlier + [passed] + later))
+}
+
 // A summit, and the verdict on it from the ground that has been met so far.
 pub type Sightline { pub readonly summit: Polar, pub readonly verdict: Verdict }
   // A peak is called hidden only by nearer ground, which stands above it in the view.
@@ -141,7 +162,7 @@ pub fn Sightline.new(summit: Polar, is_charted: Bool) -> Sightline {
   Sightline { summit, verdict: if is_charted { :visible } else { :uncharted(summit.distance) } }
 }
 
-pub fn Sightline.meet(edit self, ground: Crossing, margin: F64) {
+pub fn Sightline.meet(edit self, ground: Crossing, margin: Margin) {
   claim identical(@verdict, heavier(old @verdict, judge(@summit, ground, margin)))
 
   // No later ground can clear a doubt or bring a hidden peak back.
@@ -155,9 +176,18 @@ pub fn Sightline.meet(edit self, ground: Crossing, margin: F64) {
   if found.outweighs(@verdict) { @verdict = found }
 }
 
+// Says whether meeting this ground would leave the verdict just as it is.
+pub spec fn Sightline.is_unmoved_by(self, ground: Crossing, margin: Margin) -> Bool {
+  not judge(@summit, ground, margin).outweighs(@verdict)
+}
+
 // Returns the angle under which no ground that's this far away, or further, could change the
 // verdict.
-pub fn Sightline.floor(self, near: F64, margin: F64) -> F64 {
+pub fn Sightline.floor(self, near: F64, margin: Margin) -> F64 {
+  claim every ground: Crossing {
+    if ground.distance >= near and ground.angle < result { @is_unmoved_by(ground, margin) }
+  }
+
   if near >= @summit.distance { return F64.infinity() }
   match @verdict {
     :visible => @summit.angle - doubt(margin, near)
@@ -169,6 +199,12 @@ pub fn Sightline.floor(self, near: F64, margin: F64) -> F64 {
 
 // Says whether a missing height that's this far away, or further, could change the verdict.
 pub fn Sightline.minds_gap(self, near: F64) -> Bool {
+  claim every ground: Crossing, margin: Margin {
+    if not result and ground.distance >= near and ground.angle.is_nan() {
+      @is_unmoved_by(ground, margin)
+    }
+  }
+
   match @verdict {
     :visible | :grazing(_) => near < @summit.distance
     :uncharted(distance) => near < distance

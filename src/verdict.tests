@@ -9,7 +9,7 @@ fn ground_at(distance: F64, above: F64) -> Crossing {
   Crossing { distance, angle, spot: Spot { row: 0.0, column: 0.0 } }
 }
 
-fn verdict_of(grounds: [Crossing], margin: F64 = 5.0) -> Verdict {
+fn verdict_of(grounds: [Crossing], margin: Margin = 5.0) -> Verdict {
   var line = Sightline(far_summit, true)
   for ground in grounds { line.meet(ground, margin) }
   line.verdict
@@ -89,4 +89,12 @@ test "any ground gives the same verdict, in any order and on any cores" (
   var all = Sightline(far_summit, true)
   for core in cores { all.join(core) }
   expect all.verdict == expected
+}
+
+test "ground that's a hair under the floor leaves a peak visible" {
+  // This summit's floor is level, where a hair is lost in the rounding of a difference.
+  var line = Sightline(Polar { ..far_summit, angle: doubt(5.0, 4000.0) }, true)
+  expect line.floor(4000.0, 5.0) == 0.0
+  line.meet(ground_at(4000.0, -1e-20), 5.0)
+  expect line.verdict is :visible
 }
