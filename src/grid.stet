@@ -12,7 +12,7 @@ pub data Grid {
   rows: Size,
   columns: Size,
   heights: Heights,
-} where rows >= 2, columns >= 2
+} where rows >= 2, columns >= 2, heights.index.count() == rows * columns
 
 // A position on the grid, which may be between its points or beyond its edge.
 pub data Spot { row: F64, column: F64 }

@@ -104,6 +104,10 @@ fn Header.no_data(self) -> F32 {
 
 // Checks the whole file, but keeps only an index of it.
 pub fn read_ascii(take text: Source, page_bytes: Size = pages.page_bytes) -> Grid {
+  // A grid is only accepted if its index reaches the end of the text, and found no bad height.
+  claim if succeeds { result.heights.index.end() == text.size() }
+  claim if succeeds { result.heights.index.bad is none }
+
   (header, start) = read_header(text)
   (columns, rows) = (header.count("ncols"), header.count("nrows"))
   (column_step, row_step) = (header.step("dx"), header.step("dy"))
@@ -119,12 +123,12 @@ pub fn read_ascii(take text: Source, page_bytes: Size = pages.page_bytes) -> Gri
   no_data = header.no_data()
   index = pages.index(text, start, no_data, page_bytes)
   text.fail_if_changed()
-  if rows.checked_mul(columns) != index.count {
-    fail Problem.wrong_count(rows, columns, index.count)
+  if rows.checked_mul(columns) != index.count() {
+    fail Problem.wrong_count(rows, columns, index.count())
   }
 
   if index.bad is some(at) { fail Problem.bad_height(at / columns + 1, at % columns + 1) }
-  heights = Heights { text, pages: take index.pages, no_data }
+  heights = Heights { text, index, no_data }
   north_west = Place { latitude: north, longitude: west }
   Grid { north_west, row_step, column_step, rows, columns, heights }
 }

@@ -1,34 +1,36 @@
 // A grid's heights, which stay in its text and are read when they're needed.
-import ./pages { Page }
+import ./pages { Index, Page }
 import ./source { Reader, Source }
 import ./words { margins }
 
 // If `has_sea`, the sea's surface is wherever a height is missing or below sea level.
-pub data Heights { text: Source, pages: List<Page>, no_data: F32, has_sea: Bool = false }
+pub data Heights { text: Source, index: Index, no_data: F32, has_sea: Bool = false }
 
 // Pages that follow one another are read together, up to about this many bytes.
 const read_bytes = 1 << 16
 
 // Fills `heights` with those from the index `first` on. A missing one is NaN.
 pub fn Heights.read(self, first: Size, edit heights: [F32], edit reader: Reader) {
-  end = first + heights.size
-  var page = @pages.partition_point(page => page.first <= first) - 1
-  while @pages[page].first < end {
-    if @pages[page].kind is :missing {
-      (from, to) = (max(@pages[page].first, first), min(@pages[page + 1].first, end))
+  proved require first + heights.size <= @index.count()
+
+  (pages, end) = (@index.pages[..], first + heights.size)
+  var page = pages.partition_point(page => page.first <= first) - 1
+  while pages[page].first < end {
+    if pages[page].kind is :missing {
+      (from, to) = (max(pages[page].first, first), min(pages[page + 1].first, end))
       heights[from - first..to - first].fill(if @has_sea { 0.0 } else { F32.nan() })
       page += 1
       continue
     }
 
     var last = page + 1
-    while @pages[last].first < end
-        and @pages[last].kind is not :missing
-        and @pages[last].at - @pages[page].at < read_bytes {
+    while pages[last].first < end
+        and pages[last].kind is not :missing
+        and pages[last].at - pages[page].at < read_bytes {
       last += 1
     }
 
-    @read_pages(@pages[page..=last], first, edit heights, edit reader)
+    @read_pages(pages[page..=last], first, edit heights, edit reader)
     page = last
   }
 }

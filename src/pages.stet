@@ -10,15 +10,39 @@ pub type Kind = missing | plain | unusual
 // before it. It starts after a blank, so no word is in two pages.
 pub data Page { at: Size, first: Size, kind: Kind }
 
+// Both their places and their counts run forward, and the first page has no words before it.
+pub spec fn are_in_order(pages: [Page]) -> Bool {
+  (pages.size == 0 or pages[0].first == 0) and every j in 0..pages.size {
+    every i in 0..j {
+      pages[i].at < pages[j].at and pages[i].first <= pages[j].first
+    }
+  }
+}
+
 // `bad` is the first word that isn't a height. The last page is empty, and marks the end.
-pub data Index { pages: List<Page> = [], count: Size = 0, bad: Size? = none }
+pub type Index { pub readonly pages: List<Page>, pub readonly bad: Size? } where pages.size > 0
+  claim are_in_order(@pages)
+
+// Returns how many words the pages have between them.
+pub fn Index.count(self) -> Size { @pages[@pages.size - 1].first }
+
+pub fn Index.end(self) -> Size { @pages[@pages.size - 1].at }
+
+// The pages of the text from `start` up to `end`, which have `count` words.
+type Stretch { start: Size, end: Size, pages: List<Page> = [], count: Size = 0, bad: Size? = none }
+  claim are_in_order(@pages)
+  claim every page in @pages { page.at < @end and page.first <= @count }
+  claim if @pages.size == 0 { @start == @end and @count == 0 } else { @pages[0].at == @start }
 
 // The usual size of a page in bytes. The text is read 16 pages at a time, and each core takes 512.
 pub const page_bytes = 1 << 13
 
 // Indexes the text from `start` on.
 pub fn index(text: Source, start: Size, no_data: F32, size: Size) -> Index {
-  require size > 0
+  require size > 0, start <= text.size()
+
+  // The pages leave out none of the text.
+  claim if succeeds { result.pages[0].at == start and result.end() == text.size() }
 
   var stretches = List<(Size, Size)>(), at = start, reader = Reader(text)
   while at < text.size() {
@@ -28,17 +52,24 @@ pub fn index(text: Source, start: Size, no_data: F32, size: Size) -> Index {
   }
 
   // Room that isn't used costs nothing, whereas growing leaves the smaller lists behind.
-  var empty = Index {}
+  var empty = Stretch { start, end: start }
   empty.pages.reserve(text.size() / size * 2)
-  var whole = cores.fold(
+  whole = cores.fold(
     stretches,
     :in_order,
     empty,
     ((from, to)) => index_stretch(text, from, to, no_data, size),
     (edit sum, take part) => sum.append(part),
   )
-  whole.pages.push(Page { at: text.size(), first: whole.count, kind: :unusual })
-  whole
+  whole.finish(text.size())
+}
+
+fn Stretch.finish(take self, end: Size) -> Index {
+  require @end == end
+
+  var pages = take @pages
+  pages.push(Page { at: end, first: @count, kind: :unusual })
+  Index { pages, bad: @bad }
 }
 
 // Returns the place after the next blank, or the end of the text.
@@ -52,15 +83,22 @@ fn after_word(edit reader: Reader, from: Size) -> Size {
   }
 }
 
-fn Index.append(edit self, part: Index) {
+fn Stretch.append(edit self, part: Stretch) {
+  require part.start == @end
+  claim @start == old @start and @end == part.end and @count == old @count + part.count
+
   if @bad is none and part.bad is some(bad) { @bad = @count + bad }
   for page in part.pages { @pages.push(Page { ..page, first: @count + page.first }) }
-  @count += part.count
+  (@end, @count) = (part.end, @count + part.count)
 }
 
-fn index_stretch(text: Source, from: Size, to: Size, no_data: F32, size: Size) -> Index {
-  var found = Index {}, reader = Reader(text), wanted = 16 * size, at = from
-  while at < to {
+fn index_stretch(text: Source, from: Size, to: Size, no_data: F32, size: Size) -> Stretch {
+  require from <= to
+  claim if succeeds { result.start == from and result.end == to }
+
+  var found = Stretch { start: from, end: from }, reader = Reader(text), wanted = 16 * size
+  while found.end < to {
+    at = found.end
     bytes = min(wanted, to - at)
     padded = reader.padded(at, bytes)
 
@@ -72,25 +110,26 @@ fn index_stretch(text: Source, from: Size, to: Size, no_data: F32, size: Size) -
     }
 
     if whole == 0 { wanted *= 2 }
-    found.add_pages(padded[..whole + margins], at, no_data, size)
-    at += whole
+    found.add_pages(padded[..whole + margins], no_data, size)
   }
 
   found
 }
 
-// Adds the words of some padded text, which starts at `offset`.
-fn Index.add_pages(edit self, padded: [u8], offset: Size, no_data: F32, size: Size) {
+// Adds the words of the padded text that comes next.
+fn Stretch.add_pages(edit self, padded: [u8], no_data: F32, size: Size) {
+  claim @start == old @start and @end == old @end + padded.size - margins
+
   text = padded[margin_before..padded.size - margin_after]
   var at: Size = 0
   while at < text.size {
     (gap_bytes, gap_count) = words.missing_at_start(text[at..], no_data)
     if gap_count > 0 {
       if @pages.last()?.kind != :missing {
-        @pages.push(Page { at: offset + at, first: @count, kind: :missing })
+        @pages.push(Page { at: @end, first: @count, kind: :missing })
       }
 
-      (at, @count) = (at + gap_bytes, @count + gap_count)
+      (at, @end, @count) = (at + gap_bytes, @end + gap_bytes, @count + gap_count)
       continue
     }
 
@@ -99,18 +138,25 @@ fn Index.add_pages(edit self, padded: [u8], offset: Size, no_data: F32, size: Si
     longest = text[at..min(last + text[last..].find_in_or_end(blank) + 1, text.size)]
     bytes = longest.size - words.missing_at_end(longest, no_data)
     if bytes <= 0 { panic("a page has a word or a blank") }
-    @add_page(padded[at..at + bytes + margins], offset + at, no_data)
+    @add_page(padded[at..at + bytes + margins], no_data)
     at += bytes
   }
 }
 
-fn Index.add_page(edit self, padded: [u8], at: Size, no_data: F32) {
+fn Stretch.add_page(edit self, padded: [u8], no_data: F32) {
+  claim @start == old @start and @end == old @end + padded.size - margins
+
   outline = words.outline(padded)
   if outline.may_be_bad and @bad is none {
     var heights = List.filled(outline.count, F32(0))
     @bad = words.read_checked(padded, outline.is_plain, no_data, edit heights).map(i => @count + i)
   }
 
-  @pages.push(Page { at, first: @count, kind: if outline.is_plain { :plain } else { :unusual } })
-  @count += outline.count
+  @pages.push(Page {
+    at: @end,
+    first: @count,
+    kind: if outline.is_plain { :plain } else { :unusual },
+  })
+
+  (@end, @count) = (@end + padded.size - margins, @count + outline.count)
 }

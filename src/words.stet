@@ -111,6 +111,8 @@ fn is_missing(word: [u8], no_data: F32) -> Bool {
 
 // Returns the size in bytes of a run of missing heights that starts the text, and their number.
 pub simd fn missing_at_start(text: [u8], no_data: F32) -> (Size, Size) {
+  claim result.0 <= text.size and (result.0 > 0) == (result.1 > 0)
+
   start = text.skip(0, blank)
   rest = text[start..]
   stride = (rest.find_in(blank) else return (0, 0)) + 1
