@@ -4,7 +4,14 @@ import ./grid { Grid, Spot }
 
 // The angle is NaN if the grid has no height there, or has ended. `edge` numbers the edges row by
 // row. It settles ties, so that the order of the work doesn't.
-pub data Crossing { distance: F64, angle: F64, spot: Spot, edge: Int = 0 }
+pub data Crossing { bearing: F64, distance: F64, angle: F64, spot: Spot, edge: Int = 0 }
+
+// Says whether a crossing was worked out for the ray on this bearing. A ray is rounded to an F32,
+// and its bearing carries on past 360 across an edge that passes north.
+pub spec fn Crossing.is_on(self, bearing: F64) -> Bool {
+  rounded = F64(F32(bearing))
+  identical(@bearing, rounded) or identical(@bearing, rounded + 360.0)
+}
 
 pub data End { bearing: F64, distance: F64, angle: F64, spot: Spot }
 
@@ -35,10 +42,12 @@ fn mix(from: F64, to: F64, share: F64) -> F64 { from + (to - from) * share }
 
 // Returns the point of an edge that's on a bearing from `left`'s to `right`'s.
 pub fn cross(edge: Int, left: End, right: End, bearing: F64) -> Crossing {
+  claim identical(result.bearing, bearing) and result.edge == edge
+
   (before, after, across) =
     (bearing - left.bearing, right.bearing - bearing, right.bearing - left.bearing)
   if across == 0.0 {
-    return Crossing { distance: left.distance, angle: left.angle, spot: left.spot, edge }
+    return Crossing { bearing, distance: left.distance, angle: left.angle, spot: left.spot, edge }
   }
 
   is_large = across > small_angle or (right.angle - left.angle).abs() > small_angle
@@ -63,7 +72,7 @@ pub fn cross(edge: Int, left: End, right: End, bearing: F64) -> Crossing {
     column: mix(left.spot.column, right.spot.column, along),
   }
 
-  Crossing { distance, angle, spot, edge }
+  Crossing { bearing, distance, angle, spot, edge }
 }
 
 fn rise(end: End) -> F64 { end.distance * end.angle.to_radians().tan() }

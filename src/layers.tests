@@ -6,7 +6,12 @@ import ./plain_layers
 fn ridges_of(profile: [(F64, F64)]) -> List<F32> {
   var cores = [Layers(2), Layers(2)]
   for i, (distance, angle) in reverse profile {
-    cores[i % 2].meet(1, Crossing { distance, angle, spot: Spot { row: 0.0, column: 0.0 } })
+    cores[i % 2].meet(1, Crossing {
+      bearing: 0.0,
+      distance,
+      angle,
+      spot: Spot { row: 0.0, column: 0.0 },
+    })
   }
 
   var all = Layers(2)
@@ -51,7 +56,7 @@ test "the ridges are the plain version's, in whatever order the ground comes" (s
   var ground = List.filled_by(rng.below(60), edge => {
     distance = 12.0 * (rng.float() * doublings).exp2()
     angle = if rng.below(9) == 0 { F64.nan() } else { distance.ln().round() + F64(rng.below(3)) }
-    Crossing { distance, angle, spot: Spot { row: 0.0, column: 0.0 }, edge }
+    Crossing { bearing: 0.0, distance, angle, spot: Spot { row: 0.0, column: 0.0 }, edge }
   })
 
   expected = plain_layers.ridges(ground)

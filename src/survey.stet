@@ -1,7 +1,7 @@
 // Gives each listed peak within range its verdict, and finds the picture's ridges in the same
 // sweep.
 import cores
-import ./earth { Eye }
+import ./earth { Eye, Polar }
 import ./grid { Grid }
 import ./layers { Crest, Layers }
 import ./peaks { Peak }
@@ -17,23 +17,67 @@ fn is_in_range(eye: Eye, peak: Peak, range: F64) -> Bool {
   eye.look_at(peak.place(), 0.0).distance <= range
 }
 
+// Says whether a line ends over a peak's place, and no lower than its listed height.
+pub spec fn leads_to(summit: Polar, eye: Eye, peak: Peak) -> Bool {
+  opaque
+  any height: F64 {
+    height >= peak.height and identical(summit, eye.look_at(peak.place(), height))
+  }
+}
+
+spec fn lead_to(lines: [Sightline], eye: Eye, list: [Peak]) -> Bool {
+  lines.size == list.size and every i, line in lines { leads_to(line.summit, eye, list[i]) }
+}
+
 // A grid rounds summits off, and a list may be wrong, so a peak gets the higher of its two heights.
+fn line_to(eye: Eye, peak: Peak, under: F64?) -> Sightline {
+  claim leads_to(result.summit, eye, peak)
+  claim (result.verdict is :visible) == (under is not none)
+
+  height = if under is some(ground) and ground > peak.height { ground } else { peak.height }
+  Sightline(eye.look_at(peak.place(), height), under is not none)
+}
+
 fn lines_to(ground: Grid, eye: Eye, list: [Peak]) -> List<Sightline> {
+  claim if succeeds { lead_to(result, eye, list) }
+
   var reader = ground.reader()
-  list.map(peak => {
-    under = ground.read_height(ground.spot_of(peak.place()), edit reader)
-    summit = eye.look_at(peak.place(), max(peak.height, under else peak.height))
-    Sightline(summit, under is not none)
-  })
+  list.map(
+    peak => line_to(eye, peak, ground.read_height(ground.spot_of(peak.place()), edit reader))
+  )
 }
 
 // Each core looks up this many peaks at a time.
 const peaks_per_job = 64
 
+fn all_lines_to(ground: Grid, eye: Eye, list: [Peak]) -> List<Sightline> {
+  claim if succeeds { lead_to(result, eye, list) }
+
+  starts = List.filled_by(list.size.ceil_div(peaks_per_job), job => job * peaks_per_job)
+  parts = cores.map(
+    starts,
+    start => lines_to(ground, eye, list[start..min(start + peaks_per_job, list.size)]),
+  )
+  prove every job, part in parts {
+    lead_to(part, eye, list[job * peaks_per_job..min((job + 1) * peaks_per_job, list.size)])
+  }
+
+  var lines = List<Sightline>()
+  for job, part in parts {
+    invariant lead_to(lines, eye, list[..min(job * peaks_per_job, list.size)])
+
+    lines.extend(part)
+  }
+
+  lines
+}
+
 // The sweep's first rays go to the peaks, and the rest are the picture's.
 type Findings { lines: List<Sightline>, skyline: Layers, margin: Margin }
 
 Findings is Watcher {
+  spec fn summits(self) -> [Polar] { @lines.map(line => line.summit) }
+
   fn floor(edit self, ray: Int, patch: Patch) -> F32 {
     if ray < @lines.size {
       F32(@lines[ray].floor(F64(patch.near), @margin))
@@ -78,9 +122,14 @@ pub fn look_around(
     every i, sighting in result.sightings { identical(sighting.peak, wanted[i]) }
   }
 
+  // Each has the line to its own summit.
+  claim if succeeds {
+    every sighting in result.sightings { leads_to(sighting.line.summit, eye, sighting.peak) }
+  }
+
   near = list.filter(peak => is_in_range(eye, peak, limits.range))
-  jobs = near.chunks(peaks_per_job).list()
-  lines = cores.map(jobs, job => lines_to(ground, eye, job)).flatten()
+  lines = all_lines_to(ground, eye, near)
+  spec aimed = lines
   findings = sweep.collect(
     ground,
     eye,
@@ -89,6 +138,11 @@ pub fn look_around(
     Findings { lines, skyline: Layers(picture_bearings.size), margin: limits.margin },
     workers,
   )
+  prove findings.lines.size == aimed.size
+  prove every i, line in findings.lines { identical(line.summit, aimed[i].summit) } by {
+    prove identical(findings.summits()[i], line.summit)
+  }
+
   View {
     sightings: List.filled_by(near.size, i => Sighting { peak: near[i], line: findings.lines[i] }),
     ridges: List.filled_by(picture_bearings.size, ray => findings.skyline.ridges(ray)),

@@ -6,7 +6,7 @@
 // matter, so before any are worked out, each ray's watcher says how high they would have to be.
 import cores
 import ./crossing { Crossing, End }
-import ./earth { Eye }
+import ./earth { Eye, Polar }
 import ./edges { Edge, EdgeSet, no_edges, own_columns, own_rows }
 import ./grid { Grid, Spot }
 import ./projection {
@@ -27,14 +27,23 @@ pub data Patch {
 pub const unbroken_spacing = F32(1) / 40.0
 
 pub trait Watcher {
+  // The summits that the first rays go to.
+  spec summits(self) -> [Polar]
+
   // Returns an angle such that no lower crossing in the patch would make any difference.
   floor(edit self, ray: Int, patch: Patch) -> F32
+    claim identical(@summits(), (old self).summits())
 
   // Says whether a crossing in the patch that has no height could make a difference.
   minds_gap(self, ray: Int, patch: Patch) -> Bool
 
   meet(edit self, ray: Int, ground: Crossing)
+    proved require if 0 <= ray < @summits().size { ground.is_on(@summits()[ray].bearing) }
+    claim identical(@summits(), (old self).summits())
+
   join(edit self, other: Self)
+    proved require identical(other.summits(), @summits())
+    claim identical(@summits(), (old self).summits())
 }
 
 // Shows a watcher the crossings within `range`, each with the index in `bearings` of its ray. They
@@ -48,6 +57,9 @@ pub fn collect<W: Watcher + Owned + Copy>(
   workers: Size,
 ) -> W {
   require workers > 0
+  proved require empty.summits().size <= bearings.size
+  proved require every ray, summit in empty.summits() { identical(bearings[ray], summit.bearing) }
+  claim if succeeds { identical(result.summits(), empty.summits()) }
 
   fan = Fan(bearings)
   scene = Scene(ground, eye, range, fan)
@@ -57,13 +69,24 @@ pub fn collect<W: Watcher + Owned + Copy>(
   with Dealer = bands {
     all = cores.map(ids, id => {
       var worker = Worker<W> { watcher: empty, reader: ground.reader() }
-      while Dealer.next(id % 2 == 0) is some(top_row) { worker.sweep_band(scene, top_row) }
+      while Dealer.next(id % 2 == 0) is some(top_row) {
+        invariant identical(worker.watcher.summits(), empty.summits())
+
+        worker.sweep_band(scene, top_row)
+      }
+
       take worker.watcher
     })
   }
 
+  prove every one in all { identical(one.summits(), empty.summits()) }
   var joined = all.pop() else panic("a window has rows")
-  for other in all { joined.join(other) }
+  for other in all {
+    invariant identical(joined.summits(), empty.summits())
+
+    joined.join(other)
+  }
+
   joined
 }
 
@@ -78,12 +101,29 @@ fn slot_of(bearing: F32) -> Int {
 }
 
 fn Fan.new(bearings: [F64]) -> Fan {
+  // The fan has each of the rays once, on its own bearing.
+  claim is_permutation(result.indexes, range_list(0, bearings.size))
+  claim result.bearings.size == bearings.size and result.indexes.size == bearings.size
+  claim every i, ray in result.indexes {
+    0 <= ray < bearings.size and identical(result.bearings[i], F32(bearings[ray]))
+  }
+
   indexes = List.filled_by(bearings.size, i => i).sorted_by(i => bearings[i])
   sorted = indexes.map(i => F32(bearings[i]))
   var firsts = List<u32>()
   for ray, bearing in sorted { firsts.grow_to(slot_of(bearing) + 1, u32(ray)) }
   firsts.grow_to(slot_of(360.0) + 1, u32(sorted.size))
   Fan { bearings: sorted, indexes, firsts }
+}
+
+// Says whether the rays that go to these summits are on their bearings.
+spec fn Fan.is_aimed_at(self, summits: [Polar]) -> Bool {
+  @indexes.size == @bearings.size
+    and every i, ray in @indexes { is_aimed(ray, @bearings[i], summits) }
+}
+
+spec fn is_aimed(ray: Int, bearing: F32, summits: [Polar]) -> Bool {
+  if 0 <= ray < summits.size { identical(bearing, F32(summits[ray].bearing)) } else { true }
 }
 
 fn Fan.first_after(self, bearing: F32) -> Size {
@@ -154,6 +194,9 @@ type Worker<W> {
 }
 
 fn Worker.sweep_band<W: Watcher>(edit self, scene: Scene, top_row: Int) {
+  proved require scene.fan.is_aimed_at(@watcher.summits())
+  claim identical(@watcher.summits(), (old @watcher).summits())
+
   (ground, bounds, meridians) = (scene.ground, scene.window, scene.meridians)
   latitudes = List.filled_by(tile_rows, i => ground.latitude_of(F64(top_row + i)))
   terms = latitudes.map(latitude => RowTerms(scene.eye, latitude))
@@ -184,6 +227,9 @@ fn Worker.sweep_band<W: Watcher>(edit self, scene: Scene, top_row: Int) {
 }
 
 fn Worker.sweep_tile<W: Watcher>(edit self, scene: Scene, extent: Extent) {
+  proved require scene.fan.is_aimed_at(@watcher.summits())
+  claim identical(@watcher.summits(), (old @watcher).summits())
+
   if not edges.passes_north(extent.left, extent.right) {
     @follow_rays(scene, extent.left, extent.right, extent, extent.right - extent.left)
     return
@@ -250,6 +296,9 @@ fn Worker.follow_rays<W: Watcher>(
   extent: Extent,
   spread: F32,
 ) {
+  proved require scene.fan.is_aimed_at(@watcher.summits())
+  claim identical(@watcher.summits(), (old @watcher).summits())
+
   sag = sag_of(spread)
   var patch = scene.patch(extent.near, extent.far, sag, extent.has_gap)
   if patch.near > patch.far { return }
@@ -288,8 +337,11 @@ inline fn Worker.highest_crossed<W>(self) -> Size {
 }
 
 fn Worker.try_edge<W: Watcher>(edit self, scene: Scene, ray: Int, bearing: F32, edge: Edge) {
+  proved require is_aimed(ray, bearing, @watcher.summits())
+  claim identical(@watcher.summits(), (old @watcher).summits())
+
   (a, b) = edges.ends_of(edge)
-  if @may_matter(scene, ray, a, b) { @cross_edge(scene, ray, F64(bearing), a, b) }
+  if @may_matter(scene, ray, a, b) { @cross_edge(scene, ray, bearing, a, b) }
 }
 
 inline fn Worker.may_matter<W: Watcher>(
@@ -324,10 +376,13 @@ fn Worker.cross_edge<W: Watcher>(
   edit self,
   scene: Scene,
   ray: Int,
-  bearing: F64,
+  bearing: F32,
   a: Point,
   b: Point,
 ) {
+  proved require is_aimed(ray, bearing, @watcher.summits())
+  claim identical(@watcher.summits(), (old @watcher).summits())
+
   // The edges along a row are numbered before those that join it to the row above.
   row = @top_row + b / tile_columns - scene.window.first_row
   edge = (2 * row + Int(b != a + 1)) * scene.window.width + @column + a % tile_columns
@@ -336,9 +391,9 @@ fn Worker.cross_edge<W: Watcher>(
   (low, high) = (@end(scene, first), @end(scene, second))
   (left, right, toward) = if edges.passes_north(@tile.bearings[a], @tile.bearings[b]) {
     past = End { ..low, bearing: low.bearing + 360.0 }
-    (high, past, if bearing > high.bearing { bearing } else { bearing + 360.0 })
+    (high, past, if F64(bearing) > high.bearing { F64(bearing) } else { F64(bearing) + 360.0 })
   } else {
-    (low, high, bearing)
+    (low, high, F64(bearing))
   }
 
   (from, to) = crossing.sharpened(scene.ground, scene.eye, left, right, toward)

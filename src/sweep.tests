@@ -6,6 +6,8 @@ import ./worlds
 type Hoard { rays: List<List<Crossing>>, patches: List<(Int, Patch)> = [] }
 
 Hoard is Watcher {
+  spec fn summits(self) -> [Polar] { [] }
+
   fn floor(edit self, ray: Int, patch: Patch) -> F32 {
     @patches.push((ray, patch))
     -F32.infinity()

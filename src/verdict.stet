@@ -153,6 +153,9 @@ pub proof fn passing_over_is_ignored(earlier: [Verdict], passed: Verdict, later:
 pub type Sightline { pub readonly summit: Polar, pub readonly verdict: Verdict }
   // A peak is called hidden only by nearer ground, which stands above it in the view.
   claim if @verdict is :hidden(ground) { stands_in_front(ground, @summit) }
+
+  // Only ground on the line to the summit is ever blamed.
+  claim if @verdict is :hidden(ground) | :grazing(ground) { ground.is_on(@summit.bearing) }
   claim is_comparable(@verdict)
 
 // `is_charted` says whether the grid has heights under the summit itself.
@@ -163,6 +166,7 @@ pub fn Sightline.new(summit: Polar, is_charted: Bool) -> Sightline {
 }
 
 pub fn Sightline.meet(edit self, ground: Crossing, margin: Margin) {
+  proved require ground.is_on(@summit.bearing)
   claim identical(@verdict, heavier(old @verdict, judge(@summit, ground, margin)))
 
   // No later ground can clear a doubt or bring a hidden peak back.
@@ -214,7 +218,7 @@ pub fn Sightline.minds_gap(self, near: F64) -> Bool {
 
 // Takes in what another core found on the line to the same summit.
 pub fn Sightline.join(edit self, other: Sightline) {
-  require other.summit.distance == @summit.distance, other.summit.angle == @summit.angle
+  proved require identical(other.summit, @summit)
 
   claim identical(@verdict, heavier(old @verdict, other.verdict))
   claim identical(@summit, old @summit)

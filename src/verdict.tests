@@ -6,7 +6,7 @@ const far_summit = Polar { bearing: 90.0, distance: 20_000.0, angle: 0.0 }
 // Returns ground that stands this many metres above the level line to the summit.
 fn ground_at(distance: F64, above: F64) -> Crossing {
   angle = (above / distance).atan().to_degrees()
-  Crossing { distance, angle, spot: Spot { row: 0.0, column: 0.0 } }
+  Crossing { bearing: 90.0, distance, angle, spot: Spot { row: 0.0, column: 0.0 } }
 }
 
 fn verdict_of(grounds: [Crossing], margin: Margin = 5.0) -> Verdict {
@@ -69,6 +69,7 @@ type Above = well_under | just_under | level | well_over | missing
 
 fn any_ground(edge: Int, away: Away, above: Above) -> Crossing {
   Crossing {
+    bearing: 90.0,
     distance: [500.0, 5000.0, 15_000.0, 19_900.0][Int(away)],
     angle: [-1.0, -0.01, 0.0, 1.0, F64.nan()][Int(above)],
     spot: Spot { row: F64(edge), column: 0.0 },

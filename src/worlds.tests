@@ -150,7 +150,7 @@ pub fn plain_crossings(edges: [(Point, Point)], bearing: F64, range: F64) -> Lis
       column: s * a.spot.column + t * b.spot.column,
     }
 
-    if 1.0 <= distance <= range { crossings.push(Crossing { distance, angle, spot }) }
+    if 1.0 <= distance <= range { crossings.push(Crossing { bearing, distance, angle, spot }) }
   }
 
   crossings.sorted_by(crossing => crossing.distance)
