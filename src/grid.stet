@@ -38,6 +38,10 @@ pub fn Grid.reader(self) -> Reader { Reader(@heights.text) }
 
 // Fills `heights` with part of a row. Any of it that's off the grid is missing.
 pub fn Grid.read_row(self, row: Int, first: Int, edit heights: [F32], edit reader: Reader) {
+  proved require reader.reads(@heights.text)
+  claim reader.reads(@heights.text)
+  claim if fails { @heights.text.has_let_down() }
+
   (from, to) = (max(first, 0), min(first + heights.size, @columns))
   if not 0 <= row < @rows or from >= to {
     heights.fill(F32.nan())
@@ -68,6 +72,10 @@ pub fn Grid.height_at(self, spot: Spot) -> F64? {
 }
 
 pub fn Grid.read_height(self, spot: Spot, edit reader: Reader) -> F64? {
+  proved require reader.reads(@heights.text)
+  claim reader.reads(@heights.text)
+  claim if fails { @heights.text.has_let_down() }
+
   columns = try lines_around(spot.column, @columns)
   var height = 0.0, points = [F32(0); 2]
   for (row, row_share) in try lines_around(spot.row, @rows) {

@@ -12,6 +12,9 @@ const read_bytes = 1 << 16
 // Fills `heights` with those from the index `first` on. A missing one is NaN.
 pub fn Heights.read(self, first: Size, edit heights: [F32], edit reader: Reader) {
   proved require first + heights.size <= @index.count()
+  proved require reader.reads(@text)
+  claim reader.reads(@text)
+  claim if fails { @text.has_let_down() }
 
   (pages, end) = (@index.pages[..], first + heights.size)
   var page = pages.partition_point(page => page.first <= first) - 1
@@ -37,6 +40,10 @@ pub fn Heights.read(self, first: Size, edit heights: [F32], edit reader: Reader)
 
 // Reads the wanted part of each of these pages but the last, which only marks the end.
 fn Heights.read_pages(self, run: [Page], first: Size, edit heights: [F32], edit reader: Reader) {
+  proved require reader.reads(@text)
+  claim reader.reads(@text)
+  claim if fails { @text.has_let_down() }
+
   (start, bytes) = (run[0].at, run[run.size - 1].at - run[0].at)
   text = reader.padded(start, bytes)
   for i in 1..run.size {

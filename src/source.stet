@@ -32,10 +32,23 @@ pub fn Source.fail_as_changed(self) {
   fail io.error(path, :changed)
 }
 
+// Says whether the system has refused to open or read the file, or the file was seen to change.
+pub spec fn Source.has_let_down(self) -> Bool {
+  self is :file(_, _)
+    and (io.open failed _
+      or io.File.stat failed _
+      or io.File.read_at failed _
+      or Source.fail_as_changed failed _)
+}
+
 // Each core opens the file for itself, as cores that share an open file slow one another down.
-pub type Reader { source: read Source, file: io.File?, buffer: List<u8> = [] }
+pub type Reader { pub readonly source: read Source, file: io.File?, buffer: List<u8> = [] }
+
+pub spec fn Reader.reads(self, text: Source) -> Bool { identical(@source, text) }
 
 pub fn Reader.new(source: Source) -> Reader {
+  claim if succeeds { result.reads(source) } else { source.has_let_down() }
+
   :file(path, first) = source else return Reader { source, file: none }
   file = io.open(path)
   if file.stat() != first { source.fail_as_changed() }
@@ -64,4 +77,18 @@ pub fn Reader.padded(edit self, at: Size, size: Size) -> edit [u8] fails io.Erro
 pub fn Reader.bytes_at(edit self, at: Size, most: Size) -> edit [u8] fails io.Error {
   size = min(most, @source.size() - at)
   @padded(at, size)[margin_before..margin_before + size]
+}
+
+// How a core's job ended. A proof can't tell when `cores.map` fails, so a job returns its failure.
+pub type Outcome<T> = done(T) | failed(io.Error)
+
+pub inline fn outcome_of<T>(job: fn() -> T fails io.Error) -> Outcome<T> {
+  :done(job() catch e { return :failed(e) })
+}
+
+pub fn Outcome.value<T>(take self) -> T {
+  match take self {
+    :done(value) => value
+    :failed(e) => fail e
+  }
 }

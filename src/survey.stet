@@ -6,6 +6,7 @@ import ./grid { Grid }
 import ./layers { Crest, Layers }
 import ./peaks { Peak }
 import ./crossing { Crossing }
+import ./source
 import ./sweep { Patch, Watcher }
 import ./verdict { Margin, Sightline }
 
@@ -39,7 +40,7 @@ fn line_to(eye: Eye, peak: Peak, under: F64?) -> Sightline {
 }
 
 fn lines_to(ground: Grid, eye: Eye, list: [Peak]) -> List<Sightline> {
-  claim if succeeds { lead_to(result, eye, list) }
+  claim if succeeds { lead_to(result, eye, list) } else { ground.heights.text.has_let_down() }
 
   var reader = ground.reader()
   list.map(
@@ -51,22 +52,28 @@ fn lines_to(ground: Grid, eye: Eye, list: [Peak]) -> List<Sightline> {
 const peaks_per_job = 64
 
 fn all_lines_to(ground: Grid, eye: Eye, list: [Peak]) -> List<Sightline> {
-  claim if succeeds { lead_to(result, eye, list) }
+  claim if succeeds { lead_to(result, eye, list) } else { ground.heights.text is :file(_, _) }
 
   starts = List.filled_by(list.size.ceil_div(peaks_per_job), job => job * peaks_per_job)
-  parts = cores.map(
-    starts,
-    start => lines_to(ground, eye, list[start..min(start + peaks_per_job, list.size)]),
-  )
+  parts = cores.map(starts, start => {
+    source.outcome_of(
+      () => lines_to(ground, eye, list[start..min(start + peaks_per_job, list.size)])
+    )
+  })
+
   prove every job, part in parts {
-    lead_to(part, eye, list[job * peaks_per_job..min((job + 1) * peaks_per_job, list.size)])
+    match part {
+      :done(found) =>
+        lead_to(found, eye, list[job * peaks_per_job..min((job + 1) * peaks_per_job, list.size)])
+      :failed(_) => ground.heights.text is :file(_, _)
+    }
   }
 
   var lines = List<Sightline>()
   for job, part in parts {
     invariant lead_to(lines, eye, list[..min(job * peaks_per_job, list.size)])
 
-    lines.extend(part)
+    lines.append(part.value())
   }
 
   lines
@@ -126,6 +133,9 @@ pub fn look_around(
   claim if succeeds {
     every sighting in result.sightings { leads_to(sighting.line.summit, eye, sighting.peak) }
   }
+
+  // It never fails on a grid that's in memory. `lines_to` and `Scene.sweep` say when a file may.
+  claim if fails { ground.heights.text is :file(_, _) }
 
   near = list.filter(peak => is_in_range(eye, peak, limits.range))
   lines = all_lines_to(ground, eye, near)

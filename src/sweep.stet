@@ -12,7 +12,7 @@ import ./grid { Grid, Spot }
 import ./projection {
   Extent, Meridians, Point, RowTerms, Tile, greater, lesser, tile_columns, tile_rows,
 }
-import ./source { Reader }
+import ./source { Outcome, Reader }
 import ./window { CellSize, Window }
 
 // What's known of a ray's crossings with a tile or an edge, before they're worked out.
@@ -60,34 +60,49 @@ pub fn collect<W: Watcher + Owned + Copy>(
   proved require empty.summits().size <= bearings.size
   proved require every ray, summit in empty.summits() { identical(bearings[ray], summit.bearing) }
   claim if succeeds { identical(result.summits(), empty.summits()) }
+  claim if fails { ground.heights.text is :file(_, _) }
 
   fan = Fan(bearings)
   scene = Scene(ground, eye, range, fan)
   bands = scene.bands()
   ids = List.filled_by(min(workers, bands.north.size + bands.south.size), i => i)
-  var all = List<W>()
+  var all = List<Outcome<W>>()
   with Dealer = bands {
-    all = cores.map(ids, id => {
-      var worker = Worker<W> { watcher: empty, reader: ground.reader() }
-      while Dealer.next(id % 2 == 0) is some(top_row) {
-        invariant identical(worker.watcher.summits(), empty.summits())
-
-        worker.sweep_band(scene, top_row)
-      }
-
-      take worker.watcher
-    })
+    all = cores.map(ids, id => source.outcome_of(() => scene.sweep(empty, id % 2 == 0)))
   }
 
-  prove every one in all { identical(one.summits(), empty.summits()) }
-  var joined = all.pop() else panic("a window has rows")
-  for other in all {
+  prove every one in all {
+    match one {
+      :done(found) => identical(found.summits(), empty.summits())
+      :failed(_) => ground.heights.text is :file(_, _)
+    }
+  }
+
+  var joined = (all.pop() else panic("a window has rows")).value()
+  for other in take all {
     invariant identical(joined.summits(), empty.summits())
 
-    joined.join(other)
+    joined.join(other.value())
   }
 
   joined
+}
+
+// One worker's share: it takes bands from the dealer until there are none left.
+fn Scene.sweep<W: Watcher + Copy>(self, empty: W, prefers_north: Bool) -> W {
+  proved require @fan.is_aimed_at(empty.summits())
+  claim if succeeds { identical(result.summits(), empty.summits()) }
+  claim if fails { @ground.heights.text.has_let_down() }
+
+  var worker = Worker<W> { watcher: empty, reader: @ground.reader() }
+  while Dealer.next(prefers_north) is some(top_row) {
+    invariant worker.reader.reads(@ground.heights.text)
+    invariant identical(worker.watcher.summits(), empty.summits())
+
+    worker.sweep_band(self, top_row)
+  }
+
+  take worker.watcher
 }
 
 // The rays in clockwise order, and where each was in the caller's list. `firsts` has the first ray
@@ -143,6 +158,8 @@ type Scene {
 }
 
 fn Scene.new(ground: Grid, eye: Eye, range: F64, fan: Fan) -> Scene {
+  claim identical(result.ground, ground) and identical(result.fan, fan)
+
   window = Window(ground, eye, range)
 
   // The last tile may overhang the window, and repeats its last column there.
@@ -194,6 +211,9 @@ type Worker<W> {
 }
 
 fn Worker.sweep_band<W: Watcher>(edit self, scene: Scene, top_row: Int) {
+  proved require @reader.reads(scene.ground.heights.text)
+  claim @reader.reads(scene.ground.heights.text)
+  claim if fails { scene.ground.heights.text.has_let_down() }
   proved require scene.fan.is_aimed_at(@watcher.summits())
   claim identical(@watcher.summits(), (old @watcher).summits())
 
