@@ -21,17 +21,46 @@ pub inline fn ends_of(edge: Edge) -> (Point, Point) {
 // A word for each column, with a bit for each of its edges.
 pub type EdgeSet = [u32; tile_columns]
 
+pub spec fn includes(edges: EdgeSet, edge: Edge) -> Bool { has_bit32(edges[edge / 32], edge % 32) }
+
 pub const no_edges: EdgeSet = [0; tile_columns]
 
 // Returns the edges of a tile that only has this many of its own rows and of its columns. A tile
 // that's at the top has none up to its first row.
 pub fn within(rows: Size, columns: Size, is_at_top: Bool) -> EdgeSet {
   require rows <= own_rows
+  claim every edge: Edge {
+    (a, b) = ends_of(edge)
+    includes(result, edge)
+      == (b / tile_columns <= rows
+        and b % tile_columns < columns
+        and not (is_at_top and a < tile_columns))
+  }
 
   eastward = (u32(1) << rows) - 1
   upward = if is_at_top { eastward & ~u32(1) } else { eastward }
+  prove every bit in 0..32 {
+    has_bit32(upward, bit) == (bit < rows and not (is_at_top and bit == 0))
+  }
+
+  prove every bit in 0..32 {
+    has_bit32(upward | (eastward << own_rows), bit)
+      == (has_bit32(upward, bit) or own_rows <= bit < own_rows + rows)
+  }
+
   var edges = no_edges
   for column in 0..min(columns, own_columns) {
+    invariant every k in 0..tile_columns {
+      edges[k]
+        == if k >= column {
+          0
+        } else if k + 1 < columns {
+          upward | (eastward << own_rows)
+        } else {
+          upward
+        }
+    }
+
     edges[column] = if column + 1 < columns { upward | (eastward << own_rows) } else { upward }
   }
 
@@ -41,9 +70,32 @@ pub fn within(rows: Size, columns: Size, is_at_top: Bool) -> EdgeSet {
 // Such an edge crosses the rays that are outside its ends' bearings, and not those between them.
 pub inline fn passes_north(a: F32, b: F32) -> Bool { (a - b).abs() > 180.0 }
 
+pub spec fn is_past_north(tile: Tile, edge: Edge) -> Bool {
+  (a, b) = ends_of(edge)
+  passes_north(tile.bearings[a], tile.bearings[b])
+}
+
+// Says whether a bearing is past that of one of an edge's ends, and not past the other's.
+pub spec fn is_between_ends(tile: Tile, edge: Edge, bearing: F32) -> Bool {
+  (a, b) = ends_of(edge)
+  (tile.bearings[a] < bearing) != (tile.bearings[b] < bearing)
+}
+
+// An edge that lacks a height is never under a floor.
+pub spec fn is_under(tile: Tile, edge: Edge, floor: F32) -> Bool {
+  (a, b) = ends_of(edge)
+  tile.angles[a] < floor and tile.angles[b] < floor
+}
+
 pub fn past_north(tile: Tile) -> EdgeSet {
+  claim every edge: Edge { includes(result, edge) == is_past_north(tile, edge) }
+
   var edges = no_edges
   for edge in 0..own_columns * 32 {
+    invariant every other: Edge {
+      includes(edges, other) == (other < edge and is_past_north(tile, other))
+    }
+
     (from, to) = ends_of(edge)
     edges[edge / 32] |= u32(passes_north(tile.bearings[from], tile.bearings[to])) << (edge % 32)
   }
@@ -70,9 +122,50 @@ pub simd fn find_crossed(
   floor: F32,
   edit found: List<Edge>,
 ) {
-  // These have a word for each column, with a bit for each of its points.
+  claim every edge: Edge {
+    found.has(edge)
+      == (includes(own, edge)
+        and is_between_ends(tile, edge, bearing) != includes(passing_north, edge)
+        and not is_under(tile, edge, floor))
+  }
+
+  (left, high) = mark_points(tile, bearing, floor)
+  var crossed = no_edges
+  for k in 0..tile_columns {
+    next = (k + 1) % tile_columns
+    cut = pack(left[k] ^ (left[k] >> 1), left[k] ^ left[next]) ^ passing_north[k]
+    crossed[k] = cut & pack(high[k] | (high[k] >> 1), high[k] | high[next]) & own[k]
+  }
+
+  list_edges(crossed, edit found)
+}
+
+// A word for each column, with a bit for each of its points.
+type PointSet = [u32; tile_columns]
+
+// Returns the points that are left of a bearing, and those that aren't under `floor`.
+inline fn mark_points(tile: Tile, bearing: F32, floor: F32) -> (PointSet, PointSet) {
+  claim every k in 0..tile_columns {
+    every row in 0..tile_rows {
+      has_bit32(result.0[k], row) == (tile.bearings[row * tile_columns + k] < bearing)
+        and has_bit32(result.1[k], row) != (tile.angles[row * tile_columns + k] < floor)
+    }
+  }
+
   var left = [u32(0); tile_columns], high = [u32(0); tile_columns]
   for row in 0..tile_rows {
+    invariant every k in 0..tile_columns {
+      every r in 0..tile_rows {
+        has_bit32(left[k], r) == (r < row and tile.bearings[r * tile_columns + k] < bearing)
+      }
+    }
+
+    invariant every k in 0..tile_columns {
+      every r in 0..tile_rows {
+        has_bit32(high[k], r) == (r < row and not tile.angles[r * tile_columns + k] < floor)
+      }
+    }
+
     (at, bit) = (row * tile_columns, u32(1) << row)
     for k in 0..tile_columns {
       left[k] |= if tile.bearings[at + k] < bearing { bit } else { 0 }
@@ -83,25 +176,54 @@ pub simd fn find_crossed(
     }
   }
 
-  var crossed = no_edges
-  for k in 0..tile_columns {
-    next = (k + 1) % tile_columns
-    cut = pack(left[k] ^ (left[k] >> 1), left[k] ^ left[next]) ^ passing_north[k]
-    crossed[k] = cut & pack(high[k] | (high[k] >> 1), high[k] | high[next]) & own[k]
-  }
+  (left, high)
+}
+
+inline fn list_edges(edges: EdgeSet, edit found: List<Edge>) {
+  claim every edge: Edge { found.has(edge) == includes(edges, edge) }
 
   found.clear()
-  var columns = masks.bitmask_x32(k => crossed[k] != 0)
+  var columns = masks.bitmask_x32(k => edges[k] != 0)
   while columns != 0 {
-    column = columns.trailing_zeros()
-    var bits = crossed[column]
-    while bits != 0 {
-      found.push(column * 32 + bits.trailing_zeros())
-      bits &= bits - 1
+    invariant every edge: Edge {
+      found.has(edge) == (includes(edges, edge) and not has_bit32(columns, edge / 32))
     }
 
-    columns &= columns - 1
+    column = columns.trailing_zeros()
+    var bits = edges[column]
+    while bits != 0 {
+      invariant every bit in 0..32 {
+        if has_bit32(bits, bit) { has_bit32(edges[column], bit) }
+      }
+
+      invariant every edge: Edge {
+        found.has(edge)
+          == (includes(edges, edge)
+            and not if edge / 32 == column {
+              has_bit32(bits, edge % 32)
+            } else {
+              has_bit32(columns, edge / 32)
+            })
+      }
+
+      found.push(column * 32 + take_lowest(edit bits))
+    }
+
+    _ = take_lowest(edit columns)
   }
+}
+
+// Clears a word's lowest set bit, and returns its position.
+inline fn take_lowest(edit word: u32) -> Int {
+  require word != 0
+  claim result == (old word).trailing_zeros() and 0 <= result < 32 and has_bit32(old word, result)
+  claim every bit in 0..32 {
+    has_bit32(word, bit) == (has_bit32(old word, bit) and bit != result)
+  }
+
+  lowest = word.trailing_zeros()
+  word &= word - 1
+  lowest
 }
 
 // Makes a column's word of an EdgeSet, from a bit for the top end of each upward edge, and one for

@@ -99,6 +99,13 @@ pub data Tile {
 // The bounds of a tile's bearings, distances and known angles, and whether any angle is missing.
 pub data Extent { left: F32, right: F32, near: F32, far: F32, top: F32, has_gap: Bool }
 
+pub spec fn Extent.holds(self, tile: Tile, point: Point) -> Bool {
+  (bearing, distance, angle) = (tile.bearings[point], tile.distances[point], tile.angles[point])
+  (bearing.is_nan() or @left <= bearing <= @right)
+    and (distance.is_nan() or @near <= distance <= @far)
+    and if angle.is_nan() { @has_gap } else { angle <= @top }
+}
+
 // Fills the tile. The heights of each row start `stride` after those of the row before.
 //
 // Each point takes a long chain of steps that wait for one another. Three short loops keep the
@@ -113,6 +120,7 @@ pub simd fn Tile.project(
 ) -> Extent {
   require rows.size == tile_rows, sines.size == tile_columns, versines.size == tile_columns
   require heights.size >= (tile_rows - 1) * stride + tile_columns
+  claim every point: Point { result.holds(self, point) }
 
   for row, terms in rows {
     @measure_row(row, terms, sines, versines, heights[row * stride..row * stride + tile_columns])
@@ -121,8 +129,18 @@ pub simd fn Tile.project(
   for row, terms in rows { @find_bearings(row, terms, sines, versines) }
   var bounds = Bounds {}
   for row, terms in rows {
+    invariant bounds.are_numbers()
+    invariant every point in 0..row * tile_columns { bounds.lane(point % lanes).holds(self, point) }
+
     @find_angles(row, terms)
-    for at in 0..tile_columns by lanes { bounds.widen(self, row * tile_columns + at) }
+    for at in 0..tile_columns by lanes {
+      invariant bounds.are_numbers()
+      invariant every point in 0..row * tile_columns + at {
+        bounds.lane(point % lanes).holds(self, point)
+      }
+
+      bounds.widen(self, row * tile_columns + at)
+    }
   }
 
   bounds.extent()
@@ -185,6 +203,9 @@ inline fn Tile.find_bearings(edit self, row: Row, terms: RowTerms, sines: [F32],
 }
 
 inline fn Tile.find_angles(edit self, row: Row, terms: RowTerms) {
+  claim identical(@bearings, old @bearings) and identical(@distances, old @distances)
+  claim every point in 0..row * tile_columns { identical(@angles[point], (old @angles)[point]) }
+
   var angles: Lanes = [0.0; tile_columns]
   for k in 0..tile_columns {
     at = row * tile_columns + k
@@ -233,6 +254,32 @@ type Bounds {
   sum: [F32; lanes] = [0.0; lanes],
 }
 
+spec fn Bounds.lane(self, k: Int) -> Extent {
+  require 0 <= k < lanes
+
+  Extent {
+    left: @left[k],
+    right: @right[k],
+    near: @near[k],
+    far: @far[k],
+    top: @top[k],
+    has_gap: @sum[k].is_nan(),
+  }
+}
+
+spec fn Bounds.are_numbers(self) -> Bool {
+  every k in 0..lanes { @lane(k).takes_in(@lane(k)) }
+}
+
+spec fn Extent.takes_in(self, other: Extent) -> Bool {
+  @left <= other.left
+    and @right >= other.right
+    and @near <= other.near
+    and @far >= other.far
+    and @top >= other.top
+    and (@has_gap or not other.has_gap)
+}
+
 // Unlike min and max, these are one instruction each. They return `b` if either is NaN.
 pub inline fn lesser(a: F32, b: F32) -> F32 {
   if a < b { a } else { b }
@@ -244,8 +291,18 @@ pub inline fn greater(a: F32, b: F32) -> F32 {
 
 inline fn Bounds.widen(edit self, tile: Tile, at: Size) {
   require at + lanes <= tile_points
+  proved require @are_numbers()
+  claim every k in 0..lanes {
+    @lane(k).takes_in((old self).lane(k)) and @lane(k).holds(tile, at + k)
+  }
 
   for k in 0..lanes {
+    invariant every j in 0..k {
+      @lane(j).takes_in((old self).lane(j)) and @lane(j).holds(tile, at + j)
+    }
+
+    invariant every j in k..lanes { identical(@lane(j), (old self).lane(j)) }
+
     (bearing, distance) = (tile.bearings[at + k], tile.distances[at + k])
     (@left[k], @right[k]) = (lesser(bearing, @left[k]), greater(bearing, @right[k]))
     (@near[k], @far[k]) = (lesser(distance, @near[k]), greater(distance, @far[k]))
@@ -255,6 +312,9 @@ inline fn Bounds.widen(edit self, tile: Tile, at: Size) {
 }
 
 inline fn Bounds.extent(self) -> Extent {
+  proved require @are_numbers()
+  claim every k in 0..lanes { result.takes_in(@lane(k)) }
+
   Extent {
     left: pick(@left, lesser),
     right: pick(@right, greater),
