@@ -3,7 +3,7 @@
 // A tile shares its first row with the tile above, and its last column with the next one east. The
 // edges along those belong to the other tiles.
 import masks
-import ./projection { Point, Tile, greater, lesser, tile_columns, tile_rows }
+import ./projection { Extent, Point, Tile, greater, lesser, tile_columns, tile_rows }
 
 pub const own_rows = tile_rows - 1
 pub const own_columns = tile_columns - 1
@@ -68,7 +68,7 @@ pub fn within(rows: Size, columns: Size, is_at_top: Bool) -> EdgeSet {
 }
 
 // Such an edge crosses the rays that are outside its ends' bearings, and not those between them.
-pub inline fn passes_north(a: F32, b: F32) -> Bool { (a - b).abs() > 180.0 }
+pub inline fn passes_north(a: F32, b: F32) -> Bool { (a - b > 180.0) | (b - a > 180.0) }
 
 pub spec fn is_past_north(tile: Tile, edge: Edge) -> Bool {
   (a, b) = ends_of(edge)
@@ -87,7 +87,7 @@ pub spec fn is_under(tile: Tile, edge: Edge, floor: F32) -> Bool {
   tile.angles[a] < floor and tile.angles[b] < floor
 }
 
-pub fn past_north(tile: Tile) -> EdgeSet {
+fn past_north(tile: Tile) -> EdgeSet {
   claim every edge: Edge { includes(result, edge) == is_past_north(tile, edge) }
 
   var edges = no_edges
@@ -104,13 +104,82 @@ pub fn past_north(tile: Tile) -> EdgeSet {
 }
 
 // Returns the tile's highest bearing that's east of north, and its lowest that's west of it.
-pub fn sides_of_north(tile: Tile) -> (F32, F32) {
+fn sides_of_north(tile: Tile) -> (F32, F32) {
+  claim 0.0 <= result.0 < 180.0 and 180.0 <= result.1 <= 360.0
+  claim every bearing in tile.bearings {
+    bearing.is_nan() or bearing <= result.0 or bearing >= result.1
+  }
+
   var east = F32(0), west = F32(360)
   for bearing in tile.bearings {
     if bearing < 180.0 { east = greater(bearing, east) } else { west = lesser(bearing, west) }
   }
 
   (east, west)
+}
+
+// The rays that may cross a tile: those after `left` and up to `right`. If it `is_split`, they run
+// through north. `spread` is how wide the tile looks.
+pub data Arc { left: F32, right: F32, is_split: Bool = false, spread: F32, passing_north: EdgeSet }
+
+pub spec fn Arc.has(self, bearing: F32) -> Bool {
+  if @is_split { bearing > @left or bearing <= @right } else { @left < bearing <= @right }
+}
+
+pub spec fn is_crossed(tile: Tile, edge: Edge, bearing: F32) -> Bool {
+  is_between_ends(tile, edge, bearing) != is_past_north(tile, edge)
+}
+
+pub spec fn has_bearings(tile: Tile) -> Bool {
+  every point: Point { 0.0 <= tile.bearings[point] <= 360.0 }
+}
+
+proof fn stays_narrow(left: F32, right: F32, a: F32, b: F32) {
+  require left <= a <= right, left <= b <= right, 0.0 <= a <= 360.0, 0.0 <= b <= 360.0
+  require not passes_north(left, right)
+  claim not passes_north(a, b)
+
+  prove b - a <= right - a and right - a <= right - left
+  prove a - b <= right - b and right - b <= right - left
+}
+
+pub inline fn Arc.new(tile: Tile, extent: Extent) -> Arc {
+  proved require every point: Point { extent.holds(tile, point) }
+  claim if has_bearings(tile) {
+    every edge: Edge {
+      includes(result.passing_north, edge) == is_past_north(tile, edge)
+    }
+  }
+
+  // No ray outside the arc crosses any edge.
+  claim if has_bearings(tile) {
+    every edge: Edge, bearing: F32 {
+      if 0.0 <= bearing <= 360.0 and is_crossed(tile, edge, bearing) { result.has(bearing) }
+    }
+  }
+
+  (left, right) = (extent.left, extent.right)
+  if not passes_north(left, right) {
+    prove if has_bearings(tile) {
+      every edge: Edge { not is_past_north(tile, edge) }
+    } by {
+      prove every edge: Edge { not is_past_north(tile, edge) } by {
+        (a, b) = ends_of(edge)
+        stays_narrow(left, right, tile.bearings[a], tile.bearings[b])
+      }
+    }
+
+    return Arc { left, right, spread: right - left, passing_north: no_edges }
+  }
+
+  passing_north = past_north(tile)
+  (east, west) = sides_of_north(tile)
+  spread = east + 360.0 - west
+  if spread < 179.0 {
+    Arc { left: west, right: east, is_split: true, spread, passing_north }
+  } else {
+    Arc { left: -1.0, right: 360.0, spread: 180.0, passing_north }
+  }
 }
 
 // Makes `found` the edges of `own` that a ray crosses, less those with both ends under `floor`.

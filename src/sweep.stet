@@ -7,7 +7,8 @@
 import cores
 import ./crossing { Crossing, End }
 import ./earth { Eye, Polar }
-import ./edges { Edge, EdgeSet, no_edges, own_columns, own_rows }
+import ./edges { Arc, Edge, EdgeSet, no_edges, own_columns, own_rows }
+import ./fan { Fan, is_aimed }
 import ./grid { Grid, Spot }
 import ./projection {
   Extent, Meridians, Point, RowTerms, Tile, greater, lesser, tile_columns, tile_rows,
@@ -62,8 +63,8 @@ pub fn collect<W: Watcher + Owned + Copy>(
   claim if succeeds { identical(result.summits(), empty.summits()) }
   claim if fails { ground.heights.text is :file(_, _) }
 
-  fan = Fan(bearings)
-  scene = Scene(ground, eye, range, fan)
+  rays = Fan(bearings)
+  scene = Scene(ground, eye, range, rays)
   bands = scene.bands()
   ids = List.filled_by(min(workers, bands.north.size + bands.south.size), i => i)
   var all = List<Outcome<W>>()
@@ -90,7 +91,7 @@ pub fn collect<W: Watcher + Owned + Copy>(
 
 // One worker's share: it takes bands from the dealer until there are none left.
 fn Scene.sweep<W: Watcher + Copy>(self, empty: W, prefers_north: Bool) -> W {
-  proved require @fan.is_aimed_at(empty.summits())
+  proved require @rays.is_aimed_at(empty.summits())
   claim if succeeds { identical(result.summits(), empty.summits()) }
   claim if fails { @ground.heights.text.has_let_down() }
 
@@ -105,48 +106,6 @@ fn Scene.sweep<W: Watcher + Copy>(self, empty: W, prefers_north: Bool) -> W {
   take worker.watcher
 }
 
-// The rays in clockwise order, and where each was in the caller's list. `firsts` has the first ray
-// in or after each slot of the compass.
-type Fan { bearings: List<F32>, indexes: List<Int>, firsts: List<u32> }
-
-const slots_per_degree = 16
-
-fn slot_of(bearing: F32) -> Int {
-  (bearing * F32(slots_per_degree)).to_int_clamped(0, 360 * slots_per_degree)
-}
-
-fn Fan.new(bearings: [F64]) -> Fan {
-  // The fan has each of the rays once, on its own bearing.
-  claim is_permutation(result.indexes, range_list(0, bearings.size))
-  claim result.bearings.size == bearings.size and result.indexes.size == bearings.size
-  claim every i, ray in result.indexes {
-    0 <= ray < bearings.size and identical(result.bearings[i], F32(bearings[ray]))
-  }
-
-  indexes = List.filled_by(bearings.size, i => i).sorted_by(i => bearings[i])
-  sorted = indexes.map(i => F32(bearings[i]))
-  var firsts = List<u32>()
-  for ray, bearing in sorted { firsts.grow_to(slot_of(bearing) + 1, u32(ray)) }
-  firsts.grow_to(slot_of(360.0) + 1, u32(sorted.size))
-  Fan { bearings: sorted, indexes, firsts }
-}
-
-// Says whether the rays that go to these summits are on their bearings.
-spec fn Fan.is_aimed_at(self, summits: [Polar]) -> Bool {
-  @indexes.size == @bearings.size
-    and every i, ray in @indexes { is_aimed(ray, @bearings[i], summits) }
-}
-
-spec fn is_aimed(ray: Int, bearing: F32, summits: [Polar]) -> Bool {
-  if 0 <= ray < summits.size { identical(bearing, F32(summits[ray].bearing)) } else { true }
-}
-
-fn Fan.first_after(self, bearing: F32) -> Size {
-  var ray: Size = @firsts[slot_of(bearing)]
-  while ray < @bearings.size and @bearings[ray] <= bearing { ray += 1 }
-  ray
-}
-
 type Scene {
   ground: read Grid,
   eye: Eye,
@@ -154,11 +113,11 @@ type Scene {
   window: Window,
   cell: CellSize,
   meridians: Meridians,
-  fan: read Fan,
+  rays: read Fan,
 }
 
-fn Scene.new(ground: Grid, eye: Eye, range: F64, fan: Fan) -> Scene {
-  claim identical(result.ground, ground) and identical(result.fan, fan)
+fn Scene.new(ground: Grid, eye: Eye, range: F64, rays: Fan) -> Scene {
+  claim identical(result.ground, ground) and identical(result.rays, rays)
 
   window = Window(ground, eye, range)
 
@@ -174,7 +133,7 @@ fn Scene.new(ground: Grid, eye: Eye, range: F64, fan: Fan) -> Scene {
     window,
     cell: window.cell_size(ground),
     meridians: Meridians(eye, longitudes),
-    fan,
+    rays,
   }
 }
 
@@ -214,7 +173,7 @@ fn Worker.sweep_band<W: Watcher>(edit self, scene: Scene, top_row: Int) {
   proved require @reader.reads(scene.ground.heights.text)
   claim @reader.reads(scene.ground.heights.text)
   claim if fails { scene.ground.heights.text.has_let_down() }
-  proved require scene.fan.is_aimed_at(@watcher.summits())
+  proved require scene.rays.is_aimed_at(@watcher.summits())
   claim identical(@watcher.summits(), (old @watcher).summits())
 
   (ground, bounds, meridians) = (scene.ground, scene.window, scene.meridians)
@@ -247,25 +206,18 @@ fn Worker.sweep_band<W: Watcher>(edit self, scene: Scene, top_row: Int) {
 }
 
 fn Worker.sweep_tile<W: Watcher>(edit self, scene: Scene, extent: Extent) {
-  proved require scene.fan.is_aimed_at(@watcher.summits())
+  proved require every point: Point { extent.holds(@tile, point) }
+  proved require scene.rays.is_aimed_at(@watcher.summits())
   claim identical(@watcher.summits(), (old @watcher).summits())
 
-  if not edges.passes_north(extent.left, extent.right) {
-    @follow_rays(scene, extent.left, extent.right, extent, extent.right - extent.left)
-    return
-  }
-
-  @passing_north = edges.past_north(@tile)
-  (east, west) = edges.sides_of_north(@tile)
-  spread = east + 360.0 - west
-  if spread < 179.0 {
-    @follow_rays(scene, -1.0, east, extent, spread)
-    @follow_rays(scene, west, 360.0, extent, spread)
+  arc = Arc(@tile, extent)
+  @passing_north = arc.passing_north
+  if arc.is_split {
+    @follow_rays(scene, -1.0, arc.right, extent, arc.spread)
+    @follow_rays(scene, arc.left, 360.0, extent, arc.spread)
   } else {
-    @follow_rays(scene, -1.0, 360.0, extent, 180.0)
+    @follow_rays(scene, arc.left, arc.right, extent, arc.spread)
   }
-
-  @passing_north = no_edges
 }
 
 // Covers the rounding of F32s, both as a share of a distance and in degrees.
@@ -316,16 +268,16 @@ fn Worker.follow_rays<W: Watcher>(
   extent: Extent,
   spread: F32,
 ) {
-  proved require scene.fan.is_aimed_at(@watcher.summits())
+  proved require scene.rays.is_aimed_at(@watcher.summits())
   claim identical(@watcher.summits(), (old @watcher).summits())
 
   sag = sag_of(spread)
   var patch = scene.patch(extent.near, extent.far, sag, extent.has_gap)
   if patch.near > patch.far { return }
   patch.is_unbroken = @is_unbroken(scene, patch)
-  fan = scene.fan
-  for i in fan.first_after(left)..fan.bearings.size {
-    (bearing, ray) = (fan.bearings[i], fan.indexes[i])
+  rays = scene.rays
+  for i in rays.first_after(left)..rays.bearings.size {
+    (bearing, ray) = (rays.bearings[i], rays.indexes[i])
     if bearing > right { break }
     floor = floor_of_ends(@watcher.floor(ray, patch), sag, extent.far)
     is_low = extent.top < floor or extent.top == -F32.infinity()
