@@ -156,16 +156,20 @@ fn Scene.bands(self) -> Bands {
   Bands { north: copy tops[..middle], south: tops[middle..].reversed() }
 }
 
+// A projected tile, where it is in the grid, and which of its edges are its own.
+type Site {
+  tile: Tile = Tile {},
+  top_row: Int = 0,
+  column: Int = 0,  // in the window
+  own: EdgeSet = no_edges,
+}
+
 // One core's watcher, and the tile that it's working on.
 type Worker<W> {
   watcher: W,
   reader: Reader,
   heights: List<F32> = [],  // the band's
-  tile: Tile = Tile {},
-  top_row: Int = 0,
-  column: Int = 0,  // in the window
-  own: EdgeSet = no_edges,
-  passing_north: EdgeSet = no_edges,
+  site: Site = Site {},
   crossed: List<Edge> = [],
 }
 
@@ -197,26 +201,26 @@ fn Worker.sweep_band<W: Watcher>(edit self, scene: Scene, top_row: Int) {
     // The tiles go east from the eye, and then west from it.
     at = (if middle + i < tiles { middle + i } else { tiles - 1 - i }) * own_columns
     (column, end) = (from + at, from + at + tile_columns)
-    (@top_row, @column) = (top_row, column)
-    @own = if end <= to { all_edges } else { edges.within(rows, to - column, is_at_top) }
+    (@site.top_row, @site.column) = (top_row, column)
+    @site.own = if end <= to { all_edges } else { edges.within(rows, to - column, is_at_top) }
     sines = meridians.sines[column..end]
-    extent = @tile.project(terms, sines, meridians.versines[column..end], @heights[at..], stride)
+    extent =
+      @site.tile.project(terms, sines, meridians.versines[column..end], @heights[at..], stride)
     @sweep_tile(scene, extent)
   }
 }
 
 fn Worker.sweep_tile<W: Watcher>(edit self, scene: Scene, extent: Extent) {
-  proved require every point: Point { extent.holds(@tile, point) }
+  proved require every point: Point { extent.holds(@site.tile, point) }
   proved require scene.rays.is_aimed_at(@watcher.summits())
   claim identical(@watcher.summits(), (old @watcher).summits())
 
-  arc = Arc(@tile, extent)
-  @passing_north = arc.passing_north
+  arc = Arc(@site.tile, extent)
   if arc.is_split {
-    @follow_rays(scene, -1.0, arc.right, extent, arc.spread)
-    @follow_rays(scene, arc.left, 360.0, extent, arc.spread)
+    @follow_rays(scene, -1.0, arc.right, extent, arc)
+    @follow_rays(scene, arc.left, 360.0, extent, arc)
   } else {
-    @follow_rays(scene, arc.left, arc.right, extent, arc.spread)
+    @follow_rays(scene, arc.left, arc.right, extent, arc)
   }
 }
 
@@ -242,9 +246,33 @@ inline fn floor_of_ends(floor: F32, sag: F32, far: F32) -> F32 {
   (if floor > 0.0 { floor * sag } else { floor }) - rounding
 }
 
+// The short cuts rest on this: a crossing is no nearer than its patch, and no higher than its
+// edge's ends allow. That takes trigonometry, and so is only tested.
+fn Site.bounds_hold(
+  self,
+  scene: Scene,
+  edge: Edge,
+  found: Crossing,
+  near: F32,
+  far: F32,
+  sag: F32,
+) -> Bool {
+  (a, b) = edges.ends_of(edge)
+  (first, second) = (@tile.angles[a], @tile.angles[b])
+  patch = scene.patch(near, far, sag, false)
+  floor = floor_of_ends(F32(found.angle), sag, far)
+  F64(patch.near) <= found.distance
+    and patch.near <= patch.far
+    and if found.angle.is_nan() {
+      first.is_nan() or second.is_nan()
+    } else {
+      (first.is_finite() and first >= floor) or (second.is_finite() and second >= floor)
+    }
+}
+
 // Says whether the ground is sure to carry on all around the tile, for further than the patch is
 // deep. With the sea in place of missing heights, it only stops at the range and the grid's edges.
-fn Worker.is_unbroken<W>(self, scene: Scene, patch: Patch) -> Bool {
+fn Site.is_unbroken(self, scene: Scene, patch: Patch) -> Bool {
   (ground, cell) = (scene.ground, scene.cell)
   column = scene.window.first_column + @column
   rows_to_edge = min(@top_row, ground.rows - @top_row - tile_rows)
@@ -259,48 +287,63 @@ fn Worker.is_unbroken<W>(self, scene: Scene, patch: Patch) -> Bool {
     and room > 2.0 * (patch.far - patch.near + beyond)
 }
 
-// Follows the rays after `left`, and up to `right`, over a tile that looks `spread` degrees wide.
+// Follows the arc's rays that are after `left`, and up to `right`.
 fn Worker.follow_rays<W: Watcher>(
   edit self,
   scene: Scene,
   left: F32,
   right: F32,
   extent: Extent,
-  spread: F32,
+  arc: Arc,
 ) {
   proved require scene.rays.is_aimed_at(@watcher.summits())
   claim identical(@watcher.summits(), (old @watcher).summits())
 
-  sag = sag_of(spread)
+  sag = sag_of(arc.spread)
   var patch = scene.patch(extent.near, extent.far, sag, extent.has_gap)
   if patch.near > patch.far { return }
-  patch.is_unbroken = @is_unbroken(scene, patch)
+  patch.is_unbroken = @site.is_unbroken(scene, patch)
   rays = scene.rays
   for i in rays.first_after(left)..rays.bearings.size {
-    (bearing, ray) = (rays.bearings[i], rays.indexes[i])
-    if bearing > right { break }
-    floor = floor_of_ends(@watcher.floor(ray, patch), sag, extent.far)
-    is_low = extent.top < floor or extent.top == -F32.infinity()
-    if is_low and not (extent.has_gap and @watcher.minds_gap(ray, patch)) { continue }
-    edges.find_crossed(@tile, @own, @passing_north, bearing, floor, edit @crossed)
-    if @crossed.is_empty() { continue }
-
-    // The highest edge goes first, since it may rule out the rest.
-    @try_edge(scene, ray, bearing, @crossed.swap_remove(@highest_crossed()))
-    raised = floor_of_ends(@watcher.floor(ray, patch), sag, extent.far)
-    for k in 0..@crossed.size {
-      (a, b) = edges.ends_of(@crossed[k])
-      if (@tile.angles[a] < raised) & (@tile.angles[b] < raised) { continue }
-      @try_edge(scene, ray, bearing, @crossed[k])
-    }
+    if rays.bearings[i] > right { break }
+    @follow_ray(scene, rays.indexes[i], rays.bearings[i], extent, arc, patch)
   }
 }
 
-inline fn Worker.highest_crossed<W>(self) -> Size {
+inline fn Worker.follow_ray<W: Watcher>(
+  edit self,
+  scene: Scene,
+  ray: Int,
+  bearing: F32,
+  extent: Extent,
+  arc: Arc,
+  patch: Patch,
+) {
+  proved require is_aimed(ray, bearing, @watcher.summits())
+  claim identical(@watcher.summits(), (old @watcher).summits())
+
+  sag = sag_of(arc.spread)
+  floor = floor_of_ends(@watcher.floor(ray, patch), sag, extent.far)
+  is_low = extent.top < floor or extent.top == -F32.infinity()
+  if is_low and not (extent.has_gap and @watcher.minds_gap(ray, patch)) { return }
+  edges.find_crossed(@site.tile, @site.own, arc.passing_north, bearing, floor, edit @crossed)
+  if @crossed.is_empty() { return }
+
+  // The highest edge goes first, since it may rule out the rest.
+  @try_edge(scene, ray, bearing, @crossed.swap_remove(highest_of(@site.tile, @crossed)))
+  raised = floor_of_ends(@watcher.floor(ray, patch), sag, extent.far)
+  for k in 0..@crossed.size {
+    (a, b) = edges.ends_of(@crossed[k])
+    if (@site.tile.angles[a] < raised) & (@site.tile.angles[b] < raised) { continue }
+    @try_edge(scene, ray, bearing, @crossed[k])
+  }
+}
+
+inline fn highest_of(tile: Tile, crossed: [Edge]) -> Size {
   var highest: Size = 0, top = -F32.infinity()
-  for i, edge in @crossed {
+  for i, edge in crossed {
     (a, b) = edges.ends_of(edge)
-    angle = @tile.angles[a] + @tile.angles[b]
+    angle = tile.angles[a] + tile.angles[b]
     highest = if angle > top { i } else { highest }
     top = greater(angle, top)
   }
@@ -312,29 +355,30 @@ fn Worker.try_edge<W: Watcher>(edit self, scene: Scene, ray: Int, bearing: F32, 
   proved require is_aimed(ray, bearing, @watcher.summits())
   claim identical(@watcher.summits(), (old @watcher).summits())
 
-  (a, b) = edges.ends_of(edge)
-  if @may_matter(scene, ray, a, b) { @cross_edge(scene, ray, bearing, a, b) }
+  if @may_matter(scene, ray, edge) and @site.crossing(scene, bearing, edge) is some(found) {
+    @watcher.meet(ray, found)
+  }
 }
 
-inline fn Worker.may_matter<W: Watcher>(
-  edit self,
-  scene: Scene,
-  ray: Int,
-  a: Point,
-  b: Point,
-) -> Bool {
-  near = lesser(@tile.distances[a], @tile.distances[b])
-  far = greater(@tile.distances[a], @tile.distances[b])
-  sag = sag_of(@tile.bearings[a] - @tile.bearings[b])
-  has_gap = (@tile.angles[a] + @tile.angles[b]).is_nan()
+// Returns how near and how far an edge's ends are, and its sag.
+inline fn reach_of(tile: Tile, edge: Edge) -> (F32, F32, F32) {
+  (a, b) = edges.ends_of(edge)
+  (first, second) = (tile.distances[a], tile.distances[b])
+  (lesser(first, second), greater(first, second), sag_of(tile.bearings[a] - tile.bearings[b]))
+}
+
+inline fn Worker.may_matter<W: Watcher>(edit self, scene: Scene, ray: Int, edge: Edge) -> Bool {
+  (a, b) = edges.ends_of(edge)
+  (near, far, sag) = reach_of(@site.tile, edge)
+  has_gap = (@site.tile.angles[a] + @site.tile.angles[b]).is_nan()
   patch = scene.patch(near, far, sag, has_gap)
   if F64(near) < projection.min_distance or patch.near > patch.far { return false }
   if has_gap and @watcher.minds_gap(ray, patch) { return true }
-  top = greater(@tile.angles[a], @tile.angles[b])
+  top = greater(@site.tile.angles[a], @site.tile.angles[b])
   not top < floor_of_ends(@watcher.floor(ray, patch), sag, far)
 }
 
-inline fn Worker.end<W>(self, scene: Scene, point: Point) -> End {
+inline fn Site.end(self, scene: Scene, point: Point) -> End {
   (row, column) = (@top_row + point / tile_columns, @column + point % tile_columns)
   End {
     bearing: F64(@tile.bearings[point]),
@@ -344,20 +388,16 @@ inline fn Worker.end<W>(self, scene: Scene, point: Point) -> End {
   }
 }
 
-fn Worker.cross_edge<W: Watcher>(
-  edit self,
-  scene: Scene,
-  ray: Int,
-  bearing: F32,
-  a: Point,
-  b: Point,
-) {
-  proved require is_aimed(ray, bearing, @watcher.summits())
-  claim identical(@watcher.summits(), (old @watcher).summits())
+// Works out where a ray crosses an edge. Returns none if that's out of range.
+fn Site.crossing(self, scene: Scene, bearing: F32, edge: Edge) -> Crossing? {
+  claim if result is some(found) {
+    identical(found.bearing, F64(bearing)) or identical(found.bearing, F64(bearing) + 360.0)
+  }
 
   // The edges along a row are numbered before those that join it to the row above.
+  (a, b) = edges.ends_of(edge)
   row = @top_row + b / tile_columns - scene.window.first_row
-  edge = (2 * row + Int(b != a + 1)) * scene.window.width + @column + a % tile_columns
+  number = (2 * row + Int(b != a + 1)) * scene.window.width + @column + a % tile_columns
 
   (first, second) = if @tile.bearings[a] < @tile.bearings[b] { (a, b) } else { (b, a) }
   (low, high) = (@end(scene, first), @end(scene, second))
@@ -369,6 +409,6 @@ fn Worker.cross_edge<W: Watcher>(
   }
 
   (from, to) = crossing.sharpened(scene.ground, scene.eye, left, right, toward)
-  found = crossing.cross(edge, from, to, toward)
-  if projection.min_distance <= found.distance <= scene.range { @watcher.meet(ray, found) }
+  found = crossing.cross(number, from, to, toward)
+  if projection.min_distance <= found.distance <= scene.range { found } else { none }
 }

@@ -158,3 +158,52 @@ test "every ray learns where the grid ends, even from its corner" {
     expect found.last() is some(last) and last.angle.is_nan()
   }
 }
+
+// Projects the tile that has a spot in it, and returns its extent.
+fn Site.project_around(edit self, scene: Scene, spot: Spot, edit rng: random.Rng) -> Extent {
+  (ground, bounds) = (scene.ground, scene.window)
+  top = spot.row.to_int_clamped() - rng.below(tile_rows)
+  west = spot.column.to_int_clamped() - rng.below(tile_columns)
+  @top_row = top.clamp(bounds.first_row - 1, bounds.last_row - 1)
+  @column = (west - bounds.first_column).clamp(0, bounds.width - 1)
+  rows = min(bounds.last_row - @top_row, own_rows)
+  @own = edges.within(rows, bounds.width - @column, @top_row < bounds.first_row)
+
+  var heights = List.filled(tile_rows * tile_columns, F32(0)), reader = ground.reader()
+  for i in 0..tile_rows {
+    edit row = heights[i * tile_columns..(i + 1) * tile_columns]
+    ground.read_row(@top_row + i, bounds.first_column + @column, edit row, edit reader)
+  }
+
+  terms = List.filled_by(tile_rows, i => RowTerms(scene.eye, ground.latitude_of(F64(@top_row + i))))
+  sines = scene.meridians.sines[@column..@column + tile_columns]
+  versines = scene.meridians.versines[@column..@column + tile_columns]
+  @tile.project(terms, sines, versines, heights, tile_columns)
+}
+
+test "each crossing keeps to the bounds that the short cuts rest on" (seed: u32) {
+  var rng = random.new(seed), site = Site {}, crossed = List<Edge>()
+  (ground, eye) = worlds.any_hills(edit rng)
+  rays = Fan([])
+  scene = Scene(ground, eye, worlds.any_range(edit rng, ground), rays)
+  for spot in [ground.spot_of(eye.place), worlds.any_spot(edit rng, ground)] {
+    extent = site.project_around(scene, spot, edit rng)
+    arc = Arc(site.tile, extent)
+    expect site.tile.bearings.all(bearing => 0.0 <= bearing <= 360.0)
+
+    // The rays go right through points, between them, and north.
+    points = List.filled_by(16, _ => site.tile.bearings[rng.below(tile_rows * tile_columns)])
+    between = List.filled_by(15, i => points[i] + (points[i + 1] - points[i]) * F32(rng.float()))
+    for bearing in points + between + [0.0, 360.0] {
+      no_floor = -F32.infinity()
+      edges.find_crossed(site.tile, site.own, arc.passing_north, bearing, no_floor, edit crossed)
+      for edge in crossed {
+        (near, far, sag) = reach_of(site.tile, edge)
+        if near < 1.0 { continue }
+        found = site.crossing(scene, bearing, edge) else continue
+        expect site.bounds_hold(scene, edge, found, near, far, sag)
+        expect site.bounds_hold(scene, edge, found, extent.near, extent.far, sag_of(arc.spread))
+      }
+    }
+  }
+}
