@@ -85,6 +85,10 @@ type Findings { lines: List<Sightline>, skyline: Layers, margin: Margin }
 Findings is Watcher {
   spec fn summits(self) -> [Polar] { @lines.map(line => line.summit) }
 
+  spec fn allows_for(self, ray: Int, ground: Crossing) -> Bool {
+    if 0 <= ray < @lines.size { @lines[ray].is_unmoved_by(ground, @margin) } else { true }
+  }
+
   fn floor(edit self, ray: Int, patch: Patch) -> F32 {
     if ray < @lines.size {
       F32(@lines[ray].floor(F64(patch.near), @margin))
@@ -106,6 +110,10 @@ Findings is Watcher {
   }
 
   fn join(edit self, other: Findings) {
+    claim every i, line in @lines {
+      identical(line.verdict, verdict.heavier((old @lines)[i].verdict, other.lines[i].verdict))
+    }
+
     for i, line in other.lines { @lines[i].join(line) }
     @skyline.join(other.skyline)
   }

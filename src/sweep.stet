@@ -31,20 +31,40 @@ pub trait Watcher {
   // The summits that the first rays go to.
   spec summits(self) -> [Polar]
 
+  // Says whether the verdict on a ray's summit already allows for this ground.
+  spec allows_for(self, ray: Int, ground: Crossing) -> Bool
+
   // Returns an angle such that no lower crossing in the patch would make any difference.
   floor(edit self, ray: Int, patch: Patch) -> F32
-    claim identical(@summits(), (old self).summits())
+    claim builds_on(self, old self)
+    claim every ground: Crossing {
+      if ground.distance >= F64(patch.near) and F32(ground.angle) < result {
+        @allows_for(ray, ground)
+      }
+    }
 
   // Says whether a crossing in the patch that has no height could make a difference.
   minds_gap(self, ray: Int, patch: Patch) -> Bool
+    claim every ground: Crossing {
+      if not result and ground.distance >= F64(patch.near) and ground.angle.is_nan() {
+        @allows_for(ray, ground)
+      }
+    }
 
   meet(edit self, ray: Int, ground: Crossing)
     proved require if 0 <= ray < @summits().size { ground.is_on(@summits()[ray].bearing) }
-    claim identical(@summits(), (old self).summits())
+    claim builds_on(self, old self) and @allows_for(ray, ground)
 
   join(edit self, other: Self)
     proved require identical(other.summits(), @summits())
     claim identical(@summits(), (old self).summits())
+}
+
+// Says whether a watcher has kept its summits, and all the ground that it allowed for.
+spec fn builds_on<W: Watcher>(now: W, earlier: W) -> Bool {
+  identical(now.summits(), earlier.summits()) and every ray: Int, ground: Crossing {
+    if earlier.allows_for(ray, ground) { now.allows_for(ray, ground) }
+  }
 }
 
 // Shows a watcher the crossings within `range`, each with the index in `bearings` of its ray. They
@@ -175,10 +195,10 @@ type Worker<W> {
 
 fn Worker.sweep_band<W: Watcher>(edit self, scene: Scene, top_row: Int) {
   proved require @reader.reads(scene.ground.heights.text)
+  proved require scene.rays.is_aimed_at(@watcher.summits())
   claim @reader.reads(scene.ground.heights.text)
   claim if fails { scene.ground.heights.text.has_let_down() }
-  proved require scene.rays.is_aimed_at(@watcher.summits())
-  claim identical(@watcher.summits(), (old @watcher).summits())
+  claim builds_on(@watcher, old @watcher)
 
   (ground, bounds, meridians) = (scene.ground, scene.window, scene.meridians)
   latitudes = List.filled_by(tile_rows, i => ground.latitude_of(F64(top_row + i)))
@@ -213,7 +233,12 @@ fn Worker.sweep_band<W: Watcher>(edit self, scene: Scene, top_row: Int) {
 fn Worker.sweep_tile<W: Watcher>(edit self, scene: Scene, extent: Extent) {
   proved require every point: Point { extent.holds(@site.tile, point) }
   proved require scene.rays.is_aimed_at(@watcher.summits())
-  claim identical(@watcher.summits(), (old @watcher).summits())
+  claim builds_on(@watcher, old @watcher)
+
+  // Each crossing of a peak's ray is met, or is passed over where it couldn't change the verdict.
+  claim every i, bearing in scene.rays.bearings {
+    @site.is_swept(scene, @watcher, scene.rays.indexes[i], bearing, extent, Arc(@site.tile, extent))
+  }
 
   arc = Arc(@site.tile, extent)
   if arc.is_split {
@@ -230,6 +255,8 @@ const rounding = F32(1e-5)
 // A straight edge passes nearer than its ends, and so may look higher than both. Returns a bound on
 // the ratio of those distances and angles, for an edge that looks up to this many degrees wide.
 inline fn sag_of(spread: F32) -> F32 {
+  claim 0.0 <= result <= 1.0
+
   greater(1.0 - rounding - spread * spread * (F32(1).to_radians().powi(2) / 8.0), 0.0)
 }
 
@@ -270,6 +297,65 @@ fn Site.bounds_hold(
     }
 }
 
+// Returns where a ray crosses an edge, if that's ground in range and keeps to the edge's bounds.
+spec fn Site.within_edge(self, scene: Scene, bearing: F32, edge: Edge) -> Crossing? {
+  found = try @crossing(scene, bearing, edge)
+  (near, far, sag) = reach_of(@tile, edge)
+  is_ground = not F64(near) < projection.min_distance
+  if is_ground and @bounds_hold(scene, edge, found, near, far, sag) { found } else { none }
+}
+
+// The same, if it keeps to the whole tile's bounds too.
+spec fn Site.within_tile(
+  self,
+  scene: Scene,
+  bearing: F32,
+  edge: Edge,
+  extent: Extent,
+  arc: Arc,
+) -> Crossing? {
+  found = try @within_edge(scene, bearing, edge)
+  if @bounds_hold(scene, edge, found, extent.near, extent.far, sag_of(arc.spread)) {
+    found
+  } else {
+    none
+  }
+}
+
+// Says whether a watcher allows for each such crossing of a ray with the tile's own edges.
+spec fn Site.is_swept<W: Watcher>(
+  self,
+  scene: Scene,
+  watcher: W,
+  ray: Int,
+  bearing: F32,
+  extent: Extent,
+  arc: Arc,
+) -> Bool {
+  not edges.has_bearings(@tile) or every edge: Edge {
+    if edges.includes(@own, edge)
+        and edges.is_crossed(@tile, edge, bearing)
+        and @within_tile(scene, bearing, edge, extent, arc) is some(found) {
+      watcher.allows_for(ray, found)
+    }
+  }
+}
+
+spec fn Site.is_seen_as(self, extent: Extent, arc: Arc) -> Bool {
+  (every point: Point { extent.holds(@tile, point) })
+    and (not edges.has_bearings(@tile) or every edge: Edge {
+      edges.includes(arc.passing_north, edge) == edges.is_past_north(@tile, edge)
+    })
+}
+
+// If an end is too low for a floor, it's too low for a crossing that would reach that floor.
+proof fn floors_rise(end: F32, floor: F32, sag: F32, far: F32) {
+  require 0.0 <= sag <= 1.0
+  claim every angle: F32 {
+    if floor_of_ends(angle, sag, far) <= end < floor_of_ends(floor, sag, far) { angle < floor }
+  }
+}
+
 // Says whether the ground is sure to carry on all around the tile, for further than the patch is
 // deep. With the sea in place of missing heights, it only stops at the range and the grid's edges.
 fn Site.is_unbroken(self, scene: Scene, patch: Patch) -> Bool {
@@ -297,7 +383,13 @@ fn Worker.follow_rays<W: Watcher>(
   arc: Arc,
 ) {
   proved require scene.rays.is_aimed_at(@watcher.summits())
-  claim identical(@watcher.summits(), (old @watcher).summits())
+  proved require @site.is_seen_as(extent, arc)
+  claim builds_on(@watcher, old @watcher)
+  claim every i, bearing in scene.rays.bearings {
+    if left < bearing <= right {
+      @site.is_swept(scene, @watcher, scene.rays.indexes[i], bearing, extent, arc)
+    }
+  }
 
   sag = sag_of(arc.spread)
   var patch = scene.patch(extent.near, extent.far, sag, extent.has_gap)
@@ -305,6 +397,13 @@ fn Worker.follow_rays<W: Watcher>(
   patch.is_unbroken = @site.is_unbroken(scene, patch)
   rays = scene.rays
   for i in rays.first_after(left)..rays.bearings.size {
+    invariant builds_on(@watcher, old @watcher)
+    invariant every j in 0..i {
+      if left < rays.bearings[j] {
+        @site.is_swept(scene, @watcher, rays.indexes[j], rays.bearings[j], extent, arc)
+      }
+    }
+
     if rays.bearings[i] > right { break }
     @follow_ray(scene, rays.indexes[i], rays.bearings[i], extent, arc, patch)
   }
@@ -320,23 +419,82 @@ inline fn Worker.follow_ray<W: Watcher>(
   patch: Patch,
 ) {
   proved require is_aimed(ray, bearing, @watcher.summits())
-  claim identical(@watcher.summits(), (old @watcher).summits())
+  proved require @site.is_seen_as(extent, arc)
+  proved require identical(patch.near, extent.near * sag_of(arc.spread))
+  claim builds_on(@watcher, old @watcher)
+  claim @site.is_swept(scene, @watcher, ray, bearing, extent, arc)
 
   sag = sag_of(arc.spread)
-  floor = floor_of_ends(@watcher.floor(ray, patch), sag, extent.far)
+  floor = @floor_of_tile(scene, ray, extent, patch, sag)
   is_low = extent.top < floor or extent.top == -F32.infinity()
   if is_low and not (extent.has_gap and @watcher.minds_gap(ray, patch)) { return }
   edges.find_crossed(@site.tile, @site.own, arc.passing_north, bearing, floor, edit @crossed)
   if @crossed.is_empty() { return }
 
   // The highest edge goes first, since it may rule out the rest.
-  @try_edge(scene, ray, bearing, @crossed.swap_remove(highest_of(@site.tile, @crossed)))
-  raised = floor_of_ends(@watcher.floor(ray, patch), sag, extent.far)
+  spec all = @crossed
+  highest = @crossed.swap_remove(highest_of(@site.tile, @crossed))
+  prove every edge: Edge {
+    if all.has(edge) { edge == highest or @crossed.has(edge) }
+  }
+
+  @try_edge(scene, ray, bearing, highest)
+  raised = @floor_of_tile(scene, ray, extent, patch, sag)
+  spec begun = @watcher
   for k in 0..@crossed.size {
+    invariant builds_on(@watcher, begun)
+    invariant every j in 0..k {
+      if @site.within_tile(scene, bearing, @crossed[j], extent, arc) is some(found) {
+        @watcher.allows_for(ray, found)
+      }
+    }
+
     (a, b) = edges.ends_of(@crossed[k])
     if (@site.tile.angles[a] < raised) & (@site.tile.angles[b] < raised) { continue }
     @try_edge(scene, ray, bearing, @crossed[k])
   }
+
+  prove every edge: Edge {
+    if all.has(edge) and @site.within_tile(scene, bearing, edge, extent, arc) is some(found) {
+      @watcher.allows_for(ray, found)
+    }
+  }
+}
+
+// Returns an angle such that an edge of the tile makes no difference if its known ends are lower.
+inline fn Worker.floor_of_tile<W: Watcher>(
+  edit self,
+  scene: Scene,
+  ray: Int,
+  extent: Extent,
+  patch: Patch,
+  sag: F32,
+) -> F32 {
+  proved require identical(patch.near, extent.near * sag) and 0.0 <= sag <= 1.0
+  claim builds_on(@watcher, old @watcher)
+  claim every edge: Edge, found: Crossing {
+    (a, b) = edges.ends_of(edge)
+    (first, second) = (@site.tile.angles[a], @site.tile.angles[b])
+    if @site.bounds_hold(scene, edge, found, extent.near, extent.far, sag)
+        and not found.angle.is_nan()
+        and (first.is_nan() or first < result)
+        and (second.is_nan() or second < result) {
+      @watcher.allows_for(ray, found)
+    }
+  }
+
+  floor = @watcher.floor(ray, patch)
+  prove every end in @site.tile.angles {
+    every angle: F32 {
+      if floor_of_ends(angle, sag, extent.far) <= end < floor_of_ends(floor, sag, extent.far) {
+        angle < floor
+      }
+    }
+  } by {
+    floors_rise(end, floor, sag, extent.far)
+  }
+
+  floor_of_ends(floor, sag, extent.far)
 }
 
 inline fn highest_of(tile: Tile, crossed: [Edge]) -> Size {
@@ -353,7 +511,10 @@ inline fn highest_of(tile: Tile, crossed: [Edge]) -> Size {
 
 fn Worker.try_edge<W: Watcher>(edit self, scene: Scene, ray: Int, bearing: F32, edge: Edge) {
   proved require is_aimed(ray, bearing, @watcher.summits())
-  claim identical(@watcher.summits(), (old @watcher).summits())
+  claim builds_on(@watcher, old @watcher)
+  claim if @site.within_edge(scene, bearing, edge) is some(found) {
+    @watcher.allows_for(ray, found)
+  }
 
   if @may_matter(scene, ray, edge) and @site.crossing(scene, bearing, edge) is some(found) {
     @watcher.meet(ray, found)
@@ -368,6 +529,16 @@ inline fn reach_of(tile: Tile, edge: Edge) -> (F32, F32, F32) {
 }
 
 inline fn Worker.may_matter<W: Watcher>(edit self, scene: Scene, ray: Int, edge: Edge) -> Bool {
+  spec reach = reach_of((old @site).tile, edge)
+  claim builds_on(@watcher, old @watcher)
+  claim if not result and not F64(reach.0) < projection.min_distance {
+    every found: Crossing {
+      if @site.bounds_hold(scene, edge, found, reach.0, reach.1, reach.2) {
+        @watcher.allows_for(ray, found)
+      }
+    }
+  }
+
   (a, b) = edges.ends_of(edge)
   (near, far, sag) = reach_of(@site.tile, edge)
   has_gap = (@site.tile.angles[a] + @site.tile.angles[b]).is_nan()
@@ -375,7 +546,9 @@ inline fn Worker.may_matter<W: Watcher>(edit self, scene: Scene, ray: Int, edge:
   if F64(near) < projection.min_distance or patch.near > patch.far { return false }
   if has_gap and @watcher.minds_gap(ray, patch) { return true }
   top = greater(@site.tile.angles[a], @site.tile.angles[b])
-  not top < floor_of_ends(@watcher.floor(ray, patch), sag, far)
+  floor = @watcher.floor(ray, patch)
+  proof floors_rise(top, floor, sag, far)
+  not top < floor_of_ends(floor, sag, far)
 }
 
 inline fn Site.end(self, scene: Scene, point: Point) -> End {

@@ -7,6 +7,7 @@ type Hoard { rays: List<List<Crossing>>, patches: List<(Int, Patch)> = [] }
 
 Hoard is Watcher {
   spec fn summits(self) -> [Polar] { [] }
+  spec fn allows_for(self, _ray: Int, _ground: Crossing) -> Bool { true }
 
   fn floor(edit self, ray: Int, patch: Patch) -> F32 {
     @patches.push((ray, patch))

@@ -89,7 +89,7 @@ fn Verdict.outweighs(self, other: Verdict) -> Bool {
   }
 }
 
-spec fn heavier(kept: Verdict, found: Verdict) -> Verdict {
+pub spec fn heavier(kept: Verdict, found: Verdict) -> Verdict {
   if found.outweighs(kept) { found } else { kept }
 }
 
@@ -168,6 +168,12 @@ pub fn Sightline.new(summit: Polar, is_charted: Bool) -> Sightline {
 pub fn Sightline.meet(edit self, ground: Crossing, margin: Margin) {
   proved require ground.is_on(@summit.bearing)
   claim identical(@verdict, heavier(old @verdict, judge(@summit, ground, margin)))
+
+  // Neither this ground, nor any that was passed over, could make a difference afterward.
+  claim @is_unmoved_by(ground, margin)
+  claim every other: Crossing {
+    if (old self).is_unmoved_by(other, margin) { @is_unmoved_by(other, margin) }
+  }
 
   // No later ground can clear a doubt or bring a hidden peak back.
   claim @verdict.severity() >= (old @verdict).severity()
