@@ -92,6 +92,16 @@ fn describe_view(options: Options, list: [Peak]) -> Text {
     after survey.look_around returned _ { source.Source.fail_if_changed returned _ }
   }
 
+  // The text ends with the list of what was found for all of the listed peaks.
+  claim before survey.look_around(_, _, surveyed, _, _, _) { identical(surveyed, list) }
+  claim before report.list_peaks(_, sightings) {
+    any survey.look_around returned view { identical(sightings, view.sightings) }
+  }
+
+  claim if succeeds {
+    any report.list_peaks returned listing { result.ends_with(listing) }
+  }
+
   ground = load_grid(options)
   stand = viewpoint.locate(ground, list, options.from) catch viewpoint.Problem(problem) {
     // The missing height may have come from a later version of the file.
@@ -129,6 +139,10 @@ fn describe_steady_view(options: Options) -> Text {
     load_peaks failed _ or describe_view.calls.size == 4
   }
 
+  claim if succeeds {
+    any describe_view returned text { result == text }
+  }
+
   list = load_peaks(options.peaks)
   for _ in 0..retries {
     return describe_view(options, list) catch io.Error { reason: :changed, .. } { continue }
@@ -138,6 +152,9 @@ fn describe_steady_view(options: Options) -> Text {
 }
 
 fn main() -> u8 {
+  // If it exits with 0 after a view was described, that's exactly what it printed.
+  claim every describe_steady_view returned text { result != 0 or io.printed() == text }
+
   options = cli.read<Options>("skyline") catch e { return cli.report(e) }
   text = describe_steady_view(options) catch failure {
     return match failure {

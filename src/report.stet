@@ -20,12 +20,21 @@ table section_of(found: Verdict) -> Section {
   :hidden(_)                   => :hidden
 }
 
+// A peak is only ever listed as visible, or as hidden, if that's its verdict.
+claim every found: Verdict {
+  (section_of(found).title == "Visible") == (found is :visible)
+    and (section_of(found).title == "Hidden") == (found is :hidden(_))
+}
+
 // Returns the indexes of a section's sightings, clockwise from north.
 fn members(sightings: [Sighting], section: Section) -> List<Int> {
   // Each sighting is once in the section for its verdict, and in no other.
   claim every i, sighting in sightings {
     result.count(member => member == i) == Int(section_of(sighting.line.verdict) == section)
   }
+
+  claim every member in result { 0 <= member < sightings.size }
+  claim result.size == sightings.count(sighting => section_of(sighting.line.verdict) == section)
 
   var found = List<Int>()
   for at, sighting in sightings {
@@ -71,6 +80,8 @@ fn map_position(bearing: F64, distance: F64) -> (F64, F64) {
 type Reporter { ground: read Grid, sightings: [Sighting], landmarks: List<Landmark> }
 
 fn Reporter.new(ground: Grid, sightings: [Sighting]) -> Reporter {
+  claim identical(result.sightings, sightings)
+
   var landmarks = List<Landmark>()
   for index, sighting in sightings {
     summit = sighting.line.summit
@@ -131,6 +142,9 @@ fn Reporter.note(self, index: Int) -> Text {
 }
 
 fn Reporter.row(self, index: Int) -> List<Text> {
+  require 0 <= index < @sightings.size
+  claim result.size == 6 and result[0] == @sightings[index].peak.name and result[5] == @note(index)
+
   (peak, summit) = (@sightings[index].peak, @sightings[index].line.summit)
   has_direction = summit.distance >= projection.min_distance
   [
@@ -143,27 +157,48 @@ fn Reporter.row(self, index: Int) -> List<Text> {
   ]
 }
 
+// Returns a section's headings, and then its rows.
+fn Reporter.rows(self, section: Section) -> List<List<Text>> {
+  // There's a row for each of the section's members, which starts with that peak's name.
+  spec listed = members(@sightings, section)
+  claim result.size == 1 + listed.size
+  claim every i, member in listed { result[1 + i].first() == @sightings[member].peak.name }
+  claim result[0].first() == "{section.title} ({listed.size})"
+
+  indexes = members(@sightings, section)
+  title: Text = "{section.title} ({indexes.size})"
+  var rows: List<List<Text>> = [
+    [title, "Height", "Bearing", "Distance", "Angle", section.note_heading],
+  ]
+  rows.append(parallel.map(indexes, index => @row(index)))
+  rows
+}
+
+const alignments: List<unicode.Align> = [:left, :right, :right, :right, :right]
+
+fn Reporter.section_text(self, section: Section) -> Text {
+  // A section is only left out if no peak belongs in it.
+  claim if @sightings.any(sighting => section_of(sighting.line.verdict) == section) {
+    result == "\n" + unicode.format_table(@rows(section), alignments)
+  } else {
+    result == ""
+  }
+
+  rows = @rows(section)
+  if rows.size == 1 { "" } else { "\n{unicode.format_table(rows, alignments)}" }
+}
+
 pub fn list_peaks(ground: Grid, sightings: [Sighting]) -> Text {
+  // The list is the three sections, once each.
+  spec all = Reporter(ground, sightings)
+  claim if sightings.size > 0 {
+    result == all.section_text(:visible) + all.section_text(:too_close) + all.section_text(:hidden)
+  }
+
   if sightings.is_empty() { return "\nNo listed peak is within range.\n" }
 
   reporter = Reporter(ground, sightings)
   var text = ""
-  for section in Section.all {
-    listed = members(sightings, section)
-    if listed.is_empty() { continue }
-    var rows: List<List<Text>> = [
-      [
-        "{section.title} ({listed.size})",
-        "Height",
-        "Bearing",
-        "Distance",
-        "Angle",
-        section.note_heading,
-      ],
-    ]
-    rows.append(parallel.map(listed, index => reporter.row(index)))
-    text.add("\n{unicode.format_table(rows, [:left, :right, :right, :right, :right])}")
-  }
-
+  for section in Section.all { text.add(reporter.section_text(section)) }
   text
 }

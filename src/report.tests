@@ -1,3 +1,4 @@
+import random
 import ./grid { Spot }
 import ./peaks { Peak }
 import ./worlds
@@ -64,4 +65,63 @@ test "compass points wrap at north" {
 
 test "an angle that rounds to level has no sign" {
   expect [-0.004, -0.006, 1.0].map(angle_text) == ["0.00°", "-0.01°", "1.00°"]
+}
+
+// Returns sightings of peaks that share a few names, some of them off the grid.
+fn any_sightings(edit rng: random.Rng, ground: Grid, eye: Eye) -> List<Sighting> {
+  names = ["Ossa", "Hidden (1)", "富士山", "Cafe\u{301}", "Mount Pelion East"]
+  list = List.filled_by(1 + rng.below(30), _ => {
+    spot = worlds.any_spot(edit rng, ground)
+    place = ground.place_of(Spot { ..spot, row: spot.row * 1.1 })
+    height = 480.0 + 500.0 * rng.float().powi(3)
+    Peak {
+      name: names[rng.below(names.size)],
+      latitude: place.latitude,
+      longitude: place.longitude,
+      height,
+    }
+  })
+
+  survey.look_around(ground, eye, list, survey.Limits { range: 20_000.0, margin: 5.0 }).sightings
+}
+
+test "the printed list has each peak once, under the heading for its verdict" (seed: u32) {
+  var rng = random.new(seed), printed = List<(Text, Text)>()
+  (ground, eye) = worlds.any_world(edit rng)
+  sightings = any_sightings(edit rng, ground, eye)
+  for section in list_peaks(ground, sightings).trim().split_text("\n\n") {
+    cells = section.lines().map(line => line.cut_text("  ").0)
+    (title, count) = cells[0].cut_text(" (")
+    expect count == "{cells.size - 1})"
+    for name in cells[1..] { printed.push((title, name)) }
+  }
+
+  expected: List<(Text, Text)> = sightings.map(sighting => {
+    title: Text = match sighting.line.verdict {
+      :visible => "Visible"
+      :hidden(_) => "Hidden"
+      :grazing(_) | :uncharted(_) => "Too close to call"
+    }
+
+    (title, sighting.peak.name)
+  })
+
+  expect printed.sorted() == expected.sorted()
+}
+
+test "ground is named for the nearest peak within 3 km, as a search of them all finds" (seed: u32) {
+  var rng = random.new(seed)
+  (ground, eye) = worlds.any_world(edit rng)
+  sightings = any_sightings(edit rng, ground, eye)
+  place = ground.place_of(worlds.any_spot(edit rng, ground))
+  from_there = Eye { ..eye, place }
+  distances = sightings.map(sighting => from_there.look_at(sighting.peak.place(), 0.0).distance)
+  least = distances.min() else panic("there's a peak")
+
+  // The map around the eye is flat, which is right to a few millimetres here.
+  seen = eye.look_at(place, 0.0)
+  match Reporter(ground, sightings).nearest_peak(seen.bearing, seen.distance) {
+    some(index) => expect distances[index] < min(least, 3000.0) + 0.01
+    none => expect least > 3000.0 - 0.01
+  }
 }
