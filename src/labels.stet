@@ -14,7 +14,7 @@ pub fn Label.start(self) -> Int {
   if @points_left { @wish.column + 1 - @wish.width } else { @wish.column }
 }
 
-fn Label.end(self) -> Int { @start() + @wish.width }
+pub fn Label.end(self) -> Int { @start() + @wish.width }
 
 // Says whether a label's flag or its pole is drawn in this cell.
 pub spec fn covers(label: Label, lane: Int, column: Int) -> Bool {
@@ -56,8 +56,16 @@ pub type Layout { pub readonly columns: Size, pub readonly labels: List<Label> =
     }
   }
 
+// Says whether a layout is this wide, and has no label that wasn't wished for.
+pub spec fn Layout.is_of(self, wishes: [Wish], columns: Size) -> Bool {
+  @columns == columns and every label in @labels { wishes.has(label.wish) }
+}
+
 // Puts a flag in the lowest lane that has room. Returns false if none has.
 fn Layout.raise(edit self, wish: Wish, points_left: Bool, lanes: Size) -> Bool {
+  claim @columns == old @columns
+  claim every label in @labels { label.wish == wish or (old @labels).has(label) }
+
   for lane in 0..lanes {
     label = Label { wish, lane, points_left }
     if label.start() < 0 or label.end() > @columns { return false }
@@ -75,6 +83,8 @@ fn Layout.raise(edit self, wish: Wish, points_left: Bool, lanes: Size) -> Bool {
 // A flag has to fly above each pole that it reaches across, so those poles go up first. Flags point
 // right, unless they would run off the side or reach the pole of one that points left.
 fn arrange(wishes: [Wish], columns: Size, lanes: Size) -> Layout? {
+  claim if result is some(layout) { layout.is_of(wishes, columns) }
+
   var layout = Layout { columns }, leftward = List<Wish>(), limit = columns
   for wish in wishes.sorted_by(wish => -wish.column) {
     if wish.column + wish.width > limit {
@@ -94,6 +104,8 @@ fn arrange(wishes: [Wish], columns: Size, lanes: Size) -> Layout? {
 
 // Grants each wish that fits with those granted before it. Only a column's first wish is tried.
 pub fn lay_out(wishes: [Wish], columns: Size, lanes: Size) -> Layout {
+  claim result.is_of(wishes, columns)
+
   var layout = Layout { columns }, tried = Set<Int>()
   for wish in wishes {
     if not tried.add(wish.column) { continue }

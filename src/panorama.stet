@@ -2,8 +2,9 @@
 import parallel
 import unicode
 import ./canvas { Canvas, dots_across, dots_down }
-import ./labels { Label, Wish }
+import ./flags { Flags, Mark }
 import ./layers { Crest }
+import ./peaks { Peak }
 import ./report
 import ./survey { Sighting, View }
 import ./verdict
@@ -95,25 +96,30 @@ fn draw_ridges(ridges: [List<Crest>], scale: Scale) -> Canvas {
   picture
 }
 
-// A visible peak in a strip. `x` is its column of dots.
-data Mark { name: Text, height: F64, x: Size, angle: F64, distance: F64 }
-
 // The summit underfoot has no place in the picture.
 fn is_drawn(sighting: Sighting) -> Bool {
   sighting.line.verdict is :visible and sighting.line.summit.distance > verdict.summit_radius
 }
 
+// At half the width, a flag always fits on one side of its pole.
+fn Frame.name_of(self, peak: Peak) -> Text { unicode.truncate(peak.name, @columns() / 2 - 1) }
+
 // Returns a strip's peaks, with the highest first, since those get the labels if room is short.
 fn marks_in(sightings: [Sighting], frame: Frame, strip: Int) -> List<Mark> {
+  // Only a visible peak is marked.
+  claim every mark in result {
+    any sighting in sightings {
+      sighting.line.verdict is :visible and mark.name == frame.name_of(sighting.peak)
+    }
+  }
+
   across = frame.columns() * dots_across
   var marks = List<Mark>()
   for sighting in sightings {
     (peak, summit) = (sighting.peak, sighting.line.summit)
     if is_drawn(sighting) and frame.ray_of(summit.bearing) is some(ray) and ray / across == strip {
-      // At half the width, a flag always fits on one side of its pole.
-      name = unicode.truncate(peak.name, frame.columns() / 2 - 1)
       marks.push(Mark {
-        name,
+        name: frame.name_of(peak),
         height: peak.height,
         x: ray % across,
         angle: summit.angle,
@@ -123,20 +129,6 @@ fn marks_in(sightings: [Sighting], frame: Frame, strip: Int) -> List<Mark> {
   }
 
   marks.sorted_by(mark => -mark.height)
-}
-
-// Draws one lane: its own flags, and the poles of those above it.
-fn lane_text(placed: [Label], marks: [Mark], lane: Int) -> Text {
-  var pieces = List<(Int, Text)>()
-  for label in placed {
-    name = marks[label.wish.id].name
-    if label.lane > lane { pieces.push((label.wish.column, "│")) }
-    if label.lane == lane {
-      pieces.push((label.start(), if label.points_left { "{name}┐" } else { "┌{name}" }))
-    }
-  }
-
-  spaced_out(pieces.sorted())
 }
 
 // Writes each piece at its column. They have to be in order, and apart.
@@ -225,16 +217,17 @@ fn compass_text(frame: Frame, strip: Int) -> Text {
 }
 
 fn strip_text(view: View, frame: Frame, strip: Int) -> Text {
+  // A strip starts with the flags of its marks.
+  spec wanted = Flags(marks_in(view.sightings, frame, strip), frame.columns(), label_lanes)
+  claim result.starts_with("\n" + wanted.text(gutter))
+
   across = frame.columns() * dots_across
   ridges = view.ridges[strip * across..(strip + 1) * across]
   marks = marks_in(view.sightings, frame, strip)
   skyline = ridges.filter_map(crests => crests.last().map(crest => F64(crest.angle)))
   scale = Scale.fitting(skyline + marks.map(mark => mark.angle), frame)
-  wishes = List.filled_by(marks.size, id => {
-    Wish { id, column: marks[id].x / dots_across, width: unicode.display_width(marks[id].name) + 1 }
-  })
-
-  placed = labels.lay_out(wishes, frame.columns(), label_lanes).labels
+  raised = Flags(marks, frame.columns(), label_lanes)
+  placed = raised.layout.labels[..]
 
   var picture = draw_ridges(ridges, scale), pole_ends = List.filled(frame.columns(), 0)
   for label in placed {
@@ -247,11 +240,7 @@ fn strip_text(view: View, frame: Frame, strip: Int) -> Text {
     pole_ends[label.wish.column] = y / dots_down
   }
 
-  var text = "\n"
-  if placed.map(label => label.lane).max() is some(top_lane) {
-    for lane in reverse 0..=top_lane { text.add(lane_text(placed, marks, lane)) }
-  }
-
+  var text = "\n" + raised.text(gutter)
   for row in 0..picture_rows {
     text.add(gutter_text(scale, row) + row_text(picture, pole_ends, row, frame.has_colour))
   }

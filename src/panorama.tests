@@ -1,6 +1,5 @@
 import random
 import ./earth
-import ./peaks { Peak }
 import ./worlds
 
 // Names of several widths, some with letters that take two columns or none.
