@@ -67,3 +67,62 @@ test "the ridges are the plain version's, in whatever order the ground comes" (s
   for core in cores { all.join(core) }
   expect all.ridges(0) == expected
 }
+
+fn any_crossing(edit rng: random.Rng, distance: F32, edge: Int) -> Crossing {
+  angle = (F64(distance).ln() * 3.0).round() + F64(rng.below(4))
+  Crossing {
+    bearing: 0.0,
+    distance: F64(distance),
+    angle,
+    spot: Spot { row: 0.0, column: 0.0 },
+    edge,
+  }
+}
+
+// Returns the distances of some crossings that a patch could have.
+fn distances_in(edit rng: random.Rng, patch: Patch) -> List<F32> {
+  if patch.is_unbroken {
+    step = patch.near * sweep.unbroken_spacing
+    count = ((patch.far - patch.near) / step).to_int_clamped() + 1
+    return List.filled_by(count, i => patch.near + F32(i) * step) + [patch.far]
+  }
+
+  List.filled_by(
+    Int(patch.is_solid) + rng.below(3),
+    _ => patch.near + (patch.far - patch.near) * F32(rng.float()),
+  )
+}
+
+test "leaving out the ground that's under a patch's floor changes no ridge" (seed: u32) {
+  var rng = random.new(seed), layers = Layers(1), all = List<Crossing>()
+  for _ in 0..12 {
+    near = F32(100.0 * (rng.float() * 2.0).exp2())
+    kind = rng.below(3)
+    far = near * [F32(1.01), 1.1, 1.6][rng.below(3)]
+    patch = Patch { near, far, is_solid: kind > 0, is_unbroken: kind > 1 }
+    floor = layers.floor(0, patch)
+
+    // Some patches lie low, as a valley does, so that all of their ground is left out.
+    sunk = F64(rng.below(2) * 20)
+    for distance in distances_in(edit rng, patch) {
+      var ground = any_crossing(edit rng, distance, all.size)
+      ground.angle -= sunk
+      all.push(ground)
+      if not F32(ground.angle) < floor { layers.meet(0, ground) }
+    }
+
+    expect layers.ridges(0) == plain_layers.ridges(all)
+  }
+}
+
+test "low ground that's passed over still parts two ridges, in whichever ring it lies" {
+  var layers = Layers(1)
+  spot = Spot { row: 0.0, column: 0.0 }
+  layers.meet(0, Crossing { bearing: 0.0, distance: 1024.0, angle: 1.0, spot })
+  layers.meet(0, Crossing { bearing: 0.0, distance: 2048.0, angle: 2.0, spot })
+  expect layers.ridges(0).size == 1
+
+  // The patch's own ends are in the rings of the two crests.
+  _ = layers.floor(0, Patch { near: 1030.0, far: 2050.0, is_solid: true, is_unbroken: true })
+  expect layers.ridges(0).size == 2
+}

@@ -84,6 +84,20 @@ test "ground isn't called unbroken at a shore, wherever in a tile that falls" {
   expect check_patches(ground, eye, 90_000.0, [175.0, 180.0]) > 0
 }
 
+test "nor at the end of the range" {
+  var ground = worlds.shaped(300, 250, (_, _) => 9.0)
+  ground.heights.has_sea = true
+  eye = eye_at(ground, 20.0, 125.0)
+  for step in 0..45 {
+    expect check_patches(
+      ground,
+      eye,
+      14_000.0 + 40.0 * F64(step),
+      List.filled_by(12, i => 174.0 + F64(i)),
+    ) > 0
+  }
+}
+
 // A fast bearing may be off by 0.00005°, which slides the crossing along its edge, and a long way
 // if the two are nearly parallel. So each is compared with the plain crossings just left and right.
 const slack = 0.00005
@@ -183,10 +197,28 @@ fn Site.project_around(edit self, scene: Scene, spot: Spot, edit rng: random.Rng
 }
 
 test "each crossing keeps to the bounds that the short cuts rest on" (seed: u32) {
-  var rng = random.new(seed), site = Site {}, crossed = List<Edge>()
+  var rng = random.new(seed)
   (ground, eye) = worlds.any_hills(edit rng)
+  expect_within_bounds(edit rng, ground, eye, worlds.any_range(edit rng, ground))
+}
+
+test "so does one whose edge ends on the far side of the world" (seed: u32) {
+  var rng = random.new(seed)
+  var ground = worlds.shaped(3, 3, (_, _) => 9000.0 * rng.float())
+  (ground.row_step, ground.column_step) = (1.0 + 4.0 * rng.float(), 100.0 + 79.0 * rng.float())
+  place = ground.place_of(Spot { row: 0.5, column: 1.0 + 0.02 * rng.float() })
+  expect_within_bounds(
+    edit rng,
+    ground,
+    Eye { place, height: 9000.0, refraction: -1.0 },
+    1_000_000.0,
+  )
+}
+
+fn expect_within_bounds(edit rng: random.Rng, ground: Grid, eye: Eye, range: F64) {
+  var site = Site {}, crossed = List<Edge>()
   rays = Fan([])
-  scene = Scene(ground, eye, worlds.any_range(edit rng, ground), rays)
+  scene = Scene(ground, eye, range, rays)
   for spot in [ground.spot_of(eye.place), worlds.any_spot(edit rng, ground)] {
     extent = site.project_around(scene, spot, edit rng)
     arc = Arc(site.tile, extent)
