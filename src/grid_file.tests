@@ -47,6 +47,12 @@ test "a damaged grid is refused" {
   ) fails :bad_height(2, 2)
 }
 
+test "a height may be 12,000 m from sea level, and no more" {
+  sign = each("", "-")
+  expect read_text("{header}1 2 3 4 {sign}12000 6\n") succeeds
+  expect read_text("{header}1 2 3 4 {sign}12000.01 6\n") fails :bad_height(2, 2)
+}
+
 test "a header can't ask for more memory than the file fills" {
   huge = "ncols 9000000000000 nrows 9000000000000 xllcorner 0 yllcorner 0 cellsize 1e-20 1 2"
   expect read_text(huge) fails :wrong_count(_, _, 2)

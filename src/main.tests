@@ -100,6 +100,34 @@ test "colour adds a legend, and changes no character of the picture" with scenar
   })
 }
 
+test "a terminal gets colour, unless NO_COLOR is set and --colour isn't given" with scenarios {
+  (setting, option, has_colour) =
+    each(("", "", true), ("NO_COLOR=1", "", false), ("NO_COLOR=1", "--colour", true))
+  with_tool(() => {
+    process = start_command("{setting} g.asc p.csv --from Home {option}", has_terminal: true)
+    expect process.wait_for_exit(1m) == 0
+    expect process.terminal_output().contains("\u{1b}[38;5;") == has_colour
+  })
+}
+
+test "a viewpoint that's listed below the ground stands on it" with scenarios {
+  with_tool(() => {
+    write_file("p.csv", valley_peaks.replace("146.02,510", "146.02,490"))
+    output = output_of("--from Home")
+    expect output.starts_with("From Home, 500 m,") and output.contains("490 m")
+  })
+}
+
+test "the higher peak gets the label, and its name is cut to half the strip" with scenarios {
+  with_tool(() => {
+    write_file("p.csv", "{valley_peaks}\nThe Tallest of All the Peaks,-42.06,146.01,1600")
+    output = output_of("--from Home --span 56 --width 40")
+    expect output.contains("The Tallest of…┐") and not output.contains("┌Tall")
+    expect output.contains("No room for 1 label:")
+    expect output.contains("\nThe Tallest of All the Peaks  ")
+  })
+}
+
 fn refusal(exit_code: u8, message: Str) -> CommandResult {
   CommandResult { exit_code, stderr: "skyline: {message}\n" }
 }
@@ -154,9 +182,11 @@ test "a grid that's too large to read whole gives the same answer" with scenario
   })
 }
 
-// As many bytes as the valley, but a row further north, with a gap where Home's height was written.
+// A row shorter than the valley, and further north, with a gap where Home's height was written.
 const other_valley = valley
-  .replace("-42.06", "-42.05")
+  .replace("nrows 7", "nrows 6")
+  .replace("\n0 1500 0 0 0", "")
+  .replace("-42.06", "-42.04")
   .replace("0 500 0", "0 -9999 0")
   .replace("600 700 600", "100 1 100")
 
@@ -208,10 +238,9 @@ test "a grid that changes at any moment gives the new answer or the old, and nev
     after = run_command(small_view)
     expect before.exit_code == 0 and after.exit_code == 0 and before != after
 
-    results = List.filled_by(
-      most_operations,
-      i => run_disturbed(i + 1, () => change_grid(how, stretched(other_valley))),
-    )
+    as_large = stretched(other_valley).pad_end(stretched(valley).size)
+    results =
+      List.filled_by(most_operations, i => run_disturbed(i + 1, () => change_grid(how, as_large)))
     in_time = results.count(result => result == after)
     expect in_time > 20
     expect results[in_time..].all(result => result == before)

@@ -73,6 +73,11 @@ fn expect_unbroken_poles(text: Str) {
   }
 }
 
+test "level ground is stretched five times, and no more" {
+  frame = Frame { facing: 0.0, span: 50.0, width: 58 }
+  expect Scale.fitting([1.0, 1.01], frame).degrees_per_dot == 0.1
+}
+
 test "a bearing is drawn in the column whose ray is nearest" (seed: u32) {
   var rng = random.new(seed)
   frame = any_frame(edit rng)

@@ -7,6 +7,12 @@ test "columns are found by name, and others are ignored" {
     == [Peak { name: "kunanyi, Wellington", latitude: -42.896, longitude: 147.237, height: 1271.0 }]
 }
 
+test "each heading for a longitude or a height" {
+  list =
+    read_list("name,lat,{each("lon", "long", "LNG")},{each("ele", "elevation")}\nIda,-42,146,1241")
+  expect list == [Peak { name: "Ida", latitude: -42.0, longitude: 146.0, height: 1241.0 }]
+}
+
 test "a bad cell is refused, with its line and column" {
   (row, column) = each(
     ("Ossa,146,-42,1617", "latitude"),

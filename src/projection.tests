@@ -9,12 +9,14 @@ fn expect_as_plain(eye: Eye, latitude: F64, longitudes: [F64], heights: [F32]) {
     plain = eye.look_at(Place { latitude, longitude }, F64(heights[i]))
     expect 0.0 <= row[i].bearing <= 360.0
     expect (row[i].distance - plain.distance).abs() <= 0.001 + plain.distance * 1e-6
-    if min_distance <= plain.distance <= max_distance {
-      expect earth.turn(row[i].bearing, plain.bearing).abs() <= angle_tolerance
-      expect (row[i].angle - plain.angle).abs() <= angle_tolerance
+    if 1.0 <= plain.distance <= 1_000_000.0 {
+      expect earth.turn(row[i].bearing, plain.bearing).abs() <= 0.001
+      expect (row[i].angle - plain.angle).abs() <= 0.001
     }
   }
 }
+
+expect angle_tolerance == 0.001
 
 fn between(edit rng: random.Rng, low: F64, high: F64) -> F64 { low + rng.float() * (high - low) }
 

@@ -49,6 +49,11 @@ test "each peak is listed under its verdict, with the reason" {
     """
 }
 
+test "a line that's just under a ridge says so" {
+  expect report_on([("Level", 80.0, 20.0, 500.0)])
+    .contains("the line is 1.4 m under an unnamed ridge")
+}
+
 test "a ridge with no other listed peak near it" {
   expect report_on([("Low", 80.0, 20.0, 400.0)]).contains("an unnamed ridge, 4.4 km away")
   expect report_on([("Low", 50.0, 20.0, 200.0)]).contains("the ridge 1.1 km N of its summit")

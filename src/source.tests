@@ -31,6 +31,18 @@ test "a file that's cut short under an open reader is noticed" {
   }
 }
 
+test "a word that's no longer a number is noticed" {
+  io.save("g.asc", large.replace("7 ", "7e0 "))
+  ground = grid_file.read_ascii(open("g.asc"))
+  var reader = ground.reader()
+  file = io.open_to_write("g.asc")
+  file.write_at(file.size() - 4, "x")
+  expect ground.read_height(Spot { row: 199.0, column: 199.0 }, edit reader) fails io.Error {
+    reason: :changed,
+    ..,
+  }
+}
+
 // A plain page's words are taken on trust, so the vector loops meet the new text unchecked.
 test "whatever is written under an open reader, it reads on or says that the file changed" (
   seed: u32,

@@ -33,6 +33,13 @@ spec fn lead_to(lines: [Sightline], eye: Eye, list: [Peak]) -> Bool {
 // A grid rounds summits off, and a list may be wrong, so a peak gets the higher of its two heights.
 fn line_to(eye: Eye, peak: Peak, under: F64?) -> Sightline {
   claim leads_to(result.summit, eye, peak)
+  claim if under is some(ground) and ground > peak.height {
+    identical(result.summit, eye.look_at(peak.place(), ground))
+  } else {
+    identical(result.summit, eye.look_at(peak.place(), peak.height))
+  }
+
+  // A peak with no height under it isn't called visible.
   claim (result.verdict is :visible) == (under is not none)
 
   height = if under is some(ground) and ground > peak.height { ground } else { peak.height }
@@ -131,7 +138,7 @@ pub fn look_around(
   workers: Size = 4,
 ) -> View {
   // There's one sighting for each listed peak within range, and no other.
-  spec wanted = list.filter(peak => is_in_range(eye, peak, limits.range))
+  spec wanted = list.filter(peak => eye.look_at(peak.place(), 0.0).distance <= limits.range)
   claim if succeeds { result.sightings.size == wanted.size }
   claim if succeeds {
     every i, sighting in result.sightings { identical(sighting.peak, wanted[i]) }

@@ -46,6 +46,25 @@ test "a peak that's listed below the ground is raised to it" {
   expect look_south(ground, 100.0, 10.0) is :visible
 }
 
+test "a peak stands at the higher of its two heights, even by a metre" {
+  ground = worlds.shaped(5, 5, (_, _) => 100.0)
+  (listed, expected) = each((99.0, 100.0), (101.0, 101.0))
+  peak = peak_at(ground, Spot { row: 4.0, column: 2.0 }, listed)
+  eye = Eye { place: ground.north_west, height: 102.0, refraction: 0.13 }
+  expect look_around(ground, eye, [peak], usual).sightings[0].line.summit
+    == eye.look_at(peak.place(), expected)
+}
+
+test "a peak that's exactly at the range is within it" {
+  ground = worlds.shaped(5, 5, (_, _) => 100.0)
+  peak = peak_at(ground, Spot { row: 4.0, column: 2.0 }, 100.0)
+  eye = Eye { place: ground.north_west, height: 102.0, refraction: 0.13 }
+  range = eye.look_at(peak.place(), 100.0).distance
+  expect look_around(ground, eye, [peak], Limits { ..usual, range }).sightings.size == 1
+  expect look_around(ground, eye, [peak], Limits { ..usual, range: range - 1e-6 }).sightings.size
+    == 0
+}
+
 test "the summit underfoot is visible, and a peak off the grid is too close to call" {
   ground = worlds.shaped(5, 5, (_, _) => 100.0)
   list = [2.0, 4.2, 40.0].map(row => peak_at(ground, Spot { row, column: 2.0 }, 100.0))

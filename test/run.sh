@@ -36,5 +36,10 @@ expect_exit 1 "$PROGRAM" grid.asc peaks.csv --from Nowhere
 expect_exit 2 "$PROGRAM" missing peaks.csv --from Wall
 expect_text err 'no such file or folder'
 
+if [ -w /dev/full ]; then
+  expect_exit 3 sh -c '"$PROGRAM" grid.asc peaks.csv --from Wall > /dev/full'
+  expect_text err 'output was lost'
+fi
+
 expect_exit 0 "$PROGRAM" --help
 expect_text out usage
