@@ -138,9 +138,6 @@ proof fn stays_narrow(left: F32, right: F32, a: F32, b: F32) {
   require left <= a <= right, left <= b <= right, 0.0 <= a <= 360.0, 0.0 <= b <= 360.0
   require not passes_north(left, right)
   claim not passes_north(a, b)
-
-  prove b - a <= right - a and right - a <= right - left
-  prove a - b <= right - b and right - b <= right - left
 }
 
 pub inline fn Arc.new(tile: Tile, extent: Extent) -> Arc {
@@ -254,6 +251,7 @@ inline fn list_edges(edges: EdgeSet, edit found: List<Edge>) {
   found.clear()
   var columns = masks.bitmask_x32(k => edges[k] != 0)
   while columns != 0 {
+    // The columns that are left in the mask are those that haven't been listed.
     invariant every edge: Edge {
       found.has(edge) == (includes(edges, edge) and not has_bit32(columns, edge / 32))
     }

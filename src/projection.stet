@@ -134,7 +134,6 @@ pub simd fn Tile.project(
 
     @find_angles(row, terms)
     for at in 0..tile_columns by lanes {
-      invariant bounds.are_numbers()
       invariant every point in 0..row * tile_columns + at {
         bounds.lane(point % lanes).holds(self, point)
       }

@@ -163,10 +163,7 @@ pub fn look_around(
     Findings { lines, skyline: Layers(picture_bearings.size), margin: limits.margin },
     workers,
   )
-  prove findings.lines.size == aimed.size
-  prove every i, line in findings.lines { identical(line.summit, aimed[i].summit) } by {
-    prove identical(findings.summits()[i], line.summit)
-  }
+  prove every i, line in findings.lines { identical(line.summit, aimed[i].summit) }
 
   View {
     sightings: List.filled_by(near.size, i => Sighting { peak: near[i], line: findings.lines[i] }),

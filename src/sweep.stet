@@ -118,12 +118,7 @@ fn Scene.sweep<W: Watcher + Copy>(self, empty: W, prefers_north: Bool) -> W {
   claim if fails { @ground.heights.text.has_let_down() }
 
   var worker = Worker<W> { watcher: empty, reader: @ground.reader() }
-  while Dealer.next(prefers_north) is some(top_row) {
-    invariant worker.reader.reads(@ground.heights.text)
-    invariant identical(worker.watcher.summits(), empty.summits())
-
-    worker.sweep_band(self, top_row)
-  }
+  while Dealer.next(prefers_north) is some(top_row) { worker.sweep_band(self, top_row) }
 
   take worker.watcher
 }
