@@ -77,7 +77,8 @@ fn all_lines_to(ground: Grid, eye: Eye, list: [Peak]) -> List<Sightline> {
   }
 
   var lines = List<Sightline>()
-  for job, part in parts {
+  lines.reserve(list.size)
+  for job, part in take parts {
     invariant lead_to(lines, eye, list[..min(job * peaks_per_job, list.size)])
 
     lines.append(part.value())
