@@ -63,7 +63,7 @@ reads just the parts that are in range. `words` has the SIMD loops that check an
 at a time, and `earth` is its plain version. `sweep` finds where each ray passes between neighbouring
 points, and passes over ground that's too low to change an answer. Each peak has a ray of its own,
 which `verdict` judges, and each column of dots has one, from which `layers` picks the ridges.
-`labels`, `panorama` and `report` make the output.
+`labels`, `flags`, `panorama` and `report` make the output.
 
 These are the times for a grid the size of Tasmania at one second of arc (155 million points), with
 3,000 peaks and `--sea`, on four cores with AVX-512 and with the file already in the system's cache.
@@ -76,21 +76,39 @@ These are the times for a grid the size of Tasmania at one second of arc (155 mi
 | Memory | 16 MB | 8 MB |
 
 Without AVX-512, the whole horizon takes about 40% longer. With 100,000 peaks it takes 0.4 s and
-80 MB. A grid that comes through a pipe is held in memory whole.
+95 MB. A grid that comes through a pipe is held in memory whole.
 
 ## What's proved, and what's tested
 
-Proved:
+Proved, with where each proof stops:
 
-- Each listed peak within range gets one verdict, and is sorted into just that verdict's section.
-  Measuring its distance, and printing the sections, are only tested.
-- A peak is called hidden only by ground whose distance is less than its own, and whose angle is
-  greater. Ground that's found in front of a peak keeps it from being called visible if it has no
-  height, or is as high in the view and isn't the peak's own hilltop. Finding that ground, its
-  distance and angle, and which ground is too low to look at, are only tested.
-- The layout gives no cell to two labels or their poles, and runs none off the side. Printing the
-  layout is only tested.
-- Along each ray, each ridge is higher in the view than the one in front.
+- **The list.** Each listed peak within range gets one verdict, on the line to its own summit. It has
+  one row, with its name, in that verdict's section, and the output ends with those sections.
+  Measuring a distance, the row's other cells and lining the table up are only tested.
+- **Hidden.** A peak is called hidden only by ground that was worked out for its own bearing, whose
+  distance is less than its own, and whose angle is greater. Working out those numbers is only tested.
+- **Visible.** Ground that's found in front of a peak keeps it from being called visible if it has no
+  height, or is as high in the view and isn't the peak's own hilltop.
+- **Passing over low ground.** In each tile, every crossing of a peak's ray is met, or is passed over
+  where it couldn't change the verdict or the ridge to blame. That covers the SIMD loops that bound a
+  tile and find its crossed edges. It supposes that the tile's bearings are from 0 to 360, and that a
+  crossing is no nearer and no higher than its edge's ends allow. Those are only tested, as are that
+  the tiles cover all the ground in range, and that every core's findings are gathered.
+- **The order of the work.** The same crossings give the same verdict, and blame the same edge, in any
+  order and however they're shared between cores. That no two edges have one number is only tested.
+- **Labels.** Only a visible peak's name is put on a flag. In the lines of flags over a strip, no flag
+  or pole is written over by another, or runs off the side. That supposes that a flag is one column
+  wider than its name, which is tested. So is that a peak gets a label if there's room.
+- **Ridges.** Along each ray, each ridge is higher in the view than the one in front.
+- **The grid.** Its pages are in order, and run from the header to the end of the file. It's only
+  accepted if they count exactly its rows times its columns of heights, and none was found to be bad.
+  Counting, checking and reading a page's words are only tested.
+- **Failures.** Looking around never fails on a grid that's in memory. With a file, a core's job fails
+  only if the system refuses the file or it's seen to change. The file is checked again before
+  anything is drawn, and a run tries four times before it gives up on one that keeps changing.
+
+Checked on every run: the stretches of text that the cores index join up, with none left out, and each
+ray's bearing is from 0 to 360.
 
 Only tested:
 
@@ -98,9 +116,11 @@ Only tested:
   plain version is tested against a published survey example.
 - The sweep and the verdicts agree with a slow version that tries every edge, on generated ground, and
   with the surveyor's rule on a tile of 13 million points.
-- Passing over low ground changes no verdict and no ridge, and nor does the number of cores. The
-  tests compare them exactly with a plain sweep that works out every crossing.
+- Passing over low ground changes none of the picture's ridges, and nor does the number of cores. The
+  tests compare ridges and verdicts exactly with a plain sweep that works out every crossing.
 - The SIMD readers give the same heights as reading a word at a time, and refuse the same word.
-- Only visible peaks are labelled, ridges get the right names, and damaged files are refused.
+- A grid that's rewritten, replaced or removed before any one of a run's file operations gives the old
+  answer, the new one or exit code 2, and never a mixture.
+- Ridges get the right names, and damaged files are refused.
 
 It hasn't been compared with a real height grid or a photograph.
