@@ -98,7 +98,8 @@ Proved, with where each proof stops:
   order and however they're shared between cores. That no two edges have one number is only tested.
 - **Labels.** Only a visible peak's name is put on a flag. In the lines of flags over a strip, no flag
   or pole is written over by another, or runs off the side. That supposes that a flag is one column
-  wider than its name, which is tested. So is that a peak gets a label if there's room.
+  wider than its name, which is only tested. So are joining the cells into lines and the strips into
+  a picture, and that a peak gets a label if there's room.
 - **Ridges.** Along each ray, each ridge is higher in the view than the one in front.
 - **The grid.** Its pages are in order, and run from the header to the end of the file. It's only
   accepted if they count exactly its rows times its columns of heights, and none was found to be bad.
