@@ -30,6 +30,25 @@ test "a wall hides what's behind it, and not what's in front" {
   }
 }
 
+test "a wall on the line hides a peak, whichever side of it has no heights" {
+  blank_column = each(0, 2)
+  ground = worlds.shaped(42, 3, (row, column) => {
+    if column == blank_column { F64.nan() } else if row == 10 { 900.0 } else { 0.0 }
+  })
+
+  expect look_south(ground, 100.0, 300.0) is :hidden(by) and (by.spot.row - 10.0).abs() < 0.001
+}
+
+test "a peak on the grid's last point is visible, on any side" {
+  ground = worlds.shaped(11, 11, (_, _) => 0.0)
+  (along, side) = (F64(each(0..=10)), each(0.0, 10.0))
+  spot = each(Spot { row: along, column: side }, Spot { row: side, column: along })
+  place = ground.place_of(Spot { row: 5.0, column: 5.0 })
+  eye = Eye { place, height: 50.0, refraction: 0.13 }
+  view = look_around(ground, eye, [peak_at(ground, spot, 300.0)], usual)
+  expect view.sightings[0].line.verdict is :visible
+}
+
 // From 100 m up, the horizon is 35.7 km off, or 38.3 km with refraction. So at 100 km, the sea
 // hides all that's under 325 m, or 261 m.
 test "the sea hides a low island, and the bending of light brings it back" {
