@@ -160,6 +160,40 @@ test "each peak within range gets one verdict, which the plain version bears out
   }
 }
 
+// Returns the one or two points whose heights make up that of a spot on an edge.
+fn points_under(spot: Spot) -> List<Spot> {
+  [
+    Spot { row: (spot.row + 1e-6).floor(), column: (spot.column + 1e-6).floor() },
+    Spot { row: (spot.row - 1e-6).ceil(), column: (spot.column - 1e-6).ceil() },
+  ]
+}
+
+test "a verdict needs no heights but those under the line to the peak" (seed: u32) {
+  var rng = random.new(seed)
+  (rows, columns) = (2 + rng.below(40), 2 + rng.below(8))
+  heights = List.filled_by(rows * columns, _ => 300.0 * rng.float().powi(4))
+  whole = worlds.shaped(rows, columns, (row, column) => heights[row * columns + column])
+  (from, to) = (worlds.any_point(edit rng, whole), worlds.any_point(edit rng, whole))
+  eye = Eye { place: whole.place_of(from), height: 302.0, refraction: 0.13 }
+  list = [peak_at(whole, to, 100.0 * rng.float())]
+  expected = look_around(whole, eye, list, usual).sightings[0].line
+
+  (edges, summit) = (worlds.plain_edges(whole, eye), expected.summit)
+  under = worlds.plain_crossings(edges, summit.bearing, summit.distance - 0.001)
+  needed = under.flat_map(crossing => points_under(crossing.spot)) + [to]
+  bare = worlds.shaped(rows, columns, (row, column) => {
+    is_needed = needed.has(Spot { row: F64(row), column: F64(column) })
+    if is_needed { heights[row * columns + column] } else { F64.nan() }
+  })
+
+  match (look_around(bare, eye, list, usual).sightings[0].line.verdict, expected.verdict) {
+    (:hidden(a), :hidden(b)) | (:grazing(a), :grazing(b)) =>
+      expect (a.angle - b.angle).abs() <= 0.001
+    (:uncharted(_), :uncharted(_)) => expect under.any(crossing => crossing.angle.is_nan())
+    (found, wanted) => expect found == wanted
+  }
+}
+
 test "passing over low ground changes no verdict and no ridge" (seed: u32) {
   var rng = random.new(seed)
   (ground, eye) = worlds.any_hills(edit rng)

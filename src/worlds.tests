@@ -29,6 +29,10 @@ pub fn any_spot(edit rng: random.Rng, ground: Grid) -> Spot {
   Spot { row: rng.float() * F64(ground.rows - 1), column: rng.float() * F64(ground.columns - 1) }
 }
 
+pub fn any_point(edit rng: random.Rng, ground: Grid) -> Spot {
+  Spot { row: F64(rng.below(ground.rows)), column: F64(rng.below(ground.columns)) }
+}
+
 // Returns rough ground with a few missing heights, and an eye somewhere over it.
 pub fn any_world(edit rng: random.Rng) -> (Grid, Eye) {
   relief = [5.0, 60.0, 400.0][rng.below(3)]
