@@ -34,7 +34,8 @@
 - Ground within 200 m in front of a summit is its own hilltop. It never hides the summit, and makes
   it too close to call only if it's above the line by more than the margin.
 - A peak that's off the grid, or behind missing heights, is too close to call, unless known ground
-  hides it. A grid of the whole world doesn't wrap, so its seam and its poles count as missing.
+  hides it. A line right through a grid point (to 0.00004°) needs only that point's height.
+- A grid of the whole world doesn't wrap, so its seam and its poles count as missing.
 - Of the ground that hides a peak, the highest in the view is blamed. It's named for the nearest peak
   that's listed and in range, if one is within 3 km.
 - A visible peak within 200 m of the eye is listed as "you are here", and gets no label.

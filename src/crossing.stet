@@ -38,6 +38,9 @@ fn End.exactly(self, ground: Grid, eye: Eye) -> End {
 // An edge that looks smaller than this, both across and up, needs no trigonometry.
 const small_angle = 0.1
 
+// A ray that's aimed right at a point may miss it by this much, as both bearings are F32s.
+const bearing_rounding = 0.00004
+
 fn mix(from: F64, to: F64, share: F64) -> F64 { from + (to - from) * share }
 
 // Returns the point of an edge that's on a bearing from `left`'s to `right`'s.
@@ -46,9 +49,16 @@ pub fn cross(edge: Int, left: End, right: End, bearing: F64) -> Crossing {
 
   (before, after, across) =
     (bearing - left.bearing, right.bearing - bearing, right.bearing - left.bearing)
-  if across == 0.0 {
-    return Crossing { bearing, distance: left.distance, angle: left.angle, spot: left.spot, edge }
+
+  // A ray through one end needs no height from the other. If it runs through both, the gap counts.
+  if left.angle.is_nan() != right.angle.is_nan() {
+    (missing, known) = if left.angle.is_nan() { (left, right) } else { (right, left) }
+    for end in [missing, known] {
+      if (end.bearing - bearing).abs() <= bearing_rounding { return end.crossing(edge, bearing) }
+    }
   }
+
+  if across == 0.0 { return left.crossing(edge, bearing) }
 
   is_large = across > small_angle or (right.angle - left.angle).abs() > small_angle
   (sin_before, sin_after, sin_across) = if is_large {
@@ -73,6 +83,10 @@ pub fn cross(edge: Int, left: End, right: End, bearing: F64) -> Crossing {
   }
 
   Crossing { bearing, distance, angle, spot, edge }
+}
+
+fn End.crossing(self, edge: Int, bearing: F64) -> Crossing {
+  Crossing { bearing, distance: @distance, angle: @angle, spot: @spot, edge }
 }
 
 fn rise(end: End) -> F64 { end.distance * end.angle.to_radians().tan() }

@@ -127,9 +127,16 @@ fn expect_fair(ground: Grid, eye: Eye, edges: [(worlds.Point, worlds.Point)], li
   }
 
   if must_block { expect line.verdict is :hidden(_) }
+
+  // A line through a grid point may have a gap on one side of it, within the rounding of a bearing.
+  crosses_gap = has_gap and [-0.0001, 0.0001].all(turn => {
+    beside = worlds.plain_crossings(edges, summit.bearing + turn, summit.distance)
+    beside.any(crossing => crossing.angle.is_nan())
+  })
+
   match line.verdict {
-    :visible => expect not has_gap
-    :grazing(_) => expect may_block and not has_gap
+    :visible => expect not crosses_gap
+    :grazing(_) => expect may_block and not crosses_gap
     :uncharted(distance) => expect has_gap or distance == summit.distance
     :hidden(by) => {
       // The spot that's blamed is real ground, on the line, nearer, and higher in the view.

@@ -126,7 +126,11 @@ fn expect_as_every_edge(seed: u32) {
     right = worlds.plain_crossings(edges, bearings[ray] + slack, range)
 
     // A ray through a grid point may pass on either side, and has the next test to itself.
-    if left.map(cell_of) != right.map(cell_of) { continue }
+    beside = [-2.0 * slack, 2.0 * slack].map(turn => {
+      worlds.plain_crossings(edges, bearings[ray] + turn, range)
+    })
+
+    if (beside + [right]).any(other => other.map(cell_of) != left.map(cell_of)) { continue }
     expect found.size == left.size
     for i, crossing in found {
       expect is_between(crossing.distance, left[i].distance, right[i].distance, 0.01)
