@@ -17,6 +17,10 @@ test "labels near the right side point left" {
   expect placed([(39, 9), (31, 9), (20, 9)]) == [(20, 0, false), (31, 1, true), (39, 2, true)]
 }
 
+test "a long label flies over a short one that points left" {
+  expect placed([(18, 20), (37, 4)]) == [(18, 1, false), (37, 0, true)]
+}
+
 test "when there's no room, the earlier wishes win" {
   expect placed([(7, 9), (5, 9), (6, 9), (30, 9)], 2)
     == [(5, 1, false), (7, 0, false), (30, 0, false)]
