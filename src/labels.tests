@@ -32,3 +32,29 @@ test "with lanes to spare, short labels in the right half all get a place" (colu
   wanted = Set.of(columns.map(column => 30 + Int(column) % 10)).keys().sorted()
   expect placed(wanted.map(column => (Size(column), Size(8))), 10).map(label => label.0) == wanted
 }
+
+// Tries every way to give each wish a lane of its own. The lowest flag may reach no other pole.
+fn can_stack(wishes: [(Size, Size)]) -> Bool {
+  wishes.is_empty() or wishes.any(((column, width)) => {
+    higher = wishes.filter(other => other.0 != column)
+    fits = [Int(column), column + 1 - width].any(start => {
+      0 <= start <= 40 - width and not higher.any(other => start <= other.0 < start + width)
+    })
+
+    fits and can_stack(higher)
+  })
+}
+
+test "with lanes to spare, a label is only left out if no layout has room for it" (
+  numbers: [(u8, u8); 6],
+) {
+  wishes = numbers.map(((column, width)) => (Size(column % 40), Size(1 + width % 20)))
+  var granted = List<(Size, Size)>()
+  for wish in wishes {
+    if granted.all(other => other.0 != wish.0) and can_stack(granted + [wish]) {
+      granted.push(wish)
+    }
+  }
+
+  expect placed(wishes, 6).map(label => label.0) == granted.map(wish => Int(wish.0)).sorted()
+}
