@@ -39,6 +39,7 @@
 - Of the ground that hides a peak, the highest in the view is blamed. It's named for the nearest peak
   that's listed and in range, if one is within 3 km.
 - A visible peak within 200 m of the eye is listed as "you are here", and gets no label.
+- Flags point right where they can, and stack up to 16 deep. A column has room for one pole.
 - If labels don't all fit, higher peaks come first, and the strip says how many were left out. A name
   is cut to half the strip's width. The list has every peak in full, whatever `--facing` and `--span` are.
 - Each strip shows up to 60°, on its own scale of angles, with heights stretched up to five times.

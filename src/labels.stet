@@ -7,6 +7,8 @@
 // `width` counts the pole's corner as well as the text. `id` is the caller's own.
 pub data Wish { id: Int, column: Size, width: Size } where width >= 1
 
+fn Wish.reaches(self, other: Wish) -> Bool { (other.column - @column).abs() < @width }
+
 // Lane 0 is the lowest.
 pub data Label { wish: Wish, lane: Size, points_left: Bool }
 
@@ -81,15 +83,19 @@ fn Layout.raise(edit self, wish: Wish, points_left: Bool, lanes: Size) -> Bool {
 // Finds room for all of the wishes, or returns none.
 //
 // A flag has to fly above each pole that it reaches across, so those poles go up first. Flags point
-// right, unless they would run off the side or reach the pole of one that points left.
+// right, unless they would run off the side, or meet one that points left and reaches their pole.
 fn arrange(wishes: [Wish], columns: Size, lanes: Size) -> Layout? {
   claim if result is some(layout) { layout.is_of(wishes, columns) }
 
-  var layout = Layout { columns }, leftward = List<Wish>(), limit = columns
+  var layout = Layout { columns }, leftward = List<Wish>()
   for wish in wishes.sorted_by(wish => -wish.column) {
-    if wish.column + wish.width > limit {
+    while leftward.last() is some(next) and wish.reaches(next) and not next.reaches(wish) {
+      if not layout.raise(next, true, lanes) { return none }
+      _ = leftward.pop()
+    }
+
+    if wish.column + wish.width > (leftward.last()?.column else columns) {
       leftward.push(wish)
-      limit = wish.column
     } else if not layout.raise(wish, false, lanes) {
       return none
     }
