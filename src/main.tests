@@ -156,6 +156,15 @@ test "a file that's missing or damaged" with scenarios {
   })
 }
 
+test "a peak list with no headings is refused, however short it is" with scenarios {
+  list = each("", "Wall,-42.03,146.02,700\n")
+  with_tool(() => {
+    write_file("p.csv", list)
+    expect run_command("g.asc p.csv --from -42.01,146.02")
+      == refusal(1, "p.csv: name: there's no column with this heading, on line 1")
+  })
+}
+
 test "an option that's out of range" with scenarios {
   option = each("--eye -1", "--range 0", "--range 1001", "--refraction 2", "--margin nan")
   with_tool(() => {
