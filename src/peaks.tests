@@ -13,6 +13,19 @@ test "each heading for a longitude or a height" {
   expect list == [Peak { name: "Ida", latitude: -42.0, longitude: 146.0, height: 1241.0 }]
 }
 
+test "a list is accepted exactly if it has all four columns, with any number of rows" {
+  all = [("name", "Ida"), ("lat", "-42"), ("lon", "146"), ("ele", "1241")]
+  kept = all.filter(_ => each(true, false))
+  (columns, rows) = (kept + [("state", "TAS")].first_items(each(0, 1)), each(0..=2))
+  row = columns.map(column => column.1).join(",")
+  text = columns.map(column => column.0).join(",") + "\n{row}".repeat(rows)
+  if kept.size == 4 {
+    expect read_list(text).size == rows
+  } else {
+    expect read_list(text) fails csv.RecordError { .. }
+  }
+}
+
 test "a bad cell is refused, with its line and column" {
   (row, column) = each(
     ("Ossa,146,-42,1617", "latitude"),
