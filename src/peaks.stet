@@ -32,6 +32,17 @@ fn standard_heading(heading: Str) -> Text {
 pub fn read_list(text: Str) -> List<Peak> {
   var reader = csv.named_reader(text, ','), list = List<Peak>()
   reader.rename_columns(standard_heading)
+
+  // Decoding would only miss a column if there's a row under the headings.
+  for column in csv.column_names<Peak>() {
+    if reader.names.has(column) { continue }
+    fail csv.RecordError {
+      column,
+      line: reader.line,
+      message: "there's no column with this heading",
+    }
+  }
+
   while reader.next() {
     list.push(reader.decode<Peak>(csv.RecordOptions { trim_cells: true }))
   }
