@@ -29,6 +29,7 @@ test "each way to mark a missing height" {
     ("NODATA_value -32768\n", "-32768.0"),
     ("NODATA_value nan\n", "-nan"),
     ("NODATA_value -3.4028234663852885981e+38\n", "-3.4028234663852885981e+38"),
+    ("NODATA_value -1.7976931348623157e+308\n", "-1.7976931348623157e+308"),
   )
   heights = worlds.heights_of(read_text("{header}{line}{mark} 2 3 4 5 6"))
   expect heights[0].is_nan() and heights[1] == 2.0
