@@ -35,6 +35,16 @@ test "each way to mark a missing height" {
   expect heights[0].is_nan() and heights[1] == 2.0
 }
 
+test "any float can mark a missing height, and is only a height if it's within 12,000" (mark: F64) {
+  if F32(mark) == 2.0 { return }
+  heights = worlds.heights_of(read_text("{header}NODATA_value {mark}\n{mark} 2 2 2 2 2"))
+  expect heights[0].is_nan() and heights[1] == 2.0
+
+  if F32(mark).abs() > 12_000.0 {
+    expect read_text("{header}{mark} 2 2 2 2 2") fails :bad_height(1, 1)
+  }
+}
+
 test "a damaged grid is refused" {
   expect read_text("") fails :bad_header("ncols")
   expect read_text("ncols 3\n{header}") fails :bad_header("ncols")
