@@ -434,6 +434,5 @@ inline fn add_digits(text: [u8], edit at: Size, edit mantissa: u64) -> Int {
   at - start
 }
 
-fn read_unusual_number(word: [u8]) -> F32? {
-  if word.trim_start_chars("-").equals_no_case_ascii("nan") { F32.nan() } else { word.to_f32() }
-}
+// A number that's too large for an F32 is infinite. That's no height, but may mark a missing one.
+fn read_unusual_number(word: [u8]) -> F32? { F32(try (word.to_float() else word.to_inf_or_nan())) }

@@ -15,7 +15,8 @@ test "the quick reader of numbers agrees with the library's" (first: Part, rest:
   var at: Size = 0
   quick = read_number("{word}{each("", " 5")}", edit at)
   expect at == word.size
-  expect (quick is none) == (word.to_f32() is none)
+  expect (quick is none) == (word.to_float() is none)
+  expect (quick?.is_finite() else false) == (word.to_f32() is not none)
   if quick is some(a) and word.to_f32() is some(b) {
     expect (a - b).abs() <= b.abs() * F32.epsilon()
   }
