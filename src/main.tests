@@ -118,6 +118,17 @@ test "a viewpoint that's listed below the ground stands on it" with scenarios {
   })
 }
 
+test "a height or a position that rounds to zero has no sign" with scenarios {
+  with_tool(() => {
+    header = "ncols 3 nrows 3 xllcenter -0.01001 yllcenter -0.01001 cellsize 0.01"
+    write_file("g.asc", "{header} -0.2 -0.2 -0.2 700 700 700 0 0 0")
+    write_file("p.csv", "name,lat,lon,height\nReef,-0.01,0,-0.3")
+    output = output_of("--from 0.00999,-0.00001")
+    expect output.starts_with("From 0.00999,-0.00001, 0 m,") and not output.contains("-0 m")
+    expect output.ends_with(" at 0.0000,0.0000\n")
+  })
+}
+
 test "the higher peak gets the label, and its name is cut to half the strip" with scenarios {
   with_tool(() => {
     write_file("p.csv", "{valley_peaks}\nThe Tallest of All the Peaks,-42.06,146.01,1600")
