@@ -68,7 +68,8 @@ fn load_peaks(file: cli.File) -> List<Peak> {
 }
 
 fn heading(stand: Viewpoint, options: Options) -> Text {
-  "From {stand.title}, {stand.ground_height.to_fixed(0)} m, looking out to {options.range} km\n"
+  height = report.height_text(stand.ground_height)
+  "From {stand.title}, {height}, looking out to {options.range} km\n"
 }
 
 fn usual_width() -> Width {

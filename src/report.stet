@@ -63,8 +63,12 @@ pub fn length_text(metres: F64) -> Text {
   if metres < 999.5 { "{metres.to_fixed(0)} m" } else { "{(metres / 1000.0).to_fixed(1)} km" }
 }
 
-// Adding 0.0 turns a rounded -0.0 into 0.0.
-pub fn angle_text(degrees: F64) -> Text { "{(degrees.round_to(2) + 0.0).to_fixed(2)}°" }
+// Rounding first keeps the sign off a zero.
+fn signed_text(number: F64, places: Int) -> Text { number.round_to(places).to_fixed(places) }
+
+pub fn angle_text(degrees: F64) -> Text { "{signed_text(degrees, 2)}°" }
+
+pub fn height_text(metres: F64) -> Text { "{signed_text(metres, 0)} m" }
 
 // A ridge is named for the nearest listed peak, if one is within this distance.
 const naming_distance = 3000.0
@@ -109,7 +113,7 @@ fn Reporter.nearest_peak(self, bearing: F64, distance: F64) -> Int? {
 // Says where some ground on the line to a sighting is, as in "the ridge 1.2 km NE of Mount Ida".
 fn Reporter.ridge_text(self, index: Int, ridge: Crossing) -> Text {
   place = @ground.place_of(ridge.spot)
-  position = "{length_text(ridge.distance)} away at {place.latitude.to_fixed(4)},{place.longitude.to_fixed(4)}"
+  position = "{length_text(ridge.distance)} away at {signed_text(place.latitude, 4)},{signed_text(place.longitude, 4)}"
   nearest = @nearest_peak(@sightings[index].line.summit.bearing, ridge.distance)
     else return "an unnamed ridge, {position}"
   peak = @sightings[nearest].peak
@@ -149,7 +153,7 @@ fn Reporter.row(self, index: Int) -> List<Text> {
   has_direction = summit.distance >= projection.min_distance
   [
     peak.name,
-    "{peak.height.to_fixed(0)} m",
+    height_text(peak.height),
     if has_direction { "{summit.bearing.round_to(1).floor_mod(360.0).to_fixed(1)}°" } else { "" },
     length_text(summit.distance),
     if has_direction { angle_text(summit.angle) } else { "" },
