@@ -129,6 +129,15 @@ test "a height or a position that rounds to zero has no sign" with scenarios {
   })
 }
 
+test "a view straight down keeps to its width, and to angles that exist" with scenarios {
+  with_tool(() => {
+    for line in output_of("--from Home --eye 12000 --range 1 --width 40").lines() {
+      (angle, some(_)) = line.cut_text("°┤") else continue
+      expect angle.size == 6 and angle.trim().to_float() is some(degrees) and degrees >= -90.0
+    }
+  })
+}
+
 test "the higher peak gets the label, and its name is cut to half the strip" with scenarios {
   with_tool(() => {
     write_file("p.csv", "{valley_peaks}\nThe Tallest of All the Peaks,-42.06,146.01,1600")
