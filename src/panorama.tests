@@ -78,6 +78,18 @@ test "level ground is stretched five times, and no more" {
   expect Scale.fitting([1.0, 1.01], frame).degrees_per_dot == 0.1
 }
 
+test "a scale shows all of its angles, and is marked only with real ones that fit" (seed: u32) {
+  var rng = random.new(seed)
+  angles = List.filled_by(rng.below(4), _ => (rng.float() * 200.0 - 100.0).clamp(-90.0, 90.0))
+  scale = Scale.fitting(angles, any_frame(edit rng))
+  expect angles.all(angle => 0 <= scale.y_of(angle) < picture_rows * dots_down)
+  for row in 0..picture_rows {
+    text = gutter_text(scale, row)
+    expect unicode.display_width(text) == gutter
+    if text.trim().cut_text("°").0.to_float() is some(marked) { expect marked.abs() <= 90.0 }
+  }
+}
+
 test "a bearing is drawn in the column whose ray is nearest" (seed: u32) {
   var rng = random.new(seed)
   frame = any_frame(edit rng)
