@@ -57,8 +57,12 @@ data Scale { top: F64, degrees_per_dot: F64 }
 fn Scale.fitting(angles: [F64], frame: Frame) -> Scale {
   (low, high) = (angles.min() else 0.0, angles.max() else 0.0)
   fitted = (high - low) * 1.25 / F64((picture_rows - 1) * dots_down)
-  degrees_per_dot = max(fitted, frame.degrees_per_dot() / max_stretch)
-  Scale { top: high + degrees_per_dot * F64(dots_down), degrees_per_dot }
+
+  // The scale stops at straight up and straight down.
+  depth = F64(picture_rows * dots_down - 1)
+  degrees_per_dot = min(max(fitted, frame.degrees_per_dot() / max_stretch), 180.0 / depth)
+  top = max(high + degrees_per_dot * F64(dots_down), degrees_per_dot * depth - 90.0)
+  Scale { top: min(top, 90.0), degrees_per_dot }
 }
 
 fn Scale.y_of(self, angle: F64) -> Int {
