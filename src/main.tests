@@ -219,7 +219,7 @@ const other_valley = valley
   .replace("0 500 0", "0 -9999 0")
   .replace("600 700 600", "100 1 100")
 
-type Change = rewrite | replace_keeping_time
+type Change = rewrite | rewrite_keeping_time | replace_keeping_time
 
 fn change_grid(how: Change, text: Str) {
   main_host().run_function(() => {
@@ -227,6 +227,12 @@ fn change_grid(how: Change, text: Str) {
       :rewrite => {
         _ = tasks.sleep(1s)
         io.open_to_write("g.asc").write_at(0, text)
+      }
+      :rewrite_keeping_time => {
+        time = io.open("g.asc").stat().modified
+        _ = tasks.sleep(1s)
+        io.open_to_write("g.asc").write_at(0, text)
+        file_details.set_times("g.asc", time, time)
       }
       :replace_keeping_time => {
         time = io.open("g.asc").stat().modified
