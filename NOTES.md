@@ -19,7 +19,7 @@
 5. The fast bearings and angles are within 0.001° of the plain version's.
 6. Every height in the grid is checked, even those out of range.
 7. The answer doesn't depend on the number of cores, or on the order of their work.
-8. An answer never mixes two versions of the grid's file, if its size, time or identity shows the change.
+8. An answer never mixes two versions of the grid's file, if its size, times or identity show the change.
 
 ## Other rules
 
@@ -48,5 +48,6 @@
 - A height more than 12,000 m from sea level is refused, as is a name with control characters. A
   missing height is the grid's `NODATA_value` (-9999 if it has none) or `nan`.
 - If the grid's file changes during a run, the run starts again. After four tries it exits with 2, as
-  it does if the file is removed. A write in place that keeps the size and the time may go unnoticed.
+  it does if the file is removed. A new owner, mode or link counts as a change. A write that the
+  system doesn't date (through a memory mapping, or within a tick of its clock) may go unnoticed.
 - Setting `NO_COLOR` turns colour off, unless `--colour` is given.

@@ -1,15 +1,24 @@
 // The bytes of a grid's file. A large one stays on disk, and is read a part at a time.
+import file_details
 import io
+import unix
 import ./words { margin_before, margins }
 
+// A writer can put a file's modification time back, but not the time at which its status changed.
+fn is_same_version(a: unix.Metadata, b: unix.Metadata) -> Bool {
+  a.is_same_file(b) and (a.size, a.modified, a.changed) == (b.size, b.modified, b.changed)
+}
+
 // A file keeps what it was like when it was first opened, since its parts have to belong together.
-pub type Source = file(Path, io.Stat) | memory(List<u8>)
+pub type Source = file(Path, unix.Metadata) | memory(List<u8>)
 
 // A file that's no larger than this is read whole, as is a pipe.
 const small_bytes = 1 << 16
 
 pub fn open(path: Path) -> Source {
-  if io.stat(path) is some(stat) and stat.kind is :file and stat.size > small_bytes {
+  if file_details.metadata(path, follow: true) is some(stat)
+      and stat.kind is :file
+      and stat.size > small_bytes {
     return :file(path, stat)
   }
 
@@ -36,7 +45,7 @@ pub fn Source.fail_as_changed(self) {
 pub spec fn Source.has_let_down(self) -> Bool {
   self is :file(_, _)
     and (io.open failed _
-      or io.File.stat failed _
+      or file_details.metadata_of failed _
       or io.File.read_at failed _
       or Source.fail_as_changed failed _)
 }
@@ -51,7 +60,7 @@ pub fn Reader.new(source: Source) -> Reader {
 
   :file(path, first) = source else return Reader { source, file: none }
   file = io.open(path)
-  if file.stat() != first { source.fail_as_changed() }
+  if not is_same_version(file_details.metadata_of(file), first) { source.fail_as_changed() }
   Reader { source, file }
 }
 

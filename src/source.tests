@@ -51,8 +51,10 @@ test "whatever is written under an open reader, it reads on or says that the fil
   header = "ncols 30 nrows 30 xllcorner 0 yllcorner 0 cellsize 0.1 "
   body = texts.any_words(edit rng, 900, has_damage: false)
   io.save("g.asc", header + body)
-  ground =
-    grid_file.read_ascii(:file("g.asc", io.open("g.asc").stat()), [7, 150, 900][rng.below(3)])
+  ground = grid_file.read_ascii(
+    :file("g.asc", file_details.metadata_of(io.open("g.asc"))),
+    [7, 150, 900][rng.below(3)],
+  )
   var reader = ground.reader(), heights = [F32(0); 900]
 
   junk = match rng.below(3) {
