@@ -89,7 +89,11 @@ fn arrange(wishes: [Wish], columns: Size, lanes: Size) -> Layout? {
 
   var layout = Layout { columns }, leftward = List<Wish>()
   for wish in wishes.sorted_by(wish => -wish.column) {
+    invariant layout.is_of(wishes, columns) and every other in leftward { wishes.has(other) }
+
     while leftward.last() is some(next) and wish.reaches(next) and not next.reaches(wish) {
+      invariant layout.is_of(wishes, columns) and every other in leftward { wishes.has(other) }
+
       if not layout.raise(next, true, lanes) { return none }
       _ = leftward.pop()
     }
@@ -102,6 +106,8 @@ fn arrange(wishes: [Wish], columns: Size, lanes: Size) -> Layout? {
   }
 
   for wish in reverse leftward {
+    invariant layout.is_of(wishes, columns)
+
     if not layout.raise(wish, true, lanes) { return none }
   }
 
