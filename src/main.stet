@@ -93,6 +93,11 @@ fn describe_view(options: Options, list: [Peak]) -> Text {
     after survey.look_around returned _ { source.Source.fail_if_changed returned _ }
   }
 
+  // It looks as far as it was asked to, and with that margin.
+  claim before survey.look_around(_, _, _, asked, _, _) {
+    asked.range == options.range * 1000.0 and asked.margin == options.margin
+  }
+
   // The text ends with the list of what was found for all of the listed peaks.
   claim before survey.look_around(_, _, surveyed, _, _, _) { identical(surveyed, list) }
   claim before report.list_peaks(_, sightings) {

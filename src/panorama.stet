@@ -110,10 +110,13 @@ fn Frame.name_of(self, peak: Peak) -> Text { unicode.truncate(peak.name, @column
 
 // Returns a strip's peaks, with the highest first, since those get the labels if room is short.
 fn marks_in(sightings: [Sighting], frame: Frame, strip: Int) -> List<Mark> {
-  // Only a visible peak is marked.
+  // Only a visible peak is marked, and in the column of its own bearing.
   claim every mark in result {
     any sighting in sightings {
-      sighting.line.verdict is :visible and mark.name == frame.name_of(sighting.peak)
+      sighting.line.verdict is :visible
+        and mark.name == frame.name_of(sighting.peak)
+        and frame.ray_of(sighting.line.summit.bearing)
+          == strip * (frame.columns() * dots_across) + mark.x
     }
   }
 

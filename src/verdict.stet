@@ -48,6 +48,14 @@ fn judge(summit: Polar, ground: Crossing, margin: Margin) -> Verdict {
         or not ground.angle > summit.angle + leeway)
   }
 
+  // Ground that's within its doubt of the line settles nothing, and the hilltop hides nothing.
+  spec is_hilltop = summit.distance - ground.distance <= 200.0
+  claim if result is :hidden(_) { ground.angle > summit.angle + leeway and not is_hilltop }
+  claim if result is :visible and ground.distance < summit.distance {
+    ground.angle < summit.angle - leeway
+      or (is_hilltop and not ground.angle > summit.angle + leeway)
+  }
+
   claim (result is :uncharted(_)) == (ground.distance < summit.distance and ground.angle.is_nan())
 
   // Ground that isn't nearer has no say.
