@@ -5,7 +5,13 @@
 - **Which grids?** The spec names no format. The grid has to be in degrees of latitude and longitude
   (WGS 84), as the peak list is. A grid in a projection such as MGA is refused, not converted.
 - **What is "too close to call"?** The spec gives no margin. Here it means that the answer would
-  change if the grid's heights were wrong by `--margin` (5 m), or that part of the way has no heights.
+  change if the ground on the way were wrong by `--margin` (5 m), or that part of it has no heights.
+  The heights of the eye and of the summit are taken to be right.
+- **Should a wider margin ever make a peak visible?** It can, as a summit's own hilltop is forgiven
+  that much. A peak whose line passes 26 m under a shoulder 111 m in front of it is too close to call
+  with `--margin 5`, and visible with `--margin 30`. The alternative is a fixed allowance there.
+- **Should a grid of the whole world wrap?** It doesn't, so its seam and its poles count as missing,
+  and ground across the seam isn't drawn and hides nothing.
 - **Does "every ground point" mean every one?** It's taken to mean every point within `--range`, so
   the SIMD loops project even ground that can't matter. That's about a fifth of the time for the
   whole horizon.
@@ -35,7 +41,6 @@
   it too close to call only if it's above the line by more than the margin.
 - A peak that's off the grid, or behind missing heights, is too close to call, unless known ground
   hides it. A line right through a grid point (to 0.00004°) needs only that point's height.
-- A grid of the whole world doesn't wrap, so its seam and its poles count as missing.
 - Of the ground that hides a peak, the highest in the view is blamed. It's named for the nearest peak
   that's listed and in range, if one is within 3 km.
 - A visible peak within 200 m of the eye is listed as "you are here", and gets no label.
@@ -45,6 +50,7 @@
 - Each strip shows up to 60°, on its own scale of angles, with heights stretched up to five times.
 - Two rows of the list are two peaks, even if they're alike. `--from` refuses a name that's on both.
 - The list's headings may be in any case, and may be `lat`, `lon`, `long`, `lng`, `ele` or `elevation`.
+  A list needs its headings even if it has no peaks, so an empty file is refused.
 - A height more than 12,000 m from sea level is refused, as is a name with control characters. A
   missing height is the grid's `NODATA_value` (-9999 if it has none) or `nan`.
 - If the grid's file changes during a run, the run starts again. After four tries it exits with 2, as

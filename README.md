@@ -82,13 +82,15 @@ Without AVX-512, the whole horizon takes about 40% longer. With 100,000 peaks it
 
 Proved, with where each proof stops:
 
-- **The list.** Each listed peak within range gets one verdict, on the line to its own summit. It has
-  one row, with its name, in that verdict's section, and the output ends with those sections.
-  Measuring a distance, the row's other cells and lining the table up are only tested.
+- **The list.** Each listed peak within `--range` gets one verdict, on the line to its own summit. It
+  has one row, with its name, in that verdict's section, and the output ends with those sections.
+  Reading the list, measuring a distance, the row's other cells and lining the table up are only tested.
 - **Hidden.** A peak is called hidden only by ground that was worked out for its own bearing, whose
-  distance is less than its own, and whose angle is greater. Working out those numbers is only tested.
+  distance is less than its own, and whose angle is greater by more than the margin. Working out those
+  numbers, and the margin's angle, is only tested.
 - **Visible.** Ground that's found in front of a peak keeps it from being called visible if it has no
-  height, or is as high in the view and isn't the peak's own hilltop.
+  height, or isn't under the line by more than the margin. The peak's own hilltop only has to be no
+  more than the margin above it.
 - **Passing over low ground.** In each tile, every crossing of a peak's ray is met, or is passed over
   where it couldn't change the verdict or the ridge to blame. That covers the SIMD loops that bound a
   tile and find its crossed edges. It supposes that the tile's bearings are from 0 to 360, and that a
@@ -96,10 +98,11 @@ Proved, with where each proof stops:
   the tiles cover all the ground in range, and that every core's findings are gathered.
 - **The order of the work.** The same crossings give the same verdict, and blame the same edge, in any
   order and however they're shared between cores. That no two edges have one number is only tested.
-- **Labels.** Only a visible peak's name is put on a flag. In the lines of flags over a strip, no flag
-  or pole is written over by another, or runs off the side. That supposes that a flag is one column
-  wider than its name, which is only tested. So are joining the cells into lines and the strips into
-  a picture, and that a peak gets a label if there's room.
+- **Labels.** Only a visible peak's name is put on a flag, in the column that was worked out for its
+  bearing. In the lines of flags over a strip, no flag or pole is written over by another, or runs off
+  the side. That supposes that a flag is one column wider than its name, which is only tested. So are
+  joining the cells into lines and the strips into a picture, and that a peak gets a label if any
+  layout has room for it. Where the flags would stack more than 16 deep, some room may go unused.
 - **Ridges.** Along each ray, each ridge is higher in the view than the one in front.
 - **The grid.** Its pages are in order, and run from the header to the end of the file. It's only
   accepted if they count exactly its rows times its columns of heights, and none was found to be bad.
@@ -117,6 +120,7 @@ Only tested:
   plain version is tested against a published survey example.
 - The sweep and the verdicts agree with a slow version that tries every edge, on generated ground, and
   with the surveyor's rule on a tile of 13 million points.
+- A verdict needs no heights but those under the line to its peak.
 - Passing over low ground changes none of the picture's ridges, and nor does the number of cores. The
   tests compare ridges and verdicts exactly with a plain sweep that works out every crossing.
 - The SIMD readers give the same heights as reading a word at a time, and refuse the same word.
