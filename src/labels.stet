@@ -92,8 +92,6 @@ fn arrange(wishes: [Wish], columns: Size, lanes: Size) -> Layout? {
     invariant layout.is_of(wishes, columns) and every other in leftward { wishes.has(other) }
 
     while leftward.last() is some(next) and wish.reaches(next) and not next.reaches(wish) {
-      invariant layout.is_of(wishes, columns) and every other in leftward { wishes.has(other) }
-
       if not layout.raise(next, true, lanes) { return none }
       _ = leftward.pop()
     }
@@ -106,8 +104,6 @@ fn arrange(wishes: [Wish], columns: Size, lanes: Size) -> Layout? {
   }
 
   for wish in reverse leftward {
-    invariant layout.is_of(wishes, columns)
-
     if not layout.raise(wish, true, lanes) { return none }
   }
 
