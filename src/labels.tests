@@ -21,6 +21,10 @@ test "a long label flies over a short one that points left" {
   expect placed([(18, 20), (37, 4)]) == [(18, 1, false), (37, 0, true)]
 }
 
+test "a column whose first label is too long takes a shorter one" {
+  expect placed([(22, 19), (15, 17), (15, 1)]) == [(15, 0, false), (22, 1, true)]
+}
+
 test "when there's no room, the earlier wishes win" {
   expect placed([(7, 9), (5, 9), (6, 9), (30, 9)], 2)
     == [(5, 1, false), (7, 0, false), (30, 0, false)]
