@@ -110,15 +110,18 @@ fn arrange(wishes: [Wish], columns: Size, lanes: Size) -> Layout? {
   layout
 }
 
-// Grants each wish that fits with those granted before it. Only a column's first wish is tried.
+// Grants each wish that fits with those granted before it.
 pub fn lay_out(wishes: [Wish], columns: Size, lanes: Size) -> Layout {
   claim result.is_of(wishes, columns)
 
-  var layout = Layout { columns }, tried = Set<Int>()
+  // Thousands may share a column, so one is only tried if it's narrower than those before it there.
+  var layout = Layout { columns }, narrowest = Map<Int, Int>()
   for wish in wishes {
-    if not tried.add(wish.column) { continue }
+    if narrowest.get(wish.column) is some(width) and wish.width >= width { continue }
+    narrowest[wish.column] = wish.width
     if arrange(layout.labels.map(label => label.wish) + [wish], columns, lanes) is some(fuller) {
       layout = fuller
+      narrowest[wish.column] = 0  // The column is taken.
     }
   }
 
