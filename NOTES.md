@@ -2,19 +2,7 @@
 
 ## Open questions
 
-- **Which grids?** The spec names no format. The grid has to be in degrees of latitude and longitude
-  (WGS 84), as the peak list is. A grid in a projection such as MGA is refused, not converted.
-- **What is "too close to call"?** The spec gives no margin. Here it means that the answer would
-  change if the ground on the way were wrong by `--margin` (5 m), or that part of it has no heights.
-  The heights of the eye and of the summit are taken to be right.
-- **Should a wider margin ever make a peak visible?** It can, as a summit's own hilltop is forgiven
-  that much. A peak whose line passes 26 m under a shoulder 111 m in front of it is too close to call
-  with `--margin 5`, and visible with `--margin 30`. The alternative is a fixed allowance there.
-- **Should a grid of the whole world wrap?** It doesn't, so its seam and its poles count as missing,
-  and ground across the seam isn't drawn and hides nothing.
-- **Does "every ground point" mean every one?** It's taken to mean every point within `--range`, so
-  the SIMD loops project even ground that can't matter. That's about a fifth of the time for the
-  whole horizon.
+None.
 
 ## Rules that must always hold
 
@@ -26,9 +14,20 @@
 6. Every height in the grid is checked, even those out of range.
 7. The answer doesn't depend on the number of cores, or on the order of their work.
 8. An answer never mixes two versions of the grid's file, if its size, times or identity show the change.
+9. Every peak that the list calls visible in the span, except "you are here", is labelled exactly once
+   on the sheet, or is counted as left out of a full page. The sheet and the list never disagree.
+10. Labels on the sheet never overlap.
+11. The sheet's file is always either as it was or a whole sheet, and the grid and the peak list are
+    never written over.
 
 ## Other rules
 
+- A grid in a projection such as MGA is refused, not converted. Degrees are taken to be WGS 84.
+- A grid of the whole world doesn't wrap. Its seam and its poles count as missing, and ground across
+  the seam isn't drawn and hides nothing.
+- "Every ground point" means every one within `--range`, even if it can't matter.
+- "Too close to call" means that the answer would change if the ground on the way were wrong by
+  `--margin` (5 m), or that part of it has no heights. The eye's and the summit's are taken to be right.
 - The ground is the net of straight lines between neighbouring grid points, less any line that ends
   within 1 m of the eye. Ground beyond `--range` isn't drawn.
 - A distance is the straight line between two places at sea level. `--range` is at most 1,000 km,
@@ -38,14 +37,15 @@
 - Within 1 km of the eye, the margin shrinks in step with the distance. The angles' tolerance is
   always added to it.
 - Ground within 200 m in front of a summit is its own hilltop. It never hides the summit, and makes
-  it too close to call only if it's above the line by more than the margin.
+  it too close to call only if it's above the line by more than the margin. So a wider margin can
+  make a peak visible.
 - A peak that's off the grid, or behind missing heights, is too close to call, unless known ground
   hides it. A line right through a grid point (to 0.00004°) needs only that point's height.
 - Of the ground that hides a peak, the highest in the view is blamed. It's named for the nearest peak
   that's listed and in range, if one is within 3 km.
 - A visible peak within 200 m of the eye is listed as "you are here", and gets no label.
-- Flags point right where they can, and stack up to 16 deep. A column has room for one pole.
-- If labels don't all fit, higher peaks come first, and the strip says how many were left out. A name
+- In the terminal, flags point right where they can, and stack up to 16 deep. A column has room for one pole.
+- If flags don't all fit, higher peaks come first, and the strip says how many were left out. A name
   is cut to half the strip's width. The list has every peak in full, whatever `--facing` and `--span` are.
 - Each strip shows up to 60°, on its own scale of angles, with heights stretched up to five times.
 - Two rows of the list are two peaks, even if they're alike. `--from` refuses a name that's on both.
@@ -57,3 +57,21 @@
   it does if the file is removed. A new owner, mode or link counts as a change. A write that the
   system doesn't date (through a memory mapping, or within a tick of its clock) may go unnoticed.
 - Setting `NO_COLOR` turns colour off, unless `--colour` is given.
+- The sheet starts with the fewest equal pages of at most 60°. One with over 80 peaks to label is
+  halved, again and again, but never to under 1°. If it still has over 80, the highest listed get
+  labels, then the nearer, then the earlier in the list, and the page says how many were left out.
+- Both ends of the span are on the sheet. A peak on the join of two pages is on the later one.
+- A page has its own scale of angles, which takes in its skyline and its labelled summits. Heights
+  are stretched up to five times, and are shrunk if they wouldn't fit. Lower ridges may be cut off.
+- A label on the sheet has a name, a height and a distance, in at least 7 points. A name of over 32
+  characters, as a reader counts them, is cut to 31 and an ellipsis. A label or a heading that's still
+  too long is set narrower, and a pile of accents is cut off at its label's edge.
+- Labels' lines cross no other line or label. Where they run together on one bearing, the labels go
+  from left to right as the summits go from top to bottom.
+- The index has the span's peaks that are visible or too close to call, except "you are here", by
+  name without case, and then by true bearing. Letters are in Unicode's order, not a language's. A
+  peak with no label has the page that its bearing is on.
+- `--declination` (-180 to 180, east positive) adds magnetic bearings to the sheet's scales and index:
+  true less the declination, from 0 up to 360. Every other bearing is true. It needs `--sheet`.
+- With `--sheet`, the terminal gets a line of counts in place of the picture, once the file is saved.
+  `--width` and `--colour` then do nothing. If the file is a link, what it leads to is replaced.
