@@ -101,7 +101,7 @@ fn draw_ridges(ridges: [List<Crest>], scale: Scale) -> Canvas {
 }
 
 // The summit underfoot has no place in the picture.
-fn is_drawn(sighting: Sighting) -> Bool {
+pub fn is_drawn(sighting: Sighting) -> Bool {
   sighting.line.verdict is :visible and sighting.line.summit.distance > verdict.summit_radius
 }
 

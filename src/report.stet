@@ -26,6 +26,8 @@ claim every found: Verdict {
     and (section_of(found).title == "Hidden") == (found is :hidden(_))
 }
 
+pub fn is_too_close(sighting: Sighting) -> Bool { section_of(sighting.line.verdict) is :too_close }
+
 // Returns the indexes of a section's sightings, clockwise from north.
 fn members(sightings: [Sighting], section: Section) -> List<Int> {
   // Each sighting is once in the section for its verdict, and in no other.
