@@ -138,3 +138,31 @@ pub fn Layers.ridges(self, ray: Int) -> List<Crest> {
 
   found
 }
+
+// Crests on neighbouring rays are one ridge if their distances are within this ratio.
+const same_ridge = F32(1.15)
+
+fn ratio(a: F32, b: F32) -> F32 { max(a, b) / min(a, b) }
+
+// Returns the crest that belongs with ground at this distance, if the ray has one.
+pub fn crest_near(crests: [Crest], distance: F32) -> Crest? {
+  nearest = try crests.min_by(crest => ratio(crest.distance, distance))
+  if ratio(nearest.distance, distance) < same_ridge { nearest } else { none }
+}
+
+// Passes on each stretch of ridge, from left to right: a ray, a crest on it, and one on the next
+// ray.
+pub fn for_each_link(ridges: [List<Crest>], visit: fn(Int, Crest, Crest)) {
+  for ray in 0..ridges.size - 1 {
+    next = ridges[ray + 1]
+    for layer, crest in ridges[ray] {
+      onward = crest_near(next, crest.distance)
+      if onward is some(other) { visit(ray, crest, other) }
+
+      // The skyline carries on, even where it passes to another ridge.
+      if layer == ridges[ray].size - 1 and next.last() is some(skyline) and onward != skyline {
+        visit(ray, crest, skyline)
+      }
+    }
+  }
+}

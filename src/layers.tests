@@ -126,3 +126,10 @@ test "low ground that's passed over still parts two ridges, in whichever ring it
   _ = layers.floor(0, Patch { near: 1030.0, far: 2050.0, is_solid: true, is_unbroken: true })
   expect layers.ridges(0).size == 2
 }
+
+test "a ridge is linked to its like on the next ray, and the skyline to the skyline" {
+  (near, far) = (Crest { distance: 1000.0, angle: 1.0 }, Crest { distance: 9000.0, angle: 2.0 })
+  var links = List<(Int, Crest, Crest)>()
+  for_each_link([[near, far], [near, far], [near], []], (ray, a, b) => links.push((ray, a, b)))
+  expect links == [(0, near, near), (0, far, far), (1, near, near), (1, far, near)]
+}

@@ -3,7 +3,7 @@ import parallel
 import unicode
 import ./canvas { Canvas, dots_across, dots_down }
 import ./flags { Flags, Mark }
-import ./layers { Crest }
+import ./layers { Crest, crest_near }
 import ./peaks { Peak }
 import ./report
 import ./survey { Sighting, View }
@@ -69,33 +69,11 @@ fn Scale.y_of(self, angle: F64) -> Int {
   ((@top - angle) / @degrees_per_dot).round().to_int() else panic("a drawn angle is a number")
 }
 
-// Crests on neighbouring rays are one ridge if their distances are within this ratio.
-const same_ridge = F32(1.15)
-
-fn ratio(a: F32, b: F32) -> F32 { max(a, b) / min(a, b) }
-
-// Returns the crest that belongs with ground at this distance, if the ray has one.
-fn crest_near(crests: [Crest], distance: F32) -> Crest? {
-  nearest = try crests.min_by(crest => ratio(crest.distance, distance))
-  if ratio(nearest.distance, distance) < same_ridge { nearest } else { none }
-}
-
 fn draw_ridges(ridges: [List<Crest>], scale: Scale) -> Canvas {
   var picture = Canvas(ridges.size / dots_across, picture_rows)
-  for x in 0..ridges.size - 1 {
-    next = ridges[x + 1]
-    for layer, crest in ridges[x] {
-      y = scale.y_of(F64(crest.angle))
-      if crest_near(next, crest.distance) is some(other) {
-        picture.connect(x, y, scale.y_of(F64(other.angle)), crest.distance)
-      }
-
-      // The skyline carries on, even where it passes to another ridge.
-      if layer == ridges[x].size - 1 and next.last() is some(skyline) {
-        picture.connect(x, y, scale.y_of(F64(skyline.angle)), crest.distance)
-      }
-    }
-  }
+  layers.for_each_link(ridges, (x, crest, next) => {
+    picture.connect(x, scale.y_of(F64(crest.angle)), scale.y_of(F64(next.angle)), crest.distance)
+  })
 
   picture
 }
