@@ -21,7 +21,7 @@ const label_lanes = 16
 const gutter = 8  // the columns for the scale of angles
 
 // Distant mountains are only a degree or two high, so heights are stretched, by up to this much.
-const max_stretch = 5.0
+pub const max_stretch = 5.0
 
 fn Frame.strips(self) -> Int {
   (@span / max_strip_degrees).ceil().to_int() else panic("a span is at most 360")
