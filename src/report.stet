@@ -70,6 +70,8 @@ fn signed_text(number: F64, places: Int) -> Text { number.round_to(places).to_fi
 
 pub fn angle_text(degrees: F64) -> Text { "{signed_text(degrees, 2)}°" }
 
+pub fn bearing_text(degrees: F64) -> Text { "{degrees.round_to(1).floor_mod(360.0).to_fixed(1)}°" }
+
 pub fn height_text(metres: F64) -> Text { "{signed_text(metres, 0)} m" }
 
 // A ridge is named for the nearest listed peak, if one is within this distance.
@@ -156,7 +158,7 @@ fn Reporter.row(self, index: Int) -> List<Text> {
   [
     peak.name,
     height_text(peak.height),
-    if has_direction { "{summit.bearing.round_to(1).floor_mod(360.0).to_fixed(1)}°" } else { "" },
+    if has_direction { bearing_text(summit.bearing) } else { "" },
     length_text(summit.distance),
     if has_direction { angle_text(summit.angle) } else { "" },
     @note(index),
