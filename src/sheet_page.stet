@@ -5,8 +5,10 @@ import markup
 import unicode
 import ./layers { Crest }
 import ./report
+import ./sheet_labels { Label, Pin, label_width }
 import ./sheet_plan { Page }
 import ./sheet_scales { Scale, across, compass_height, left, text_size }
+import ./survey { Sighting }
 
 // A4 on its side, less a margin of 10 mm, and a little more so that rounding can't spill a page.
 const page_width = 7840
@@ -65,30 +67,87 @@ fn ridges_html(ridges: [List<Crest>], scale: Scale) -> Html {
     """
 }
 
+const max_name_characters = 32
+
+// This holds 32 Chinese characters, a height and a distance, and leaves room for the picture.
+const max_label_length = 3200
+
+// The gap between a label's line and its text.
+const label_indent = 20
+
+data Caption { name: Text, details: Text }
+
+fn Caption.new(sighting: Sighting) -> Caption {
+  (peak, distance) = (sighting.peak, sighting.line.summit.distance)
+  name: Text = if unicode.grapheme_count(peak.name) > max_name_characters {
+    "{unicode.first_graphemes(peak.name, max_name_characters - 1)}…"
+  } else {
+    peak.name
+  }
+
+  Caption { name, details: " {report.height_text(peak.height)}, {report.length_text(distance)}" }
+}
+
+fn Caption.length(self) -> Int { length_of(@name + @details, text_size, max_label_length) }
+
+// Draws a label that's `height` tall, and its line, which slants until it's down to `bend`. The
+// label's own <svg> keeps even a pile of accents off its neighbours.
+fn label_html(label: Label, caption: Caption, height: Int, bend: Int) -> Html {
+  (pin, middle, foot) = (label.pin, label.left + label_width / 2, heading_height + height)
+  """
+    <svg class='label' x='{label.left}' y='{heading_height}' width='{label_width}' height='{height}'><text
+      transform='rotate(-90)' x='{label_indent - height}' y='{text_size - 3}' textLength='{caption.length()}'
+      lengthAdjust='spacingAndGlyphs'><tspan class='name' font-weight='bold'>{caption.name}</tspan>{caption.details}</text></svg>
+    <polyline class='leader' fill='none' stroke='black' stroke-width='2.5'
+      points='{middle},{foot} {middle},{foot + 30} {pin.x},{bend} {pin.x},{pin.y}'/>
+    <circle cx='{pin.x}' cy='{pin.y}' r='11'/>
+
+    """
+}
+
 // `number` counts from 1, up to `count`.
 pub data Header { heading: Str, number: Int, count: Int }
 
 fn header_html(header: Header, page: Page, scale: Scale) -> Html {
   (from, to) = (report.bearing_text(page.left), report.bearing_text(page.left + page.degrees))
   length = length_of(header.heading, heading_size, page_width - 1000)
+  count = page.left_out.size.with_noun("peak", "peaks")
+  left_out: Html = if page.left_out.is_empty() {
+    ""
+  } else {
+    "<text x='{page_width}' y='220' font-weight='bold' text-anchor='end'>{count} left out: see the index</text>"
+  }
+
   """
     <g class='header'>
     <text y='100' font-size='{heading_size}' font-weight='bold' textLength='{length}'
       lengthAdjust='spacingAndGlyphs'>{header.heading}</text>
     <text x='{page_width}' y='100' font-size='{heading_size}' text-anchor='end'>Page {header.number} of {header.count}</text>
     <text y='220'>{from} to {to} true. Heights are stretched ×{scale.stretch}. Nearer ridges are heavier.</text>
-    </g>
+    {left_out}</g>
 
     """
 }
 
 // The ridges have to be those along `bearings(page)`.
-pub fn draw(header: Header, page: Page, ridges: [List<Crest>]) -> Html {
+pub fn draw(header: Header, page: Page, sightings: [Sighting], ridges: [List<Crest>]) -> Html {
   require ridges.size == rays
 
-  bottom = page_height - compass_height
+  // The labels take the room that the longest needs, and their lines a quarter of what's left.
+  captions = page.labelled.map(i => Caption(sightings[i]))
+  label_height = captions.map(caption => caption.length() + 2 * label_indent).max() else 0
+  (foot, bottom) = (heading_height + label_height, page_height - compass_height)
+  top = foot + (bottom - foot) / 4
+
+  summits = page.labelled.map(i => sightings[i].line.summit)
   skyline = ridges.filter_map(crests => crests.last().map(crest => F64(crest.angle)))
-  scale = Scale.fitting(skyline, page, heading_height, bottom)
+  scale = Scale.fitting(skyline + summits.map(summit => summit.angle), page, top, bottom)
+  pins = List.filled_by(summits.size, id => {
+    Pin { id, x: sheet_scales.x_of(page, summits[id].bearing), y: scale.y_of(summits[id].angle) }
+  })
+
+  labels = sheet_labels.lay_out(pins, page_width)
+    .map(label => label_html(label, captions[label.pin.id], label_height, top))
   parts: List<Html> = [
     header_html(header, page, scale),
     ridges_html(ridges, scale),
@@ -99,7 +158,7 @@ pub fn draw(header: Header, page: Page, ridges: [List<Crest>]) -> Html {
   """
     <svg class='page' width='{page_width / 10}pt' height='{page_height / 10}pt'
       viewBox='0 0 {page_width} {page_height}' font-size='{text_size}'>
-    {parts}</svg>
+    {parts}{labels}</svg>
 
     """
 }
