@@ -43,3 +43,15 @@ pub fn select(all: [Element], class: Str, name: Str) -> List<Element> {
 
 // Returns the number in a scale's "45° NE".
 pub fn Element.degrees(self) -> F64? { @text.cut_text("°").0.to_float() }
+
+// Returns the index's rows, with their cells joined by bars.
+pub fn index_rows(all: [Element]) -> List<Text> {
+  var rows = List<List<Text>>()
+  for element in all {
+    if not element.classes.any(class => class == "rows") { continue }
+    if element.tag.name == "tr" { rows.push([]) }
+    if element.tag.name == "td" { rows[rows.size - 1].push(element.text) }
+  }
+
+  rows.map(cells => cells.join("|"))
+}

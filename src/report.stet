@@ -149,18 +149,19 @@ fn Reporter.note(self, index: Int) -> Text {
   }
 }
 
+pub fn has_direction(summit: Polar) -> Bool { summit.distance >= projection.min_distance }
+
 fn Reporter.row(self, index: Int) -> List<Text> {
   require 0 <= index < @sightings.size
   claim result.size == 6 and result[0] == @sightings[index].peak.name and result[5] == @note(index)
 
   (peak, summit) = (@sightings[index].peak, @sightings[index].line.summit)
-  has_direction = summit.distance >= projection.min_distance
   [
     peak.name,
     height_text(peak.height),
-    if has_direction { bearing_text(summit.bearing) } else { "" },
+    if has_direction(summit) { bearing_text(summit.bearing) } else { "" },
     length_text(summit.distance),
-    if has_direction { angle_text(summit.angle) } else { "" },
+    if has_direction(summit) { angle_text(summit.angle) } else { "" },
     @note(index),
   ]
 }

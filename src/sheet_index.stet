@@ -1,0 +1,51 @@
+// The index that follows the sheet's panorama.
+import markup
+import unicode
+import ./report
+import ./sheet_plan { Page }
+import ./survey { Sighting }
+
+// `id` is a sighting's index, and `page` counts from 1.
+data Entry { id: Int, page: Int, note: Text }
+
+fn entries_of(page: Page, number: Int) -> List<Entry> {
+  page.labelled.map(id => Entry { id, page: number, note: "" })
+    + page.left_out.map(id => Entry { id, page: number, note: "left out" })
+    + page.too_close.map(id => Entry { id, page: number, note: "too close to call" })
+}
+
+fn entries(pages: [Page], sightings: [Sighting]) -> List<Entry> {
+  var all = List<Entry>()
+  for i, page in pages { all.append(entries_of(page, i + 1)) }
+  keys = sightings.map(sighting => unicode.name_key(sighting.peak.name))
+  all.sorted_by(entry => (keys[entry.id][..], sightings[entry.id].line.summit.bearing, entry.id))
+}
+
+fn row_html(entry: Entry, sighting: Sighting) -> Html {
+  (peak, summit) = (sighting.peak, sighting.line.summit)
+  cells: List<Text> = [
+    report.height_text(peak.height),
+    if report.has_direction(summit) { report.bearing_text(summit.bearing) } else { "" },
+    report.length_text(summit.distance),
+    "{entry.page}",
+    entry.note,
+  ]
+
+  others: List<Html> = cells.map(cell => "<td>{cell}</td>")
+  "<tr><td class='name'>{peak.name}</td>{others}</tr>\n"
+}
+
+// A browser repeats the table's head on each page that it prints.
+pub fn draw(heading: Str, pages: [Page], sightings: [Sighting]) -> Html {
+  titles: List<Text> = ["Name", "Height", "True bearing", "Distance", "Page", "Note"]
+  head: List<Html> = titles.map(title => "<th>{title}</th>")
+  rows = entries(pages, sightings).map(entry => row_html(entry, sightings[entry.id]))
+  """
+    <table class='index'>
+    <thead><tr><th class='heading' colspan='{titles.size}'>Index. {heading}</th></tr>
+    <tr class='titles'>{head}</tr></thead>
+    <tbody class='rows'>
+    {rows}</tbody></table>
+
+    """
+}
