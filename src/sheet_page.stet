@@ -96,7 +96,7 @@ fn label_html(label: Label, caption: Caption, height: Int, bend: Int) -> Html {
   (pin, middle, foot) = (label.pin, label.left + label_width / 2, heading_height + height)
   """
     <svg class='label' x='{label.left}' y='{heading_height}' width='{label_width}' height='{height}'><text
-      transform='rotate(-90)' x='{label_indent - height}' y='{text_size - 3}' textLength='{caption.length()}'
+      xml:space='preserve' transform='rotate(-90)' x='{label_indent - height}' y='{text_size - 3}' textLength='{caption.length()}'
       lengthAdjust='spacingAndGlyphs'><tspan class='name' font-weight='bold'>{caption.name}</tspan>{caption.details}</text></svg>
     <polyline class='leader' fill='none' stroke='black' stroke-width='2.5'
       points='{middle},{foot} {middle},{foot + 30} {pin.x},{bend} {pin.x},{pin.y}'/>
@@ -120,7 +120,7 @@ fn header_html(header: Header, page: Page, scale: Scale) -> Html {
 
   """
     <g class='header'>
-    <text y='100' font-size='{heading_size}' font-weight='bold' textLength='{length}'
+    <text xml:space='preserve' y='100' font-size='{heading_size}' font-weight='bold' textLength='{length}'
       lengthAdjust='spacingAndGlyphs'>{header.heading}</text>
     <text x='{page_width}' y='100' font-size='{heading_size}' text-anchor='end'>Page {header.number} of {header.count}</text>
     <text y='220'>{from} to {to} true. Heights are stretched ×{scale.stretch}. Nearer ridges are heavier.</text>

@@ -171,3 +171,16 @@ pub fn look_around(
     ridges: List.filled_by(picture_bearings.size, ray => findings.skyline.ridges(ray)),
   }
 }
+
+// Finds just the ridges, for a picture whose bearings depend on the verdicts.
+pub fn ridges_along(
+  ground: Grid,
+  eye: Eye,
+  limits: Limits,
+  bearings: [F64],
+  workers: Size,
+) -> List<List<Crest>> {
+  empty = Findings { lines: [], skyline: Layers(bearings.size), margin: limits.margin }
+  findings = sweep.collect(ground, eye, limits.range, bearings, empty, workers)
+  List.filled_by(bearings.size, ray => findings.skyline.ridges(ray))
+}
