@@ -1,6 +1,6 @@
 // skyline GRID PEAKS --from PLACE
 //
-// Reads the files and the options, and prints. The other modules use no ports.
+// Reads the files and the options, saves any sheet, and prints. The other modules use no ports.
 import cli
 import cores
 import io
@@ -12,6 +12,8 @@ import ./panorama { Frame, Span, Width }
 import ./peaks { Peak }
 import ./projection
 import ./report
+import ./sheet
+import ./sheet_plan
 import ./source
 import ./survey
 import ./viewpoint { Viewpoint }
@@ -38,6 +40,7 @@ data Options {
   span: Span = 360.0,  // how much of the horizon to draw
   width: Width?,  // the picture's width, which is the terminal's by default
   colour: Bool,  // colour the ridges by distance, even if the output isn't a terminal
+  sheet: cli.File?,  // write the picture to this HTML file instead, to print on A4
 }
 
 Options is cli.Cli {
@@ -47,7 +50,8 @@ Options is cli.Cli {
   eye as "--eye METRES",
   range as "--range KM",
   refraction as "--refraction K",
-  margin as "--margin METRES"
+  margin as "--margin METRES",
+  sheet as "--sheet FILE"
 }
 
 // Something that's wrong with what the user gave.
@@ -69,7 +73,7 @@ fn load_peaks(file: cli.File) -> List<Peak> {
 
 fn heading(stand: Viewpoint, options: Options) -> Text {
   height = report.height_text(stand.ground_height)
-  "From {stand.title}, {height}, looking out to {options.range} km\n"
+  "From {stand.title}, {height}, looking out to {options.range} km"
 }
 
 fn usual_width() -> Width {
@@ -87,10 +91,17 @@ fn is_colour_usual() -> Bool {
 // Each worker has its own copy of the findings, so more would mostly add memory and joining.
 const most_workers = 16
 
-fn describe_view(options: Options, list: [Peak]) -> Text {
+// `text` is for the terminal, and `sheet` for the file that --sheet names.
+data Output { text: Text, sheet: Text? = none }
+
+fn describe_view(options: Options, list: [Peak]) -> Output {
   // Nothing is drawn until the file has been checked again, after the last of it was read.
   claim before panorama.draw(_, _) {
     after survey.look_around returned _ { source.Source.fail_if_changed returned _ }
+  }
+
+  claim before sheet.draw(_, _, _, _) {
+    after survey.ridges_along returned _ { source.Source.fail_if_changed returned _ }
   }
 
   // It looks as far as it was asked to, and with that margin.
@@ -105,7 +116,7 @@ fn describe_view(options: Options, list: [Peak]) -> Text {
   }
 
   claim if succeeds {
-    any report.list_peaks returned listing { result.ends_with(listing) }
+    any report.list_peaks returned listing { result.text.ends_with(listing) }
   }
 
   ground = load_grid(options)
@@ -122,6 +133,20 @@ fn describe_view(options: Options, list: [Peak]) -> Text {
   }
 
   limits = survey.Limits { range: options.range * 1000.0, margin: options.margin }
+  workers = min(cores.count(), most_workers)
+  title = heading(stand, options)
+  if options.sheet is some(file) {
+    // The pages depend on the verdicts, so their ridges take a second sweep.
+    sightings = survey.look_around(ground, eye, list, limits, [], workers).sightings
+    pages = sheet_plan.plan(sightings, options.facing, options.span)
+    ridges = survey.ridges_along(ground, eye, limits, sheet.bearings(pages), workers)
+    ground.heights.text.fail_if_changed()
+    return Output {
+      text: "{title}\n\n{sheet.summary(file.text(), pages)}" + report.list_peaks(ground, sightings),
+      sheet: sheet.draw(title, pages, sightings, ridges),
+    }
+  }
+
   frame = Frame {
     facing: options.facing,
     span: options.span,
@@ -129,16 +154,17 @@ fn describe_view(options: Options, list: [Peak]) -> Text {
     has_colour: options.colour or is_colour_usual(),
   }
 
-  workers = min(cores.count(), most_workers)
   view = survey.look_around(ground, eye, list, limits, frame.bearings(), workers)
   ground.heights.text.fail_if_changed()
-  heading(stand, options) + panorama.draw(view, frame) + report.list_peaks(ground, view.sightings)
+  Output {
+    text: "{title}\n" + panorama.draw(view, frame) + report.list_peaks(ground, view.sightings),
+  }
 }
 
 // The grid is read in parts, so if another program rewrites it meanwhile, the work starts again.
 const retries = 3
 
-fn describe_steady_view(options: Options) -> Text {
+fn describe_steady_view(options: Options) -> Output {
   // It tries four times at most, and gives up on a changing grid no sooner.
   claim describe_view.calls.size <= 4
   claim if fails io.Error { reason: :changed, .. } {
@@ -146,7 +172,7 @@ fn describe_steady_view(options: Options) -> Text {
   }
 
   claim if succeeds {
-    any describe_view returned text { result == text }
+    any describe_view returned output { result == output }
   }
 
   list = load_peaks(options.peaks)
@@ -157,18 +183,55 @@ fn describe_steady_view(options: Options) -> Text {
   describe_view(options, list)
 }
 
+// The sheet's file is the grid or the peak list.
+data SheetIsInput {}
+
+fn refuse_inputs(file: cli.File, options: Options) {
+  for input in [options.grid, options.peaks] {
+    if io.is_same_file(file.path(), input.path()) { fail SheetIsInput {} }
+  }
+}
+
+fn save_sheet(file: cli.File, options: Options, text: Str) {
+  refuse_inputs(file, options)
+  io.save(file.path(), text)
+}
+
+fn report_input(file: cli.File) -> u8 {
+  io.report(2, "skyline: --sheet {file} would be written over the grid or the peak list")
+}
+
 fn main() -> u8 {
   // If it exits with 0 after a view was described, that's exactly what it printed.
-  claim every describe_steady_view returned text { result != 0 or io.printed() == text }
+  claim every describe_steady_view returned output { result != 0 or io.printed() == output.text }
 
   options = cli.read<Options>("skyline") catch e { return cli.report(e) }
-  text = describe_steady_view(options) catch failure {
+  if options.sheet is some(file) {
+    // Any other trouble with these paths comes up again, when its own file is read or saved.
+    refuse_inputs(file, options) catch failure {
+      if failure is SheetIsInput(_) { return report_input(file) }
+    }
+  }
+
+  output = describe_steady_view(options) catch failure {
     return match failure {
       BadInput(bad) => io.report(1, "skyline: {system.unquoted_line(bad.message)}")
       io.Error(e) => io.report(2, "skyline: {e}")
     }
   }
 
-  io.with_stdout(add => add(text)) catch e { return io.report(3, "skyline: output was lost: {e}") }
+  if options.sheet is some(file) and output.sheet is some(text) {
+    save_sheet(file, options, text) catch failure {
+      return match failure {
+        SheetIsInput(_) => report_input(file)
+        io.Error(e) => io.report(3, "skyline: the sheet {file} wasn't written: {e}")
+      }
+    }
+  }
+
+  io.with_stdout(add => add(output.text)) catch e {
+    return io.report(3, "skyline: output was lost: {e}")
+  }
+
   0
 }

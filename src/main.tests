@@ -4,7 +4,11 @@ import sim
 import system { FakeDisk, FakeEnv, FakeStdout }
 import tasks
 import unix
-import server/scenarios { CommandResult, main_host, run_command, start_command, write_file }
+import server/scenarios {
+  CommandResult, check_all_or_nothing, check_concurrent, main_host, read_file, run_command,
+  start_command, write_file,
+}
+import ./printed
 
 // From north to south: Home, a wall with a gap in the data beside it, Low, and Tall.
 const valley = """
@@ -308,4 +312,152 @@ test "a grid that keeps changing gets four tries"
   for _ in 0..changes { FileInfo.stat.answer_next(:ok(earlier)) }
   expect main() == if changes < 4 { 0 } else { 2 }
   expect Stdout.out.starts_with("From Home") == (changes < 4)
+}
+
+const home_grid: Str = embed "../test/cases/home.asc"
+const home_peaks: Str = embed "../test/cases/home.csv"
+const plain_grid: Str = embed "../test/cases/plain.asc"
+const arc_80: Str = embed "../test/cases/arc_80.csv"
+const arc_81: Str = embed "../test/cases/arc_81.csv"
+const line_82: Str = embed "../test/cases/line_82.csv"
+
+fn with_home_hill(scene: fn()) {
+  scenarios.run(main, autostart: false, files: [("g.asc", home_grid), ("p.csv", home_peaks)], scene)
+}
+
+fn home_hill_output(counts: Str) -> Text {
+  """
+    From Home Hill, 100 m, looking out to 200 km
+
+    Wrote view.html: {counts}
+
+    Visible (5)           Height  Bearing  Distance  Angle
+    Home Hill              100 m                0 m         you are here
+    North Tor              700 m    10.0°    8.0 km  4.24°
+    east Knob              400 m    95.0°    7.0 km  2.41°
+    Tall Spire            1600 m   175.0°    9.0 km  9.41°
+    <b>Tom & "Jerry"</b>   500 m   340.0°    6.0 km  3.77°
+
+    Too close to call (1)  Height  Bearing  Distance  Angle  Why
+    Far Cap                1500 m    30.1°   20.0 km  3.92°  the grid has no heights 13.2 km away
+
+    Hidden (1)  Height  Bearing  Distance  Angle  Behind
+    Low Dome     500 m   185.0°    9.0 km  2.50°  an unnamed ridge, 4.5 km away at -42.0400,146.0953
+
+    """
+}
+
+fn saved_sheet() -> Text { read_file("view.html") else panic("no sheet was saved") }
+
+test "a sheet replaces its file, and takes the picture's place" with scenarios {
+  with_home_hill(() => {
+    write_file("view.html", "old")
+    options = `--from "Home Hill" --facing 0 --span 90 --sheet view.html`
+    expected = home_hill_output("panorama pages 2, labels 2, left out 0")
+    expect output_of("{options} --width 40") == expected
+    saved = saved_sheet()
+    all = printed.elements(saved)
+    expect printed.select(all, "header", "text")[0].text == expected.lines()[0]
+    expect printed.select(all, "label", "text").map(label => label.text)
+      == [`<b>Tom & "Jerry"</b> 500 m, 6.0 km`, "North Tor 700 m, 8.0 km"]
+    expect printed.index_rows(all) == [
+      `<b>Tom & "Jerry"</b>|500 m|340.0°|6.0 km|1|`,
+      "Far Cap|1500 m|30.1°|20.0 km|2|too close to call",
+      "North Tor|700 m|10.0°|8.0 km|2|",
+    ]
+
+    expect output_of("{options} --width 500 --colour") == expected and saved_sheet() == saved
+  })
+}
+
+test "a crowded page is halved, or leaves out the lowest peaks" with scenarios {
+  (list, counts, left_out) = each(
+    (arc_80, "pages 1, labels 80, left out 0", ""),
+    (arc_81, "pages 2, labels 81, left out 0", ""),
+    (line_82, "pages 6, labels 80, left out 2", "P1 P2"),
+  )
+  scenarios.run(main, autostart: false, files: [("g.asc", plain_grid), ("p.csv", list)], () => {
+    options = "--from -42,146.1 --eye 50 --facing 90 --span 60"
+    listing = output_of(options).cut_text("\nVisible (").1 else panic("none is visible")
+    expect output_of("{options} --sheet view.html") == """
+      From -42,146.1, 0 m, looking out to 200 km
+
+      Wrote view.html: panorama {counts}
+
+      Visible ({listing}
+      """
+    rows = printed.index_rows(printed.elements(saved_sheet()))
+    expect rows.filter(row => row.ends_with("|left out")).map(row => copy row.cut('|').0).join(" ")
+      == left_out
+  })
+}
+
+test "a sheet is never written over the grid or the peak list" with scenarios {
+  (file, viewpoint) = (each("./p.csv", "g.asc", "link", "twin"), each("Home Hill", "Nowhere"))
+  with_home_hill(() => {
+    main_host().run_function(() => {
+      (
+        file_details.make_symlink("p.csv", "link"),
+        file_details.make_hard_link("g.asc", "twin"),
+      ) catch e {
+        panic("{e}")
+      }
+    })
+
+    expect run_command("g.asc p.csv --from \"{viewpoint}\" --sheet {file}")
+      == refusal(2, "--sheet {file} would be written over the grid or the peak list")
+    expect (read_file("g.asc"), read_file("p.csv")) == (home_grid, home_peaks)
+  })
+}
+
+test "a sheet that can't be written" with scenarios {
+  with_home_hill(() => {
+    file = "no-such-folder/view.html"
+    expect run_command(`g.asc p.csv --from "Home Hill" --sheet ` + file)
+      == refusal(3, "the sheet {file} wasn't written: \"{file}\": no such file or folder")
+  })
+}
+
+const small_sheet = "{small_view} --sheet view.html"
+
+test "a run that fails leaves the sheet's file as it was" with scenarios {
+  with_tool(() => {
+    write_file("view.html", "old")
+    write_file("g.asc", "{valley} 7")
+    expect run_command(small_sheet).exit_code == 1 and saved_sheet() == "old"
+  })
+}
+
+test "the sheet's file is as it was or whole, whatever happens to the disk" with scenarios {
+  with_tool(() => {
+    write_file("view.html", "old")
+    check_all_or_nothing(small_sheet)
+  })
+}
+
+test "two runs may write one sheet at once" with scenarios {
+  with_tool(() => check_concurrent(small_sheet, "{small_sheet} --eye 600"))
+}
+
+test "a sheet never mixes two versions of a grid that changes between or during its sweeps"
+    with scenarios {
+  with_tool(() => {
+    before = (run_command(small_sheet), saved_sheet())
+    write_file("g.asc", other_valley)
+    after = (run_command(small_sheet), saved_sheet())
+    expect before.1 != after.1
+
+    as_large = stretched(other_valley).pad_end(stretched(valley).size)
+    for operation in 1..1000 {
+      write_file("g.asc", stretched(valley))
+      (result, meddled) = sim.pause_at_file_operation(
+        operation,
+        1m,
+        () => run_command(small_sheet),
+        _ => change_grid(:rewrite, as_large),
+      )
+      expect [before, after].has((result, saved_sheet()))
+      if meddled is none { break }
+    }
+  })
 }
