@@ -25,6 +25,7 @@ type Kilometres = F64
 
 type Refraction = F64 where -1.0 <= it <= 1.0, "must be from -1 to 1"
 type Bearing = F64 where 0.0 <= it <= 360.0, "must be from 0 to 360"
+type Declination = F64 where -180.0 <= it <= 180.0, "must be from -180 to 180"
 
 // Draws the view from a summit, and names the peaks that can be seen.
 data Options {
@@ -41,7 +42,8 @@ data Options {
   width: Width?,  // the picture's width, which is the terminal's by default
   colour: Bool,  // colour the ridges by distance, even if the output isn't a terminal
   sheet: cli.File?,  // write the picture to this HTML file instead, to print on A4
-}
+  declination: Declination?,  // add magnetic bearings to the sheet, with east positive
+} where declination is none or sheet is not none, "--declination needs --sheet"
 
 Options is cli.Cli {
   grid as "GRID",
@@ -51,7 +53,8 @@ Options is cli.Cli {
   range as "--range KM",
   refraction as "--refraction K",
   margin as "--margin METRES",
-  sheet as "--sheet FILE"
+  sheet as "--sheet FILE",
+  declination as "--declination N"
 }
 
 // Something that's wrong with what the user gave.
@@ -100,7 +103,7 @@ fn describe_view(options: Options, list: [Peak]) -> Output {
     after survey.look_around returned _ { source.Source.fail_if_changed returned _ }
   }
 
-  claim before sheet.draw(_, _, _, _) {
+  claim before sheet.draw(_, _, _, _, _) {
     after survey.ridges_along returned _ { source.Source.fail_if_changed returned _ }
   }
 
@@ -143,7 +146,7 @@ fn describe_view(options: Options, list: [Peak]) -> Output {
     ground.heights.text.fail_if_changed()
     return Output {
       text: "{title}\n\n{sheet.summary(file.text(), pages)}" + report.list_peaks(ground, sightings),
-      sheet: sheet.draw(title, pages, sightings, ridges),
+      sheet: sheet.draw(title, pages, sightings, ridges, options.declination),
     }
   }
 

@@ -370,6 +370,35 @@ test "a sheet replaces its file, and takes the picture's place" with scenarios {
   })
 }
 
+test "a declination adds a magnetic scale to each page, and a column to the index" with scenarios {
+  with_home_hill(() => {
+    expect output_of(`--from "Home Hill" --sheet view.html --declination 15`)
+      == home_hill_output("panorama pages 6, labels 4, left out 0")
+    saved = saved_sheet()
+    expect saved.count(">True bearings<") == 6 and saved.count(">Magnetic bearings, ") == 6
+    expect printed.index_rows(printed.elements(saved)) == [
+      `<b>Tom & "Jerry"</b>|500 m|340.0°|325.0°|6.0 km|6|`,
+      "east Knob|400 m|95.0°|80.0°|7.0 km|2|",
+      "Far Cap|1500 m|30.1°|15.1°|20.0 km|1|too close to call",
+      "North Tor|700 m|10.0°|355.0°|8.0 km|1|",
+      "Tall Spire|1600 m|175.0°|160.0°|9.0 km|3|",
+    ]
+
+    _ = output_of(`--from "Home Hill" --sheet view.html`)
+    expect not saved_sheet().contains("Magnetic")
+  })
+}
+
+test "a declination needs a sheet, and is from -180 to 180" with scenarios {
+  with_home_hill(() => {
+    command = `g.asc p.csv --from "Home Hill" --declination`
+    expect run_command("{command} 15") == refusal(2, "--declination needs --sheet (see --help)")
+    for (value, exit_code) in [("-180", 0), ("180", 0), ("-180.1", 2), ("180.1", 2), ("nan", 2)] {
+      expect Int(run_command("{command} {value} --sheet view.html").exit_code) == exit_code
+    }
+  })
+}
+
 test "a crowded page is halved, or leaves out the lowest peaks" with scenarios {
   (list, counts, left_out) = each(
     (arc_80, "pages 1, labels 80, left out 0", ""),

@@ -13,19 +13,25 @@ const style: Html = embed "sheet_style.html"
 pub fn bearings(pages: [Page]) -> List<F64> { pages.flat_map(page => sheet_page.bearings(page)) }
 
 // The ridges have to be those along `bearings(pages)`.
-pub fn draw(heading: Str, pages: [Page], sightings: [Sighting], ridges: [List<Crest>]) -> Text {
+pub fn draw(
+  heading: Str,
+  pages: [Page],
+  sightings: [Sighting],
+  ridges: [List<Crest>],
+  declination: F64? = none,
+) -> Text {
   require ridges.size == pages.size * rays
 
   drawn = parallel.filled_by(pages.size, i => {
     header = Header { heading, number: i + 1, count: pages.size }
-    sheet_page.draw(header, pages[i], sightings, ridges[i * rays..(i + 1) * rays])
+    sheet_page.draw(header, pages[i], sightings, ridges[i * rays..(i + 1) * rays], declination)
   })
 
   document: Html = """
     <!doctype html>
     <html lang='en'><head><meta charset='utf-8'><title>{heading}</title>
     {style}</head><body>
-    {drawn}{sheet_index.draw(heading, pages, sightings)}</body></html>
+    {drawn}{sheet_index.draw(heading, pages, sightings, declination)}</body></html>
 
     """
   document.into_text()

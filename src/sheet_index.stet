@@ -1,6 +1,7 @@
 // The index that follows the sheet's panorama.
 import markup
 import unicode
+import ./earth { Polar }
 import ./report
 import ./sheet_plan { Page }
 import ./survey { Sighting }
@@ -21,25 +22,26 @@ fn entries(pages: [Page], sightings: [Sighting]) -> List<Entry> {
   all.sorted_by(entry => (keys[entry.id][..], sightings[entry.id].line.summit.bearing, entry.id))
 }
 
-fn row_html(entry: Entry, sighting: Sighting) -> Html {
-  (peak, summit) = (sighting.peak, sighting.line.summit)
-  cells: List<Text> = [
-    report.height_text(peak.height),
-    if report.has_direction(summit) { report.bearing_text(summit.bearing) } else { "" },
-    report.length_text(summit.distance),
-    "{entry.page}",
-    entry.note,
-  ]
+fn bearing_cell(summit: Polar, declination: F64) -> Text {
+  if report.has_direction(summit) { report.bearing_text(summit.bearing - declination) } else { "" }
+}
 
+fn row_html(entry: Entry, sighting: Sighting, declination: F64?) -> Html {
+  (peak, summit) = (sighting.peak, sighting.line.summit)
+  var cells: List<Text> = [report.height_text(peak.height), bearing_cell(summit, 0.0)]
+  if declination is some(east) { cells.push(bearing_cell(summit, east)) }
+  cells.append([report.length_text(summit.distance), "{entry.page}", entry.note])
   others: List<Html> = cells.map(cell => "<td>{cell}</td>")
   "<tr><td class='name'>{peak.name}</td>{others}</tr>\n"
 }
 
 // A browser repeats the table's head on each page that it prints.
-pub fn draw(heading: Str, pages: [Page], sightings: [Sighting]) -> Html {
-  titles: List<Text> = ["Name", "Height", "True bearing", "Distance", "Page", "Note"]
+pub fn draw(heading: Str, pages: [Page], sightings: [Sighting], declination: F64? = none) -> Html {
+  var titles: List<Text> = ["Name", "Height", "True bearing"]
+  if declination is not none { titles.push("Magnetic bearing") }
+  titles.append(["Distance", "Page", "Note"])
   head: List<Html> = titles.map(title => "<th>{title}</th>")
-  rows = entries(pages, sightings).map(entry => row_html(entry, sightings[entry.id]))
+  rows = entries(pages, sightings).map(entry => row_html(entry, sightings[entry.id], declination))
   """
     <table class='index'>
     <thead><tr><th class='heading' colspan='{titles.size}'>Index. {heading}</th></tr>

@@ -42,3 +42,18 @@ test "a peak that's left out of a full page says so" {
   expect rows_for(crowd, 90.0, 1.0)
     == List<Text>.filled(80, "High|1000 m|90.0°|5.0 km|1|") + ["Low|999 m|90.0°|5.0 km|1|left out"]
 }
+
+test "a magnetic bearing is the true one less the declination, from 0 up to 360" {
+  (bearing, declination, cells) = each(
+    (10.0, 15.0, "10.0°|355.0°"),
+    (350.0, -15.0, "350.0°|5.0°"),
+    (14.99, 15.0, "15.0°|0.0°"),
+    (180.0, -180.0, "180.0°|0.0°"),
+    (20.0, 0.0, "20.0°|20.0°"),
+  )
+  crowd = [sighting("A", bearing)]
+  all = printed.elements(draw("", sheet_plan.plan(crowd, bearing, 1.0), crowd, declination).text())
+  expect printed.index_rows(all) == ["A|1000 m|{cells}|5.0 km|1|"]
+  expect printed.select(all, "titles", "th").map(title => title.text)
+    == ["Name", "Height", "True bearing", "Magnetic bearing", "Distance", "Page", "Note"]
+}

@@ -130,13 +130,20 @@ fn header_html(header: Header, page: Page, scale: Scale) -> Html {
 }
 
 // The ridges have to be those along `bearings(page)`.
-pub fn draw(header: Header, page: Page, sightings: [Sighting], ridges: [List<Crest>]) -> Html {
+pub fn draw(
+  header: Header,
+  page: Page,
+  sightings: [Sighting],
+  ridges: [List<Crest>],
+  declination: F64? = none,
+) -> Html {
   require ridges.size == rays
 
   // The labels take the room that the longest needs, and their lines a quarter of what's left.
   captions = page.labelled.map(i => Caption(sightings[i]))
   label_height = captions.map(caption => caption.length() + 2 * label_indent).max() else 0
-  (foot, bottom) = (heading_height + label_height, page_height - compass_height)
+  foot = heading_height + label_height
+  bottom = page_height - compass_height * (if declination is none { 1 } else { 2 })
   top = foot + (bottom - foot) / 4
 
   summits = page.labelled.map(i => sightings[i].line.summit)
@@ -148,12 +155,16 @@ pub fn draw(header: Header, page: Page, sightings: [Sighting], ridges: [List<Cre
 
   labels = sheet_labels.lay_out(pins, page_width)
     .map(label => label_html(label, captions[label.pin.id], label_height, top))
-  parts: List<Html> = [
+  var parts: List<Html> = [
     header_html(header, page, scale),
     ridges_html(ridges, scale),
     scale.html(),
     sheet_scales.compass_html(page, bottom),
   ]
+
+  if declination is some(east) {
+    parts.push(sheet_scales.compass_html(page, bottom + compass_height, east))
+  }
 
   """
     <svg class='page' width='{page_width / 10}pt' height='{page_height / 10}pt'

@@ -86,19 +86,26 @@ fn bearing_name(mark: Int) -> Text {
   if mark % 4500 == 0 { "{bearing}° {report.compass_point(bearing)}" } else { "{bearing}°" }
 }
 
-// Draws a scale of bearings, from `top` down.
-pub fn compass_html(page: Page, top: Int) -> Html {
+fn compass_title(declination: F64?) -> Text {
+  east = declination else return "True bearings"
+  side = if east < 0.0 { "west" } else { "east" }
+  "Magnetic bearings, for a declination of {east.abs().round_to(2)}° {side}"
+}
+
+// Draws a scale of bearings from `top` down. They're magnetic if there's a declination.
+pub fn compass_html(page: Page, top: Int, declination: F64? = none) -> Html {
+  first = page.left - (declination else 0.0)
   per_degree = F64(across) / page.degrees
   step = bearing_steps.first_where(step => degrees_of(5 * step) * per_degree >= 450.0) else 100
-  marks: List<Html> = marks_between(page.left, page.left + page.degrees, step).map(mark => {
-    x = x_at(page, degrees_of(mark) - page.left)
+  marks: List<Html> = marks_between(first, first + page.degrees, step).map(mark => {
+    x = x_at(page, degrees_of(mark) - first)
     if mark % (5 * step) != 0 { return rule(x, top, x, top + 25) }
     "{rule(x, top, x, top + 50)}<text x='{x}' y='{top + 125}'>{bearing_name(mark)}</text>"
   })
 
   """
     <g class='bearings' text-anchor='middle'>{rule(left, top, left + across, top)}{marks}
-    <text x='{left + across / 2}' y='{top + 220}'>True bearings</text></g>
+    <text x='{left + across / 2}' y='{top + 220}'>{compass_title(declination)}</text></g>
 
     """
 }

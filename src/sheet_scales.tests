@@ -20,15 +20,25 @@ test "the scale of bearings runs clockwise through north" {
     == ["350°", "355°", "0° N", "5°", "10°", "True bearings"]
 }
 
+test "a magnetic scale is the true one less the declination, and says so" {
+  page = page_from(0.0, 20.0)
+  expect texts(compass_html(page, 0, 12.5), "bearings").map(text => text.text)
+    == ["350°", "355°", "0° N", "5°", "Magnetic bearings, for a declination of 12.5° east"]
+  expect texts(compass_html(page, 0, -3.0), "bearings").map(text => text.text)
+    == ["5°", "10°", "15°", "20°", "Magnetic bearings, for a declination of 3° west"]
+}
+
 test "a bearing's number is where that bearing is drawn, and clear of the next" (seed: u32) {
   var rng = random.new(seed)
   page = any_page(edit rng)
-  numbers = texts(compass_html(page, 0), "bearings").filter(text => text.degrees() is not none)
+  declination: F64? = if rng.below(2) == 0 { none } else { 360.0 * rng.float() - 180.0 }
+  numbers =
+    texts(compass_html(page, 0, declination), "bearings").filter(text => text.degrees() is not none)
   expect numbers.size >= 2
   for i, number in numbers {
     (bearing, x) = (number.degrees() else panic("filtered"), number.number("x"))
     expect 0.0 <= bearing < 360.0 and F64(left) <= x <= F64(left + across)
-    expect (F64(x_of(page, bearing)) - x).abs() <= 1.0
+    expect (F64(x_of(page, bearing + (declination else 0.0))) - x).abs() <= 1.0
     expect i == 0 or x - numbers[i - 1].number("x") > 7.0 * 0.6 * F64(text_size)
   }
 }
