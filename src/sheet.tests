@@ -81,7 +81,7 @@ test "each page has the ridges on its own bearings" {
   hill = eye.look_at(ground.place_of(grid.Spot { row: 30.0, column: 33.0 }), 300.0)
   pages = sheet_plan.plan([], 180.0, 360.0)
   limits = survey.Limits { range: 20_000.0, margin: 5.0 }
-  ridges = survey.ridges_along(ground, eye, limits, bearings(pages), 2)
+  ridges = survey.ridges_along(ground, eye, limits, bearings(pages), 2, each(1000, 16_000))
   expect ridges == survey.look_around(ground, eye, [], limits, bearings(pages)).ridges
 
   third = draw("From Home", pages, [], ridges).split_text("<svg class='page'").list()[3]

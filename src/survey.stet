@@ -179,8 +179,15 @@ pub fn ridges_along(
   limits: Limits,
   bearings: [F64],
   workers: Size,
+  rays_per_sweep: Size = 16_000,
 ) -> List<List<Crest>> {
-  empty = Findings { lines: [], skyline: Layers(bearings.size), margin: limits.margin }
-  findings = sweep.collect(ground, eye, limits.range, bearings, empty, workers)
-  List.filled_by(bearings.size, ray => findings.skyline.ridges(ray))
+  // Each worker keeps a kilobyte or more for each ray, so a very long sheet takes several sweeps.
+  var ridges = List<List<Crest>>()
+  for some_rays in bearings.chunks(rays_per_sweep) {
+    empty = Findings { lines: [], skyline: Layers(some_rays.size), margin: limits.margin }
+    findings = sweep.collect(ground, eye, limits.range, some_rays, empty, workers)
+    for ray in 0..some_rays.size { ridges.push(findings.skyline.ridges(ray)) }
+  }
+
+  ridges
 }
