@@ -107,6 +107,22 @@ fn describe_view(options: Options, list: [Peak]) -> Output {
     after survey.ridges_along returned _ { source.Source.fail_if_changed returned _ }
   }
 
+  // A sheet's pages are planned from the same sightings as the list, and over the span that's asked
+  // for.
+  claim before sheet_plan.plan(sightings, facing, span) {
+    facing == options.facing
+      and span == options.span
+      and any survey.look_around returned view { identical(sightings, view.sightings) }
+  }
+
+  claim before sheet.draw(_, pages, sightings, _, _) {
+    any sheet_plan.plan(planned, _, _) returned plan {
+      identical(sightings, planned) and identical(pages, plan)
+    }
+  }
+
+  claim if succeeds { (result.sheet is none) == (options.sheet is none) }
+
   // It looks as far as it was asked to, and with that margin.
   claim before survey.look_around(_, _, _, asked, _, _) {
     asked.range == options.range * 1000.0 and asked.margin == options.margin
@@ -178,6 +194,8 @@ fn describe_steady_view(options: Options) -> Output {
     any describe_view returned output { result == output }
   }
 
+  claim if succeeds { (result.sheet is none) == (options.sheet is none) }
+
   list = load_peaks(options.peaks)
   for _ in 0..retries {
     return describe_view(options, list) catch io.Error { reason: :changed, .. } { continue }
@@ -190,12 +208,21 @@ fn describe_steady_view(options: Options) -> Output {
 data SheetIsInput {}
 
 fn refuse_inputs(file: cli.File, options: Options) {
-  for input in [options.grid, options.peaks] {
-    if io.is_same_file(file.path(), input.path()) { fail SheetIsInput {} }
+  if io.is_same_file(file.path(), options.grid.path())
+      or io.is_same_file(file.path(), options.peaks.path()) {
+    fail SheetIsInput {}
   }
 }
 
 fn save_sheet(file: cli.File, options: Options, text: Str) {
+  // The file is only saved once the system has said that it's neither the grid nor the peak list.
+  claim before io.save(path, _, _) {
+    io.is_same_file(path, options.grid.path()) returned false
+      and io.is_same_file(path, options.peaks.path()) returned false
+  }
+
+  claim if succeeds { io.save(file.path(), text.bytes, _) returned _ }
+
   refuse_inputs(file, options)
   io.save(file.path(), text)
 }
@@ -207,6 +234,24 @@ fn report_input(file: cli.File) -> u8 {
 fn main() -> u8 {
   // If it exits with 0 after a view was described, that's exactly what it printed.
   claim every describe_steady_view returned output { result != 0 or io.printed() == output.text }
+
+  // No file is changed but by `save_sheet`, and there only by `io.save`, which is all or nothing.
+  claim never uses files except [files.read, io.save]
+  claim never uses io.save except [save_sheet]
+
+  // What's saved is the whole sheet, and the inputs that it's kept off are the ones that were read.
+  claim before save_sheet(_, given, text) {
+    any describe_steady_view(used) returned output {
+      identical(given, used) and output.sheet == text
+    }
+  }
+
+  // Nothing is printed about a sheet until it's been saved.
+  claim before io.with_stdout(_) {
+    every describe_steady_view returned output {
+      if output.sheet is some(text) { save_sheet(_, _, text) returned _ }
+    }
+  }
 
   options = cli.read<Options>("skyline") catch e { return cli.report(e) }
   if options.sheet is some(file) {

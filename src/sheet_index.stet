@@ -16,6 +16,12 @@ fn entries_of(page: Page, number: Int) -> List<Entry> {
 }
 
 fn entries(pages: [Page], sightings: [Sighting]) -> List<Entry> {
+  // A peak has an entry for each time that a page has it, and no more.
+  claim every id: Int {
+    result.count(entry => entry.id == id)
+      == sheet_plan.times_named(pages, id) + sheet_plan.times_doubted(pages, id)
+  }
+
   var all = List<Entry>()
   for i, page in pages { all.append(entries_of(page, i + 1)) }
   keys = sightings.map(sighting => unicode.name_key(sighting.peak.name))

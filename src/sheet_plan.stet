@@ -28,6 +28,8 @@ fn Slices.degrees(self, slices: Int) -> F64 { @span * F64(slices) / F64(@count()
 
 // Returns none for a bearing that's outside the span.
 fn Slices.find(self, bearing: F64) -> Int? {
+  claim if result is some(slice) { 0 <= slice < @count() }
+
   offset = (bearing - @left + bearing_rounding).floor_mod(360.0)
   if offset > @span + 2.0 * bearing_rounding { return none }
   (offset / @degrees(1)).floor().to_int_clamped(0, @count() - 1)
@@ -43,13 +45,80 @@ pub data Page {
   too_close: List<Int>,
 }
 
+// Returns how many times the pages label a sighting, or count it as left out.
+pub spec fn times_named(pages: [Page], id: Int) -> Int {
+  pages.sum(page => page.labelled.count(i => i == id) + page.left_out.count(i => i == id))
+}
+
+pub spec fn times_doubted(pages: [Page], id: Int) -> Int {
+  pages.sum(page => page.too_close.count(i => i == id))
+}
+
+// Says whether the pages have a sighting once if it's in view, as what it is, and otherwise not.
+spec fn account_for(pages: [Page], id: Int, sighting: Sighting, is_in_view: Bool) -> Bool {
+  line = sighting.line
+  times_named(pages, id)
+      == Int(is_in_view and line.verdict is :visible and line.summit.distance > 200.0)
+    and times_doubted(pages, id) == Int(is_in_view and line.verdict is :grazing(_) | :uncharted(_))
+}
+
+spec fn is_as_high(sightings: [Sighting], a: Int, b: Int) -> Bool {
+  0 <= a < sightings.size
+    and 0 <= b < sightings.size
+    and sightings[a].peak.height >= sightings[b].peak.height
+}
+
+// Says whether a page has at most 80 labels, and only leaves peaks out if it's full of higher ones.
+spec fn is_fair(page: Page, sightings: [Sighting]) -> Bool {
+  page.labelled.size <= 80 and every out in page.left_out {
+    page.labelled.size == 80 and every kept in page.labelled { is_as_high(sightings, kept, out) }
+  }
+}
+
+// Splits these sightings into those that get a label and those that are left out.
+fn choose(sightings: [Sighting], wanted: [Int]) -> (List<Int>, List<Int>) {
+  proved require every id in wanted { 0 <= id < sightings.size }
+  claim every id: Int {
+    result.0.count(i => i == id) + result.1.count(i => i == id) == wanted.count(i => i == id)
+  }
+
+  claim result.0.size == min(wanted.size, 80) and result.0.size + result.1.size == wanted.size
+  claim every out in result.1 {
+    every kept in result.0 { is_as_high(sightings, kept, out) }
+  }
+
+  // The sorts are stable, so of two that are as high the nearer comes first, and then the earlier.
+  nearest_first = wanted.sorted_by(i => sightings[i].line.summit.distance)
+  ranked = nearest_first.sorted_by(i => -sightings[i].peak.height)
+  prove every j in 0..ranked.size {
+    every i in 0..j { is_as_high(sightings, ranked[i], ranked[j]) }
+  }
+
+  room = min(ranked.size, max_labels)
+  (copy ranked[..room], copy ranked[room..])
+}
+
 // `slice_of` has each sighting's slice.
 type Planner { sightings: [Sighting], slices: Slices, slice_of: List<Int?> }
+  where slice_of.size == sightings.size
+
+spec fn Planner.is_within(self, id: Int, first: Int, end: Int) -> Bool {
+  @slice_of[id] is some(at) and first <= at < end
+}
 
 // Returns the sightings in the slices from `first` up to `end`.
 fn Planner.within(self, first: Int, end: Int) -> List<Int> {
+  claim every id in result { 0 <= id < @sightings.size }
+  claim every id in 0..@sightings.size {
+    result.count(i => i == id) == Int(@is_within(id, first, end))
+  }
+
   var found = List<Int>()
   for i, slice in @slice_of {
+    invariant every id in 0..@sightings.size {
+      found.count(k => k == id) == Int(id < i and @is_within(id, first, end))
+    }
+
     if slice is some(at) and first <= at < end { found.push(i) }
   }
 
@@ -58,6 +127,12 @@ fn Planner.within(self, first: Int, end: Int) -> List<Int> {
 
 // Returns one page for these slices, or halves it if it's crowded.
 fn Planner.pages(self, first: Int, end: Int) -> List<Page> {
+  claim every id, sighting in @sightings {
+    account_for(result, id, sighting, @is_within(id, first, end))
+  }
+
+  claim every page in result { is_fair(page, @sightings) }
+
   inside = @within(first, end)
   wanted = inside.filter(i => panorama.is_drawn(@sightings[i]))
   if wanted.size > max_labels and end - first > 1 {
@@ -65,15 +140,13 @@ fn Planner.pages(self, first: Int, end: Int) -> List<Page> {
     return @pages(first, middle) + @pages(middle, end)
   }
 
-  // The sort is stable, so the list's order settles a tie.
-  ranked = wanted.sorted_by(i => (-@sightings[i].peak.height, @sightings[i].line.summit.distance))
-  room = min(ranked.size, max_labels)
+  (labelled, left_out) = choose(@sightings, wanted)
   [
     Page {
       left: @slices.left + @slices.degrees(first),
       degrees: @slices.degrees(end - first),
-      labelled: copy ranked[..room],
-      left_out: copy ranked[room..],
+      labelled,
+      left_out,
       too_close: inside.filter(i => report.is_too_close(@sightings[i])),
     },
   ]
@@ -81,11 +154,31 @@ fn Planner.pages(self, first: Int, end: Int) -> List<Page> {
 
 // Returns the pages in clockwise order.
 pub fn plan(sightings: [Sighting], facing: F64, span: Span) -> List<Page> {
+  // Each visible peak in the span, but "you are here", is labelled or left out once, and no other
+  // is.
+  claim every id, sighting in sightings {
+    account_for(
+      result,
+      id,
+      sighting,
+      Slices(facing, span).find(sighting.line.summit.bearing) is not none,
+    )
+  }
+
+  claim every page in result { is_fair(page, sightings) }
+
   slices = Slices(facing, span)
   slice_of = sightings.map(sighting => slices.find(sighting.line.summit.bearing))
   planner = Planner { sightings, slices, slice_of }
   var pages = List<Page>(), first = 0
-  for _ in 0..slices.first_pages {
+  for done in 0..slices.first_pages {
+    invariant first == done * slices.per_page
+    invariant every id, sighting in sightings {
+      account_for(pages, id, sighting, planner.is_within(id, 0, first))
+    }
+
+    invariant every page in pages { is_fair(page, sightings) }
+
     pages.append(planner.pages(first, first + slices.per_page))
     first += slices.per_page
   }
