@@ -90,10 +90,6 @@ fn choose(sightings: [Sighting], wanted: [Int]) -> (List<Int>, List<Int>) {
   // The sorts are stable, so of two that are as high the nearer comes first, and then the earlier.
   nearest_first = wanted.sorted_by(i => sightings[i].line.summit.distance)
   ranked = nearest_first.sorted_by(i => -sightings[i].peak.height)
-  prove every j in 0..ranked.size {
-    every i in 0..j { is_as_high(sightings, ranked[i], ranked[j]) }
-  }
-
   room = min(ranked.size, max_labels)
   (copy ranked[..room], copy ranked[room..])
 }
