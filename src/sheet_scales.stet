@@ -38,7 +38,9 @@ pub fn Scale.fitting(angles: [F64], page: Page, top: Int, bottom: Int) -> Scale 
   places = 1 - whole(most.log10().floor())
   stretch = (most * 10.0.powi(places)).floor() / 10.0.powi(places)
   per_degree = stretch * unstretched
-  top_angle = high + 0.05 * height / per_degree
+
+  // In a view straight down, the spare room has to be above.
+  top_angle = max(high + 0.05 * height / per_degree, 0.95 * height / per_degree - 90.0)
   Scale { top, bottom, top_angle, per_degree, stretch: stretch.to_fixed(places) }
 }
 

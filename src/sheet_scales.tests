@@ -49,6 +49,11 @@ test "level ground is stretched five times, and steep ground is shrunk" {
   expect Scale.fitting([-20.0, 20.0], page_from(0.0, 60.0), 0, 2000).stretch == "0.30"
 }
 
+test "a view straight down or up still has numbers on its scale" {
+  scale = Scale.fitting([each(-90.0, 90.0)], page_from(0.0, each(1.0, 60.0)), 0, 1000)
+  expect texts(scale.html(), "angles").size >= 2
+}
+
 test "a scale shows all of its angles, with real numbers and its true stretch" (seed: u32) {
   var rng = random.new(seed)
   (page, steepness) = (any_page(edit rng), [0.1, 5.0, 200.0][rng.below(3)])
