@@ -89,3 +89,39 @@ for name, (latitude, longitude, height) in peaks.items():
 assert min(checked.values()) > 300, checked
 assert len(labelled) == len(set(labelled)) > 100
 assert all(listed[name][0] == "Visible" for name in labelled)
+
+
+def check_sheet(command):
+    """Makes a sheet, checks it against the list that's printed with it, and returns its counts."""
+    _, summary, listing = run([*command, "--sheet", "view.html"]).split("\n\n", 2)
+    assert run(command).endswith("\n\n" + listing), "the list has changed"
+    with open("view.html", encoding="utf-8") as file:
+        sheet = file.read()
+    run([*command, "--sheet", "view.html"], env={**os.environ, "STET_CORES": "1"})
+    with open("view.html", encoding="utf-8") as file:
+        assert file.read() == sheet, "on one core"
+
+    rows = listing.split("\n\n")[0].splitlines()[1:]
+    visible = [row.split()[0] for row in rows if not row.endswith("you are here")]
+    pages = sheet.split("<svg class='page'")[1:]
+    names = [re.findall(r"<tspan[^>]*>(P\d+)<", page) for page in pages]
+    left_out = re.findall(r">(P\d+)<.*<td>(\d+)</td><td>left out<", sheet)
+    labels = [name for on_page in names for name in on_page]
+    assert sorted(labels + [name for name, _ in left_out]) == sorted(visible)
+    assert max(map(len, names)) <= 80 and all(len(names[int(n) - 1]) == 80 for _, n in left_out)
+    assert sum(map(int, re.findall(r"(\d+) peaks? left out", sheet))) == len(left_out)
+    counts = len(pages), len(labels), len(left_out)
+    assert summary == "Wrote view.html: panorama pages %d, labels %d, left out %d" % counts
+    return counts
+
+
+pages, labels, left_out = check_sheet(command)
+assert pages > 6 and labels > 1000 and left_out == 0
+
+# The longest sheet that there can be, with every page full.
+with open("peaks.csv", "w") as file:
+    file.write("name,latitude,longitude,height\n")
+    for i in range(30_000):
+        turn = i * math.tau / 30_000
+        file.write(f"P{i},{-41.5 + 0.06 * math.cos(turn)},{146.5 + 0.08 * math.sin(turn)},900\n")
+assert check_sheet(command) == (192, 192 * 80, 30_000 - 192 * 80)

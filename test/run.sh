@@ -36,6 +36,20 @@ expect_exit 1 "$PROGRAM" grid.asc peaks.csv --from Nowhere
 expect_exit 2 "$PROGRAM" missing peaks.csv --from Wall
 expect_text err 'no such file or folder'
 
+ln -s peaks.csv link
+ln grid.asc twin
+for input in link twin "$PWD/peaks.csv"; do
+  expect_exit 2 "$PROGRAM" grid.asc peaks.csv --from Wall --sheet "$input"
+  expect_text err "$input"
+done
+expect_exit 2 "$PROGRAM" /dev/stdin peaks.csv --from Wall --sheet grid.asc < grid.asc
+mkdir folder
+expect_exit 3 "$PROGRAM" grid.asc peaks.csv --from Wall --sheet folder
+expect_text err folder
+[ ! -s out ]
+expect_exit 0 "$PROGRAM" grid.asc peaks.csv --from Wall --sheet folder/view.html
+expect_text folder/view.html '</html>'
+
 if [ -w /dev/full ]; then
   expect_exit 3 sh -c '"$PROGRAM" grid.asc peaks.csv --from Wall > /dev/full'
   expect_text err 'output was lost'
