@@ -42,6 +42,29 @@ Mount Olympus    1472 m   167.6°   27.4 km   0.28°  the ridge 223 m E of Mount
 Leave out `--facing` and `--span` for the whole horizon. On a terminal, ridges are coloured by
 distance. The demo's peaks are roughly in their places, but its ground is invented: don't walk by it.
 
+## A sheet to print and carry
+
+    tmp/skyline tmp/demo.asc demo/peaks.csv --from "Mount Oakleigh" --range 30 --sheet view.html --declination 14.5
+
+```text
+From Mount Oakleigh, 1286 m, looking out to 30 km
+
+Wrote view.html: panorama pages 6, labels 14, left out 0
+
+Visible (15)        Height  Bearing  Distance   Angle
+…
+```
+
+Open `view.html` in a browser, and print it on A4 landscape at 100%. It has no scripts, needs nothing
+else, and is all black and white.
+
+- **The panorama** covers `--facing` and `--span`, with up to 60° and 80 labels on a page. A crowded
+  page is halved, but never to under 1°. If it's still too full, the highest peaks get the labels, and
+  it says how many were left out.
+- **The index** follows it, with the span's peaks that are visible or too close to call, by name.
+- **`--declination N`**, with east positive, adds magnetic bearings to each page and to the index.
+  Every other bearing stays true.
+
 ## What it takes
 
 - **The grid** is an Esri ASCII file of heights in metres, in degrees of latitude and longitude.
@@ -52,7 +75,8 @@ distance. The demo's peaks are roughly in their places, but its ground is invent
   everything, the point isn't quite on the grid's summit, so raise `--eye`.
 
 `--help` lists the options. The exit code is 1 for a mistake in a file or the viewpoint, 2 for a bad
-option or a file that can't be read, and 3 if the output can't be written.
+option, a file that can't be read or a sheet that would replace the grid or the peak list, and 3 if
+the output or the sheet can't be written.
 
 ## How it works
 
@@ -64,6 +88,9 @@ at a time, and `earth` is its plain version. `sweep` finds where each ray passes
 points, and passes over ground that's too low to change an answer. Each peak has a ray of its own,
 which `verdict` judges, and each column of dots has one, from which `layers` picks the ridges.
 `labels`, `flags`, `panorama` and `report` make the output.
+
+For a sheet, `sheet_plan` chooses the pages from the verdicts, and a second sweep finds their ridges.
+`sheet` and the other `sheet_` modules draw it.
 
 These are the times for a grid the size of Tasmania at one second of arc (155 million points), with
 3,000 peaks and `--sea`, on four cores with AVX-512 and with the file already in the system's cache.
@@ -77,6 +104,9 @@ These are the times for a grid the size of Tasmania at one second of arc (155 mi
 
 Without AVX-512, the whole horizon takes about 40% longer. With 100,000 peaks it takes 0.4 s and
 95 MB. A grid that comes through a pipe is held in memory whole.
+
+A sheet of the whole horizon takes two to three times as long as the picture. The longest there can
+be, with 192 pages, takes about ten times as long for 100,000 peaks, and 160 MB.
 
 ## What's proved, and what's tested
 
@@ -103,6 +133,19 @@ Proved, with where each proof stops:
   the side. That supposes that a flag is one column wider than its name, which is only tested. So are
   joining the cells into lines and the strips into a picture, and that a peak gets a label if any
   layout has room for it. Where the flags would stack more than 16 deep, some room may go unused.
+- **The sheet's peaks.** The pages are planned from the same verdicts as the list. Each visible peak
+  in the span, except "you are here", is chosen for one label or is left out of one page, and no other
+  peak is either. A page has at most 80 labels, and only leaves a peak out if it has 80 that are at
+  least as high. Those peaks, and the span's that are too close to call, have one entry each in the
+  index. Whether a bearing is in the span and on which page, the halving, ties in height, the index's
+  order, and writing the labels, rows and counts out are only tested.
+- **The sheet's labels.** Each summit that's to be labelled gets one box. A page's boxes don't overlap
+  or run off its sides, and are in the same order as their summits. That the text is drawn in its box,
+  the boxes' height, and that the lines are clear and end on their summits are only tested.
+- **The sheet's file.** No file is changed but by the library's all-or-nothing save. That's given the
+  whole sheet, and only after the system has said that the file is neither the grid nor the peak list.
+  The heading and the list aren't printed until it has succeeded. A link that another program changes
+  between that check and the save isn't covered.
 - **Ridges.** Along each ray, each ridge is higher in the view than the one in front.
 - **The grid.** Its pages are in order, and run from the header to the end of the file. It's only
   accepted if they count exactly its rows times its columns of heights, and none was found to be bad.
@@ -126,6 +169,10 @@ Only tested:
 - The SIMD readers give the same heights as reading a word at a time, and refuse the same word.
 - A grid that's rewritten, replaced or removed before any one of a run's file operations gives the old
   answer, the new one or exit code 2, and never a mixture.
+- The sheet, read back from its HTML, agrees with the printed list, and shows names as they're written.
+  Its scales and magnetic bearings are right.
+- A kill, a power cut or a failing disk at any file operation leaves the old file or a whole sheet.
 - Ridges get the right names, and damaged files are refused.
 
-It hasn't been compared with a real height grid or a photograph.
+It hasn't been compared with a real height grid or a photograph. The sheet's pages have been looked at
+as SVG, but not in a browser or on paper.
