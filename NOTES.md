@@ -2,7 +2,10 @@
 
 ## Open questions
 
-None.
+- What should become of a peak whose height is blank where the grid has none either (off its edge, or
+  in a gap)? The ticket doesn't say. For now it's listed as too close to call, with no height and no
+  angle, whatever stands in front of it. Leaving it out would break rule 1, and guessing a height
+  could break rule 2.
 
 ## Rules that must always hold
 
@@ -19,6 +22,9 @@ None.
 10. Labels on the sheet never overlap.
 11. The sheet's file is always either as it was or a whole sheet, and the grid and the peak list are
     never written over.
+12. A peak's height is marked with `~` exactly when it came from the grid, and the list and the sheet
+    show it alike.
+13. Allowing blank heights changes nothing in the output or the sheet for a list that has none.
 
 ## Other rules
 
@@ -34,13 +40,17 @@ None.
   which is as far as the angles keep their tolerance. The longest views on earth are about half that.
 - A peak, and a viewpoint that's named for one, stands at the higher of its listed height and the
   grid's. The list prints the listed height.
+- A height is blank if its cell is empty or has only spaces, in quotes or not. Tabs count as spaces,
+  as they do around any cell. The grid's height at the peak's position, with `--sea` and unrounded,
+  then serves as its listed height in all of these rules. The "From" heading never has a `~`.
 - Within 1 km of the eye, the margin shrinks in step with the distance. The angles' tolerance is
   always added to it.
 - Ground within 200 m in front of a summit is its own hilltop. It never hides the summit, and makes
   it too close to call only if it's above the line by more than the margin. So a wider margin can
   make a peak visible.
 - A peak that's off the grid, or behind missing heights, is too close to call, unless known ground
-  hides it. A line right through a grid point (to 0.00004°) needs only that point's height.
+  hides it, which nothing does if it has no height at all. A line right through a grid point (to
+  0.00004°) needs only that point's height.
 - Of the ground that hides a peak, the highest in the view is blamed. It's named for the nearest peak
   that's listed and in range, if one is within 3 km.
 - A visible peak within 200 m of the eye is listed as "you are here", and gets no label.
