@@ -24,7 +24,7 @@ pub fn sighting(
     line.meet(Crossing { bearing: F64(F32(bearing)), distance: 10.0, angle: 89.0, spot }, 5.0)
   }
 
-  Sighting { peak: Peak { name, latitude: 0.0, longitude: 0.0, height }, line }
+  Sighting { peak: Peak { name, latitude: 0.0, longitude: 0.0, height }, under: none, line }
 }
 
 pub fn any_facing(edit rng: random.Rng) -> F64 {

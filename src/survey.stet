@@ -1,6 +1,7 @@
 // Gives each listed peak within range its verdict, and finds the picture's ridges in the same
 // sweep.
 import cores
+import parallel
 import ./earth { Eye, Polar }
 import ./grid { Grid }
 import ./layers { Crest, Layers }
@@ -12,7 +13,8 @@ import ./verdict { Margin, Sightline }
 
 pub data Limits { range: F64, margin: Margin }
 
-pub data Sighting { peak: Peak, line: Sightline }
+// `under` is the grid's height at the peak's position, if it has one.
+pub data Sighting { peak: Peak, under: F64?, line: Sightline }
 
 fn is_in_range(eye: Eye, peak: Peak, range: F64) -> Bool {
   eye.look_at(peak.place(), 0.0).distance <= range
@@ -24,10 +26,6 @@ pub spec fn leads_to(summit: Polar, eye: Eye, peak: Peak) -> Bool {
   any height: F64 {
     height >= peak.height and identical(summit, eye.look_at(peak.place(), height))
   }
-}
-
-spec fn lead_to(lines: [Sightline], eye: Eye, list: [Peak]) -> Bool {
-  lines.size == list.size and every i, line in lines { leads_to(line.summit, eye, list[i]) }
 }
 
 // A grid rounds summits off, and a list may be wrong, so a peak gets the higher of its two heights.
@@ -46,45 +44,42 @@ fn line_to(eye: Eye, peak: Peak, under: F64?) -> Sightline {
   Sightline(eye.look_at(peak.place(), height), under is not none)
 }
 
-fn lines_to(ground: Grid, eye: Eye, list: [Peak]) -> List<Sightline> {
-  claim if succeeds { lead_to(result, eye, list) } else { ground.heights.text.has_let_down() }
+fn heights_under(ground: Grid, list: [Peak]) -> List<F64?> {
+  claim if succeeds { result.size == list.size } else { ground.heights.text.has_let_down() }
 
   var reader = ground.reader()
-  list.map(
-    peak => line_to(eye, peak, ground.read_height(ground.spot_of(peak.place()), edit reader))
-  )
+  list.map(peak => ground.read_height(ground.spot_of(peak.place()), edit reader))
 }
 
 // Each core looks up this many peaks at a time.
 const peaks_per_job = 64
 
-fn all_lines_to(ground: Grid, eye: Eye, list: [Peak]) -> List<Sightline> {
-  claim if succeeds { lead_to(result, eye, list) } else { ground.heights.text is :file(_, _) }
+fn all_heights_under(ground: Grid, list: [Peak]) -> List<F64?> {
+  claim if succeeds { result.size == list.size } else { ground.heights.text is :file(_, _) }
 
   starts = List.filled_by(list.size.ceil_div(peaks_per_job), job => job * peaks_per_job)
   parts = cores.map(starts, start => {
     source.outcome_of(
-      () => lines_to(ground, eye, list[start..min(start + peaks_per_job, list.size)])
+      () => heights_under(ground, list[start..min(start + peaks_per_job, list.size)])
     )
   })
 
   prove every job, part in parts {
     match part {
-      :done(found) =>
-        lead_to(found, eye, list[job * peaks_per_job..min((job + 1) * peaks_per_job, list.size)])
+      :done(found) => found.size == min((job + 1) * peaks_per_job, list.size) - job * peaks_per_job
       :failed(_) => ground.heights.text is :file(_, _)
     }
   }
 
-  var lines = List<Sightline>()
-  lines.reserve(list.size)
+  var heights = List<F64?>()
+  heights.reserve(list.size)
   for job, part in take parts {
-    invariant lead_to(lines, eye, list[..min(job * peaks_per_job, list.size)])
+    invariant heights.size == min(job * peaks_per_job, list.size)
 
-    lines.append(part.value())
+    heights.append(part.value())
   }
 
-  lines
+  heights
 }
 
 // The sweep's first rays go to the peaks, and the rest are the picture's.
@@ -150,11 +145,13 @@ pub fn look_around(
     every sighting in result.sightings { leads_to(sighting.line.summit, eye, sighting.peak) }
   }
 
-  // It never fails on a grid that's in memory. `lines_to` and `Scene.sweep` say when a file may.
+  // It never fails on a grid that's in memory. `heights_under` and `Scene.sweep` say when a file
+  // may.
   claim if fails { ground.heights.text is :file(_, _) }
 
   near = list.filter(peak => is_in_range(eye, peak, limits.range))
-  lines = all_lines_to(ground, eye, near)
+  under = all_heights_under(ground, near)
+  lines = parallel.filled_by(near.size, i => line_to(eye, near[i], under[i]))
   spec aimed = lines
   findings = sweep.collect(
     ground,
@@ -167,7 +164,9 @@ pub fn look_around(
   prove every i, line in findings.lines { identical(line.summit, aimed[i].summit) }
 
   View {
-    sightings: List.filled_by(near.size, i => Sighting { peak: near[i], line: findings.lines[i] }),
+    sightings: List.filled_by(near.size, i => {
+      Sighting { peak: near[i], under: under[i], line: findings.lines[i] }
+    }),
     ridges: List.filled_by(picture_bearings.size, ray => findings.skyline.ridges(ray)),
   }
 }

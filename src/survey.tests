@@ -74,6 +74,17 @@ test "a peak stands at the higher of its two heights, even by a metre" {
     == eye.look_at(peak.place(), expected)
 }
 
+test "each sighting has the grid's height under its own peak, however many jobs look them up" {
+  ground = worlds.shaped(20, 10, (row, column) => F64(row * 10 + column))
+  list = List.filled_by(each(0, 1, 64, 65, 201), i => {
+    peak_at(ground, Spot { row: F64(i / 10), column: F64(i % 10) }, 500.0)
+  })
+
+  eye = Eye { place: ground.north_west, height: 102.0, refraction: 0.13 }
+  expect look_around(ground, eye, list, usual).sightings.map(sighting => sighting.under)
+    == List<F64?>.filled_by(list.size, i => if i < 200 { F64(i) } else { none })
+}
+
 test "a peak that's exactly at the range is within it" {
   ground = worlds.shaped(5, 5, (_, _) => 100.0)
   peak = peak_at(ground, Spot { row: 4.0, column: 2.0 }, 100.0)
@@ -229,7 +240,7 @@ fn expect_as_plain(edit rng: random.Rng, ground: Grid, eye: Eye) {
   plain = plain_sweep.crossings(ground, eye, limits.range, bearings + summits)
   for ray, found in view.ridges { expect found == plain_layers.ridges(plain[ray]) }
   for i, sighting in view.sightings {
-    var line = lines_to(ground, eye, [sighting.peak])[0]
+    var line = line_to(eye, sighting.peak, ground.height_at(ground.spot_of(sighting.peak.place())))
     for crossing in plain[bearings.size + i] { line.meet(crossing, limits.margin) }
     expect sighting.line.verdict == line.verdict
   }
