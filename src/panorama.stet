@@ -105,7 +105,7 @@ fn marks_in(sightings: [Sighting], frame: Frame, strip: Int) -> List<Mark> {
     if is_drawn(sighting) and frame.ray_of(summit.bearing) is some(ray) and ray / across == strip {
       marks.push(Mark {
         name: frame.name_of(peak),
-        height: peak.height,
+        height: sighting.visible_height(),
         x: ray % across,
         angle: summit.angle,
         distance: summit.distance,

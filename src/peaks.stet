@@ -12,7 +12,8 @@ fn is_name(text: Str) -> Bool {
   unicode.display_width(text) > 0 and not text.char_list().any(c => c.is_unsafe_to_print())
 }
 
-pub data Peak { name: Name, latitude: Latitude, longitude: Longitude, height: Height }
+// `height` is none if the list leaves it blank.
+pub data Peak { name: Name, latitude: Latitude, longitude: Longitude, height: Height? }
 
 Peak is csv.Csv
 

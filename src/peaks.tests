@@ -30,7 +30,10 @@ test "a bad cell is refused, with its line and column" {
   (row, column) = each(
     ("Ossa,146,-42,1617", "latitude"),
     ("Ossa,-42,400,1617", "longitude"),
-    ("Ossa,-42,146,", "height"),
+    ("Ossa,,146,", "latitude"),
+    ("Ossa,-42, ,", "longitude"),
+    (",-42,146,", "name"),
+    ("Ossa,-42,146,{each("?", "-", "~1617", "null", "none", "NA", "\u{a0}")}", "height"),
     ("Ossa,-42,146,NaN", "height"),
     ("Ossa,-42,146,16170", "height"),
     (" ,-42,146,1617", "name"),
@@ -42,6 +45,21 @@ test "a bad cell is refused, with its line and column" {
   }
 
   panic("the row was accepted")
+}
+
+test "a height is blank if it's empty or only spaces, in quotes or not" {
+  cell = each("", "   ", `""`, `"  "`, " \t")
+  blank = Peak { name: "Ida", latitude: -42.0, longitude: 146.0, height: none }
+  expect read_list("{headings}Ida,-42,146,{cell}{each("", "\n", "\r\n")}") == [blank]
+  expect read_list("ele,name,lat,lon\n{cell},Ida,-42,146\n") == [blank]
+}
+
+test "a height of 0 isn't blank, and nor is one that's left off its row" {
+  expect read_list("{headings}Ida,-42,146,0")[0].height == 0.0
+  expect read_list("{headings}Ida,-42,146") fails csv.ParseError {
+    line: 2,
+    kind: :wrong_cell_count,
+  }
 }
 
 test "a name finds all of its peaks, in any case" {

@@ -74,6 +74,12 @@ pub fn bearing_text(degrees: F64) -> Text { "{degrees.round_to(1).floor_mod(360.
 
 pub fn height_text(metres: F64) -> Text { "{signed_text(metres, 0)} m" }
 
+// The list and the sheet both show a peak's height like this. A `~` says that it's the grid's.
+pub fn peak_height_text(sighting: Sighting) -> Text {
+  metres = sighting.height() else return ""
+  if sighting.peak.height is none { "~{height_text(metres)}" } else { height_text(metres) }
+}
+
 // A ridge is named for the nearest listed peak, if one is within this distance.
 const naming_distance = 3000.0
 
@@ -155,13 +161,14 @@ fn Reporter.row(self, index: Int) -> List<Text> {
   require 0 <= index < @sightings.size
   claim result.size == 6 and result[0] == @sightings[index].peak.name and result[5] == @note(index)
 
-  (peak, summit) = (@sightings[index].peak, @sightings[index].line.summit)
+  (sighting, summit) = (@sightings[index], @sightings[index].line.summit)
+  has_angle = has_direction(summit) and sighting.height() is not none
   [
-    peak.name,
-    height_text(peak.height),
+    sighting.peak.name,
+    peak_height_text(sighting),
     if has_direction(summit) { bearing_text(summit.bearing) } else { "" },
     length_text(summit.distance),
-    if has_direction(summit) { angle_text(summit.angle) } else { "" },
+    if has_angle { angle_text(summit.angle) } else { "" },
     @note(index),
   ]
 }

@@ -34,7 +34,7 @@ fn bearing_cell(summit: Polar, declination: F64) -> Text {
 
 fn row_html(entry: Entry, sighting: Sighting, declination: F64?) -> Html {
   (peak, summit) = (sighting.peak, sighting.line.summit)
-  var cells: List<Text> = [report.height_text(peak.height), bearing_cell(summit, 0.0)]
+  var cells: List<Text> = [report.peak_height_text(sighting), bearing_cell(summit, 0.0)]
   if declination is some(east) { cells.push(bearing_cell(summit, east)) }
   cells.append([report.length_text(summit.distance), "{entry.page}", entry.note])
   others: List<Html> = cells.map(cell => "<td>{cell}</td>")

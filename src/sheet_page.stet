@@ -85,7 +85,7 @@ fn Caption.new(sighting: Sighting) -> Caption {
     peak.name
   }
 
-  Caption { name, details: " {report.height_text(peak.height)}, {report.length_text(distance)}" }
+  Caption { name, details: " {report.peak_height_text(sighting)}, {report.length_text(distance)}" }
 }
 
 fn Caption.length(self) -> Int { length_of(@name + @details, text_size, max_label_length) }

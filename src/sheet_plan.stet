@@ -65,7 +65,9 @@ spec fn account_for(pages: [Page], id: Int, sighting: Sighting, is_in_view: Bool
 spec fn is_as_high(sightings: [Sighting], a: Int, b: Int) -> Bool {
   0 <= a < sightings.size
     and 0 <= b < sightings.size
-    and sightings[a].peak.height >= sightings[b].peak.height
+    and sightings[a].height() is some(higher)
+    and sightings[b].height() is some(lower)
+    and higher >= lower
 }
 
 // Says whether a page has at most 80 labels, and only leaves peaks out if it's full of higher ones.
@@ -89,7 +91,7 @@ fn choose(sightings: [Sighting], wanted: [Int]) -> (List<Int>, List<Int>) {
 
   // The sorts are stable, so of two that are as high the nearer comes first, and then the earlier.
   nearest_first = wanted.sorted_by(i => sightings[i].line.summit.distance)
-  ranked = nearest_first.sorted_by(i => -sightings[i].peak.height)
+  ranked = nearest_first.sorted_by(i => -sightings[i].visible_height())
   room = min(ranked.size, max_labels)
   (copy ranked[..room], copy ranked[room..])
 }

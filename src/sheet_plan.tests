@@ -75,7 +75,8 @@ test "the pages and their peaks are those of the plain rule" (seed: u32) {
 
 fn comes_first(crowd: [Sighting], i: Int, j: Int) -> Bool {
   (a, b) = (crowd[i], crowd[j])
-  if a.peak.height != b.peak.height { return a.peak.height > b.peak.height }
+  heights = [a, b].map(one => one.peak.height else one.under else panic("it's visible"))
+  if heights[0] != heights[1] { return heights[0] > heights[1] }
   if a.line.summit.distance == b.line.summit.distance { return i < j }
   a.line.summit.distance < b.line.summit.distance
 }

@@ -16,31 +16,43 @@ pub data Limits { range: F64, margin: Margin }
 // `under` is the grid's height at the peak's position, if it has one.
 pub data Sighting { peak: Peak, under: F64?, line: Sightline }
 
+// Returns the height that a peak is shown with: the list's, or the grid's if that's blank.
+pub fn Sighting.height(self) -> F64? { @peak.height else @under }
+
+// Returns the height by which a visible peak competes for a label.
+pub fn Sighting.visible_height(self) -> F64 { @height() else panic("a visible peak has a height") }
+
 fn is_in_range(eye: Eye, peak: Peak, range: F64) -> Bool {
   eye.look_at(peak.place(), 0.0).distance <= range
 }
 
-// Says whether a line ends over a peak's place, and no lower than its listed height.
-pub spec fn leads_to(summit: Polar, eye: Eye, peak: Peak) -> Bool {
+// Says whether a line ends over a peak's place, at the higher of its listed height and the grid's,
+// or at the only one that it has. With neither, it has the place's bearing and distance.
+pub spec fn leads_to(summit: Polar, eye: Eye, peak: Peak, under: F64?) -> Bool {
   opaque
-  any height: F64 {
-    height >= peak.height and identical(summit, eye.look_at(peak.place(), height))
+  match (peak.height, under) {
+    (some(listed), some(ground)) =>
+      identical(summit, eye.look_at(peak.place(), if ground > listed { ground } else { listed }))
+    (some(listed), none) => identical(summit, eye.look_at(peak.place(), listed))
+    (none, some(ground)) => identical(summit, eye.look_at(peak.place(), ground))
+    (none, none) =>
+      identical(summit, Polar { ..eye.look_at(peak.place(), 0.0), angle: F64.infinity() })
   }
 }
 
 // A grid rounds summits off, and a list may be wrong, so a peak gets the higher of its two heights.
 fn line_to(eye: Eye, peak: Peak, under: F64?) -> Sightline {
-  claim leads_to(result.summit, eye, peak)
-  claim if under is some(ground) and ground > peak.height {
-    identical(result.summit, eye.look_at(peak.place(), ground))
-  } else {
-    identical(result.summit, eye.look_at(peak.place(), peak.height))
-  }
+  claim leads_to(result.summit, eye, peak, under)
 
   // A peak with no height under it isn't called visible.
   claim (result.verdict is :visible) == (under is not none)
 
-  height = if under is some(ground) and ground > peak.height { ground } else { peak.height }
+  shown = peak.height else under else {
+    // It may be above any ground, so its line is made too steep for any to hide it.
+    return Sightline(Polar { ..eye.look_at(peak.place(), 0.0), angle: F64.infinity() }, false)
+  }
+
+  height = if under is some(ground) and ground > shown { ground } else { shown }
   Sightline(eye.look_at(peak.place(), height), under is not none)
 }
 
@@ -142,7 +154,9 @@ pub fn look_around(
 
   // Each has the line to its own summit.
   claim if succeeds {
-    every sighting in result.sightings { leads_to(sighting.line.summit, eye, sighting.peak) }
+    every sighting in result.sightings {
+      leads_to(sighting.line.summit, eye, sighting.peak, sighting.under)
+    }
   }
 
   // It never fails on a grid that's in memory. `heights_under` and `Scene.sweep` say when a file

@@ -169,7 +169,7 @@ test "each peak within range gets one verdict, which the plain version bears out
   range = [900.0, 20_000.0][rng.below(2)]
   sightings = look_around(ground, eye, list, Limits { ..usual, range }).sightings
   expect sightings.map(sighting => sighting.peak)
-    == list.filter(peak => eye.look_at(peak.place(), peak.height).distance <= range)
+    == list.filter(peak => eye.look_at(peak.place(), peak.height else 0.0).distance <= range)
 
   edges = worlds.plain_edges(ground, eye)
   for sighting in sightings {

@@ -30,6 +30,7 @@ pub fn locate(ground: Grid, list: [Peak], wanted: Str) -> Viewpoint {
   found = peaks.named(list, wanted)
   if found.size > 1 { fail Problem.ambiguous }
   peak = found.first() else fail Problem.unknown
-  ground_height = max(peak.height, height_under(ground, peak.place()))
+  under = height_under(ground, peak.place())
+  ground_height = if peak.height is some(listed) { max(listed, under) } else { under }
   Viewpoint { title: peak.name, place: peak.place(), ground_height }
 }
