@@ -763,3 +763,50 @@ test "a peak with no height in the list or the grid is too close to call, even b
       == refusal(1, `"Stack" has no height in the grid`)
   })
 }
+
+test "a blank height follows --sea, but only on the grid" with scenarios {
+  with_tool(() => {
+    write_file("g.asc", valley.replace("\n0 0 0 0 0\n0 0 500", "\n0 -7.6 0 -0.2 0\n0 0 500"))
+    write_file(
+      "p.csv",
+      "name,lat,lon,ele\nGap,-42.03,146.04,\nDeep,-42,146.01,\nReef,-42,146.03,\nOff,-41,146,",
+    )
+    for (option, heights) in [("", ["", "~-8", "~0", ""]), ("--sea", ["~0", "~0", "~0", ""])] {
+      rows = output_of("--from -42.01,146.02 --sheet view.html {option}").lines()
+      for i, name in ["Gap ", "Deep ", "Reef ", "Off "] {
+        row = rows.first_where(line => line.starts_with(name)) else panic("{name}isn't listed")
+        expect (row.words().first_where(word => word.has('~')) else "") == heights[i]
+      }
+    }
+  })
+}
+
+test "a height from the grid isn't rounded when it competes for a label" with scenarios {
+  (cairn_height, labelled) = each(("1234.3", "┌East Knob"), ("1234.45", "┌Near Cairn"))
+  with_knob(cairn_and_knob(cairn_height), () => {
+    output = output_of(toward_knob)
+    expect output.contains(labelled) and output.contains("No room for 1 label")
+  })
+}
+
+test "a blank height is looked up again when the grid changes" with scenarios {
+  with_tool(() => {
+    write_file(
+      "p.csv",
+      valley_peaks.replace("146.02,510", "146.02,").replace("146.02,700", "146.02,"),
+    )
+    before = run_command(small_view)
+    raised = valley.replace("0 500 0", "0 550 0").replace("600 700 600", "600 900 600")
+    write_file("g.asc", raised)
+    after = run_command(small_view)
+    expect before.stdout.contains("~700 m") and after.stdout.contains("~900 m")
+
+    results = List.filled_by(most_operations, i => {
+      run_disturbed(i + 1, () => change_grid(:rewrite, stretched(raised)))
+    })
+
+    in_time = results.count(result => result == after)
+    expect in_time > 20
+    expect results[in_time..].all(result => result == before)
+  })
+}

@@ -1,6 +1,7 @@
 import random
 import ./earth
 import ./grid
+import ./panorama
 import ./peaks { Peak }
 import ./printed { select }
 import ./report
@@ -24,7 +25,7 @@ test "the sheet agrees with the list, and with the terminal's counts" (seed: u32
   list = List.filled_by(rng.below(200), i => {
     if rng.below(changes) == 0 { spot = worlds.any_spot(edit rng, ground) }
     place = ground.place_of(spot)
-    height = 480.0 + 900.0 * rng.float()
+    height: F64? = if rng.below(4) == 0 { none } else { 480.0 + 900.0 * rng.float() }
     Peak { name: "<{i}>", latitude: place.latitude, longitude: place.longitude, height }
   })
 
@@ -63,13 +64,59 @@ test "the sheet agrees with the list, and with the terminal's counts" (seed: u32
 
   for row in section(listing, "Too close to call") {
     if not in_span.has(row[0]) { continue }
-    expect index.any(entry => entry.starts_with(row[0]) and entry.ends_with("|too close to call"))
+    start: Text = "{row[0]}|{if row[1].ends_with(" m") { row[1][..] } else { "" }}|"
+    expect index.any(entry => entry.starts_with(start) and entry.ends_with("|too close to call"))
     too_close += 1
   }
 
   expect labels.size == labelled and index.size == labelled + left_out + too_close
   expect summary("f", pages)
     == "Wrote f: panorama pages {number}, labels {labelled}, left out {left_out}\n"
+}
+
+test "a blank height is just as if the grid's had been listed, but for its mark" (seed: u32) {
+  var rng = random.new(seed), blank = List<Peak>(), filled = List<Peak>(), marked = List<Text>()
+  (ground, eye) = worlds.any_world(edit rng)
+  var place = ground.place_of(worlds.any_spot(edit rng, ground))
+  changes = [2, 100][rng.below(2)]
+  for i in 0..rng.below(150) {
+    if rng.below(changes) == 0 { place = ground.place_of(worlds.any_spot(edit rng, ground)) }
+    under = ground.height_at(ground.spot_of(place)) else continue
+    peak = Peak {
+      name: "<{i}>",
+      latitude: place.latitude,
+      longitude: place.longitude,
+      height: under,
+    }
+
+    if rng.below(2) == 0 {
+      blank.push(Peak { ..peak, height: none })
+      filled.push(peak)
+      marked.push(peak.name)
+    } else {
+      listed = Peak { ..peak, height: under + [-0.1, 0.0, 0.1, 300.0][rng.below(4)] }
+      blank.push(listed)
+      filled.push(listed)
+    }
+  }
+
+  frame = panorama.Frame { facing: 180.0, span: 360.0, width: 40 }
+  limits = survey.Limits { range: 20_000.0, margin: 5.0 }
+  views =
+    [blank, filled].map(list => survey.look_around(ground, eye, list, limits, frame.bearings()))
+  expect views[0].sightings.map(one => one.line) == views[1].sightings.map(one => one.line)
+  expect panorama.draw(views[0], frame) == panorama.draw(views[1], frame)
+  expect sheet_plan.plan(views[0].sightings, 180.0, 360.0)
+    == sheet_plan.plan(views[1].sightings, 180.0, 360.0)
+
+  lists = views.map(view => report.list_peaks(ground, view.sightings))
+  for title in ["Visible", "Too close to call", "Hidden"] {
+    expect section(lists[0], title) == section(lists[1], title).map(row => {
+      var cells = copy row
+      if marked.has(row[0]) { cells[1] = "~{row[1]}" }
+      cells
+    })
+  }
 }
 
 test "each page has the ridges on its own bearings" {

@@ -17,6 +17,7 @@ pub fn sighting(
   distance: F64 = 5000.0,
   angle: F64 = 2.0,
   kind: Kind = :visible,
+  is_blank: Bool = false,
 ) -> Sighting {
   var line = Sightline(Polar { bearing, distance, angle }, kind != :too_close)
   if kind == :hidden {
@@ -24,7 +25,9 @@ pub fn sighting(
     line.meet(Crossing { bearing: F64(F32(bearing)), distance: 10.0, angle: 89.0, spot }, 5.0)
   }
 
-  Sighting { peak: Peak { name, latitude: 0.0, longitude: 0.0, height }, under: none, line }
+  // The grid's height is there either way, but should only count if the list's is blank.
+  peak = Peak { name, latitude: 0.0, longitude: 0.0, height: if is_blank { none } else { height } }
+  Sighting { peak, under: if is_blank { height } else { 1500.0 }, line }
 }
 
 pub fn any_facing(edit rng: random.Rng) -> F64 {
@@ -48,6 +51,7 @@ pub fn any_crowd(edit rng: random.Rng, facing: F64, endings: [Text] = [""]) -> L
       distance: [200.0, 201.0, 9000.0, 9000.0, 1_000_000.0][rng.below(5)],
       angle: steepness * (rng.float() - 0.5),
       kind: [Kind.visible, :visible, :visible, :too_close, :hidden][rng.below(5)],
+      is_blank: rng.below(3) == 0,
     )
   })
 }

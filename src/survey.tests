@@ -178,6 +178,22 @@ test "each peak within range gets one verdict, which the plain version bears out
   }
 }
 
+test "a peak with no height at all is neither visible nor hidden, on any ground" (seed: u32) {
+  var rng = random.new(seed)
+  (ground, eye) = worlds.any_world(edit rng)
+  list = List.filled_by(25, _ => {
+    spot = worlds.any_spot(edit rng, ground)
+    Peak { ..peak_at(ground, Spot { ..spot, row: spot.row * 2.0 }, 0.0), height: none }
+  })
+
+  sightings = look_around(ground, eye, list, usual).sightings
+  expect sightings.map(sighting => sighting.peak) == list
+  for sighting in sightings {
+    expect sighting.height() == ground.height_at(ground.spot_of(sighting.peak.place()))
+    if sighting.height() is none { expect sighting.line.verdict is :uncharted(_) }
+  }
+}
+
 // Returns the one or two points whose heights make up that of a spot on an edge.
 fn points_under(spot: Spot) -> List<Spot> {
   [

@@ -125,3 +125,19 @@ with open("peaks.csv", "w") as file:
         turn = i * math.tau / 30_000
         file.write(f"P{i},{-41.5 + 0.06 * math.cos(turn)},{146.5 + 0.08 * math.sin(turn)},900\n")
 assert check_sheet(command) == (192, 192 * 80, 30_000 - 192 * 80)
+
+# With every height blank, the peaks are at sea level. A ring of them that's off the grid has none.
+with open("peaks.csv", "w") as file:
+    file.write("name,latitude,longitude,height\n")
+    for i in range(800):
+        turn, reach = i * math.tau / 800, 0.06 if i % 2 else 0.8
+        file.write(f"P{i},{-41.5 + reach * math.cos(turn)},{146.5 + reach * 1.3 * math.sin(turn)},\n")
+further = [*command[:-1], "200"]
+assert check_sheet(further) == (6, 400, 0)
+visible, too_close = (section.splitlines()[1:] for section in run(further).split("\n\n")[-2:])
+assert len(visible) == 400 and all(row.split()[1:3] == ["~0", "m"] for row in visible)
+assert len(too_close) == 400 and all(row.split()[1].endswith("°") for row in too_close)
+with open("view.html", encoding="utf-8") as file:
+    sheet = file.read()
+assert sheet.count("</tspan> ~0 m, ") == sheet.count("<td>~0 m</td>") == 400
+assert sheet.count("~") == 800
