@@ -53,6 +53,9 @@ pub fn Grid.read_row(self, row: Int, first: Int, edit heights: [F32], edit reade
   heights[to - first..].fill(F32.nan())
 }
 
+// A height that isn't missing.
+pub type KnownHeight = F64 where not it.is_nan()
+
 // A spot this close to a row or a column, in cells, was meant to be on it.
 const rounding = 1e-6
 
@@ -71,7 +74,7 @@ pub fn Grid.height_at(self, spot: Spot) -> F64? {
   @read_height(spot, edit reader)
 }
 
-pub fn Grid.read_height(self, spot: Spot, edit reader: Reader) -> F64? {
+pub fn Grid.read_height(self, spot: Spot, edit reader: Reader) -> KnownHeight? {
   proved require reader.reads(@heights.text)
   claim reader.reads(@heights.text)
   claim if fails { @heights.text.has_let_down() }
@@ -83,5 +86,5 @@ pub fn Grid.read_height(self, spot: Spot, edit reader: Reader) -> F64? {
     for i, (_, column_share) in columns { height += F64(points[i]) * row_share * column_share }
   }
 
-  if height.is_nan() { none } else { height }
+  KnownHeight.of(height)
 }

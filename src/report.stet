@@ -76,6 +76,15 @@ pub fn height_text(metres: F64) -> Text { "{signed_text(metres, 0)} m" }
 
 // The list and the sheet both show a peak's height like this. A `~` says that it's the grid's.
 pub fn peak_height_text(sighting: Sighting) -> Text {
+  claim match (sighting.peak.height, sighting.under) {
+    (some(listed), _) => result == height_text(listed)
+    (none, some(ground)) => result == "~{height_text(ground)}"
+    (none, none) => result == ""
+  }
+
+  // A listed height is never passed off as the grid's, or the grid's as a listed one.
+  claim result.starts_with("~") == (sighting.peak.height is none and sighting.under is not none)
+
   metres = sighting.height() else return ""
   if sighting.peak.height is none { "~{height_text(metres)}" } else { height_text(metres) }
 }
@@ -160,6 +169,7 @@ pub fn has_direction(summit: Polar) -> Bool { summit.distance >= projection.min_
 fn Reporter.row(self, index: Int) -> List<Text> {
   require 0 <= index < @sightings.size
   claim result.size == 6 and result[0] == @sightings[index].peak.name and result[5] == @note(index)
+  claim result[1] == peak_height_text(@sightings[index])
 
   (sighting, summit) = (@sightings[index], @sightings[index].line.summit)
   has_angle = has_direction(summit) and sighting.height() is not none

@@ -78,6 +78,8 @@ const label_indent = 20
 data Caption { name: Text, details: Text }
 
 fn Caption.new(sighting: Sighting) -> Caption {
+  claim result.details.starts_with(" {report.peak_height_text(sighting)}, ")
+
   (peak, distance) = (sighting.peak, sighting.line.summit.distance)
   name: Text = if unicode.grapheme_count(peak.name) > max_name_characters {
     "{unicode.first_graphemes(peak.name, max_name_characters - 1)}…"

@@ -3,7 +3,7 @@
 import cores
 import parallel
 import ./earth { Eye, Polar }
-import ./grid { Grid }
+import ./grid { Grid, KnownHeight }
 import ./layers { Crest, Layers }
 import ./peaks { Peak }
 import ./crossing { Crossing }
@@ -14,7 +14,7 @@ import ./verdict { Margin, Sightline }
 pub data Limits { range: F64, margin: Margin }
 
 // `under` is the grid's height at the peak's position, if it has one.
-pub data Sighting { peak: Peak, under: F64?, line: Sightline }
+pub data Sighting { peak: Peak, under: KnownHeight?, line: Sightline }
 
 // Returns the height that a peak is shown with: the list's, or the grid's if that's blank.
 pub fn Sighting.height(self) -> F64? { @peak.height else @under }
@@ -46,6 +46,7 @@ fn line_to(eye: Eye, peak: Peak, under: F64?) -> Sightline {
 
   // A peak with no height under it isn't called visible.
   claim (result.verdict is :visible) == (under is not none)
+  claim if peak.height is none and under is none { result.summit.angle == F64.infinity() }
 
   shown = peak.height else under else {
     // It may be above any ground, so its line is made too steep for any to hide it.
@@ -56,7 +57,7 @@ fn line_to(eye: Eye, peak: Peak, under: F64?) -> Sightline {
   Sightline(eye.look_at(peak.place(), height), under is not none)
 }
 
-fn heights_under(ground: Grid, list: [Peak]) -> List<F64?> {
+fn heights_under(ground: Grid, list: [Peak]) -> List<KnownHeight?> {
   claim if succeeds { result.size == list.size } else { ground.heights.text.has_let_down() }
 
   var reader = ground.reader()
@@ -66,7 +67,7 @@ fn heights_under(ground: Grid, list: [Peak]) -> List<F64?> {
 // Each core looks up this many peaks at a time.
 const peaks_per_job = 64
 
-fn all_heights_under(ground: Grid, list: [Peak]) -> List<F64?> {
+fn all_heights_under(ground: Grid, list: [Peak]) -> List<KnownHeight?> {
   claim if succeeds { result.size == list.size } else { ground.heights.text is :file(_, _) }
 
   starts = List.filled_by(list.size.ceil_div(peaks_per_job), job => job * peaks_per_job)
@@ -83,7 +84,7 @@ fn all_heights_under(ground: Grid, list: [Peak]) -> List<F64?> {
     }
   }
 
-  var heights = List<F64?>()
+  var heights = List<KnownHeight?>()
   heights.reserve(list.size)
   for job, part in take parts {
     invariant heights.size == min(job * peaks_per_job, list.size)
@@ -156,6 +157,15 @@ pub fn look_around(
   claim if succeeds {
     every sighting in result.sightings {
       leads_to(sighting.line.summit, eye, sighting.peak, sighting.under)
+    }
+  }
+
+  // A peak with no height in the list or the grid is never called visible or hidden.
+  claim if succeeds {
+    every sighting in result.sightings {
+      if sighting.peak.height is none and sighting.under is none {
+        sighting.line.verdict is :uncharted(_)
+      }
     }
   }
 

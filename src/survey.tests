@@ -82,7 +82,7 @@ test "each sighting has the grid's height under its own peak, however many jobs 
 
   eye = Eye { place: ground.north_west, height: 102.0, refraction: 0.13 }
   expect look_around(ground, eye, list, usual).sightings.map(sighting => sighting.under)
-    == List<F64?>.filled_by(list.size, i => if i < 200 { F64(i) } else { none })
+    == List<KnownHeight?>.filled_by(list.size, i => if i < 200 { F64(i) } else { none })
 }
 
 test "a peak that's exactly at the range is within it" {

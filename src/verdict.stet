@@ -166,9 +166,13 @@ pub type Sightline { pub readonly summit: Polar, pub readonly verdict: Verdict }
   claim if @verdict is :hidden(ground) | :grazing(ground) { ground.is_on(@summit.bearing) }
   claim is_comparable(@verdict)
 
+  // A summit whose height isn't known has an infinite angle, and is always too close to call.
+  claim if @summit.angle == F64.infinity() { @verdict is :uncharted(_) }
+
 // `is_charted` says whether the grid has heights under the summit itself.
 pub fn Sightline.new(summit: Polar, is_charted: Bool) -> Sightline {
   require not summit.distance.is_nan()
+  require not (is_charted and summit.angle == F64.infinity())
 
   Sightline { summit, verdict: if is_charted { :visible } else { :uncharted(summit.distance) } }
 }
