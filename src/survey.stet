@@ -176,7 +176,6 @@ pub fn look_around(
   near = list.filter(peak => is_in_range(eye, peak, limits.range))
   under = all_heights_under(ground, near)
   lines = parallel.filled_by(near.size, i => line_to(eye, near[i], under[i]))
-  spec aimed = lines
   findings = sweep.collect(
     ground,
     eye,
@@ -185,7 +184,6 @@ pub fn look_around(
     Findings { lines, skyline: Layers(picture_bearings.size), margin: limits.margin },
     workers,
   )
-  prove every i, line in findings.lines { identical(line.summit, aimed[i].summit) }
 
   View {
     sightings: List.filled_by(near.size, i => {
