@@ -65,8 +65,8 @@ spec fn account_for(pages: [Page], id: Int, sighting: Sighting, is_in_view: Bool
 spec fn is_as_high(sightings: [Sighting], a: Int, b: Int) -> Bool {
   0 <= a < sightings.size
     and 0 <= b < sightings.size
-    and sightings[a].height() is some(higher)
-    and sightings[b].height() is some(lower)
+    and (sightings[a].peak.height else sightings[a].under) is some(higher)
+    and (sightings[b].peak.height else sightings[b].under) is some(lower)
     and higher >= lower
 }
 
