@@ -71,6 +71,10 @@ else, and is all black and white.
   GDAL writes one from most other formats (`gdalwarp -t_srs EPSG:4326`, then
   `gdal_translate -of AAIGrid`). If the grid leaves the sea blank or has its depths, add `--sea`.
 - **The peak list** is a CSV file with the columns `name`, `latitude`, `longitude` and `height`.
+  A height may be blank, and the peak then stands at the grid's height for its position. That's shown
+  with `~` in front, as in `~1234 m`, in the list and on the sheet. A grid rounds summits off, so the
+  real peak may be higher. If the grid has no height there either, the peak is listed as too close to
+  call, with no height or angle.
 - **The viewpoint** is `--from NAME` or `--from LATITUDE,LONGITUDE`. If ground a few steps away hides
   everything, the point isn't quite on the grid's summit, so raise `--eye`.
 
@@ -103,7 +107,7 @@ These are the times for a grid the size of Tasmania at one second of arc (155 mi
 | Memory | 16 MB | 8 MB |
 
 Without AVX-512, the whole horizon takes about 40% longer. With 100,000 peaks it takes 0.4 s and
-95 MB. A grid that comes through a pipe is held in memory whole.
+98 MB. A grid that comes through a pipe is held in memory whole.
 
 A sheet of the whole horizon takes two to three times as long as the picture. The longest there can
 be, with 192 pages, takes about ten times as long for 100,000 peaks, and 160 MB.
@@ -115,6 +119,11 @@ Proved, with where each proof stops:
 - **The list.** Each listed peak within `--range` gets one verdict, on the line to its own summit. It
   has one row, with its name, in that verdict's section, and the output ends with those sections.
   Reading the list, measuring a distance, the row's other cells and lining the table up are only tested.
+- **Blank heights.** A peak's line ends at the higher of its listed height and the one that was looked
+  up in the grid, or at the only one that it has. With neither, it's never called visible or hidden.
+  The height in its row of the list starts with `~` exactly when the list's was blank and the grid had
+  one, and its label on the sheet is given the same text. Telling that a cell is blank, looking up the
+  right height, the index's heights, `--from` and which peaks get the terminal's labels are only tested.
 - **Hidden.** A peak is called hidden only by ground that was worked out for its own bearing, whose
   distance is less than its own, and whose angle is greater by more than the margin. Working out those
   numbers, and the margin's angle, is only tested.
@@ -163,6 +172,7 @@ Only tested:
   plain version is tested against a published survey example.
 - The sweep and the verdicts agree with a slow version that tries every edge, on generated ground, and
   with the surveyor's rule on a tile of 13 million points.
+- A blank height gives the same verdicts, picture, pages and rows as listing the grid's, but for its `~`.
 - A verdict needs no heights but those under the line to its peak.
 - Passing over low ground changes none of the picture's ridges, and nor does the number of cores. The
   tests compare ridges and verdicts exactly with a plain sweep that works out every crossing.
