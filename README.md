@@ -114,57 +114,62 @@ be, with 192 pages, takes about ten times as long for 100,000 peaks, and 160 MB.
 
 ## What's proved, and what's tested
 
+**No proof covers the geometry.** Every bearing, distance and angle is only tested, as is where a line
+of sight meets the ground. The proofs take those numbers as given, so a verdict can still be wrong:
+[REVIEWS.md](REVIEWS.md) has a rare case in which a peak due north is called hidden by ground behind
+the walker. Reading the peak list and finding the viewpoint are only tested too, and no proof rules
+out a crash.
+
 Proved, with where each proof stops:
 
 - **The list.** Each listed peak within `--range` gets one verdict, on the line to its own summit. It
-  has one row, with its name, in that verdict's section, and the output ends with those sections.
-  Reading the list, measuring a distance, the row's other cells and lining the table up are only tested.
-- **Blank heights.** A peak's line ends at the higher of its listed height and the one that was looked
-  up in the grid, or at the only one that it has. With neither, it's never called visible or hidden.
-  The height in its row of the list starts with `~` exactly when the list's was blank and the grid had
-  one, and its label on the sheet is given the same text. Telling that a cell is blank, looking up the
-  right height, the index's heights, `--from` and which peaks get the terminal's labels are only tested.
-- **Hidden.** A peak is called hidden only by ground that was worked out for its own bearing, whose
-  distance is less than its own, and whose angle is greater by more than the margin. Working out those
-  numbers, and the margin's angle, is only tested.
-- **Visible.** Ground that's found in front of a peak keeps it from being called visible if it has no
-  height, or isn't under the line by more than the margin. The peak's own hilltop only has to be no
-  more than the margin above it.
-- **Passing over low ground.** In each tile, every crossing of a peak's ray is met, or is passed over
-  where it couldn't change the verdict or the ridge to blame. That covers the SIMD loops that bound a
-  tile and find its crossed edges. It supposes that the tile's bearings are from 0 to 360, and that a
-  crossing is no nearer and no higher than its edge's ends allow. Those are only tested, as are that
-  the tiles cover all the ground in range, and that every core's findings are gathered.
-- **The order of the work.** The same crossings give the same verdict, and blame the same edge, in any
-  order and however they're shared between cores. That no two edges have one number is only tested.
-- **Labels.** Only a visible peak's name is put on a flag, in the column that was worked out for its
-  bearing. In the lines of flags over a strip, no flag or pole is written over by another, or runs off
-  the side. That supposes that a flag is one column wider than its name, which is only tested. So are
-  joining the cells into lines and the strips into a picture, and that a peak gets a label if any
-  layout has room for it. Where the flags would stack more than 16 deep, some room may go unused.
-- **The sheet's peaks.** The pages are planned from the same verdicts as the list. Each visible peak
-  in the span, except "you are here", is chosen for one label or is left out of one page, and no other
-  peak is either. A page has at most 80 labels, and only leaves a peak out if it has 80 that are at
-  least as high. Those peaks, and the span's that are too close to call, have one entry each in the
-  index. Whether a bearing is in the span and on which page, the halving, ties in height, the index's
-  order, and writing the labels, rows and counts out are only tested.
-- **The sheet's labels.** Each summit that's to be labelled gets one box. A page's boxes don't overlap
-  or run off its sides, and are in the same order as their summits. That the text is drawn in its box,
-  the boxes' height, and that the lines are clear and end on their summits are only tested.
-- **The sheet's file.** No file is changed but by the library's all-or-nothing save. That's given the
-  whole sheet, and only after the system has said that the file is neither the grid nor the peak list.
-  The heading and the list aren't printed until it has succeeded. A link that another program changes
-  between that check and the save isn't covered.
-- **Ridges.** Along each ray, each ridge is higher in the view than the one in front.
-- **The grid.** Its pages are in order, and run from the header to the end of the file. It's only
-  accepted if they count exactly its rows times its columns of heights, and none was found to be bad.
-  Counting, checking and reading a page's words are only tested.
-- **Failures.** Looking around never fails on a grid that's in memory. With a file, a core's job fails
-  only if the system refuses the file or it's seen to change. The file is checked again before
-  anything is drawn, and a run tries four times before it gives up on one that keeps changing.
+  has one row, with its name, in that verdict's section. The rest of the printed row is only tested.
+- **Blank heights.** A peak is judged at the higher of its listed height and the grid's, or at the only
+  one that it has. With neither, it's never called visible or hidden. The text that's made for its
+  height, for the list and for its label on the sheet, starts with `~` exactly when it's the grid's.
+  That this text reaches the printed list, label and index is only tested. So are looking up the
+  grid's height, and using it for `--from` and for choosing the terminal's labels.
+- **Hidden.** A peak is called hidden only by ground that was worked out to be nearer than it, and
+  higher in the view. That this ground really lies between the eye and the peak isn't proved.
+- **Visible.** A peak isn't called visible if ground that's found in front of it has no height, or
+  reaches the line of sight. The last 200 m, which are its own hilltop, may be a little above the line.
+- **The margin.** Ground that's within the margin of the line neither hides a peak nor, unless it's the
+  hilltop, lets it be called visible. The hilltop may be at most the margin above the line. That the
+  margin comes to `--margin` metres, and shrinks within 1 km of the eye, is only tested.
+- **Skipping low ground.** The grid is searched in small tiles. Within a tile, ground is skipped only
+  if it couldn't change a peak's verdict or the ridge to blame. That relies on limits for how near and
+  how high the ground between two grid points can look, which are only tested. So are that the tiles
+  cover all the ground in range, and that every core's findings are gathered.
+- **The order of the work.** The same ground gives the same verdict, in any order and on any number of
+  cores. It blames the same ridge too. Choosing between two that look exactly as high is only tested.
+- **The terminal's labels.** Only a visible peak gets a label, in the column that was worked out for
+  its bearing. No label or pole is written over by another, or runs off the side. Measuring a name's
+  width and printing the lines are only tested. So is that a peak gets a label whenever there's room,
+  though some room may go unused where labels would stack more than 16 deep.
+- **The sheet's peaks.** The sheet uses the same verdicts as the list. Each visible peak in the span,
+  except "you are here", is chosen for one label or is left out of one page, and no other peak is. A
+  page has at most 80 labels, and only leaves a peak out if it has 80 that are at least as high. Those
+  peaks, and the span's that are too close to call, have one entry each in the index. Only tested:
+  whether a bearing is in the span and on which page, halving a page, ties in height, the index's
+  order, and writing the labels, rows and counts out.
+- **The sheet's labels.** Each label gets one box. A page's boxes don't overlap or run off its sides,
+  and are in the same order as their summits. Only tested: that the text is drawn in its box, the
+  boxes' height, and that the labels' lines cross nothing and end on their summits.
+- **The sheet's file.** It's the only file that's changed, by one all-or-nothing save of the whole
+  sheet, after a check that it's neither the grid nor the peak list. The heading and the list aren't
+  printed until it's saved. That doesn't cover a link that another program changes just after the
+  check, or a power cut on a FAT or exFAT disk, such as a USB stick, which can lose the old sheet too.
+- **Ridges.** On each bearing, each ridge is higher in the view than the one in front.
+- **The grid.** It's only accepted if the check reached the end of the file, counted exactly its rows
+  times its columns of heights, and found none bad. Counting, checking and reading the numbers
+  themselves are only tested.
+- **A grid that changes.** Once a grid is accepted, a core's search only gives an error if the system
+  refuses the file or it's seen to change. The file is checked again before anything is drawn, and a
+  run tries four times before it gives up. Noticing a change is only tested. It goes by the file's
+  size, times and identity, so a write through a memory mapping can be missed and give a mixed answer.
 
-Checked on every run: the stretches of text that the cores index join up, with none left out, and each
-ray's bearing is from 0 to 360.
+Checked on every run: the cores' shares of the grid's text join up, with none left out, and each
+bearing that's searched is from 0 to 360.
 
 Only tested:
 
@@ -178,7 +183,7 @@ Only tested:
   tests compare ridges and verdicts exactly with a plain sweep that works out every crossing.
 - The SIMD readers give the same heights as reading a word at a time, and refuse the same word.
 - A grid that's rewritten, replaced or removed before any one of a run's file operations gives the old
-  answer, the new one or exit code 2, and never a mixture.
+  answer, the new one or exit code 2, and never a mixture, if its size, times or identity show it.
 - The sheet, read back from its HTML, agrees with the printed list, and shows names as they're written.
   Its scales and magnetic bearings are right.
 - A kill, a power cut or a failing disk at any file operation leaves the old file or a whole sheet.
