@@ -73,3 +73,81 @@ Each of these was seen. They follow the notes or aren't covered by them, but cou
   piped, the program's own output as input, and a sheet sent to a device or to an input.
 - The options' limits, and a grid of the whole world at its poles and seam. 200,000 peaks took under 4 s.
 - The sheet was read as text. There was no browser to look at it in.
+
+## 2027-01-09, second review, of 9395e64
+
+No separate bug was found. The one above isn't fixed yet, and it has a form that wasn't described.
+
+### The same bug: the ground that's blamed can also be in front of the walker
+
+`grid.asc`, an even slope down to the north:
+
+    ncols 3 nrows 5 xllcenter 146.53 yllcenter -42.01 cellsize 0.01
+    600 600 600  700 700 700  800 800 800  900 900 900  1000 1000 1000
+
+`peaks.csv`:
+
+    name,latitude,longitude,height
+    North Peak,-41.973,146.54,670
+
+`skyline grid.asc peaks.csv --from -41.996,146.54`
+
+**The right answer** is Visible. The eye is 2 m above the slope and the summit is 40 m above it, so
+the line is clear all the way. Moving the viewpoint 1 cm east or west gives Visible.
+
+**The program** exits with 0, leaves the peak off a `--sheet`, and prints:
+
+    Hidden (1)  Height  Bearing  Distance   Angle  Behind
+    North Peak   670 m     0.0°    2.6 km  -4.31°  the ridge 2.5 km S of its summit, 319 m away at -41.9952,146.5400
+
+That position is 89 m north of the walker, not 319 m, and is under the line. So a fix has to pass
+this case as well as the one above.
+
+### For the owner to decide
+
+Each of these was seen. They follow the notes or aren't covered by them.
+
+- **A sharp ridge that runs diagonally across the grid has notches, and a peak can be visible through
+  one.** Here the crest is 900 m at every grid point, and the line passes about 21 m below that. With
+  `Far,-41.994,146.006,880` and `--from -42,146`, the peak is Visible. On a 3-second grid, a crest with
+  35° sides let through a line that was 10 m below it. Should that be too close to call?
+
+      ncols 4 nrows 4 xllcenter 146 yllcenter -42 cellsize 0.002
+      900 840 780 875  840 900 840 780  780 840 900 840  875 780 840 900
+
+- **`-9999` in a grid is real ground, 10 km deep, if `NODATA_value` is something else,** as it may be
+  when tiles from two sources are joined. With one such point in a 900 m ridge and `NODATA_value -32768`,
+  a 450 m peak behind it goes from too close to call to Visible. Should such a depth be refused?
+- **A header with `ncols` and `nrows` swapped is accepted,** though no line has `ncols` heights. In the
+  demo, from Mount Oakleigh, Mounts Ida, Olympus and Jerusalem then go from Hidden to Visible.
+- **A grid that's overwritten in place by ordinary writes can give a mixed answer, with exit code 0.**
+  The notes name only memory mappings and writes within a tick of the clock. If one long write had
+  begun just before the run, 7 of 30 runs on a 52 MB grid matched neither version, and 10 of 10 at
+  400 MB. So did about a third or more of the runs on a 58 KB grid that was being rewritten nonstop.
+- **A second summit within 200 m is "you are here", even if it towers over the walker.** In the demo,
+  from Mount Geryon, `Geryon South,-41.9217,146.063,1560` is 189 m away and 12.5° up. It has no label,
+  and isn't in the sheet's index.
+- **A grid that's piped in isn't kept safe from `--sheet`.**
+  `cat grid.asc | skyline /dev/stdin peaks.csv --from "Mount Ossa" --sheet grid.asc` replaces the grid,
+  and exits with 0. The program can't know where a pipe came from. Should it replace only a sheet?
+
+### What was tried
+
+- The pictures, against a separate slow model, on the demo's grid and on the 155 million points from
+  `bench/`: the skyline on a million of the sheet's bearings and in 275,000 of the terminal's columns,
+  and the sheet's summits and scales. Also 160,000 verdicts, and the ridge and name blamed for 106,000.
+  Twelve results differed. Those that were followed up were near ties, at the margin's very edge, or on
+  a line right along a column of the grid.
+- 1.3 million peaks due north, south, east and west of an eye on or beside a grid line, with headers
+  rounded as GDAL rounds them, against the same view from 1 cm away. About 240 due north differed,
+  which fits the bug. So did 47 others, and those that were looked at had ground close to the line.
+  The sheet's skyline on those bearings had no spikes.
+- 150 sheets of up to 4,000 peaks, with many ties in height and bearing. The pages, the choice of
+  labels, the counts, the order of the labels' lines and the index were all as the notes say.
+- Ten grids of 1 to 3 million points, with 20-digit floats, exponents, CR LF, long gaps and nine forms
+  of `NODATA_value`. Every sampled height was right, and the output was the same on 1, 3 and 4 cores.
+- Names with markup, other scripts, emoji and invisible characters. Repeated headings are refused.
+- Terminals of 0 to 700 columns, and `NO_COLOR`. Two runs saving one sheet, a limit on file size, odd
+  paths for the sheet, and a closed output.
+- 100,000 peaks on the large grid, clustered, blank or with awkward names. The slowest run took 5 s.
+- There was still no browser to look at the sheet in, and no real height grid.
