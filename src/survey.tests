@@ -1,4 +1,5 @@
 import random
+import ./earth { Place }
 import ./grid { Spot }
 import ./plain_layers
 import ./plain_sweep
@@ -155,6 +156,7 @@ fn expect_fair(ground: Grid, eye: Eye, edges: [(worlds.Point, worlds.Point)], li
       seen = eye.look_at(ground.place_of(by.spot), height)
       expect earth.turn(seen.bearing, summit.bearing).abs() < 0.01
       expect seen.distance < summit.distance and seen.angle > summit.angle
+      expect (seen.distance - by.distance).abs() < 0.05
     }
   }
 }
@@ -175,6 +177,34 @@ test "each peak within range gets one verdict, which the plain version bears out
   for sighting in sightings {
     expect sighting.line.summit.bearing == eye.look_at(sighting.peak.place(), 0.0).bearing
     expect_fair(ground, eye, edges, sighting.line)
+  }
+}
+
+test "an even slope hides no peak that stands on it, in line with the grid or not" (seed: u32) {
+  var rng = random.new(seed)
+  (southward, eastward) = (200.0 * rng.float() - 100.0, 200.0 * rng.float() - 100.0)
+  ground = worlds.any_small_grid(edit rng, (row, column) => {
+    500.0 + southward * F64(row) + eastward * F64(column)
+  })
+
+  for _ in 0..10 {
+    place = worlds.any_place_on_a_line(edit rng, ground)
+    under = ground.height_at(ground.spot_of(place)) else panic("it's on the grid")
+    list = List.filled_by(30, i => {
+      other = ground.place_of(worlds.any_spot(edit rng, ground))
+      at = [
+        Place { ..place, latitude: other.latitude },
+        Place { ..other, latitude: place.latitude },
+        other,
+      ][i % 3]
+      height = ground.height_at(ground.spot_of(at)) else panic("it's on the grid")
+      Peak { name: "Peak", latitude: at.latitude, longitude: at.longitude, height: height + 40.0 }
+    })
+
+    eye = Eye { place, height: under + 2.0, refraction: 0.13 }
+    for sighting in look_around(ground, eye, list, Limits { ..usual, margin: 0.0 }).sightings {
+      expect sighting.line.verdict is not (:hidden(_) | :grazing(_))
+    }
   }
 }
 

@@ -143,6 +143,21 @@ fn expect_as_every_edge(seed: u32) {
   }
 }
 
+test "each crossing is real ground on its ray, even along a line that the eye stands on" (
+  seed: u32,
+) {
+  var rng = random.new(seed), terrain = random.new(seed)
+  ground = worlds.any_small_grid(edit rng, (_, _) => 500.0 + 30.0 * terrain.float())
+  eye = Eye { place: worlds.any_place_on_a_line(edit rng, ground), height: 532.0, refraction: 0.13 }
+  bearings = List.filled_by(100, i => {
+    (F64(i % 4) * 90.0 + worlds.any_hair(edit rng, 45.0)).floor_mod(360.0)
+  })
+
+  for found in crossings(ground, eye, 20_000.0, bearings).flat_map(ray => ray) {
+    if not found.angle.is_nan() { worlds.expect_real(ground, eye, found) }
+  }
+}
+
 fn cell_of(crossing: Crossing) -> (F64, F64) {
   ((crossing.spot.row + 1e-9).floor(), (crossing.spot.column + 1e-9).floor())
 }

@@ -53,6 +53,46 @@ pub fn any_world(edit rng: random.Rng) -> (Grid, Eye) {
   (ground, Eye { place, height: 502.0 + relief * rng.float() * 1.5, refraction: 0.13 })
 }
 
+// Returns a number that's nothing, or may be as small as rounding, on either side of zero.
+pub fn any_hair(edit rng: random.Rng, most: F64) -> F64 {
+  [0.0, most, -most][rng.below(3)] * 0.1.pow(16.0 * rng.float())
+}
+
+// Returns a place that's on a row, a column or a point of the grid, or within a hair of one.
+pub fn any_place_on_a_line(edit rng: random.Rng, ground: Grid) -> Place {
+  (spot, point) = (any_spot(edit rng, ground), any_point(edit rng, ground))
+  row = (point.row + any_hair(edit rng, 0.01)).clamp(0.0, F64(ground.rows - 1))
+  column = (point.column + any_hair(edit rng, 0.01)).clamp(0.0, F64(ground.columns - 1))
+  ground.place_of(
+    [Spot { ..spot, row }, Spot { ..spot, column }, Spot { row, column }][rng.below(3)]
+  )
+}
+
+// Returns a small grid with no gaps, whose points are from 30 m to 1 km apart.
+pub fn any_small_grid(edit rng: random.Rng, height: fn(Int, Int) -> F64) -> Grid {
+  var ground = shaped(2 + rng.below(5), 2 + rng.below(5), height)
+  step = [0.000_3, 0.002, 0.01][rng.below(3)]
+  (ground.row_step, ground.column_step) = (step, step)
+  ground.north_west = Place {
+    latitude: [-42.0, step, 60.0][rng.below(3)],
+    longitude: [F64(rng.below(36_000) - 18_000) / 100.0, -step, 180.0 - step][rng.below(3)],
+  }
+
+  ground
+}
+
+// Checks a crossing that has a height against the ground at its own spot, seen the plain way.
+pub fn expect_real(ground: Grid, eye: Eye, found: Crossing) {
+  height = ground.height_at(found.spot) else panic("the grid has no height there")
+  seen = eye.look_at(ground.place_of(found.spot), height)
+
+  // In metres. An edge is straight, and is up to a few centimetres from the curved ground.
+  off_ray = (seen.bearing - found.bearing).to_radians()
+  expect (seen.distance * off_ray.cos() - found.distance).abs() < 0.05
+  expect (seen.distance * off_ray.sin()).abs() < 0.05
+  expect (seen.distance * (seen.angle - found.angle).to_radians()).abs() < 0.05
+}
+
 // Returns rolling hills that fill several tiles, with or without a blank sea, and an eye over them.
 // Their points are from a few centimetres to many degrees apart.
 pub fn any_hills(edit rng: random.Rng) -> (Grid, Eye) {
