@@ -2,15 +2,13 @@
 
 ## Open questions
 
-- What should become of a peak whose height is blank where the grid has none either (off its edge, or
-  in a gap)? The ticket doesn't say. For now it's listed as too close to call, with no height and no
-  angle, whatever stands in front of it. Leaving it out would break rule 1, and guessing a height
-  could break rule 2.
+None.
 
 ## Rules that must always hold
 
 1. Every listed peak within range appears exactly once: as visible, hidden or too close to call.
-2. A peak is called hidden only by ground that is nearer than it, and that stands above it in the view.
+2. A peak is called hidden only by ground that really lies between the eye and it, at the distance
+   and position given, and that stands above it in the view.
 3. A peak is never called visible through a ridge, or across ground that the grid doesn't have.
 4. Labels never overlap, and only visible peaks get one.
 5. The fast bearings and angles are within 0.001° of the plain version's.
@@ -35,7 +33,7 @@
 - "Too close to call" means that the answer would change if the ground on the way were wrong by
   `--margin` (5 m), or that part of it has no heights. The eye's and the summit's are taken to be right.
 - The ground is the net of straight lines between neighbouring grid points, less any line that ends
-  within 1 m of the eye. Ground beyond `--range` isn't drawn.
+  within 1 m of the eye or runs right under it. Ground beyond `--range` isn't drawn.
 - A distance is the straight line between two places at sea level. `--range` is at most 1,000 km,
   which is as far as the angles keep their tolerance. The longest views on earth are about half that.
 - A peak, and a viewpoint that's named for one, stands at the higher of its listed height and the

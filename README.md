@@ -74,7 +74,7 @@ else, and is all black and white.
   A height may be blank, and the peak then stands at the grid's height for its position. That's shown
   with `~` in front, as in `~1234 m`, in the list and on the sheet. A grid rounds summits off, so the
   real peak may be higher. If the grid has no height there either, the peak is listed as too close to
-  call, with no height or angle.
+  call, with no height or angle, and can't be the viewpoint.
 - **The viewpoint** is `--from NAME` or `--from LATITUDE,LONGITUDE`. If ground a few steps away hides
   everything, the point isn't quite on the grid's summit, so raise `--eye`.
 
@@ -115,10 +115,8 @@ be, with 192 pages, takes about ten times as long for 100,000 peaks, and 160 MB.
 ## What's proved, and what's tested
 
 **No proof covers the geometry.** Every bearing, distance and angle is only tested, as is where a line
-of sight meets the ground. The proofs take those numbers as given, so a verdict can still be wrong:
-[REVIEWS.md](REVIEWS.md) has a rare case in which a peak due north is called hidden by ground behind
-the walker. Reading the peak list and finding the viewpoint are only tested too, and no proof rules
-out a crash.
+of sight meets the ground. The proofs take those numbers as given, so a verdict can still be wrong.
+Reading the peak list and finding the viewpoint are only tested too, and no proof rules out a crash.
 
 Proved, with where each proof stops:
 
@@ -130,7 +128,7 @@ Proved, with where each proof stops:
   That this text reaches the printed list, label and index is only tested. So are looking up the
   grid's height, and using it for `--from` and for choosing the terminal's labels.
 - **Hidden.** A peak is called hidden only by ground that was worked out to be nearer than it, and
-  higher in the view. That this ground really lies between the eye and the peak isn't proved.
+  higher in the view. That this ground really lies between the eye and the peak is only tested.
 - **Visible.** A peak isn't called visible if ground that's found in front of it has no height, or
   reaches the line of sight. The last 200 m, which are its own hilltop, may be a little above the line.
 - **The margin.** Ground that's within the margin of the line neither hides a peak nor, unless it's the
@@ -177,6 +175,8 @@ Only tested:
   plain version is tested against a published survey example.
 - The sweep and the verdicts agree with a slow version that tries every edge, on generated ground, and
   with the surveyor's rule on a tile of 13 million points.
+- Ground that a line of sight meets is really on that line, within 5 cm of the distance and position
+  given, on grids with points up to 1 km apart. That includes a line along a row or a column.
 - A blank height gives the same verdicts, picture, pages and rows as listing the grid's, but for its `~`.
 - A verdict needs no heights but those under the line to its peak.
 - Passing over low ground changes none of the picture's ridges, and nor does the number of cores. The

@@ -43,12 +43,18 @@ const bearing_rounding = 0.00004
 
 fn mix(from: F64, to: F64, share: F64) -> F64 { from + (to - from) * share }
 
-// Returns the point of an edge that's on a bearing from `left`'s to `right`'s.
-pub fn cross(edge: Int, left: End, right: End, bearing: F64) -> Crossing {
-  claim identical(result.bearing, bearing) and result.edge == edge
+// Returns the point of an edge that's on a bearing from `left`'s to `right`'s, or none if the edge
+// runs through the eye.
+pub fn cross(edge: Int, left: End, right: End, bearing: F64) -> Crossing? {
+  claim if result is some(found) { identical(found.bearing, bearing) and found.edge == edge }
+  claim (result is none) == (right.bearing - left.bearing >= straight_angle)
 
   (before, after, across) =
     (bearing - left.bearing, right.bearing - bearing, right.bearing - left.bearing)
+
+  // Such an edge makes no triangle with the eye, so the areas below would be all rounding. A ray
+  // that runs along it loses nothing: it looks highest at its end, where the ray meets other edges.
+  if across >= straight_angle { return none }
 
   // A ray through one end needs no height from the other. If it runs through both, the gap counts.
   if left.angle.is_nan() != right.angle.is_nan() {

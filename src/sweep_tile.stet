@@ -218,7 +218,7 @@ inline fn Site.end(self, scene: Scene, point: Point) -> End {
   }
 }
 
-// Works out where a ray crosses an edge. Returns none if that's out of range.
+// Works out where a ray crosses an edge. Returns none if that's underfoot or out of range.
 fn Site.crossing(self, scene: Scene, bearing: F32, edge: Edge) -> Crossing? {
   claim if result is some(found) {
     identical(found.bearing, F64(bearing)) or identical(found.bearing, F64(bearing) + 360.0)
@@ -239,6 +239,6 @@ fn Site.crossing(self, scene: Scene, bearing: F32, edge: Edge) -> Crossing? {
   }
 
   (from, to) = crossing.sharpened(scene.ground, scene.eye, left, right, toward)
-  found = crossing.cross(number, from, to, toward)
+  found = try crossing.cross(number, from, to, toward)
   if projection.min_distance <= found.distance <= scene.range { found } else { none }
 }
