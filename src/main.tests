@@ -851,3 +851,42 @@ test "nor by ground in front that's under the line" with scenarios {
       """
   })
 }
+
+// Five rows of three points, from Home Hill in the south, over a ridge, to Far Hill.
+const ridge_grid = """
+  ncols 3
+  nrows 5
+  xllcenter 146
+  yllcenter -42
+  dx 0.01
+  dy 0.01
+  NODATA_value -9999
+  400 450 400
+  300 300 300
+  900 900 900
+  300 300 300
+  400 500 400
+
+  """
+
+const ridge_peaks = """
+  name,latitude,longitude,height
+  Home Hill,-42,146.01,500
+  The Wall,-41.98,146.013,905
+
+  """
+
+fn not_a_sheet(file: Str) -> CommandResult {
+  refusal(2, "--sheet {file} would replace a file that isn't a sheet")
+}
+
+// This machine has no /dev/stdin, so a copy stands in for the pipe. test/run.sh uses a real one.
+test "a sheet isn't written over a grid or a peak list that's piped in" with scenarios {
+  (inputs, file, piped) =
+    each(("pipe p.csv", "g.asc", ridge_grid), ("g.asc pipe", "p.csv", ridge_peaks))
+  with_files(ridge_grid, ridge_peaks, () => {
+    write_file("pipe", piped)
+    expect run_command("{inputs} --from \"Home Hill\" --sheet {file}") == not_a_sheet(file)
+    expect read_file(file) == piped
+  })
+}

@@ -43,6 +43,15 @@ for input in link twin "$PWD/peaks.csv"; do
   expect_text err "$input"
 done
 expect_exit 2 "$PROGRAM" /dev/stdin peaks.csv --from Wall --sheet grid.asc < grid.asc
+for piped in 'cat grid.asc | "$PROGRAM" /dev/stdin peaks.csv' 'cat peaks.csv | "$PROGRAM" grid.asc /dev/stdin'; do
+  for input in grid.asc peaks.csv link twin; do
+    cp "$input" kept
+    expect_exit 2 sh -c "$piped --from Wall --sheet $input"
+    expect_text err "$input"
+    [ ! -s out ]
+    cmp "$input" kept
+  done
+done
 mkdir folder
 expect_exit 3 "$PROGRAM" grid.asc peaks.csv --from Wall --sheet folder
 expect_text err folder
