@@ -214,11 +214,34 @@ fn refuse_inputs(file: cli.File, options: Options) {
   }
 }
 
+// A sheet is added to these, even if the shell has sent them to a file.
+fn is_output_stream(file: cli.File) -> Bool {
+  file.text() is "/dev/stdout" | "/dev/stderr" | "/dev/fd/1" | "/dev/fd/2"
+}
+
+spec fn holds_nothing_but_a_sheet(path: Path, found: io.Stat?) -> Bool {
+  every contents: List<u8> {
+    if found is some(stat)
+        and stat.kind is :file
+        and stat.size > 0
+        and io.holds(path.display(), contents) {
+      contents.starts_with("<!doctype html>")
+    }
+  }
+}
+
 fn save_sheet(file: cli.File, options: Options, text: Str) {
   // The file is only saved once the system has said that it's neither the grid nor the peak list.
   claim before io.save(path, _, _) {
     io.is_same_file(path, options.grid.path()) returned false
       and io.is_same_file(path, options.peaks.path()) returned false
+  }
+
+  // Nor does it replace any file that has something in it, unless that starts as a sheet does.
+  claim before io.save(path, _, _) {
+    is_output_stream(file) or any io.stat(checked) returned found {
+      checked == path and holds_nothing_but_a_sheet(path, found)
+    }
   }
 
   claim if succeeds { io.save(file.path(), text.bytes, _) returned _ }

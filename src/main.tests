@@ -5,8 +5,8 @@ import system { FakeDisk, FakeEnv, FakeStdout }
 import tasks
 import unix
 import server/scenarios {
-  CommandResult, check_all_or_nothing, check_concurrent, main_host, read_file, run_command,
-  start_command, write_file,
+  CommandResult, check_all_or_nothing, check_concurrent, main_host, read_file, read_file_bytes,
+  run_command, start_command, write_file,
 }
 import ./printed
 
@@ -888,5 +888,41 @@ test "a sheet isn't written over a grid or a peak list that's piped in" with sce
     write_file("pipe", piped)
     expect run_command("{inputs} --from \"Home Hill\" --sheet {file}") == not_a_sheet(file)
     expect read_file(file) == piped
+  })
+}
+
+test "a sheet replaces a file just if it's empty or starts as a sheet does" with scenarios {
+  whole = each(
+    "<!doctype html>\n<html lang='en'><body>An earlier sheet</body></html>\n",
+    "<!DOCTYPE html>\n",
+    " \n<!doctype html>\n",
+    "\u{feff}<!doctype html>\n",
+    "\u{0}".repeat(20),
+    ridge_grid,
+    ridge_peaks,
+  )
+  contents = whole.bytes[..each(0, 1, 14, 15, whole.size)]
+  with_tool(() => {
+    write_file("view.html", contents)
+    result = run_command(small_sheet)
+    if contents.is_empty() or contents.starts_with("<!doctype html>") {
+      expect result.exit_code == 0 and saved_sheet().ends_with("</html>\n")
+      expect run_command(small_sheet) == result
+    } else {
+      expect result == not_a_sheet("view.html") and read_file_bytes("view.html") == copy contents
+    }
+  })
+}
+
+test "a file that takes the sheet's name while the grid is read is left alone" with scenarios {
+  with_tool(() => {
+    write_file("g.asc", stretched(valley))
+    (result, _) = sim.pause_at_file_operation(
+      each(1, 10, 20),
+      1m,
+      () => run_command(small_sheet),
+      _ => write_file("view.html", valley),
+    )
+    expect result == not_a_sheet("view.html") and saved_sheet() == valley
   })
 }
