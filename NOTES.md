@@ -19,7 +19,7 @@ None.
    on the sheet, or is counted as left out of a full page. The sheet and the list never disagree.
 10. Labels on the sheet never overlap.
 11. The sheet's file is always either as it was or a whole sheet, and the grid and the peak list are
-    never written over.
+    never written over, however they reach the program.
 12. A peak's height is marked with `~` exactly when it came from the grid, and the list and the sheet
     show it alike.
 13. Allowing blank heights changes nothing in the output or the sheet for a list that has none.
@@ -83,3 +83,7 @@ None.
   true less the declination, from 0 up to 360. Every other bearing is true. It needs `--sheet`.
 - With `--sheet`, the terminal gets a line of counts in place of the picture, once the file is saved.
   `--width` and `--colour` then do nothing. If the file is a link, what it leads to is replaced.
+- A `--sheet` file that isn't a sheet is refused before the inputs are read. So is one that may be
+  written but not read. If it may not be written either, the exit code is 3, as for any such path.
+- `/dev/stdout` and `/dev/stderr` (or `/dev/fd/1` and `/dev/fd/2`) count as devices, even if the shell
+  has sent them to a file. The sheet is added to what's there.

@@ -65,6 +65,12 @@ else, and is all black and white.
 - **`--declination N`**, with east positive, adds magnetic bearings to each page and to the index.
   Every other bearing stays true.
 
+`--sheet` replaces a file only if it's empty or starts with exactly `<!doctype html>`, as every sheet
+does. Any other file is left untouched, and the run exits with 2. So your grid and your peak list are
+safe even if they're piped in. The rule can't tell a sheet from any other file that starts that way,
+such as a web page of your own or a sheet that you've edited, and it replaces those. Nor can it stop
+the shell, which empties a file that's named after `>` before the program starts.
+
 ## What it takes
 
 - **The grid** is an Esri ASCII file of heights in metres, in degrees of latitude and longitude.
@@ -79,8 +85,8 @@ else, and is all black and white.
   everything, the point isn't quite on the grid's summit, so raise `--eye`.
 
 `--help` lists the options. The exit code is 1 for a mistake in a file or the viewpoint, 2 for a bad
-option, a file that can't be read or a sheet that would replace the grid or the peak list, and 3 if
-the output or the sheet can't be written.
+option, a file that can't be read or a `--sheet` file that mustn't be replaced, and 3 if the output or
+the sheet can't be written.
 
 ## How it works
 
@@ -154,9 +160,11 @@ Proved, with where each proof stops:
   and are in the same order as their summits. Only tested: that the text is drawn in its box, the
   boxes' height, and that the labels' lines cross nothing and end on their summits.
 - **The sheet's file.** It's the only file that's changed, by one all-or-nothing save of the whole
-  sheet, after a check that it's neither the grid nor the peak list. The heading and the list aren't
-  printed until it's saved. That doesn't cover a link that another program changes just after the
-  check, or a power cut on a FAT or exFAT disk, such as a USB stick, which can lose the old sheet too.
+  sheet, after a check that it's neither the grid nor the peak list. An ordinary file is only replaced
+  if it was empty or started with `<!doctype html>`. That such a file does get replaced is only tested.
+  The heading and the list aren't printed until it's saved. That doesn't cover a file or a link that
+  another program changes just after the check, or a power cut on a FAT or exFAT disk, such as a USB
+  stick, which can lose the old sheet too.
 - **Ridges.** On each bearing, each ridge is higher in the view than the one in front.
 - **The grid.** It's only accepted if the check reached the end of the file, counted exactly its rows
   times its columns of heights, and found none bad. Counting, checking and reading the numbers

@@ -204,14 +204,31 @@ fn describe_steady_view(options: Options) -> Output {
   describe_view(options, list)
 }
 
-// The sheet's file is the grid or the peak list.
-data SheetIsInput {}
+// Why the file that --sheet names is left alone.
+table Refusal | message: LogLine {
+  is_input    | "would be written over the grid or the peak list"
+  not_a_sheet | "would replace a file that isn't a sheet"
+}
 
-fn refuse_inputs(file: cli.File, options: Options) {
-  if io.is_same_file(file.path(), options.grid.path())
-      or io.is_same_file(file.path(), options.peaks.path()) {
-    fail SheetIsInput {}
+fn starts_as_sheet(path: Path) -> Bool {
+  file = io.open(path) catch io.Error { reason: :denied, .. } { return false }
+  file.read_exact(0, sheet.opening.size) == copy sheet.opening.bytes
+}
+
+fn refuse_other_files(file: cli.File, options: Options) {
+  path = file.path()
+  if io.is_same_file(path, options.grid.path()) or io.is_same_file(path, options.peaks.path()) {
+    fail Refusal.is_input
   }
+
+  // Nothing says which file a pipe came from, so any that isn't a sheet may be an input.
+  if is_output_stream(file) { return }
+  stat = io.stat(path) else return
+  if stat.kind is not :file or stat.size == 0 or starts_as_sheet(path) { return }
+
+  // A file that can't be written is reported as that, whatever it holds.
+  if FileInfo.check_access(path, :write) is :failed(reason) { fail io.error(path, reason) }
+  fail Refusal.not_a_sheet
 }
 
 // A sheet is added to these, even if the shell has sent them to a file.
@@ -246,12 +263,12 @@ fn save_sheet(file: cli.File, options: Options, text: Str) {
 
   claim if succeeds { io.save(file.path(), text.bytes, _) returned _ }
 
-  refuse_inputs(file, options)
+  refuse_other_files(file, options)
   io.save(file.path(), text)
 }
 
-fn report_input(file: cli.File) -> u8 {
-  io.report(2, "skyline: --sheet {file} would be written over the grid or the peak list")
+fn report_refusal(file: cli.File, refusal: Refusal) -> u8 {
+  io.report(2, "skyline: --sheet {file} {refusal.message}")
 }
 
 fn main() -> u8 {
@@ -279,8 +296,8 @@ fn main() -> u8 {
   options = cli.read<Options>("skyline") catch e { return cli.report(e) }
   if options.sheet is some(file) {
     // Any other trouble with these paths comes up again, when its own file is read or saved.
-    refuse_inputs(file, options) catch failure {
-      if failure is SheetIsInput(_) { return report_input(file) }
+    refuse_other_files(file, options) catch failure {
+      if failure is Refusal(refusal) { return report_refusal(file, refusal) }
     }
   }
 
@@ -294,7 +311,7 @@ fn main() -> u8 {
   if options.sheet is some(file) and output.sheet is some(text) {
     save_sheet(file, options, text) catch failure {
       return match failure {
-        SheetIsInput(_) => report_input(file)
+        Refusal(refusal) => report_refusal(file, refusal)
         io.Error(e) => io.report(3, "skyline: the sheet {file} wasn't written: {e}")
       }
     }

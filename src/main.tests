@@ -347,11 +347,13 @@ fn home_hill_output(counts: Str) -> Text {
     """
 }
 
+const old_sheet = "<!doctype html>\n<html lang='en'><body>An earlier sheet</body></html>\n"
+
 fn saved_sheet() -> Text { read_file("view.html") else panic("no sheet was saved") }
 
 test "a sheet replaces its file, and takes the picture's place" with scenarios {
   with_home_hill(() => {
-    write_file("view.html", "old")
+    write_file("view.html", old_sheet)
     options = `--from "Home Hill" --facing 0 --span 90 --sheet view.html`
     expected = home_hill_output("panorama pages 2, labels 2, left out 0")
     expect output_of("{options} --width 40") == expected
@@ -447,19 +449,31 @@ test "a sheet that can't be written" with scenarios {
   })
 }
 
+test "a folder or a denied file can't be written, whatever it holds" with scenarios {
+  with_tool(() => {
+    write_file("notes", "Not a sheet")
+    main_host().edit_disk(disk => { disk.denied = ["notes"] })
+    main_host().run_function(() => io.make_folders("folder") catch e { panic("{e}") })
+    for (file, reason) in [("folder", "it's a folder"), ("notes", "access is denied")] {
+      expect run_command("{small_view} --sheet {file}")
+        == refusal(3, "the sheet {file} wasn't written: \"{file}\": {reason}")
+    }
+  })
+}
+
 const small_sheet = "{small_view} --sheet view.html"
 
 test "a run that fails leaves the sheet's file as it was" with scenarios {
   with_tool(() => {
-    write_file("view.html", "old")
+    write_file("view.html", old_sheet)
     write_file("g.asc", "{valley} 7")
-    expect run_command(small_sheet).exit_code == 1 and saved_sheet() == "old"
+    expect run_command(small_sheet).exit_code == 1 and saved_sheet() == old_sheet
   })
 }
 
 test "the sheet's file is as it was or whole, whatever happens to the disk" with scenarios {
   with_tool(() => {
-    write_file("view.html", "old")
+    write_file("view.html", old_sheet)
     check_all_or_nothing(small_sheet)
   })
 }
@@ -893,7 +907,7 @@ test "a sheet isn't written over a grid or a peak list that's piped in" with sce
 
 test "a sheet replaces a file just if it's empty or starts as a sheet does" with scenarios {
   whole = each(
-    "<!doctype html>\n<html lang='en'><body>An earlier sheet</body></html>\n",
+    old_sheet,
     "<!DOCTYPE html>\n",
     " \n<!doctype html>\n",
     "\u{feff}<!doctype html>\n",

@@ -7,6 +7,9 @@ import ./sheet_page { Header, rays }
 import ./sheet_plan { Page }
 import ./survey { Sighting }
 
+// Every sheet starts with this, which is how a later run knows that it may replace one.
+pub const opening = "<!doctype html>"
+
 const style: Html = embed "sheet_style.html"
 
 // Returns the bearings of all the pages' rays.

@@ -59,6 +59,22 @@ expect_text err folder
 expect_exit 0 "$PROGRAM" grid.asc peaks.csv --from Wall --sheet folder/view.html
 expect_text folder/view.html '</html>'
 
+# A list that's piped in doesn't stop an earlier sheet from being replaced.
+expect_exit 0 sh -c 'cat peaks.csv | "$PROGRAM" grid.asc /dev/stdin --from Low --sheet folder/view.html'
+expect_text folder/view.html 'From Low'
+
+# A device or a named pipe isn't read to see what it holds, and nor is standard output.
+expect_exit 0 "$PROGRAM" grid.asc peaks.csv --from Wall --sheet /dev/null
+mkfifo pipe
+expect_exit 3 "$PROGRAM" grid.asc peaks.csv --from Wall --sheet pipe
+expect_exit 0 sh -c 'echo first; "$PROGRAM" grid.asc peaks.csv --from Wall --sheet /dev/stdout'
+expect_text out first
+expect_text out '</html>'
+
+# But another name in /dev may lead to a file.
+expect_exit 2 sh -c 'cat grid.asc | "$PROGRAM" /dev/stdin peaks.csv --from Wall --sheet /dev/fd/3 3< grid.asc'
+expect_text grid.asc ncols
+
 if [ -w /dev/full ]; then
   expect_exit 3 sh -c '"$PROGRAM" grid.asc peaks.csv --from Wall > /dev/full'
   expect_text err 'output was lost'
