@@ -940,3 +940,28 @@ test "a file that takes the sheet's name while the grid is read is left alone" w
     expect result == not_a_sheet("view.html") and saved_sheet() == valley
   })
 }
+
+test "-9999 is no height in a grid with another NODATA_value, or in the list" with scenarios {
+  grid = ridge_grid.replace("value -9999", "value -32768").replace("900 900 900", "900 -9999 900")
+  list = """
+    name,latitude,longitude,height
+    Home Hill,-42,146.01,500
+    Far Hill,-41.961,146.011,450
+    The Knoll,-41.993,146.014,-9999.0
+    """
+  with_files(grid, list, () => {
+    expect output_of(`--from "Home Hill" --sheet view.html`) == """
+      From Home Hill, 500 m, looking out to 200 km
+
+      Wrote view.html: panorama pages 6, labels 1, left out 0
+
+      Visible (2)  Height  Bearing  Distance    Angle
+      Home Hill     500 m                0 m           you are here
+      The Knoll    ~348 m    23.1°     845 m  -10.33°
+
+      Too close to call (1)  Height  Bearing  Distance   Angle  Why
+      Far Hill                450 m     1.1°    4.3 km  -0.70°  the grid has no heights 2.2 km away
+
+      """
+  })
+}
