@@ -35,6 +35,14 @@ test "each way to mark a missing height" {
   expect heights[0].is_nan() and heights[1] == 2.0
 }
 
+test "-9999 is missing too, however it's written, and whatever the header's own mark is" {
+  mark = each("-32768", "0", "nan", "-3.4028234663852885981e+38")
+  word = each("-9999", "-9999.0", "-9999.", "-09999", "-9.999e+03", "-9999.00000000000000000000")
+  text = "{header}NODATA_value {mark}\n{word} {mark} -9998.99\n{word} 9999 {word}\n"
+  expect worlds.heights_of(read_text(text, each(1, 100))).map(height => height.is_nan())
+    == [true, true, false, true, false, true]
+}
+
 test "any float can mark a missing height, and is only a height if it's within 12,000" (mark: F64) {
   if F32(mark) == 2.0 { return }
   heights = worlds.heights_of(read_text("{header}NODATA_value {mark}\n{mark} 2 2 2 2 2"))

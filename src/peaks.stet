@@ -31,6 +31,11 @@ fn standard_heading(heading: Str) -> Text {
 }
 
 pub fn read_list(text: Str) -> List<Peak> {
+  // No peak is ever taken to stand at -9999 m.
+  claim if succeeds {
+    every peak in result { peak.height != -9999.0 }
+  }
+
   var reader = csv.named_reader(text, ','), list = List<Peak>()
   reader.rename_columns(standard_heading)
 

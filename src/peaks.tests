@@ -54,6 +54,12 @@ test "a height is blank if it's empty or only spaces, in quotes or not" {
   expect read_list("ele,name,lat,lon\n{cell},Ida,-42,146\n") == [blank]
 }
 
+test "a height of -9999 is blank, however it's written, and no other number is" {
+  cell = each("-9999", "-9999.0", " -9999.000 ", `"-9999"`, "-09999", "-9.999e3")
+  list = read_list("{headings}Ida,-42,146,{cell}\nDeep,-42,146,-9999.01\nHigh,-42,146,9999")
+  expect list.map(peak => peak.height) == [none, -9999.01, 9999.0]
+}
+
 test "a height of 0 isn't blank, and nor is one that's left off its row" {
   expect read_list("{headings}Ida,-42,146,0")[0].height == 0.0
   expect read_list("{headings}Ida,-42,146") fails csv.ParseError {

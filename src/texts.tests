@@ -8,10 +8,12 @@ const usual_shapes: List<Text> = [
 
 const rare_shapes: List<Text> = [
   "-#", "-###.##", "-####.##", "-9999.00", "##.", "###.###", "#.######", "####.###", "0000###",
-  "11###", "11###.#", "###.####################", "-0", "0",
+  "11###", "11###.#", "###.####################", "-0", "0", "-9999.", "-09999", "-999#", "-9999.#",
 ]
 
-const odd_shapes: List<Text> = ["nan", "-NaN", "+##", "#e2", ".##", "-.#", "00000000####.#"]
+const odd_shapes: List<Text> = [
+  "nan", "-NaN", "+##", "#e2", ".##", "-.#", "00000000####.#", "-9.999e3",
+]
 
 const bad_shapes: List<Text> = [
   "-",
@@ -67,6 +69,7 @@ pub fn plain_heights(text: Str, no_data: F32) -> List<F32?> {
   text.bytes.split_in(ascii_set(" \t\r\n")).filter(word => not word.is_empty()).map(word => {
     var at: Size = 0
     number = try words.read_number(word, edit at)
-    if number == no_data { F32.nan() } else if number.abs() > 12_000.0 { none } else { number }
+    is_missing = number == no_data or number == -9999.0
+    if is_missing { F32.nan() } else if number.abs() > 12_000.0 { none } else { number }
   })
 }
