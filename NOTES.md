@@ -23,6 +23,7 @@ None.
 12. A peak's height is marked with `~` exactly when it came from the grid, and the list and the sheet
     show it alike.
 13. Allowing blank heights changes nothing in the output or the sheet for a list that has none.
+14. -9999 is never taken for a height, in the grid or in the list.
 
 ## Other rules
 
@@ -59,8 +60,7 @@ None.
 - Two rows of the list are two peaks, even if they're alike. `--from` refuses a name that's on both.
 - The list's headings may be in any case, and may be `lat`, `lon`, `long`, `lng`, `ele` or `elevation`.
   A list needs its headings even if it has no peaks, so an empty file is refused.
-- A height more than 12,000 m from sea level is refused, as is a name with control characters. A
-  missing height is the grid's `NODATA_value` (-9999 if it has none) or `nan`.
+- A height more than 12,000 m from sea level is refused, as is a name with control characters.
 - If the grid's file changes during a run, the run starts again. After four tries it exits with 2, as
   it does if the file is removed. A new owner, mode or link counts as a change. A write that the
   system doesn't date (through a memory mapping, or within a tick of its clock) may go unnoticed.

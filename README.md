@@ -76,11 +76,13 @@ the shell, which empties a file that's named after `>` before the program starts
 - **The grid** is an Esri ASCII file of heights in metres, in degrees of latitude and longitude.
   GDAL writes one from most other formats (`gdalwarp -t_srs EPSG:4326`, then
   `gdal_translate -of AAIGrid`). If the grid leaves the sea blank or has its depths, add `--sea`.
+  A height is missing if it's the header's `NODATA_value`, `nan` or -9999. That number always means no
+  height, however it's written (`-9999.0` too) and whatever the header says.
 - **The peak list** is a CSV file with the columns `name`, `latitude`, `longitude` and `height`.
-  A height may be blank, and the peak then stands at the grid's height for its position. That's shown
-  with `~` in front, as in `~1234 m`, in the list and on the sheet. A grid rounds summits off, so the
-  real peak may be higher. If the grid has no height there either, the peak is listed as too close to
-  call, with no height or angle, and can't be the viewpoint.
+  A height may be blank, or -9999, which means the same. The peak then stands at the grid's height for
+  its position. That's shown with `~` in front, as in `~1234 m`, in the list and on the sheet. A grid
+  rounds summits off, so the real peak may be higher. If the grid has no height there either, the peak
+  is listed as too close to call, with no height or angle, and can't be the viewpoint.
 - **The viewpoint** is `--from NAME` or `--from LATITUDE,LONGITUDE`. If ground a few steps away hides
   everything, the point isn't quite on the grid's summit, so raise `--eye`.
 
@@ -132,7 +134,8 @@ Proved, with where each proof stops:
   one that it has. With neither, it's never called visible or hidden. The text that's made for its
   height, for the list and for its label on the sheet, starts with `~` exactly when it's the grid's.
   That this text reaches the printed list, label and index is only tested. So are looking up the
-  grid's height, and using it for `--from` and for choosing the terminal's labels.
+  grid's height, and using it for `--from` and for choosing the terminal's labels. No peak is read from
+  the list with a height of -9999. That it's then blank, and is missing in a grid, is only tested.
 - **Hidden.** A peak is called hidden only by ground that was worked out to be nearer than it, and
   higher in the view. That this ground really lies between the eye and the peak is only tested.
 - **Visible.** A peak isn't called visible if ground that's found in front of it has no height, or

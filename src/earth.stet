@@ -10,6 +10,9 @@ const mean_radius = 6_371_008.8
 // No ground on earth is further than this from sea level, so a larger number is a mistake.
 pub const max_height = 12_000.0
 
+// In a grid or a peak list, this number always stands for a height that isn't known.
+pub const no_height = -9999.0
+
 pub data Place { latitude: F64, longitude: F64 }
 
 // `refraction` is the curvature of light as a share of the earth's. It's about 0.13 on a normal

@@ -31,9 +31,6 @@ const header_keys: List<Text> = [
   "nodata_value",
 ]
 
-// The format's own default for a missing height.
-const default_no_data: F32 = -9999.0
-
 type Header { values: Map<Text, Text> }
 
 // Returns the header, and the text that follows it.
@@ -96,7 +93,7 @@ fn Header.first_point(self, axis: Str, step: F64) -> F64 {
 }
 
 fn Header.no_data(self) -> F32 {
-  word = @values.get("nodata_value") else return default_no_data
+  word = @values.get("nodata_value") else return F32(earth.no_height)
   var at: Size = 0
   if not word.is_empty() and words.read_number(word, edit at) is some(number) { return number }
   fail Problem.bad_header("nodata_value")

@@ -12,7 +12,7 @@ fn is_name(text: Str) -> Bool {
   unicode.display_width(text) > 0 and not text.char_list().any(c => c.is_unsafe_to_print())
 }
 
-// `height` is none if the list leaves it blank.
+// `height` is none if the list leaves it blank, or gives -9999.
 pub data Peak { name: Name, latitude: Latitude, longitude: Longitude, height: Height? }
 
 Peak is csv.Csv
@@ -50,7 +50,9 @@ pub fn read_list(text: Str) -> List<Peak> {
   }
 
   while reader.next() {
-    list.push(reader.decode<Peak>(csv.RecordOptions { trim_cells: true }))
+    var peak = reader.decode<Peak>(csv.RecordOptions { trim_cells: true })
+    if peak.height == earth.no_height { peak.height = none }
+    list.push(peak)
   }
 
   list

@@ -106,7 +106,7 @@ fn is_missing(word: [u8], no_data: F32) -> Bool {
   var at: Size = 0
   not word.is_empty()
     and read_number(word, edit at) is some(number)
-    and (number == no_data or number.is_nan())
+    and unless_missing(number, no_data).is_nan()
 }
 
 // Returns the size in bytes of a run of missing heights that starts the text, and their number.
@@ -146,8 +146,8 @@ pub simd fn missing_at_end(text: [u8], no_data: F32) -> Size {
 }
 
 // Makes the first `count` of `heights` the page's words after the first `skip`, and may scribble on
-// the rest. A word that's `no_data` becomes NaN. Returns the index of the first that isn't a
-// number, but takes a plain page's on trust.
+// the rest. A word that's `no_data` or -9999 becomes NaN. Returns the index of the first that isn't
+// a number, but takes a plain page's on trust.
 pub fn read(
   padded: [u8],
   is_plain: Bool,
@@ -199,7 +199,7 @@ simd fn skip_words(padded: [u8], count: Size) -> Size {
 }
 
 inline fn unless_missing(number: F32, no_data: F32) -> F32 {
-  if number == no_data { F32.nan() } else { number }
+  if (number == no_data) | (number == F32(earth.no_height)) { F32.nan() } else { number }
 }
 
 // Adds up four digits, one in each byte, with the first lowest.
