@@ -965,3 +965,30 @@ test "-9999 is no height in a grid with another NODATA_value, or in the list" wi
       """
   })
 }
+
+test "a header with ncols and nrows swapped is refused" with scenarios {
+  with_files(ridge_grid.replace("ncols 3\nnrows 5", "ncols 5\nnrows 3"), ridge_peaks, () => {
+    expect run_command(`g.asc p.csv --from "Home Hill"`)
+      == refusal(1, "g.asc: ncols and nrows look swapped: ncols is 5, but every line has 3 heights")
+  })
+}
+
+test "lines that break in another way are accepted, and an earlier sheet is replaced"
+    with scenarios {
+  grid = ridge_grid.cut_text("400 450").0
+    + "400 450 400 300 300\n300 900 900 900 300\n300 300 400 500\n400\n"
+  with_files(grid, ridge_peaks, () => {
+    write_file("view.html", old_sheet)
+    expect output_of(`--from "Home Hill" --sheet view.html`) == """
+      From Home Hill, 500 m, looking out to 200 km
+
+      Wrote view.html: panorama pages 6, labels 1, left out 0
+
+      Visible (2)  Height  Bearing  Distance   Angle
+      Home Hill     500 m                0 m          you are here
+      The Wall      905 m     6.4°    2.2 km  10.21°
+
+      """
+    expect saved_sheet().contains("The Wall")
+  })
+}
