@@ -118,3 +118,54 @@ test "any part of any grid is read as it is a word at a time, or refused at the 
       == plain[first..first + heights.size].filter_map(height => height?.bits())
   }
 }
+
+// Returns what's wrong with a grid, in the user's words, or nothing if it's accepted.
+fn complaint_about(text: Str, page_bytes: Size = pages.page_bytes) -> Text {
+  _ = read_text(text, page_bytes) catch Problem(problem) { return "{problem}" }
+  ""
+}
+
+test "a grid is refused as swapped just if it isn't square, and each line has nrows heights" (
+  seed: u32,
+) {
+  var rng = random.new(seed)
+  (rows, columns) = (2 + rng.below([3, 40][rng.below(2)]), 2 + rng.below(4))
+  width = [rows, rows, columns, 2 * rows, 1 + rng.below(9)][rng.below(5)]
+  var counts = List.filled(rows * columns, 1).chunks(width).map(line => line.size)
+
+  // One line break may be a word early or late, or be missing, anywhere in the grid.
+  if counts.size > 1 and rng.below(2) == 0 {
+    at = 1 + rng.below(counts.size - 1)
+    moved = [-1, 1, counts[at]][rng.below(3)]
+    (counts[at - 1], counts[at]) = (counts[at - 1] + moved, counts[at] - moved)
+  }
+
+  (gaps, breaks) = ([" ", " ", "\t", "   "], ["\n", "\r\n", "\r", " \n ", "\n\n", "\r\n \t\r\n"])
+  var text = "ncols {columns}\nnrows {rows}\nxllcorner 0 yllcorner 0 cellsize 0.1"
+  for i, count in counts {
+    text.add(if i == 0 and rng.below(4) == 0 { " " } else { breaks[rng.below(breaks.size)] })
+    for k in 0..count {
+      if k > 0 { text.add(gaps[rng.below(gaps.size)]) }
+      text.add(["7", "-9999", "1234.56", "nan"][rng.below(4)])
+    }
+  }
+
+  text.add(["", "\n", " ", "\n\n"][rng.below(4)])
+  complaint = complaint_about(text, [1, 7, 900][rng.below(3)])
+  if rows != columns and counts.all(count => count == 0 or count == rows) {
+    expect complaint.starts_with("ncols and nrows look swapped")
+  } else {
+    expect complaint == ""
+  }
+}
+
+test "a swap is named before the mistakes that it can cause or misplace" {
+  world = "ncols 2 nrows 4 xllcenter -135 yllcenter -45 cellsize 90\n1 2 3 4\n5 6 7 8\n"
+  text = each(world, "{header}1 2\n3 x\n5 6\n", "{header}1 2\n3 4\n")
+  expect complaint_about(text).starts_with("ncols and nrows look swapped")
+}
+
+test "a grid with no heights, or whose last line is short, doesn't look swapped" {
+  expect read_text("{header}\n\n") fails :wrong_count(2, 3, 0)
+  expect read_text("{header}1 2\n3 4\n5") fails :wrong_count(2, 3, 5)
+}
