@@ -61,6 +61,8 @@ None.
 - The list's headings may be in any case, and may be `lat`, `lon`, `long`, `lng`, `ele` or `elevation`.
   A list needs its headings even if it has no peaks, so an empty file is refused.
 - A height more than 12,000 m from sea level is refused, as is a name with control characters.
+- In the check for a swapped header, a line ends at LF, CR LF or a lone CR, and one with only spaces
+  is empty. A swap is reported in place of a wrong count, a bad height or a grid that isn't in degrees.
 - If the grid's file changes during a run, the run starts again. After four tries it exits with 2, as
   it does if the file is removed. A new owner, mode or link counts as a change. A write that the
   system doesn't date (through a memory mapping, or within a tick of its clock) may go unnoticed.

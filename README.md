@@ -78,6 +78,10 @@ the shell, which empties a file that's named after `>` before the program starts
   `gdal_translate -of AAIGrid`). If the grid leaves the sea blank or has its depths, add `--sea`.
   A height is missing if it's the header's `NODATA_value`, `nan` or -9999. That number always means no
   height, however it's written (`-9999.0` too) and whatever the header says.
+  If `ncols` and `nrows` differ, and every line of heights holds exactly `nrows` of them, the grid is
+  refused, as the two look swapped. Empty lines don't count. Lines may break in any other way, so a
+  swap isn't caught if the heights are all on one line, or if the rows are wrapped. A right header is
+  refused too if its lines happen to be wrapped at `nrows` heights, so put each row on its own line.
 - **The peak list** is a CSV file with the columns `name`, `latitude`, `longitude` and `height`.
   A height may be blank, or -9999, which means the same. The peak then stands at the grid's height for
   its position. That's shown with `~` in front, as in `~1234 m`, in the list and on the sheet. A grid
@@ -198,6 +202,7 @@ Only tested:
 - The sheet, read back from its HTML, agrees with the printed list, and shows names as they're written.
   Its scales and magnetic bearings are right.
 - A kill, a power cut or a failing disk at any file operation leaves the old file or a whole sheet.
+- A grid is refused for a swapped header just when its lines say so.
 - Ridges get the right names, and damaged files are refused.
 
 It hasn't been compared with a real height grid or a photograph. The sheet's pages have been looked at

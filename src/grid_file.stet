@@ -2,12 +2,14 @@
 import ./earth { Place }
 import ./grid { Grid }
 import ./heights { Heights }
+import ./lines
 import ./pages
 import ./source { Reader, Source }
 import ./words { blank }
 
 pub type Problem =
   | bad_header(key: Text)
+  | swapped(rows: Int, columns: Int)
   | not_degrees
   | wrong_count(rows: Int, columns: Int, found: Int)
   | bad_height(row: Int, column: Int)
@@ -16,6 +18,8 @@ pub Problem is Shown {
   fn text(self) -> Text {
     match self {
       :bad_header(key) => "expected an Esri ASCII grid, with one valid {key} in its header"
+      :swapped(rows, columns) =>
+        "ncols and nrows look swapped: ncols is {columns}, but every line has {rows} heights"
       :not_degrees =>
         "the grid isn't in degrees of latitude and longitude (try gdalwarp -t_srs EPSG:4326)"
       :wrong_count(rows, columns, found) =>
@@ -109,6 +113,13 @@ pub fn read_ascii(take text: Source, page_bytes: Size = pages.page_bytes) -> Gri
   (columns, rows) = (header.count("ncols"), header.count("nrows"))
   (column_step, row_step) = (header.step("dx"), header.step("dy"))
   (west, south) = (header.first_point("x", column_step), header.first_point("y", row_step))
+
+  // This comes first, as a swap can also take a grid past a pole, or misplace a bad height.
+  if rows != columns and lines.all_have(text, start, rows, 16 * page_bytes) {
+    text.fail_if_changed()
+    fail Problem.swapped(rows, columns)
+  }
+
   north = south + F64(rows - 1) * row_step
   width = F64(columns - 1) * column_step
 

@@ -98,6 +98,12 @@ test "any part of any grid is read as it is a word at a time, or refused at the 
   no_data = [F32(-9999), 0.0][rng.below(2)]
   text = "ncols {columns} nrows {rows} xllcorner 0 yllcorner 0 cellsize 0.1 nodata_value {no_data} {body}"
   page_bytes = [1, 7, 150, 900][rng.below(4)]
+  widths = body.split_in(ascii_set("\r\n")).map(line => texts.plain_heights(line, no_data).size)
+  if rows != columns and widths.all(width => width == 0 or width == rows) {
+    expect read_text(text, page_bytes) fails :swapped(_, _)
+    return
+  }
+
   plain = texts.plain_heights(body, no_data)
   if plain.find_where(height => height is none) is some(at) {
     found = read_text(text, page_bytes) catch Problem(problem) {
