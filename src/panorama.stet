@@ -7,7 +7,6 @@ import ./layers { Crest, crest_near }
 import ./peaks { Peak }
 import ./report
 import ./survey { Sighting, View }
-import ./verdict
 
 pub type Width = Int where 40 <= it <= 500, "must be from 40 to 500"
 pub type Span = F64 where 1.0 <= it <= 360.0, "must be from 1 to 360"
@@ -80,7 +79,7 @@ fn draw_ridges(ridges: [List<Crest>], scale: Scale) -> Canvas {
 
 // The summit underfoot has no place in the picture.
 pub fn is_drawn(sighting: Sighting) -> Bool {
-  sighting.line.verdict is :visible and sighting.line.summit.distance > verdict.summit_radius
+  sighting.line.verdict is :visible and not sighting.is_here
 }
 
 // At half the width, a flag always fits on one side of its pole.
@@ -92,6 +91,7 @@ fn marks_in(sightings: [Sighting], frame: Frame, strip: Int) -> List<Mark> {
   claim every mark in result {
     any sighting in sightings {
       sighting.line.verdict is :visible
+        and not sighting.is_here
         and mark.name == frame.name_of(sighting.peak)
         and frame.ray_of(sighting.line.summit.bearing)
           == strip * (frame.columns() * dots_across) + mark.x

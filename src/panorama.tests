@@ -41,7 +41,9 @@ test "each visible peak is labelled once or counted as left out, and no other is
   for i, sighting in view.sightings {
     summit = sighting.line.summit
     is_in_frame = earth.turn(frame.facing, summit.bearing).abs() <= frame.span / 2.0
-    wanted = Int(sighting.line.verdict is :visible and summit.distance > 200.0 and is_in_frame)
+    is_nearest = view.sightings.all(other => other.line.summit.distance >= summit.distance)
+    is_here = summit.distance <= if is_nearest { 200.0 } else { 50.0 }
+    wanted = Int(sighting.line.verdict is :visible and not is_here and is_in_frame)
     expect text.count("<{i}>") <= wanted
     unlabelled += wanted - text.count("<{i}>")
   }

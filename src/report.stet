@@ -151,9 +151,14 @@ fn height_above_line(ridge: Crossing, summit: Polar) -> F64 {
 }
 
 fn Reporter.note(self, index: Int) -> Text {
+  require 0 <= index < @sightings.size
+  claim if @sightings[index].line.verdict is :visible {
+    (result == "you are here") == @sightings[index].is_here
+  }
+
   line = @sightings[index].line
   match line.verdict {
-    :visible => if line.summit.distance <= verdict.summit_radius { "you are here" } else { "" }
+    :visible => if @sightings[index].is_here { "you are here" } else { "" }
     :grazing(ridge) => {
       above = height_above_line(ridge, line.summit)
       side = if above > 0.0 { "under" } else { "over" }

@@ -17,7 +17,7 @@ test "the span's peaks that may be seen are sorted by name without case, then by
     sighting("barn Bluff", 359.99, height: 1559.4, distance: 201.0),
     sighting(long, 40.0),
     sighting("Cradle", 315.0),
-    sighting("You are here", 5.0, distance: 200.0),
+    sighting("You are here", 5.0, distance: 200.0, is_here: true),
     sighting("Off the grid", 5.0, distance: 0.5, kind: :too_close),
     sighting("Hidden", 5.0, kind: :hidden),
     sighting("Behind you", 180.0),

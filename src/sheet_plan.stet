@@ -57,8 +57,7 @@ pub spec fn times_doubted(pages: [Page], id: Int) -> Int {
 // Says whether the pages have a sighting once if it's in view, as what it is, and otherwise not.
 spec fn account_for(pages: [Page], id: Int, sighting: Sighting, is_in_view: Bool) -> Bool {
   line = sighting.line
-  times_named(pages, id)
-      == Int(is_in_view and line.verdict is :visible and line.summit.distance > 200.0)
+  times_named(pages, id) == Int(is_in_view and line.verdict is :visible and not sighting.is_here)
     and times_doubted(pages, id) == Int(is_in_view and line.verdict is :grazing(_) | :uncharted(_))
 }
 

@@ -47,8 +47,7 @@ test "the pages and their peaks are those of the plain rule" (seed: u32) {
   left = facing - span / 2.0
   offsets = crowd.map(one => (one.line.summit.bearing - left).floor_mod(360.0))
   all = List.filled_by(crowd.size, i => i)
-  wanted =
-    all.filter(i => crowd[i].line.verdict is :visible and crowd[i].line.summit.distance > 200.0)
+  wanted = all.filter(i => crowd[i].line.verdict is :visible and not crowd[i].is_here)
 
   var count = 1
   while span / F64(count) > 60.0 { count += 1 }

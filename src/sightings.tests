@@ -18,6 +18,7 @@ pub fn sighting(
   angle: F64 = 2.0,
   kind: Kind = :visible,
   is_blank: Bool = false,
+  is_here: Bool = false,
 ) -> Sighting {
   var line = Sightline(Polar { bearing, distance, angle }, kind != :too_close)
   if kind == :hidden {
@@ -27,7 +28,12 @@ pub fn sighting(
 
   // The grid's height is there either way, but should only count if the list's is blank.
   peak = Peak { name, latitude: 0.0, longitude: 0.0, height: if is_blank { none } else { height } }
-  Sighting { peak, under: if is_blank { height } else { 1500.0 }, line }
+  Sighting {
+    peak,
+    under: if is_blank { height } else { 1500.0 },
+    line,
+    is_here: is_here and kind == :visible,
+  }
 }
 
 pub fn any_facing(edit rng: random.Rng) -> F64 {
@@ -48,10 +54,11 @@ pub fn any_crowd(edit rng: random.Rng, facing: F64, endings: [Text] = [""]) -> L
       "<{i}>{endings[rng.below(endings.size)]}",
       (middle + spread * (rng.float() - 0.5)).floor_mod(360.0),
       height: [-12_000.0, 700.0, 12_000.0 * rng.float()][rng.below(3)],
-      distance: [200.0, 201.0, 9000.0, 9000.0, 1_000_000.0][rng.below(5)],
+      distance: [51.0, 200.0, 201.0, 9000.0, 9000.0, 1_000_000.0][rng.below(6)],
       angle: steepness * (rng.float() - 0.5),
       kind: [Kind.visible, :visible, :visible, :too_close, :hidden][rng.below(5)],
       is_blank: rng.below(3) == 0,
+      is_here: rng.below(5) == 0,
     )
   })
 }

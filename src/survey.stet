@@ -13,8 +13,9 @@ import ./verdict { Margin, Sightline }
 
 pub data Limits { range: F64, margin: Margin }
 
-// `under` is the grid's height at the peak's position, if it has one.
-pub data Sighting { peak: Peak, under: KnownHeight?, line: Sightline }
+// `under` is the grid's height at the peak's position, if it has one. `is_here` says that it's the
+// summit that the walker is on.
+pub data Sighting { peak: Peak, under: KnownHeight?, line: Sightline, is_here: Bool }
 
 // Returns the height that a peak is shown with: the list's, or the grid's if that's blank.
 pub fn Sighting.height(self) -> F64? { @peak.height else @under }
@@ -135,6 +136,11 @@ Findings is Watcher {
   }
 }
 
+// Says whether another listed peak is nearer than this, by more than a distance's rounding.
+spec fn has_nearer(sightings: [Sighting], distance: F64) -> Bool {
+  any other in sightings { other.line.summit.distance < distance - 0.000_001 }
+}
+
 // `ridges` has a list, from near to far, for each of the picture's bearings.
 pub data View { sightings: List<Sighting>, ridges: List<List<Crest>> }
 
@@ -169,6 +175,17 @@ pub fn look_around(
     }
   }
 
+  // "You are here" is a visible peak within 50 m, or within 200 m if no listed peak is nearer.
+  claim if succeeds {
+    every sighting in result.sightings {
+      distance = sighting.line.summit.distance
+      sighting.is_here
+        == (sighting.line.verdict is :visible
+          and distance <= 200.0
+          and (distance <= 50.0 or not has_nearer(result.sightings, distance)))
+    }
+  }
+
   // It never fails on a grid that's in memory. `heights_under` and `Scene.sweep` say when a file
   // may.
   claim if fails { ground.heights.text is :file(_, _) }
@@ -187,7 +204,9 @@ pub fn look_around(
 
   View {
     sightings: List.filled_by(near.size, i => {
-      Sighting { peak: near[i], under: under[i], line: findings.lines[i] }
+      line = findings.lines[i]
+      is_here = line.verdict is :visible and line.summit.distance <= verdict.summit_radius
+      Sighting { peak: near[i], under: under[i], line, is_here }
     }),
     ridges: List.filled_by(picture_bearings.size, ray => findings.skyline.ridges(ray)),
   }

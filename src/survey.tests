@@ -104,6 +104,37 @@ test "the summit underfoot is visible, and a peak off the grid is too close to c
   expect verdicts[..] is [:visible, :uncharted(_), :uncharted(_)]
 }
 
+// Looks from the middle of a plain at peaks that are so many metres north and east, to within 0.1%.
+fn which_are_here(offsets: [(F64, F64)]) -> List<Bool> {
+  ground =
+    worlds.shaped(9, 9, (row, column) => if (row, column) == (3, 3) { F64.nan() } else { 0.0 })
+  list = offsets.map(((north, east)) => {
+    peak_at(ground, Spot { row: 4.0 - north / 111.07, column: 4.0 + east / 82.85 }, 30.0)
+  })
+
+  eye = Eye {
+    place: ground.place_of(Spot { row: 4.0, column: 4.0 }),
+    height: 2.0,
+    refraction: 0.13,
+  }
+
+  look_around(ground, eye, list, usual).sightings.map(sighting => sighting.is_here)
+}
+
+test "the walker is at each visible peak within 50 m, and at the nearest if it's within 200 m" {
+  expect which_are_here([(0.0, 50.1), (0.0, 49.9), (0.0, 0.0)]) == [false, true, true]
+  expect which_are_here([(-150.0, 0.0), (0.0, 149.0)]) == [false, true]
+  expect which_are_here([(-199.8, 0.0)]) == [true]
+  expect which_are_here([(-200.2, 0.0)]) == [false]
+}
+
+test "a nearer peak counts even if it's too close to call, and one that's as near doesn't" {
+  expect which_are_here([(-150.0, 0.0), (60.0, -40.0)]) == [false, false]
+
+  east = F64(each(51..=80))
+  expect which_are_here([(-90.0, east), (-90.0, -east), (-90.0, east)]) == [true, true, true]
+}
+
 test "two walls make two layers, beside a peak's own ray" {
   ground =
     worlds.shaped(60, 9, (row, _) => if row == 10 { 50.0 } else if row == 40 { 400.0 } else { 0.0 })
