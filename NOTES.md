@@ -52,7 +52,8 @@ None.
   0.00004°) needs only that point's height.
 - Of the ground that hides a peak, the highest in the view is blamed. It's named for the nearest peak
   that's listed and in range, if one is within 3 km.
-- A visible peak within 200 m of the eye is listed as "you are here", and gets no label.
+- For "you are here", a nearer listed peak counts whatever its verdict, and in or out of the span. Peaks
+  that are equally near, to a thousandth of a millimetre, are all the nearest.
 - In the terminal, flags point right where they can, and stack up to 16 deep. A column has room for one pole.
 - If flags don't all fit, higher peaks come first, and the strip says how many were left out. A name
   is cut to half the strip's width. The list has every peak in full, whatever `--facing` and `--span` are.

@@ -89,6 +89,8 @@ the shell, which empties a file that's named after `>` before the program starts
   is listed as too close to call, with no height or angle, and can't be the viewpoint.
 - **The viewpoint** is `--from NAME` or `--from LATITUDE,LONGITUDE`. If ground a few steps away hides
   everything, the point isn't quite on the grid's summit, so raise `--eye`.
+  A visible peak is listed as "you are here", and gets no label, if it's within 50 m, or if it's within
+  200 m and no listed peak is nearer.
 
 `--help` lists the options. The exit code is 1 for a mistake in a file or the viewpoint, 2 for a bad
 option, a file that can't be read or a `--sheet` file that mustn't be replaced, and 3 if the output or
@@ -134,6 +136,9 @@ Proved, with where each proof stops:
 
 - **The list.** Each listed peak within `--range` gets one verdict, on the line to its own summit. It
   has one row, with its name, in that verdict's section. The rest of the printed row is only tested.
+- **"You are here".** A visible peak gets that note exactly if it's within 50 m, or is within 200 m and
+  no listed peak is nearer. It then has no label, in the terminal or on the sheet. That the note reaches
+  the printed list is only tested.
 - **Blank heights.** A peak is judged at the higher of its listed height and the grid's, or at the only
   one that it has. With neither, it's never called visible or hidden. The text that's made for its
   height, for the list and for its label on the sheet, starts with `~` exactly when it's the grid's.

@@ -136,6 +136,32 @@ Findings is Watcher {
   }
 }
 
+// The walker is at any visible peak that's this close, even if another is nearer.
+const here_radius = 50.0
+
+// Two peaks that are equally far off may have distances that differ by this much.
+const distance_rounding = 0.000_001
+
+// `nearest` is the distance to the nearest listed peak, whatever its verdict.
+fn is_here(line: Sightline, nearest: F64) -> Bool {
+  distance = line.summit.distance
+  is_nearest = not nearest < distance - distance_rounding
+  line.verdict is :visible
+    and (distance <= here_radius or (is_nearest and distance <= verdict.summit_radius))
+}
+
+fn nearest_distance(lines: [Sightline]) -> F64 {
+  claim not result.is_nan() and every line in lines { not line.summit.distance < result }
+  claim result == F64.infinity() or any line in lines { line.summit.distance == result }
+
+  var nearest = F64.infinity()
+  for line in lines {
+    if line.summit.distance < nearest { nearest = line.summit.distance }
+  }
+
+  nearest
+}
+
 // Says whether another listed peak is nearer than this, by more than a distance's rounding.
 spec fn has_nearer(sightings: [Sighting], distance: F64) -> Bool {
   any other in sightings { other.line.summit.distance < distance - 0.000_001 }
@@ -202,11 +228,11 @@ pub fn look_around(
     workers,
   )
 
+  nearest = nearest_distance(findings.lines)
   View {
     sightings: List.filled_by(near.size, i => {
       line = findings.lines[i]
-      is_here = line.verdict is :visible and line.summit.distance <= verdict.summit_radius
-      Sighting { peak: near[i], under: under[i], line, is_here }
+      Sighting { peak: near[i], under: under[i], line, is_here: is_here(line, nearest) }
     }),
     ridges: List.filled_by(picture_bearings.size, ray => findings.skyline.ridges(ray)),
   }
