@@ -20,6 +20,13 @@ fn any_frame(edit rng: random.Rng) -> Frame {
 }
 
 test "each visible peak is labelled once or counted as left out, and no other is" (seed: u32) {
+  expect_labelled(seed)
+}
+
+// In this world, a summit is so nearly overhead that the scale has no row to spare above it.
+test "a pole may end in the picture's top row" { expect_labelled(9) }
+
+fn expect_labelled(seed: u32) {
   var rng = random.new(seed)
   (ground, eye) = worlds.any_world(edit rng)
   list = List.filled_by(rng.below(60), i => {
@@ -51,28 +58,36 @@ test "each visible peak is labelled once or counted as left out, and no other is
   counts = text.lines().filter_map(line => line.strip_prefix("No room for ")?.cut(' ').0.to_int())
   expect counts.sum() == unlabelled
   expect text.lines().all(line => unicode.display_width(line) <= frame.width)
-  expect_unbroken_poles(text)
+
+  // The scale stops at straight up, and a row is at most 15°, so only these can be in the top one.
+  overhead = view.sightings.count(one => is_drawn(one) and one.line.summit.angle > 75.0)
+  expect follow_poles(text) <= overhead
 }
 
-// Follows each flag's pole down to the picture, by the columns that a terminal would show.
-fn expect_unbroken_poles(text: Str) {
-  var poles = List<Int>()
+// Follows each flag's pole down to the picture, by the columns that a terminal would show. Returns
+// how many meet a summit's dots in its top row. The others have to carry on through that row.
+fn follow_poles(text: Str) -> Int {
+  var poles = List<Int>(), ended = 0
   for line in text.lines() {
-    var column = 0, bars = List<Int>(), corners = List<Int>()
+    var column = 0, bars = List<Int>(), corners = List<Int>(), dots = List<Int>()
     for c in line.chars {
       if c == '│' and column >= gutter { bars.push(column) }
       if c is '┌' | '┐' { corners.push(column) }
+      if c is '⠁'..='⣿' { dots.push(column) }
       column += unicode.char_width(c)
     }
 
     if corners.is_empty() {
-      expect poles.is_empty() or bars == poles
+      expect poles.is_empty() or bars == poles.filter(pole => not dots.has(pole))
+      ended += poles.count(pole => dots.has(pole))
       poles.clear()
     } else {
       expect bars == poles
       poles = (poles + corners).sorted()
     }
   }
+
+  ended
 }
 
 test "level ground is stretched five times, and no more" {
