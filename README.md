@@ -68,20 +68,22 @@ else, and is all black and white.
 `--sheet` replaces a file only if it's empty or starts with exactly `<!doctype html>`, as every sheet
 does. Any other file is left untouched, and the run exits with 2. So your grid and your peak list are
 safe even if they're piped in. The rule can't tell a sheet from any other file that starts that way,
-such as a web page of your own or a sheet that you've edited, and it replaces those. Nor can it stop
-the shell, which empties a file that's named after `>` before the program starts.
+such as a web page of your own, a sheet that you've edited or a piped list with that as its first
+heading, and it replaces those. Nor can it stop the shell, which empties a file that's named after `>`
+before the program starts.
 
 ## What it takes
 
 - **The grid** is an Esri ASCII file of heights in metres, in degrees of latitude and longitude.
   GDAL writes one from most other formats (`gdalwarp -t_srs EPSG:4326`, then
   `gdal_translate -of AAIGrid`). If the grid leaves the sea blank or has its depths, add `--sea`.
-  A height is missing if it's the header's `NODATA_value`, `nan` or -9999. That number always means no
-  height, however it's written (`-9999.0` too) and whatever the header says.
-  If `ncols` and `nrows` differ, and every line of heights holds exactly `nrows` of them, the grid is
-  refused, as the two look swapped. Empty lines don't count. Lines may break in any other way, so a
-  swap isn't caught if the heights are all on one line, or if the rows are wrapped. A right header is
-  refused too if its lines happen to be wrapped at `nrows` heights, so put each row on its own line.
+  - A height is missing if it's the header's `NODATA_value`, `nan` or -9999. That number always means
+    no height, however it's written (`-9999.0` too) and whatever the header says.
+  - If `ncols` and `nrows` differ, and every line of heights holds exactly `nrows` of them, the grid is
+    refused with exit code 1, as the two look swapped. Empty lines don't count. Lines may break in any
+    other way, so this can't catch a swap if the heights are all on one line, or the rows are wrapped.
+    It also refuses a right header if every line happens to be wrapped at `nrows` heights. Put each row
+    on a line of its own to avoid both.
 - **The peak list** is a CSV file with the columns `name`, `latitude`, `longitude` and `height`.
   A height may be blank, or -9999, which means the same. The peak then stands at the grid's height for
   its position. That's shown with `~` in front, as in `~1234 m`, in the list and on the sheet. A grid

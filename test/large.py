@@ -52,8 +52,10 @@ for last_line, exit_code in [("0 " * SIZE, 1), ("0 " * (SIZE - 1) + "\n0", 0)]:
     with open("swapped.asc", "w") as swapped:
         swapped.write(f"ncols 2000 nrows {SIZE} xllcenter 146 yllcenter -42 cellsize {1 / 3600}\n")
         swapped.write(("0 " * SIZE + "\n") * 1999 + last_line)
-    result = subprocess.run([command[0], "swapped.asc", *command[2:-1], "1"], capture_output=True, timeout=60)
-    assert (result.returncode, b"look swapped" in result.stderr) == (exit_code, exit_code == 1), result
+    nearby = [command[0], "swapped.asc", *command[2:-1], "1"]
+    result = subprocess.run(nearby, capture_output=True, timeout=60)
+    assert result.returncode == exit_code, result
+    assert (b"look swapped" in result.stderr) == (exit_code == 1), result
 
 listed, labelled, section = {}, [], None
 for line in output.splitlines():
