@@ -37,8 +37,9 @@ const valley_peaks = """
   Elsewhere,27.99,86.93,8849
   """
 
-fn with_tool(scene: fn()) {
-  scenarios.run(main, autostart: false, files: [("g.asc", valley), ("p.csv", valley_peaks)], scene)
+// Runs a scene on a machine that has this grid in g.asc, and this peak list in p.csv.
+fn with_files(grid: Str, list: Str, scene: fn()) {
+  scenarios.run(main, autostart: false, files: [("g.asc", grid), ("p.csv", list)], scene)
 }
 
 fn output_of(options: Str) -> Text {
@@ -47,7 +48,8 @@ fn output_of(options: Str) -> Text {
   result.stdout
 }
 
-test "the whole output" with scenarios {
+test "a view has a heading, a picture, and a list of the peaks under their verdicts"
+    with scenarios {
   expected = """
     From Home, 510 m, looking out to 200 km
 
@@ -79,13 +81,13 @@ test "the whole output" with scenarios {
     Low          400 m   180.0°    4.4 km  -1.46°  Wall, 2.2 km away at -42.0300,146.0200
 
     """
-  with_tool(() => {
+  with_files(valley, valley_peaks, () => {
     expect output_of("--from home --span 56 --width 64") == expected
   })
 }
 
 test "each option changes the answer" with scenarios {
-  with_tool(() => {
+  with_files(valley, valley_peaks, () => {
     expect output_of("--from -42.01,146.02").starts_with("From -42.01,146.02, 500 m,")
     expect not output_of("--from Home --eye 600").contains("Hidden")
     expect not output_of("--from Home --range 5").contains("Tall")
@@ -96,7 +98,7 @@ test "each option changes the answer" with scenarios {
 }
 
 test "colour adds a legend, and changes no character of the picture" with scenarios {
-  with_tool(() => {
+  with_files(valley, valley_peaks, () => {
     parts = output_of("--from Home --colour").split('\u{1b}').list()
     expect parts.any(part => part.starts_with("[38;5;34m"))
     bare = parts[0] + parts[1..].map(part => part.cut('m').1 else "").join("")
@@ -107,7 +109,7 @@ test "colour adds a legend, and changes no character of the picture" with scenar
 test "a terminal gets colour, unless NO_COLOR is set and --colour isn't given" with scenarios {
   (setting, option, has_colour) =
     each(("", "", true), ("NO_COLOR=1", "", false), ("NO_COLOR=1", "--colour", true))
-  with_tool(() => {
+  with_files(valley, valley_peaks, () => {
     process = start_command("{setting} g.asc p.csv --from Home {option}", has_terminal: true)
     expect process.wait_for_exit(1m) == 0
     expect process.terminal_output().contains("\u{1b}[38;5;") == has_colour
@@ -115,7 +117,7 @@ test "a terminal gets colour, unless NO_COLOR is set and --colour isn't given" w
 }
 
 test "a viewpoint that's listed below the ground stands on it" with scenarios {
-  with_tool(() => {
+  with_files(valley, valley_peaks, () => {
     write_file("p.csv", valley_peaks.replace("146.02,510", "146.02,490"))
     output = output_of("--from Home")
     expect output.starts_with("From Home, 500 m,") and output.contains("490 m")
@@ -123,7 +125,7 @@ test "a viewpoint that's listed below the ground stands on it" with scenarios {
 }
 
 test "a height or a position that rounds to zero has no sign" with scenarios {
-  with_tool(() => {
+  with_files(valley, valley_peaks, () => {
     header = "ncols 3 nrows 3 xllcenter -0.01001 yllcenter -0.01001 cellsize 0.01"
     write_file("g.asc", "{header} -0.2 -0.2 -0.2 700 700 700 0 0 0")
     write_file("p.csv", "name,lat,lon,height\nReef,-0.01,0,-0.3")
@@ -134,7 +136,7 @@ test "a height or a position that rounds to zero has no sign" with scenarios {
 }
 
 test "a view straight down keeps to its width, and to angles that exist" with scenarios {
-  with_tool(() => {
+  with_files(valley, valley_peaks, () => {
     for line in output_of("--from Home --eye 12000 --range 1 --width 40").lines() {
       (angle, some(_)) = line.cut_text("°┤") else continue
       expect angle.size == 6 and angle.trim().to_float() is some(degrees) and degrees >= -90.0
@@ -143,7 +145,7 @@ test "a view straight down keeps to its width, and to angles that exist" with sc
 }
 
 test "the higher peak gets the label, and its name is cut to half the strip" with scenarios {
-  with_tool(() => {
+  with_files(valley, valley_peaks, () => {
     write_file("p.csv", "{valley_peaks}\nThe Tallest of All the Peaks,-42.06,146.01,1600")
     output = output_of("--from Home --span 56 --width 40")
     expect output.contains("The Tallest of…┐") and not output.contains("┌Tall")
@@ -156,8 +158,9 @@ fn refusal(exit_code: u8, message: Str) -> CommandResult {
   CommandResult { exit_code, stderr: "skyline: {message}\n" }
 }
 
-test "a viewpoint that can't be found" with scenarios {
-  with_tool(() => {
+test "a viewpoint that's unknown, off the grid or the name of several peaks is refused"
+    with scenarios {
+  with_files(valley, valley_peaks, () => {
     expect run_command("g.asc p.csv --from 146,-42")
       == refusal(1, `"146,-42" is neither a listed peak nor a LATITUDE,LONGITUDE`)
     expect run_command("g.asc p.csv --from Elsewhere")
@@ -168,8 +171,8 @@ test "a viewpoint that can't be found" with scenarios {
   })
 }
 
-test "a file that's missing or damaged" with scenarios {
-  with_tool(() => {
+test "a missing file exits with 2, and a damaged one with 1" with scenarios {
+  with_files(valley, valley_peaks, () => {
     expect run_command("x p.csv --from Home") == refusal(2, `"x": no such file or folder`)
     write_file("g.asc", "{valley} 7")
     expect run_command("g.asc p.csv --from Home")
@@ -182,22 +185,22 @@ test "a file that's missing or damaged" with scenarios {
 
 test "a peak list with no headings is refused, however short it is" with scenarios {
   list = each("", "Wall,-42.03,146.02,700\n")
-  with_tool(() => {
+  with_files(valley, valley_peaks, () => {
     write_file("p.csv", list)
     expect run_command("g.asc p.csv --from -42.01,146.02")
       == refusal(1, "p.csv: name: there's no column with this heading, on line 1")
   })
 }
 
-test "an option that's out of range" with scenarios {
+test "an option that's out of range exits with 2" with scenarios {
   option = each("--eye -1", "--range 0", "--range 1001", "--refraction 2", "--margin nan")
-  with_tool(() => {
+  with_files(valley, valley_peaks, () => {
     expect run_command("g.asc p.csv --from Home {option}").exit_code == 2
   })
 }
 
 test "a reader that goes away ends the tool with 141" with scenarios {
-  with_tool(() => {
+  with_files(valley, valley_peaks, () => {
     process = start_command("g.asc p.csv --from Home")
     process.close_output()
     expect process.wait_for_exit(1m) == 141
@@ -208,7 +211,7 @@ test "a reader that goes away ends the tool with 141" with scenarios {
 fn stretched(grid: Str) -> Text { grid.replace("\n0 ", "{" ".repeat(10_000)}\n0 ") }
 
 test "a grid that's too large to read whole gives the same answer" with scenarios {
-  with_tool(() => {
+  with_files(valley, valley_peaks, () => {
     expected = output_of("--from Home")
     write_file("g.asc", stretched(valley))
     expect output_of("--from Home") == expected
@@ -271,7 +274,7 @@ fn run_disturbed(operation: Int, meddle: concurrent fn()) -> CommandResult {
 test "a grid that changes at any moment gives the new answer or the old, and never a mixture"
     with scenarios {
   how = each(Change.all)
-  with_tool(() => {
+  with_files(valley, valley_peaks, () => {
     before = run_command(small_view)
     write_file("g.asc", other_valley)
     after = run_command(small_view)
@@ -287,7 +290,7 @@ test "a grid that changes at any moment gives the new answer or the old, and nev
 }
 
 test "a grid that's removed at any moment is reported, unless it has all been read" with scenarios {
-  with_tool(() => {
+  with_files(valley, valley_peaks, () => {
     before = run_command(small_view)
     results = List.filled_by(most_operations, i => run_disturbed(i + 1, remove_grid))
     in_time = results.count(result => result == refusal(2, `"g.asc": no such file or folder`))
@@ -321,10 +324,6 @@ const arc_80: Str = embed "../test/cases/arc_80.csv"
 const arc_81: Str = embed "../test/cases/arc_81.csv"
 const line_82: Str = embed "../test/cases/line_82.csv"
 
-fn with_home_hill(scene: fn()) {
-  scenarios.run(main, autostart: false, files: [("g.asc", home_grid), ("p.csv", home_peaks)], scene)
-}
-
 fn home_hill_output(counts: Str) -> Text {
   """
     From Home Hill, 100 m, looking out to 200 km
@@ -352,7 +351,7 @@ const old_sheet = "<!doctype html>\n<html lang='en'><body>An earlier sheet</body
 fn saved_sheet() -> Text { read_file("view.html") else panic("no sheet was saved") }
 
 test "a sheet replaces its file, and takes the picture's place" with scenarios {
-  with_home_hill(() => {
+  with_files(home_grid, home_peaks, () => {
     write_file("view.html", old_sheet)
     options = `--from "Home Hill" --facing 0 --span 90 --sheet view.html`
     expected = home_hill_output("panorama pages 2, labels 2, left out 0")
@@ -373,7 +372,7 @@ test "a sheet replaces its file, and takes the picture's place" with scenarios {
 }
 
 test "a declination adds a magnetic scale to each page, and a column to the index" with scenarios {
-  with_home_hill(() => {
+  with_files(home_grid, home_peaks, () => {
     expect output_of(`--from "Home Hill" --sheet view.html --declination 15`)
       == home_hill_output("panorama pages 6, labels 4, left out 0")
     saved = saved_sheet()
@@ -392,7 +391,7 @@ test "a declination adds a magnetic scale to each page, and a column to the inde
 }
 
 test "a declination needs a sheet, and is from -180 to 180" with scenarios {
-  with_home_hill(() => {
+  with_files(home_grid, home_peaks, () => {
     command = `g.asc p.csv --from "Home Hill" --declination`
     expect run_command("{command} 15") == refusal(2, "--declination needs --sheet (see --help)")
     for (value, exit_code) in [("-180", 0), ("180", 0), ("-180.1", 2), ("180.1", 2), ("nan", 2)] {
@@ -407,7 +406,7 @@ test "a crowded page is halved, or leaves out the lowest peaks" with scenarios {
     (arc_81, "pages 2, labels 81, left out 0", ""),
     (line_82, "pages 6, labels 80, left out 2", "P1 P2"),
   )
-  scenarios.run(main, autostart: false, files: [("g.asc", plain_grid), ("p.csv", list)], () => {
+  with_files(plain_grid, list, () => {
     options = "--from -42,146.1 --eye 50 --facing 90 --span 60"
     listing = output_of(options).cut_text("\nVisible (").1 else panic("none is visible")
     expect output_of("{options} --sheet view.html") == """
@@ -425,7 +424,7 @@ test "a crowded page is halved, or leaves out the lowest peaks" with scenarios {
 
 test "a sheet is never written over the grid or the peak list" with scenarios {
   (file, viewpoint) = (each("./p.csv", "g.asc", "link", "twin"), each("Home Hill", "Nowhere"))
-  with_home_hill(() => {
+  with_files(home_grid, home_peaks, () => {
     main_host().run_function(() => {
       (
         file_details.make_symlink("p.csv", "link"),
@@ -441,8 +440,8 @@ test "a sheet is never written over the grid or the peak list" with scenarios {
   })
 }
 
-test "a sheet that can't be written" with scenarios {
-  with_home_hill(() => {
+test "a sheet that can't be written exits with 3" with scenarios {
+  with_files(home_grid, home_peaks, () => {
     file = "no-such-folder/view.html"
     expect run_command(`g.asc p.csv --from "Home Hill" --sheet ` + file)
       == refusal(3, "the sheet {file} wasn't written: \"{file}\": no such file or folder")
@@ -450,7 +449,7 @@ test "a sheet that can't be written" with scenarios {
 }
 
 test "a folder or a denied file can't be written, whatever it holds" with scenarios {
-  with_tool(() => {
+  with_files(valley, valley_peaks, () => {
     write_file("notes", "Not a sheet")
     main_host().edit_disk(disk => { disk.denied = ["notes"] })
     main_host().run_function(() => io.make_folders("folder") catch e { panic("{e}") })
@@ -464,7 +463,7 @@ test "a folder or a denied file can't be written, whatever it holds" with scenar
 const small_sheet = "{small_view} --sheet view.html"
 
 test "a run that fails leaves the sheet's file as it was" with scenarios {
-  with_tool(() => {
+  with_files(valley, valley_peaks, () => {
     write_file("view.html", old_sheet)
     write_file("g.asc", "{valley} 7")
     expect run_command(small_sheet).exit_code == 1 and saved_sheet() == old_sheet
@@ -472,19 +471,19 @@ test "a run that fails leaves the sheet's file as it was" with scenarios {
 }
 
 test "the sheet's file is as it was or whole, whatever happens to the disk" with scenarios {
-  with_tool(() => {
+  with_files(valley, valley_peaks, () => {
     write_file("view.html", old_sheet)
     check_all_or_nothing(small_sheet)
   })
 }
 
 test "two runs may write one sheet at once" with scenarios {
-  with_tool(() => check_concurrent(small_sheet, "{small_sheet} --eye 600"))
+  with_files(valley, valley_peaks, () => check_concurrent(small_sheet, "{small_sheet} --eye 600"))
 }
 
 test "a sheet never mixes two versions of a grid that changes between or during its sweeps"
     with scenarios {
-  with_tool(() => {
+  with_files(valley, valley_peaks, () => {
     before = (run_command(small_sheet), saved_sheet())
     write_file("g.asc", other_valley)
     after = (run_command(small_sheet), saved_sheet())
@@ -506,10 +505,6 @@ test "a sheet never mixes two versions of a grid that changes between or during 
 }
 
 const knob_grid: Str = embed "../test/cases/knob.asc"
-
-fn with_knob(list: Str, scene: fn()) {
-  scenarios.run(main, autostart: false, files: [("g.asc", knob_grid), ("p.csv", list)], scene)
-}
 
 const knob_listing = """
   Visible (5)   Height  Bearing  Distance  Angle
@@ -591,7 +586,7 @@ test "a peak with a blank height stands at the grid's, which is marked" with sce
 
     {knob_listing}
     """
-  with_knob(list, () => {
+  with_files(knob_grid, list, () => {
     expect output_of(`--from "Home Hill" --width 60 --span 180 --facing 90`) == expected
   })
 }
@@ -607,7 +602,7 @@ test "the sheet's labels and index mark the grid's heights as the list does" wit
     Shy Top,,-42.08,146.11
     The Wall,,-42.04,146.09
     """
-  with_knob(list, () => {
+  with_files(knob_grid, list, () => {
     expect output_of(`--from "Home Hill" --sheet view.html`) == """
       From Home Hill, 100 m, looking out to 200 km
 
@@ -653,7 +648,7 @@ test "a viewpoint's height may be blank, and the heading has no mark" with scena
     North Tor        0 m   318.9°    8.8 km  -3.51°
 
     """
-  with_knob(list, () => {
+  with_files(knob_grid, list, () => {
     expect output_of(`--from "East Knob" --sheet view.html`) == expected
     expect saved_sheet().count("From East Knob, 1234 m, looking") == 8
   })
@@ -698,10 +693,10 @@ test "a height from the grid takes the label from a lower listed one" with scena
     East Knob    ~1234 m    80.5°    6.7 km  9.54°
 
     """
-  with_knob(cairn_and_knob("400"), () => { expect output_of(toward_knob) == expected })
+  with_files(knob_grid, cairn_and_knob("400"), () => { expect output_of(toward_knob) == expected })
 }
 
-test "and gives way to a higher one" with scenarios {
+test "a height from the grid gives up the label to a higher listed one" with scenarios {
   expected = """
     From Home Hill, 100 m, looking out to 200 km
 
@@ -728,7 +723,7 @@ test "and gives way to a higher one" with scenarios {
     East Knob    ~1234 m    80.5°    6.7 km   9.54°
 
     """
-  with_knob(cairn_and_knob("1300"), () => { expect output_of(toward_knob) == expected })
+  with_files(knob_grid, cairn_and_knob("1300"), () => { expect output_of(toward_knob) == expected })
 }
 
 test "a blank height excuses no other mistake in the list" with scenarios {
@@ -746,14 +741,14 @@ test "a blank height excuses no other mistake in the list" with scenarios {
       "latitude: is empty, but must be a number, on line 3",
     ),
   )
-  with_knob(list, () => {
+  with_files(knob_grid, list, () => {
     expect run_command(`g.asc p.csv --from "Home Hill"`) == refusal(1, "p.csv: {message}")
   })
 }
 
 test "a peak with no height in the list or the grid is too close to call, even behind a wall"
     with scenarios {
-  with_tool(() => {
+  with_files(valley, valley_peaks, () => {
     write_file(
       "p.csv",
       "name,lat,lon,ele\nStack,-42.03,146.04,\nBeyond,-42.1,146.02,\nLow,-42.1,146.02,0",
@@ -779,7 +774,7 @@ test "a peak with no height in the list or the grid is too close to call, even b
 }
 
 test "a blank height follows --sea, but only on the grid" with scenarios {
-  with_tool(() => {
+  with_files(valley, valley_peaks, () => {
     write_file("g.asc", valley.replace("\n0 0 0 0 0\n0 0 500", "\n0 -7.6 0 -0.2 0\n0 0 500"))
     write_file(
       "p.csv",
@@ -797,14 +792,14 @@ test "a blank height follows --sea, but only on the grid" with scenarios {
 
 test "a height from the grid isn't rounded when it competes for a label" with scenarios {
   (cairn_height, labelled) = each(("1234.3", "┌East Knob"), ("1234.45", "┌Near Cairn"))
-  with_knob(cairn_and_knob(cairn_height), () => {
+  with_files(knob_grid, cairn_and_knob(cairn_height), () => {
     output = output_of(toward_knob)
     expect output.contains(labelled) and output.contains("No room for 1 label")
   })
 }
 
 test "a blank height is looked up again when the grid changes" with scenarios {
-  with_tool(() => {
+  with_files(valley, valley_peaks, () => {
     write_file(
       "p.csv",
       valley_peaks.replace("146.02,510", "146.02,").replace("146.02,700", "146.02,"),
@@ -823,10 +818,6 @@ test "a blank height is looked up again when the grid changes" with scenarios {
     expect in_time > 20
     expect results[in_time..].all(result => result == before)
   })
-}
-
-fn with_files(grid: Str, list: Str, scene: fn()) {
-  scenarios.run(main, autostart: false, files: [("g.asc", grid), ("p.csv", list)], scene)
 }
 
 // Returns a grid of five level rows of three points, with these heights from north to south.
@@ -851,7 +842,7 @@ test "a peak due north isn't hidden by ground behind the walker" with scenarios 
   })
 }
 
-test "nor by ground in front that's under the line" with scenarios {
+test "a peak due north isn't hidden by ground in front that's under the line" with scenarios {
   list = "name,latitude,longitude,height\nNorth Peak,-41.973,146.54,670\n"
   with_files(slope_grid(146.53, [600, 700, 800, 900, 1000]), list, () => {
     expect output_of("--from -41.996,146.54 --sheet view.html") == """
@@ -916,7 +907,7 @@ test "a sheet replaces a file just if it's empty or starts as a sheet does" with
     ridge_peaks,
   )
   contents = whole.bytes[..each(0, 1, 14, 15, whole.size)]
-  with_tool(() => {
+  with_files(valley, valley_peaks, () => {
     write_file("view.html", contents)
     result = run_command(small_sheet)
     if contents.is_empty() or contents.starts_with("<!doctype html>") {
@@ -929,7 +920,7 @@ test "a sheet replaces a file just if it's empty or starts as a sheet does" with
 }
 
 test "a file that takes the sheet's name while the grid is read is left alone" with scenarios {
-  with_tool(() => {
+  with_files(valley, valley_peaks, () => {
     write_file("g.asc", stretched(valley))
     (result, _) = sim.pause_at_file_operation(
       each(1, 10, 20),
@@ -973,7 +964,7 @@ test "a header with ncols and nrows swapped is refused" with scenarios {
   })
 }
 
-test "lines that break in another way are accepted, and an earlier sheet is replaced"
+test "a grid whose lines don't follow its rows is accepted, and an earlier sheet is replaced"
     with scenarios {
   grid = ridge_grid.cut_text("400 450").0
     + "400 450 400 300 300\n300 900 900 900 300\n300 300 400 500\n400\n"

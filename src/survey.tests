@@ -128,7 +128,7 @@ test "the walker is at each visible peak within 50 m, and at the nearest if it's
   expect which_are_here([(-200.2, 0.0)]) == [false]
 }
 
-test "a nearer peak counts even if it's too close to call, and one that's as near doesn't" {
+test "a nearer peak stops \"you are here\" even if it's too close to call, but one as near doesn't" {
   expect which_are_here([(-150.0, 0.0), (60.0, -40.0)]) == [false, false]
 
   east = F64(each(51..=80))
@@ -295,7 +295,7 @@ test "passing over low ground changes no verdict and no ridge" (seed: u32) {
   expect_as_plain(edit rng, ground, eye)
 }
 
-test "nor does passing over unbroken ground, far from the grid's edges" {
+test "passing over unbroken ground, far from the grid's edges, changes no verdict and no ridge" {
   var rng = random.new(each(0..24))
   (ground, eye) = worlds.any_wide_hills(edit rng)
   expect_as_plain(edit rng, ground, eye)

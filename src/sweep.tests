@@ -84,7 +84,7 @@ test "ground isn't called unbroken at a shore, wherever in a tile that falls" {
   expect check_patches(ground, eye, 90_000.0, [175.0, 180.0]) > 0
 }
 
-test "nor at the end of the range" {
+test "ground isn't called unbroken at the end of the range" {
   var ground = worlds.shaped(300, 250, (_, _) => 9.0)
   ground.heights.has_sea = true
   eye = eye_at(ground, 20.0, 125.0)
@@ -125,7 +125,7 @@ fn expect_as_every_edge(seed: u32) {
     left = worlds.plain_crossings(edges, bearings[ray] - slack, range)
     right = worlds.plain_crossings(edges, bearings[ray] + slack, range)
 
-    // A ray through a grid point may pass on either side, and has the next test to itself.
+    // A ray through a grid point may pass on either side, and has a test of its own below.
     beside = [-2.0 * slack, 2.0 * slack].map(turn => {
       worlds.plain_crossings(edges, bearings[ray] + turn, range)
     })
@@ -221,7 +221,9 @@ test "each crossing keeps to the bounds that the short cuts rest on" (seed: u32)
   expect_within_bounds(edit rng, ground, eye, worlds.any_range(edit rng, ground))
 }
 
-test "so does one whose edge ends on the far side of the world" (seed: u32) {
+test "a crossing keeps to the short cuts' bounds even if its edge ends across the world" (
+  seed: u32,
+) {
   var rng = random.new(seed)
   var ground = worlds.shaped(3, 3, (_, _) => 9000.0 * rng.float())
   (ground.row_step, ground.column_step) = (1.0 + 4.0 * rng.float(), 100.0 + 79.0 * rng.float())
