@@ -1,9 +1,7 @@
 // These tests run the real main on a simulated machine.
 import file_details
 import sim
-import system { FakeDisk, FakeEnv, FakeStdout }
 import tasks
-import unix
 import server/scenarios {
   CommandResult, check_all_or_nothing, check_concurrent, main_host, read_file, read_file_bytes,
   run_command, start_command, write_file,
@@ -11,7 +9,7 @@ import server/scenarios {
 import ./printed
 
 // From north to south: Home, a wall with a gap in the data beside it, Low, and Tall.
-const valley = """
+pub const valley = """
   ncols 5
   nrows 7
   xllcenter 146
@@ -27,7 +25,7 @@ const valley = """
   0 1500 0 0 0
   """
 
-const valley_peaks = """
+pub const valley_peaks = """
   name,latitude,longitude,height
   Home,-42.01,146.02,510
   Wall,-42.03,146.02,700
@@ -38,9 +36,12 @@ const valley_peaks = """
   """
 
 // Runs a scene on a machine that has this grid in g.asc, and this peak list in p.csv.
-fn with_files(grid: Str, list: Str, scene: fn()) {
+pub fn with_files(grid: Str, list: Str, scene: fn()) {
   scenarios.run(main, autostart: false, files: [("g.asc", grid), ("p.csv", list)], scene)
 }
+
+// Runs the command on a test's own fakes, for a test that has to choose what they answer.
+pub fn run_on_fakes() -> u8 { main() }
 
 fn output_of(options: Str) -> Text {
   result = run_command("g.asc p.csv {options}")
@@ -154,7 +155,7 @@ test "the higher peak gets the label, and its name is cut to half the strip" wit
   })
 }
 
-fn refusal(exit_code: u8, message: Str) -> CommandResult {
+pub fn refusal(exit_code: u8, message: Str) -> CommandResult {
   CommandResult { exit_code, stderr: "skyline: {message}\n" }
 }
 
@@ -208,7 +209,7 @@ test "a reader that goes away ends the tool with 141" with scenarios {
 }
 
 // Spreads a grid's rows out, so that it's too large to read whole.
-fn stretched(grid: Str) -> Text { grid.replace("\n0 ", "{" ".repeat(10_000)}\n0 ") }
+pub fn stretched(grid: Str) -> Text { grid.replace("\n0 ", "{" ".repeat(10_000)}\n0 ") }
 
 test "a grid that's too large to read whole gives the same answer" with scenarios {
   with_files(valley, valley_peaks, () => {
@@ -218,104 +219,7 @@ test "a grid that's too large to read whole gives the same answer" with scenario
   })
 }
 
-// A row shorter than the valley, and further north, with a gap where Home's height was written.
-const other_valley = valley
-  .replace("nrows 7", "nrows 6")
-  .replace("\n0 1500 0 0 0", "")
-  .replace("-42.06", "-42.04")
-  .replace("0 500 0", "0 -9999 0")
-  .replace("600 700 600", "100 1 100")
-
-type Change = rewrite | rewrite_keeping_time | replace_keeping_time
-
-fn change_grid(how: Change, text: Str) {
-  main_host().run_function(() => {
-    match how {
-      :rewrite => {
-        _ = tasks.sleep(1s)
-        io.open_to_write("g.asc").write_at(0, text)
-      }
-      :rewrite_keeping_time => {
-        time = io.open("g.asc").stat().modified
-        _ = tasks.sleep(1s)
-        io.open_to_write("g.asc").write_at(0, text)
-        file_details.set_times("g.asc", time, time)
-      }
-      :replace_keeping_time => {
-        time = io.open("g.asc").stat().modified
-        io.save("g.asc", text)
-        file_details.set_times("g.asc", time, time)
-      }
-    } catch e {
-      panic("{e}")
-    }
-  })
-}
-
-fn remove_grid() {
-  main_host().run_function(() => io.remove("g.asc") catch e { panic("{e}") })
-}
-
-const small_view = "g.asc p.csv --from Home --span 20 --width 40"
-
-// A run makes fewer file operations than this.
-const most_operations = 50
-
-// Runs the tool on the valley, and meddles just before one of its file operations, if it gets that
-// far.
-fn run_disturbed(operation: Int, meddle: concurrent fn()) -> CommandResult {
-  write_file("g.asc", stretched(valley))
-  (result, meddled) =
-    sim.pause_at_file_operation(operation, 1m, () => run_command(small_view), _ => meddle())
-  if operation == most_operations { expect meddled is none }
-  result
-}
-
-test "a grid that changes at any moment gives the new answer or the old, and never a mixture"
-    with scenarios {
-  how = each(Change.all)
-  with_files(valley, valley_peaks, () => {
-    before = run_command(small_view)
-    write_file("g.asc", other_valley)
-    after = run_command(small_view)
-    expect before.exit_code == 0 and after.exit_code == 0 and before != after
-
-    as_large = stretched(other_valley).pad_end(stretched(valley).size)
-    results =
-      List.filled_by(most_operations, i => run_disturbed(i + 1, () => change_grid(how, as_large)))
-    in_time = results.count(result => result == after)
-    expect in_time > 20
-    expect results[in_time..].all(result => result == before)
-  })
-}
-
-test "a grid that's removed at any moment is reported, unless it has all been read" with scenarios {
-  with_files(valley, valley_peaks, () => {
-    before = run_command(small_view)
-    results = List.filled_by(most_operations, i => run_disturbed(i + 1, remove_grid))
-    in_time = results.count(result => result == refusal(2, `"g.asc": no such file or folder`))
-    expect in_time > 20
-    expect results[in_time..].all(result => result == before)
-  })
-}
-
-test "a grid that keeps changing gets four tries"
-    with Fs, Disk, FileInfo, FileControl = FakeDisk.new(),
-      Env = FakeEnv.new(),
-      Stdout = FakeStdout {},
-      Terminal = unix.FakeTerminal.new() {
-  Env.arguments = ["g.asc", "p.csv", "--from", "Home"]
-  io.save("p.csv", valley_peaks)
-  io.save("g.asc", stretched(valley) + " ")
-  earlier = file_details.metadata_of(io.open("g.asc"))
-  io.save("g.asc", stretched(valley))
-
-  // Each of these tries begins while the file is still as it was.
-  changes = each(0..=4)
-  for _ in 0..changes { FileInfo.stat.answer_next(:ok(earlier)) }
-  expect main() == if changes < 4 { 0 } else { 2 }
-  expect Stdout.out.starts_with("From Home") == (changes < 4)
-}
+pub const small_view = "g.asc p.csv --from Home --span 20 --width 40"
 
 const home_grid: Str = embed "../test/cases/home.asc"
 const home_peaks: Str = embed "../test/cases/home.csv"
@@ -460,7 +364,7 @@ test "a folder or a denied file can't be written, whatever it holds" with scenar
   })
 }
 
-const small_sheet = "{small_view} --sheet view.html"
+pub const small_sheet = "{small_view} --sheet view.html"
 
 test "a run that fails leaves the sheet's file as it was" with scenarios {
   with_files(valley, valley_peaks, () => {
@@ -479,29 +383,6 @@ test "the sheet's file is as it was or whole, whatever happens to the disk" with
 
 test "two runs may write one sheet at once" with scenarios {
   with_files(valley, valley_peaks, () => check_concurrent(small_sheet, "{small_sheet} --eye 600"))
-}
-
-test "a sheet never mixes two versions of a grid that changes between or during its sweeps"
-    with scenarios {
-  with_files(valley, valley_peaks, () => {
-    before = (run_command(small_sheet), saved_sheet())
-    write_file("g.asc", other_valley)
-    after = (run_command(small_sheet), saved_sheet())
-    expect before.1 != after.1
-
-    as_large = stretched(other_valley).pad_end(stretched(valley).size)
-    for operation in 1..1000 {
-      write_file("g.asc", stretched(valley))
-      (result, meddled) = sim.pause_at_file_operation(
-        operation,
-        1m,
-        () => run_command(small_sheet),
-        _ => change_grid(:rewrite, as_large),
-      )
-      expect [before, after].has((result, saved_sheet()))
-      if meddled is none { break }
-    }
-  })
 }
 
 const knob_grid: Str = embed "../test/cases/knob.asc"
@@ -795,28 +676,6 @@ test "a height from the grid isn't rounded when it competes for a label" with sc
   with_files(knob_grid, cairn_and_knob(cairn_height), () => {
     output = output_of(toward_knob)
     expect output.contains(labelled) and output.contains("No room for 1 label")
-  })
-}
-
-test "a blank height is looked up again when the grid changes" with scenarios {
-  with_files(valley, valley_peaks, () => {
-    write_file(
-      "p.csv",
-      valley_peaks.replace("146.02,510", "146.02,").replace("146.02,700", "146.02,"),
-    )
-    before = run_command(small_view)
-    raised = valley.replace("0 500 0", "0 550 0").replace("600 700 600", "600 900 600")
-    write_file("g.asc", raised)
-    after = run_command(small_view)
-    expect before.stdout.contains("~700 m") and after.stdout.contains("~900 m")
-
-    results = List.filled_by(most_operations, i => {
-      run_disturbed(i + 1, () => change_grid(:rewrite, stretched(raised)))
-    })
-
-    in_time = results.count(result => result == after)
-    expect in_time > 20
-    expect results[in_time..].all(result => result == before)
   })
 }
 
