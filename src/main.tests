@@ -1,5 +1,4 @@
 // These tests run the real main on a simulated machine.
-import file_details
 import sim
 import tasks
 import server/scenarios {
@@ -221,8 +220,8 @@ test "a grid that's too large to read whole gives the same answer" with scenario
 
 pub const small_view = "g.asc p.csv --from Home --span 20 --width 40"
 
-const home_grid: Str = embed "../test/cases/home.asc"
-const home_peaks: Str = embed "../test/cases/home.csv"
+pub const home_grid: Str = embed "../test/cases/home.asc"
+pub const home_peaks: Str = embed "../test/cases/home.csv"
 const plain_grid: Str = embed "../test/cases/plain.asc"
 const arc_80: Str = embed "../test/cases/arc_80.csv"
 const arc_81: Str = embed "../test/cases/arc_81.csv"
@@ -250,9 +249,9 @@ fn home_hill_output(counts: Str) -> Text {
     """
 }
 
-const old_sheet = "<!doctype html>\n<html lang='en'><body>An earlier sheet</body></html>\n"
+pub const old_sheet = "<!doctype html>\n<html lang='en'><body>An earlier sheet</body></html>\n"
 
-fn saved_sheet() -> Text { read_file("view.html") else panic("no sheet was saved") }
+pub fn saved_sheet() -> Text { read_file("view.html") else panic("no sheet was saved") }
 
 test "a sheet replaces its file, and takes the picture's place" with scenarios {
   with_files(home_grid, home_peaks, () => {
@@ -326,64 +325,7 @@ test "a crowded page is halved, or leaves out the lowest peaks" with scenarios {
   })
 }
 
-test "a sheet is never written over the grid or the peak list" with scenarios {
-  (file, viewpoint) = (each("./p.csv", "g.asc", "link", "twin"), each("Home Hill", "Nowhere"))
-  with_files(home_grid, home_peaks, () => {
-    main_host().run_function(() => {
-      (
-        file_details.make_symlink("p.csv", "link"),
-        file_details.make_hard_link("g.asc", "twin"),
-      ) catch e {
-        panic("{e}")
-      }
-    })
-
-    expect run_command("g.asc p.csv --from \"{viewpoint}\" --sheet {file}")
-      == refusal(2, "--sheet {file} would be written over the grid or the peak list")
-    expect (read_file("g.asc"), read_file("p.csv")) == (home_grid, home_peaks)
-  })
-}
-
-test "a sheet that can't be written exits with 3" with scenarios {
-  with_files(home_grid, home_peaks, () => {
-    file = "no-such-folder/view.html"
-    expect run_command(`g.asc p.csv --from "Home Hill" --sheet ` + file)
-      == refusal(3, "the sheet {file} wasn't written: \"{file}\": no such file or folder")
-  })
-}
-
-test "a folder or a denied file can't be written, whatever it holds" with scenarios {
-  with_files(valley, valley_peaks, () => {
-    write_file("notes", "Not a sheet")
-    main_host().edit_disk(disk => { disk.denied = ["notes"] })
-    main_host().run_function(() => io.make_folders("folder") catch e { panic("{e}") })
-    for (file, reason) in [("folder", "it's a folder"), ("notes", "access is denied")] {
-      expect run_command("{small_view} --sheet {file}")
-        == refusal(3, "the sheet {file} wasn't written: \"{file}\": {reason}")
-    }
-  })
-}
-
 pub const small_sheet = "{small_view} --sheet view.html"
-
-test "a run that fails leaves the sheet's file as it was" with scenarios {
-  with_files(valley, valley_peaks, () => {
-    write_file("view.html", old_sheet)
-    write_file("g.asc", "{valley} 7")
-    expect run_command(small_sheet).exit_code == 1 and saved_sheet() == old_sheet
-  })
-}
-
-test "the sheet's file is as it was or whole, whatever happens to the disk" with scenarios {
-  with_files(valley, valley_peaks, () => {
-    write_file("view.html", old_sheet)
-    check_all_or_nothing(small_sheet)
-  })
-}
-
-test "two runs may write one sheet at once" with scenarios {
-  with_files(valley, valley_peaks, () => check_concurrent(small_sheet, "{small_sheet} --eye 600"))
-}
 
 const knob_grid: Str = embed "../test/cases/knob.asc"
 
@@ -717,7 +659,7 @@ test "a peak due north isn't hidden by ground in front that's under the line" wi
 }
 
 // Five rows of three points, from Home Hill in the south, over a ridge, to Far Hill.
-const ridge_grid = """
+pub const ridge_grid = """
   ncols 3
   nrows 5
   xllcenter 146
@@ -733,63 +675,12 @@ const ridge_grid = """
 
   """
 
-const ridge_peaks = """
+pub const ridge_peaks = """
   name,latitude,longitude,height
   Home Hill,-42,146.01,500
   The Wall,-41.98,146.013,905
 
   """
-
-fn not_a_sheet(file: Str) -> CommandResult {
-  refusal(2, "--sheet {file} would replace a file that isn't a sheet")
-}
-
-// This machine has no /dev/stdin, so a copy stands in for the pipe. test/run.sh uses a real one.
-test "a sheet isn't written over a grid or a peak list that's piped in" with scenarios {
-  (inputs, file, piped) =
-    each(("pipe p.csv", "g.asc", ridge_grid), ("g.asc pipe", "p.csv", ridge_peaks))
-  with_files(ridge_grid, ridge_peaks, () => {
-    write_file("pipe", piped)
-    expect run_command("{inputs} --from \"Home Hill\" --sheet {file}") == not_a_sheet(file)
-    expect read_file(file) == piped
-  })
-}
-
-test "a sheet replaces a file just if it's empty or starts as a sheet does" with scenarios {
-  whole = each(
-    old_sheet,
-    "<!DOCTYPE html>\n",
-    " \n<!doctype html>\n",
-    "\u{feff}<!doctype html>\n",
-    "\u{0}".repeat(20),
-    ridge_grid,
-    ridge_peaks,
-  )
-  contents = whole.bytes[..each(0, 1, 14, 15, whole.size)]
-  with_files(valley, valley_peaks, () => {
-    write_file("view.html", contents)
-    result = run_command(small_sheet)
-    if contents.is_empty() or contents.starts_with("<!doctype html>") {
-      expect result.exit_code == 0 and saved_sheet().ends_with("</html>\n")
-      expect run_command(small_sheet) == result
-    } else {
-      expect result == not_a_sheet("view.html") and read_file_bytes("view.html") == copy contents
-    }
-  })
-}
-
-test "a file that takes the sheet's name while the grid is read is left alone" with scenarios {
-  with_files(valley, valley_peaks, () => {
-    write_file("g.asc", stretched(valley))
-    (result, _) = sim.pause_at_file_operation(
-      each(1, 10, 20),
-      1m,
-      () => run_command(small_sheet),
-      _ => write_file("view.html", valley),
-    )
-    expect result == not_a_sheet("view.html") and saved_sheet() == valley
-  })
-}
 
 test "-9999 is no height in a grid with another NODATA_value, or in the list" with scenarios {
   grid = ridge_grid.replace("value -9999", "value -32768").replace("900 900 900", "900 -9999 900")
