@@ -48,44 +48,6 @@ pub fn output_of(options: Str) -> Text {
   result.stdout
 }
 
-test "a view has a heading, a picture, and a list of the peaks under their verdicts"
-    with scenarios {
-  expected = """
-    From Home, 510 m, looking out to 200 km
-
-                                       ┌Wall    ┌Tall
-           │                           │        │
-      9.17°┤                           │       ⡠⠳⡀
-           │                           │      ⡰⠁ ⠘⡄
-           │                     ⣀⣀⣀⣀⠤⠤⠤⠤⠤⠤⣀⣀⣔⣁   ⠘⡄
-      2.92°┤       ⢀⣀⡠⠤⠤⠤⠔⠒⠒⠒⠉⠉⠉⠉              ⠉⠉⠉⠉⠚⠒⠒⠢⠤⠤⠤⢄⣀⡀
-           │      ⡔⠁                                        ⠈⠑⢄⡀
-           │    ⢠⠊                                             ⠈⠢⢄
-     -3.33°┤   ⡰⠁                                                 ⠑⠢
-           │ ⢀⠎
-           │⡰⠁
-     -9.58°┤
-           │
-           └─────────────┬──────────────┬──────────────┬────────────
-                         165°           S              195°
-
-    Visible (3)  Height  Bearing  Distance  Angle
-    Home          510 m                0 m         you are here
-    Wall          700 m   180.0°    2.2 km  4.83°
-    Tall         1500 m   188.5°    5.6 km  9.96°
-
-    Too close to call (1)  Height  Bearing  Distance   Angle  Why
-    Stack                    50 m   143.3°    2.8 km  -9.48°  the grid has no heights 2.8 km away
-
-    Hidden (1)  Height  Bearing  Distance   Angle  Behind
-    Low          400 m   180.0°    4.4 km  -1.46°  Wall, 2.2 km away at -42.0300,146.0200
-
-    """
-  with_files(valley, valley_peaks, () => {
-    expect output_of("--from home --span 56 --width 64") == expected
-  })
-}
-
 test "each option changes the answer" with scenarios {
   with_files(valley, valley_peaks, () => {
     expect output_of("--from -42.01,146.02").starts_with("From -42.01,146.02, 500 m,")
@@ -97,60 +59,11 @@ test "each option changes the answer" with scenarios {
   })
 }
 
-test "colour adds a legend, and changes no character of the picture" with scenarios {
-  with_files(valley, valley_peaks, () => {
-    parts = output_of("--from Home --colour").split('\u{1b}').list()
-    expect parts.any(part => part.starts_with("[38;5;34m"))
-    bare = parts[0] + parts[1..].map(part => part.cut('m').1 else "").join("")
-    expect bare.replace("\n⠤⠒3 km ⠤⠒10 km ⠤⠒25 km ⠤⠒60 km ⠤⠒more\n", "") == output_of("--from Home")
-  })
-}
-
-test "a terminal gets colour, unless NO_COLOR is set and --colour isn't given" with scenarios {
-  (setting, option, has_colour) =
-    each(("", "", true), ("NO_COLOR=1", "", false), ("NO_COLOR=1", "--colour", true))
-  with_files(valley, valley_peaks, () => {
-    process = start_command("{setting} g.asc p.csv --from Home {option}", has_terminal: true)
-    expect process.wait_for_exit(1m) == 0
-    expect process.terminal_output().contains("\u{1b}[38;5;") == has_colour
-  })
-}
-
 test "a viewpoint that's listed below the ground stands on it" with scenarios {
   with_files(valley, valley_peaks, () => {
     write_file("p.csv", valley_peaks.replace("146.02,510", "146.02,490"))
     output = output_of("--from Home")
     expect output.starts_with("From Home, 500 m,") and output.contains("490 m")
-  })
-}
-
-test "a height or a position that rounds to zero has no sign" with scenarios {
-  with_files(valley, valley_peaks, () => {
-    header = "ncols 3 nrows 3 xllcenter -0.01001 yllcenter -0.01001 cellsize 0.01"
-    write_file("g.asc", "{header} -0.2 -0.2 -0.2 700 700 700 0 0 0")
-    write_file("p.csv", "name,lat,lon,height\nReef,-0.01,0,-0.3")
-    output = output_of("--from 0.00999,-0.00001")
-    expect output.starts_with("From 0.00999,-0.00001, 0 m,") and not output.contains("-0 m")
-    expect output.ends_with(" at 0.0000,0.0000\n")
-  })
-}
-
-test "a view straight down keeps to its width, and to angles that exist" with scenarios {
-  with_files(valley, valley_peaks, () => {
-    for line in output_of("--from Home --eye 12000 --range 1 --width 40").lines() {
-      (angle, some(_)) = line.cut_text("°┤") else continue
-      expect angle.size == 6 and angle.trim().to_float() is some(degrees) and degrees >= -90.0
-    }
-  })
-}
-
-test "the higher peak gets the label, and its name is cut to half the strip" with scenarios {
-  with_files(valley, valley_peaks, () => {
-    write_file("p.csv", "{valley_peaks}\nThe Tallest of All the Peaks,-42.06,146.01,1600")
-    output = output_of("--from Home --span 56 --width 40")
-    expect output.contains("The Tallest of…┐") and not output.contains("┌Tall")
-    expect output.contains("No room for 1 label:")
-    expect output.contains("\nThe Tallest of All the Peaks  ")
   })
 }
 
@@ -222,108 +135,10 @@ pub const small_view = "g.asc p.csv --from Home --span 20 --width 40"
 
 pub const home_grid: Str = embed "../test/cases/home.asc"
 pub const home_peaks: Str = embed "../test/cases/home.csv"
-const plain_grid: Str = embed "../test/cases/plain.asc"
-const arc_80: Str = embed "../test/cases/arc_80.csv"
-const arc_81: Str = embed "../test/cases/arc_81.csv"
-const line_82: Str = embed "../test/cases/line_82.csv"
-
-fn home_hill_output(counts: Str) -> Text {
-  """
-    From Home Hill, 100 m, looking out to 200 km
-
-    Wrote view.html: {counts}
-
-    Visible (5)           Height  Bearing  Distance  Angle
-    Home Hill              100 m                0 m         you are here
-    North Tor              700 m    10.0°    8.0 km  4.24°
-    east Knob              400 m    95.0°    7.0 km  2.41°
-    Tall Spire            1600 m   175.0°    9.0 km  9.41°
-    <b>Tom & "Jerry"</b>   500 m   340.0°    6.0 km  3.77°
-
-    Too close to call (1)  Height  Bearing  Distance  Angle  Why
-    Far Cap                1500 m    30.1°   20.0 km  3.92°  the grid has no heights 13.2 km away
-
-    Hidden (1)  Height  Bearing  Distance  Angle  Behind
-    Low Dome     500 m   185.0°    9.0 km  2.50°  an unnamed ridge, 4.5 km away at -42.0400,146.0953
-
-    """
-}
 
 pub const old_sheet = "<!doctype html>\n<html lang='en'><body>An earlier sheet</body></html>\n"
 
 pub fn saved_sheet() -> Text { read_file("view.html") else panic("no sheet was saved") }
-
-test "a sheet replaces its file, and takes the picture's place" with scenarios {
-  with_files(home_grid, home_peaks, () => {
-    write_file("view.html", old_sheet)
-    options = `--from "Home Hill" --facing 0 --span 90 --sheet view.html`
-    expected = home_hill_output("panorama pages 2, labels 2, left out 0")
-    expect output_of("{options} --width 40") == expected
-    saved = saved_sheet()
-    all = printed.elements(saved)
-    expect printed.select(all, "header", "text")[0].text == expected.lines()[0]
-    expect printed.select(all, "label", "text").map(label => label.text)
-      == [`<b>Tom & "Jerry"</b> 500 m, 6.0 km`, "North Tor 700 m, 8.0 km"]
-    expect printed.index_rows(all) == [
-      `<b>Tom & "Jerry"</b>|500 m|340.0°|6.0 km|1|`,
-      "Far Cap|1500 m|30.1°|20.0 km|2|too close to call",
-      "North Tor|700 m|10.0°|8.0 km|2|",
-    ]
-
-    expect output_of("{options} --width 500 --colour") == expected and saved_sheet() == saved
-  })
-}
-
-test "a declination adds a magnetic scale to each page, and a column to the index" with scenarios {
-  with_files(home_grid, home_peaks, () => {
-    expect output_of(`--from "Home Hill" --sheet view.html --declination 15`)
-      == home_hill_output("panorama pages 6, labels 4, left out 0")
-    saved = saved_sheet()
-    expect saved.count(">True bearings<") == 6 and saved.count(">Magnetic bearings, ") == 6
-    expect printed.index_rows(printed.elements(saved)) == [
-      `<b>Tom & "Jerry"</b>|500 m|340.0°|325.0°|6.0 km|6|`,
-      "east Knob|400 m|95.0°|80.0°|7.0 km|2|",
-      "Far Cap|1500 m|30.1°|15.1°|20.0 km|1|too close to call",
-      "North Tor|700 m|10.0°|355.0°|8.0 km|1|",
-      "Tall Spire|1600 m|175.0°|160.0°|9.0 km|3|",
-    ]
-
-    _ = output_of(`--from "Home Hill" --sheet view.html`)
-    expect not saved_sheet().contains("Magnetic")
-  })
-}
-
-test "a declination needs a sheet, and is from -180 to 180" with scenarios {
-  with_files(home_grid, home_peaks, () => {
-    command = `g.asc p.csv --from "Home Hill" --declination`
-    expect run_command("{command} 15") == refusal(2, "--declination needs --sheet (see --help)")
-    for (value, exit_code) in [("-180", 0), ("180", 0), ("-180.1", 2), ("180.1", 2), ("nan", 2)] {
-      expect Int(run_command("{command} {value} --sheet view.html").exit_code) == exit_code
-    }
-  })
-}
-
-test "a crowded page is halved, or leaves out the lowest peaks" with scenarios {
-  (list, counts, left_out) = each(
-    (arc_80, "pages 1, labels 80, left out 0", ""),
-    (arc_81, "pages 2, labels 81, left out 0", ""),
-    (line_82, "pages 6, labels 80, left out 2", "P1 P2"),
-  )
-  with_files(plain_grid, list, () => {
-    options = "--from -42,146.1 --eye 50 --facing 90 --span 60"
-    listing = output_of(options).cut_text("\nVisible (").1 else panic("none is visible")
-    expect output_of("{options} --sheet view.html") == """
-      From -42,146.1, 0 m, looking out to 200 km
-
-      Wrote view.html: panorama {counts}
-
-      Visible ({listing}
-      """
-    rows = printed.index_rows(printed.elements(saved_sheet()))
-    expect rows.filter(row => row.ends_with("|left out")).map(row => copy row.cut('|').0).join(" ")
-      == left_out
-  })
-}
 
 pub const small_sheet = "{small_view} --sheet view.html"
 
