@@ -1,6 +1,6 @@
 // A peak whose height is blank or -9999 in the list, and so is taken from the grid.
-import server/scenarios { run_command, write_file }
-import ./main { output_of, refusal, ridge_grid, saved_sheet, valley, valley_peaks, with_files }
+import server/scenarios { run_command }
+import ./main { output_of, refusal, ridge_grid, saved_sheet, valley, with_files }
 import ./printed
 
 const knob_grid: Str = embed "../test/cases/knob.asc"
@@ -154,12 +154,9 @@ test "a viewpoint's height may be blank, and the heading has no mark" with scena
 }
 
 test "a blank height follows --sea, but only on the grid" with scenarios {
-  with_files(valley, valley_peaks, () => {
-    write_file("g.asc", valley.replace("\n0 0 0 0 0\n0 0 500", "\n0 -7.6 0 -0.2 0\n0 0 500"))
-    write_file(
-      "p.csv",
-      "name,lat,lon,ele\nGap,-42.03,146.04,\nDeep,-42,146.01,\nReef,-42,146.03,\nOff,-41,146,",
-    )
+  grid = valley.replace("\n0 0 0 0 0\n0 0 500", "\n0 -7.6 0 -0.2 0\n0 0 500")
+  list = "name,lat,lon,ele\nGap,-42.03,146.04,\nDeep,-42,146.01,\nReef,-42,146.03,\nOff,-41,146,"
+  with_files(grid, list, () => {
     for (option, heights) in [("", ["", "~-8", "~0", ""]), ("--sea", ["~0", "~0", "~0", ""])] {
       rows = output_of("--from -42.01,146.02 --sheet view.html {option}").lines()
       for i, name in ["Gap ", "Deep ", "Reef ", "Off "] {
@@ -172,11 +169,8 @@ test "a blank height follows --sea, but only on the grid" with scenarios {
 
 test "a peak with no height in the list or the grid is too close to call, even behind a wall"
     with scenarios {
-  with_files(valley, valley_peaks, () => {
-    write_file(
-      "p.csv",
-      "name,lat,lon,ele\nStack,-42.03,146.04,\nBeyond,-42.1,146.02,\nLow,-42.1,146.02,0",
-    )
+  list = "name,lat,lon,ele\nStack,-42.03,146.04,\nBeyond,-42.1,146.02,\nLow,-42.1,146.02,0"
+  with_files(valley, list, () => {
     expect output_of("--from -42.01,146.02 --sheet view.html") == """
       From -42.01,146.02, 500 m, looking out to 200 km
 

@@ -19,8 +19,7 @@ test "a missing file exits with 2, and a damaged one with 1" with scenarios {
 
 test "a peak list with no headings is refused, however short it is" with scenarios {
   list = each("", "Wall,-42.03,146.02,700\n")
-  with_files(valley, valley_peaks, () => {
-    write_file("p.csv", list)
+  with_files(valley, list, () => {
     expect run_command("g.asc p.csv --from -42.01,146.02")
       == refusal(1, "p.csv: name: there's no column with this heading, on line 1")
   })

@@ -39,8 +39,7 @@ test "a sheet replaces a file just if it's empty or starts as a sheet does" with
 }
 
 test "a file that takes the sheet's name while the grid is read is left alone" with scenarios {
-  with_files(valley, valley_peaks, () => {
-    write_file("g.asc", stretched(valley))
+  with_files(stretched(valley), valley_peaks, () => {
     (result, _) = sim.pause_at_file_operation(
       each(1, 10, 20),
       1m,
@@ -101,9 +100,8 @@ test "a folder or a denied file can't be written, whatever it holds" with scenar
 }
 
 test "a run that fails leaves the sheet's file as it was" with scenarios {
-  with_files(valley, valley_peaks, () => {
+  with_files("{valley} 7", valley_peaks, () => {
     write_file("view.html", old_sheet)
-    write_file("g.asc", "{valley} 7")
     expect run_command(small_sheet).exit_code == 1 and saved_sheet() == old_sheet
   })
 }

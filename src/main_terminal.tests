@@ -1,5 +1,5 @@
 // What the command prints without --sheet: the heading, the picture and the list.
-import server/scenarios { start_command, write_file }
+import server/scenarios { start_command }
 import ./main { output_of, valley, valley_peaks, with_files }
 
 test "a view has a heading, a picture, and a list of the peaks under their verdicts"
@@ -41,10 +41,9 @@ test "a view has a heading, a picture, and a list of the peaks under their verdi
 }
 
 test "a height or a position that rounds to zero has no sign" with scenarios {
-  with_files(valley, valley_peaks, () => {
-    header = "ncols 3 nrows 3 xllcenter -0.01001 yllcenter -0.01001 cellsize 0.01"
-    write_file("g.asc", "{header} -0.2 -0.2 -0.2 700 700 700 0 0 0")
-    write_file("p.csv", "name,lat,lon,height\nReef,-0.01,0,-0.3")
+  header = "ncols 3 nrows 3 xllcenter -0.01001 yllcenter -0.01001 cellsize 0.01"
+  grid = "{header} -0.2 -0.2 -0.2 700 700 700 0 0 0"
+  with_files(grid, "name,lat,lon,height\nReef,-0.01,0,-0.3", () => {
     output = output_of("--from 0.00999,-0.00001")
     expect output.starts_with("From 0.00999,-0.00001, 0 m,") and not output.contains("-0 m")
     expect output.ends_with(" at 0.0000,0.0000\n")
@@ -61,8 +60,7 @@ test "a view straight down keeps to its width, and to angles that exist" with sc
 }
 
 test "the higher peak gets the label, and its name is cut to half the strip" with scenarios {
-  with_files(valley, valley_peaks, () => {
-    write_file("p.csv", "{valley_peaks}\nThe Tallest of All the Peaks,-42.06,146.01,1600")
+  with_files(valley, "{valley_peaks}\nThe Tallest of All the Peaks,-42.06,146.01,1600", () => {
     output = output_of("--from Home --span 56 --width 40")
     expect output.contains("The Tallest of…┐") and not output.contains("┌Tall")
     expect output.contains("No room for 1 label:")

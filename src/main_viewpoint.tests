@@ -17,8 +17,7 @@ test "a viewpoint that's unknown, off the grid or the name of several peaks is r
 }
 
 test "a viewpoint that's listed below the ground stands on it" with scenarios {
-  with_files(valley, valley_peaks, () => {
-    write_file("p.csv", valley_peaks.replace("146.02,510", "146.02,490"))
+  with_files(valley, valley_peaks.replace("146.02,510", "146.02,490"), () => {
     output = output_of("--from Home")
     expect output.starts_with("From Home, 500 m,") and output.contains("490 m")
   })
