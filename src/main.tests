@@ -80,6 +80,17 @@ pub const ridge_peaks = """
 
   """
 
+// Far Hill is high, and the ridge in front of it is low.
+pub const far_hill_grid =
+  ridge_grid.replace("900 900 900", "490 560 490").replace("400 450 400", "400 900 400")
+
+pub const far_hill_peaks = """
+  name,latitude,longitude,height
+  Home Hill,-42,146.01,500
+  Far Hill,-41.9601,146.0101,905
+
+  """
+
 pub const home_grid: Str = embed "../test/cases/home.asc"
 pub const home_peaks: Str = embed "../test/cases/home.csv"
 

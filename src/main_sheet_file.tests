@@ -7,8 +7,8 @@ import server/scenarios {
   run_command, write_file,
 }
 import ./main {
-  home_grid, home_peaks, old_sheet, refusal, ridge_grid, ridge_peaks, saved_sheet, small_sheet,
-  small_view, stretched, valley, valley_peaks, with_files,
+  far_hill_grid, far_hill_peaks, home_grid, home_peaks, old_sheet, refusal, ridge_grid, ridge_peaks,
+  saved_sheet, small_sheet, small_view, stretched, valley, valley_peaks, with_files,
 }
 
 fn not_a_sheet(file: Str) -> CommandResult {
@@ -35,6 +35,14 @@ test "a sheet replaces a file just if it's empty or starts as a sheet does" with
     } else {
       expect result == not_a_sheet("view.html") and read_file_bytes("view.html") == copy contents
     }
+  })
+}
+
+test "a file that isn't a sheet is refused before the viewpoint is looked for" with scenarios {
+  with_files(far_hill_grid, far_hill_peaks, () => {
+    write_file("notes.txt", "Bring the stove.\n")
+    expect run_command("g.asc p.csv --from Nowhere --sheet notes.txt") == not_a_sheet("notes.txt")
+    expect read_file("notes.txt") == "Bring the stove.\n"
   })
 }
 

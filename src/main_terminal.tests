@@ -1,6 +1,6 @@
 // What the command prints without --sheet: the heading, the picture and the list.
 import server/scenarios { start_command }
-import ./main { output_of, valley, valley_peaks, with_files }
+import ./main { far_hill_grid, far_hill_peaks, output_of, valley, valley_peaks, with_files }
 
 test "a view has a heading, a picture, and a list of the peaks under their verdicts"
     with scenarios {
@@ -84,5 +84,44 @@ test "a terminal gets colour, unless NO_COLOR is set and --colour isn't given" w
     process = start_command("{setting} g.asc p.csv --from Home {option}", has_terminal: true)
     expect process.wait_for_exit(1m) == 0
     expect process.terminal_output().contains("\u{1b}[38;5;") == has_colour
+  })
+}
+
+// Writes each switch to one of xterm's colours as <34>, and each switch back as <>.
+fn with_colours_shown(output: Str) -> Text {
+  var shown = output.replace("\u{1b}[39m", "<>")
+  for code in [100, 34, 37, 33, 105] { shown = shown.replace("\u{1b}[38;5;{code}m", "<{code}>") }
+  shown
+}
+
+test "each ridge has the colour for its distance" with scenarios {
+  with_files(far_hill_grid, far_hill_peaks, () => {
+    output = output_of(`--from "Home Hill" --facing 2 --span 24 --width 40 --colour`)
+    expect with_colours_shown(output) == """
+      From Home Hill, 500 m, looking out to 200 km
+
+                           ┌Far Hill
+             │             │
+        4.97°┤            <34>⡠⢣<>
+             │           <34>⡰⠁ ⠱⡀<>
+             │          <34>⡜    ⠘⡄<>
+        3.30°┤        <34>⢀⠎      ⠈⢆<>
+             │       <34>⢠⠃        ⠈⢢<>
+             │      <34>⡰⠁           ⠱⡀<>
+        1.64°┤     <34>⡔⠁    <100>⢀⣀⣀⣀⡀    <34>⠑⡄<>
+             │  <100>⢀⣀⣜⠤⠤⠒⠒⠉⠉⠁   ⠈⠉⠑⠒⠢⠤⠼⣄⣀<>
+             │<100>⠊⠉⠁                     ⠉⠉⠒⠒⠤⠤⢄⣀<>
+       -0.03°┤
+             │
+             └─────────────┬──────────────────
+                           N
+
+      <100>⠤⠒<>3 km <34>⠤⠒<>10 km <37>⠤⠒<>25 km <33>⠤⠒<>60 km <105>⠤⠒<>more
+
+      Visible (2)  Height  Bearing  Distance  Angle
+      Home Hill     500 m                0 m         you are here
+      Far Hill      905 m     0.1°    4.4 km  5.18°
+
+      """
   })
 }

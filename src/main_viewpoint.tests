@@ -1,6 +1,6 @@
 // Where --from puts the walker, and which peaks are then "you are here".
 import server/scenarios { run_command, write_file }
-import ./main { output_of, refusal, saved_sheet, valley, valley_peaks, with_files }
+import ./main { far_hill_grid, output_of, refusal, saved_sheet, valley, valley_peaks, with_files }
 import ./printed
 
 test "a viewpoint that's unknown, off the grid or the name of several peaks is refused"
@@ -13,6 +13,14 @@ test "a viewpoint that's unknown, off the grid or the name of several peaks is r
     write_file("p.csv", "{valley_peaks}\nHOME,-42,146,9")
     expect run_command("g.asc p.csv --from Home")
       == refusal(1, `"Home" is the name of several peaks, so give a LATITUDE,LONGITUDE`)
+  })
+}
+
+test "two names that differ only in case are both the viewpoint's, so it's refused" with scenarios {
+  list = "name,latitude,longitude,height\nSugarloaf,-42,146.01,500\nSUGARLOAF,-41.96,146.01,905\n"
+  with_files(far_hill_grid, list, () => {
+    expect run_command("g.asc p.csv --from Sugarloaf")
+      == refusal(1, `"Sugarloaf" is the name of several peaks, so give a LATITUDE,LONGITUDE`)
   })
 }
 
