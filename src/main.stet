@@ -1,6 +1,6 @@
 // skyline GRID PEAKS --from PLACE
 //
-// Reads the files and the options, saves any sheet, and prints. The other modules use no ports.
+// Reads the options and the files, has the view worked out and any sheet saved, and prints.
 import cli
 import cores
 import io
@@ -13,6 +13,7 @@ import ./peaks { Peak }
 import ./projection
 import ./report
 import ./sheet
+import ./sheet_file { Refusal }
 import ./sheet_plan
 import ./source
 import ./survey
@@ -204,69 +205,6 @@ fn describe_steady_view(options: Options) -> Output {
   describe_view(options, list)
 }
 
-// Why the file that --sheet names is left alone.
-table Refusal | message: LogLine {
-  is_input    | "would be written over the grid or the peak list"
-  not_a_sheet | "would replace a file that isn't a sheet"
-}
-
-fn starts_as_sheet(path: Path) -> Bool {
-  file = io.open(path) catch io.Error { reason: :denied, .. } { return false }
-  file.read_exact(0, sheet.opening.size) == copy sheet.opening.bytes
-}
-
-fn refuse_other_files(file: cli.File, options: Options) {
-  path = file.path()
-  if io.is_same_file(path, options.grid.path()) or io.is_same_file(path, options.peaks.path()) {
-    fail Refusal.is_input
-  }
-
-  // Nothing says which file a pipe came from, so any that isn't a sheet may be an input.
-  if is_output_stream(file) { return }
-  stat = io.stat(path) else return
-  if stat.kind is not :file or stat.size == 0 or starts_as_sheet(path) { return }
-
-  // A file that can't be written is reported as that, whatever it holds.
-  if FileInfo.check_access(path, :write) is :failed(reason) { fail io.error(path, reason) }
-  fail Refusal.not_a_sheet
-}
-
-// A sheet is added to these, even if the shell has sent them to a file.
-fn is_output_stream(file: cli.File) -> Bool {
-  file.text() is "/dev/stdout" | "/dev/stderr" | "/dev/fd/1" | "/dev/fd/2"
-}
-
-spec fn holds_nothing_but_a_sheet(path: Path, found: io.Stat?) -> Bool {
-  every contents: List<u8> {
-    if found is some(stat)
-        and stat.kind is :file
-        and stat.size > 0
-        and io.holds(path.display(), contents) {
-      contents.starts_with("<!doctype html>")
-    }
-  }
-}
-
-fn save_sheet(file: cli.File, options: Options, text: Str) {
-  // The file is only saved once the system has said that it's neither the grid nor the peak list.
-  claim before io.save(path, _, _) {
-    io.is_same_file(path, options.grid.path()) returned false
-      and io.is_same_file(path, options.peaks.path()) returned false
-  }
-
-  // Nor does it replace any file that has something in it, unless that starts as a sheet does.
-  claim before io.save(path, _, _) {
-    is_output_stream(file) or any io.stat(checked) returned found {
-      checked == path and holds_nothing_but_a_sheet(path, found)
-    }
-  }
-
-  claim if succeeds { io.save(file.path(), text.bytes, _) returned _ }
-
-  refuse_other_files(file, options)
-  io.save(file.path(), text)
-}
-
 fn report_refusal(file: cli.File, refusal: Refusal) -> u8 {
   io.report(2, "skyline: --sheet {file} {refusal.message}")
 }
@@ -275,28 +213,28 @@ fn main() -> u8 {
   // If it exits with 0 after a view was described, that's exactly what it printed.
   claim every describe_steady_view returned output { result != 0 or io.printed() == output.text }
 
-  // No file is changed but by `save_sheet`, and there only by `io.save`, which is all or nothing.
+  // No file is changed but by `sheet_file.save`, and there only by the all-or-nothing `io.save`.
   claim never uses files except [files.read, io.save]
-  claim never uses io.save except [save_sheet]
+  claim never uses io.save except [sheet_file.save]
 
   // What's saved is the whole sheet, and the inputs that it's kept off are the ones that were read.
-  claim before save_sheet(_, given, text) {
+  claim before sheet_file.save(_, grid, peak_list, text) {
     any describe_steady_view(used) returned output {
-      identical(given, used) and output.sheet == text
+      identical(grid, used.grid) and identical(peak_list, used.peaks) and output.sheet == text
     }
   }
 
   // Nothing is printed about a sheet until it's been saved.
   claim before io.with_stdout(_) {
     every describe_steady_view returned output {
-      if output.sheet is some(text) { save_sheet(_, _, text) returned _ }
+      if output.sheet is some(text) { sheet_file.save(_, _, _, text) returned _ }
     }
   }
 
   options = cli.read<Options>("skyline") catch e { return cli.report(e) }
   if options.sheet is some(file) {
     // Any other trouble with these paths comes up again, when its own file is read or saved.
-    refuse_other_files(file, options) catch failure {
+    sheet_file.refuse_other_files(file, options.grid, options.peaks) catch failure {
       if failure is Refusal(refusal) { return report_refusal(file, refusal) }
     }
   }
@@ -309,7 +247,7 @@ fn main() -> u8 {
   }
 
   if options.sheet is some(file) and output.sheet is some(text) {
-    save_sheet(file, options, text) catch failure {
+    sheet_file.save(file, options.grid, options.peaks, text) catch failure {
       return match failure {
         Refusal(refusal) => report_refusal(file, refusal)
         io.Error(e) => io.report(3, "skyline: the sheet {file} wasn't written: {e}")

@@ -8,7 +8,7 @@ import ./sheet_plan { Page }
 import ./survey { Sighting }
 
 // Every sheet starts with this, which is how a later run knows that it may replace one.
-pub const opening = "<!doctype html>"
+pub const opening: Html = "<!doctype html>"
 
 const style: Html = embed "sheet_style.html"
 
@@ -31,7 +31,7 @@ pub fn draw(
   })
 
   document: Html = """
-    <!doctype html>
+    {opening}
     <html lang='en'><head><meta charset='utf-8'><title>{heading}</title>
     {style}</head><body>
     {drawn}{sheet_index.draw(heading, pages, sightings, declination)}</body></html>
