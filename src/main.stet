@@ -95,21 +95,54 @@ fn is_colour_usual() -> Bool {
 // Each worker has its own copy of the findings, so more would mostly add memory and joining.
 const most_workers = 16
 
+fn worker_count() -> Size { min(cores.count(), most_workers) }
+
+fn Options.limits(self) -> survey.Limits {
+  survey.Limits { range: @range * 1000.0, margin: @margin }
+}
+
+fn Options.eye_at(self, stand: Viewpoint) -> Eye {
+  Eye { place: stand.place, height: stand.ground_height + @eye, refraction: @refraction }
+}
+
 // `text` is for the terminal, and `sheet` for the file that --sheet names.
 data Output { text: Text, sheet: Text? = none }
 
-fn describe_view(options: Options, list: [Peak]) -> Output {
+fn describe_picture(options: Options, ground: Grid, stand: Viewpoint, list: [Peak]) -> Output {
   // Nothing is drawn until the file has been checked again, after the last of it was read.
   claim before panorama.draw(_, _) {
     after survey.look_around returned _ { source.Source.fail_if_changed returned _ }
   }
 
+  frame = Frame {
+    facing: options.facing,
+    span: options.span,
+    width: options.width else usual_width(),
+    has_colour: options.colour or is_colour_usual(),
+  }
+
+  (eye, limits) = (options.eye_at(stand), options.limits())
+  view = survey.look_around(ground, eye, list, limits, frame.bearings(), worker_count())
+  ground.heights.text.fail_if_changed()
+  picture = panorama.draw(view, frame)
+  Output {
+    text: "{heading(stand, options)}\n{picture}" + report.list_peaks(ground, view.sightings),
+  }
+}
+
+fn describe_sheet(
+  options: Options,
+  ground: Grid,
+  stand: Viewpoint,
+  list: [Peak],
+  file: cli.File,
+) -> Output {
+  // Nothing is drawn until the file has been checked again, after the last of it was read.
   claim before sheet.draw(_, _, _, _, _) {
     after survey.ridges_along returned _ { source.Source.fail_if_changed returned _ }
   }
 
-  // A sheet's pages are planned from the same sightings as the list, and over the span that's asked
-  // for.
+  // The pages are planned from the same sightings as the list, and over the span that's asked for.
   claim before sheet_plan.plan(sightings, facing, span) {
     facing == options.facing
       and span == options.span
@@ -122,7 +155,26 @@ fn describe_view(options: Options, list: [Peak]) -> Output {
     }
   }
 
+  // The pages depend on the verdicts, so their ridges take a second sweep.
+  (eye, limits, workers) = (options.eye_at(stand), options.limits(), worker_count())
+  sightings = survey.look_around(ground, eye, list, limits, [], workers).sightings
+  pages = sheet_plan.plan(sightings, options.facing, options.span)
+  ridges = survey.ridges_along(ground, eye, limits, sheet.bearings(pages), workers)
+  ground.heights.text.fail_if_changed()
+  title = heading(stand, options)
+  Output {
+    text: "{title}\n\n{sheet.summary(file.text(), pages)}" + report.list_peaks(ground, sightings),
+    sheet: sheet.draw(title, pages, sightings, ridges, options.declination),
+  }
+}
+
+fn describe_view(options: Options, list: [Peak]) -> Output {
   claim if succeeds { (result.sheet is none) == (options.sheet is none) }
+
+  // Each kind of picture is only drawn by the function that has the claims about it.
+  claim never uses panorama.draw except [describe_picture]
+  claim never uses sheet_plan.plan except [describe_sheet]
+  claim never uses sheet.draw except [describe_sheet]
 
   // It looks as far as it was asked to, and with that margin.
   claim before survey.look_around(_, _, _, asked, _, _) {
@@ -146,38 +198,9 @@ fn describe_view(options: Options, list: [Peak]) -> Output {
     fail BadInput { message: "\"{options.from}\" {problem.message}" }
   }
 
-  eye = Eye {
-    place: stand.place,
-    height: stand.ground_height + options.eye,
-    refraction: options.refraction,
-  }
-
-  limits = survey.Limits { range: options.range * 1000.0, margin: options.margin }
-  workers = min(cores.count(), most_workers)
-  title = heading(stand, options)
-  if options.sheet is some(file) {
-    // The pages depend on the verdicts, so their ridges take a second sweep.
-    sightings = survey.look_around(ground, eye, list, limits, [], workers).sightings
-    pages = sheet_plan.plan(sightings, options.facing, options.span)
-    ridges = survey.ridges_along(ground, eye, limits, sheet.bearings(pages), workers)
-    ground.heights.text.fail_if_changed()
-    return Output {
-      text: "{title}\n\n{sheet.summary(file.text(), pages)}" + report.list_peaks(ground, sightings),
-      sheet: sheet.draw(title, pages, sightings, ridges, options.declination),
-    }
-  }
-
-  frame = Frame {
-    facing: options.facing,
-    span: options.span,
-    width: options.width else usual_width(),
-    has_colour: options.colour or is_colour_usual(),
-  }
-
-  view = survey.look_around(ground, eye, list, limits, frame.bearings(), workers)
-  ground.heights.text.fail_if_changed()
-  Output {
-    text: "{title}\n" + panorama.draw(view, frame) + report.list_peaks(ground, view.sightings),
+  match options.sheet {
+    some(file) => describe_sheet(options, ground, stand, list, file)
+    none => describe_picture(options, ground, stand, list)
   }
 }
 
