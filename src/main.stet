@@ -6,6 +6,7 @@ import cores
 import io
 import system
 import ./earth { Eye }
+import ./format
 import ./grid { Grid }
 import ./grid_file
 import ./panorama { Frame, Span, Width }
@@ -76,7 +77,7 @@ fn load_peaks(file: cli.File) -> List<Peak> {
 }
 
 fn heading(stand: Viewpoint, options: Options) -> Text {
-  height = report.height_text(stand.ground_height)
+  height = format.height_text(stand.ground_height)
   "From {stand.title}, {height}, looking out to {options.range} km"
 }
 

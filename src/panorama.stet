@@ -3,9 +3,9 @@ import parallel
 import unicode
 import ./canvas { Canvas, dots_across, dots_down }
 import ./flags { Flags, Mark }
+import ./format
 import ./layers { Crest, crest_near }
 import ./peaks { Peak }
-import ./report
 import ./survey { Sighting, View }
 
 pub type Width = Int where 40 <= it <= 500, "must be from 40 to 500"
@@ -159,7 +159,7 @@ fn legend_text() -> Text {
 fn gutter_text(scale: Scale, row: Int) -> Text {
   if row % 3 != 1 { return "{" ".repeat(gutter - 1)}│" }
   middle = scale.top - (F64(row * dots_down) + 1.5) * scale.degrees_per_dot
-  "{unicode.pad_start(report.angle_text(middle), gutter - 1)}┤"
+  "{unicode.pad_start(format.angle_text(middle), gutter - 1)}┤"
 }
 
 // `pole_ends` has the row that each column's pole stops above, or 0 if it has no pole.
@@ -194,7 +194,7 @@ fn compass_text(frame: Frame, strip: Int) -> Text {
     if ray / dots_across / frame.columns() != strip { continue }
     column = ray / dots_across % frame.columns()
     rule[column] = '┬'
-    name: Text = if degree % 45 == 0 { report.compass_point(F64(degree)) } else { "{degree}°" }
+    name: Text = if degree % 45 == 0 { format.compass_point(F64(degree)) } else { "{degree}°" }
     if column + unicode.display_width(name) <= frame.columns() { names.push((column, name)) }
   }
 

@@ -2,6 +2,7 @@
 import parallel
 import unicode
 import ./earth { Eye, Polar }
+import ./format
 import ./grid { Grid }
 import ./projection
 import ./survey { Sighting }
@@ -51,44 +52,6 @@ fn members(sightings: [Sighting], section: Section) -> List<Int> {
   found.sorted_by(i => sightings[i].line.summit.bearing)
 }
 
-const compass_points: List<Text> = [
-  "N", "NNE", "NE", "ENE", "E", "ESE", "SE", "SSE", "S", "SSW", "SW", "WSW", "W", "WNW", "NW",
-  "NNW",
-]
-
-pub fn compass_point(bearing: F64) -> Str {
-  nearest = (bearing / 22.5).round().to_int() else panic("a bearing is a number")
-  compass_points[nearest.floor_mod(16)]
-}
-
-pub fn length_text(metres: F64) -> Text {
-  if metres < 999.5 { "{metres.to_fixed(0)} m" } else { "{(metres / 1000.0).to_fixed(1)} km" }
-}
-
-// Rounding first keeps the sign off a zero.
-fn signed_text(number: F64, places: Int) -> Text { number.round_to(places).to_fixed(places) }
-
-pub fn angle_text(degrees: F64) -> Text { "{signed_text(degrees, 2)}°" }
-
-pub fn bearing_text(degrees: F64) -> Text { "{degrees.round_to(1).floor_mod(360.0).to_fixed(1)}°" }
-
-pub fn height_text(metres: F64) -> Text { "{signed_text(metres, 0)} m" }
-
-// The list and the sheet both show a peak's height like this. A `~` says that it's the grid's.
-pub fn peak_height_text(sighting: Sighting) -> Text {
-  claim match (sighting.peak.height, sighting.under) {
-    (some(listed), _) => result == height_text(listed)
-    (none, some(ground)) => result == "~{height_text(ground)}"
-    (none, none) => result == ""
-  }
-
-  // A listed height is never passed off as the grid's, or the grid's as a listed one.
-  claim result.starts_with("~") == (sighting.peak.height is none and sighting.under is not none)
-
-  metres = sighting.height() else return ""
-  if sighting.peak.height is none { "~{height_text(metres)}" } else { height_text(metres) }
-}
-
 // A ridge is named for the nearest listed peak, if one is within this distance.
 const naming_distance = 3000.0
 
@@ -132,7 +95,7 @@ fn Reporter.nearest_peak(self, bearing: F64, distance: F64) -> Int? {
 // Says where some ground on the line to a sighting is, as in "the ridge 1.2 km NE of Mount Ida".
 fn Reporter.ridge_text(self, index: Int, ridge: Crossing) -> Text {
   place = @ground.place_of(ridge.spot)
-  position = "{length_text(ridge.distance)} away at {signed_text(place.latitude, 4)},{signed_text(place.longitude, 4)}"
+  position = "{format.length_text(ridge.distance)} away at {format.place_text(place)}"
   nearest = @nearest_peak(@sightings[index].line.summit.bearing, ridge.distance)
     else return "an unnamed ridge, {position}"
   peak = @sightings[nearest].peak
@@ -142,7 +105,8 @@ fn Reporter.ridge_text(self, index: Int, ridge: Crossing) -> Text {
   }
 
   name: Str = if nearest == index { "its summit" } else { peak.name }
-  "the ridge {length_text(offset.distance)} {compass_point(offset.bearing)} of {name}, {position}"
+  way = "{format.length_text(offset.distance)} {format.compass_point(offset.bearing)}"
+  "the ridge {way} of {name}, {position}"
 }
 
 // Returns how far the ground stands above the line to a summit.
@@ -164,7 +128,7 @@ fn Reporter.note(self, index: Int) -> Text {
       side = if above > 0.0 { "under" } else { "over" }
       "the line is {above.abs().to_fixed(1)} m {side} {@ridge_text(index, ridge)}"
     }
-    :uncharted(distance) => "the grid has no heights {length_text(distance)} away"
+    :uncharted(distance) => "the grid has no heights {format.length_text(distance)} away"
     :hidden(ridge) => @ridge_text(index, ridge)
   }
 }
@@ -174,16 +138,16 @@ pub fn has_direction(summit: Polar) -> Bool { summit.distance >= projection.min_
 fn Reporter.row(self, index: Int) -> List<Text> {
   require 0 <= index < @sightings.size
   claim result.size == 6 and result[0] == @sightings[index].peak.name and result[5] == @note(index)
-  claim result[1] == peak_height_text(@sightings[index])
+  claim result[1] == format.peak_height_text(@sightings[index])
 
   (sighting, summit) = (@sightings[index], @sightings[index].line.summit)
   has_angle = has_direction(summit) and sighting.height() is not none
   [
     sighting.peak.name,
-    peak_height_text(sighting),
-    if has_direction(summit) { bearing_text(summit.bearing) } else { "" },
-    length_text(summit.distance),
-    if has_angle { angle_text(summit.angle) } else { "" },
+    format.peak_height_text(sighting),
+    if has_direction(summit) { format.bearing_text(summit.bearing) } else { "" },
+    format.length_text(summit.distance),
+    if has_angle { format.angle_text(summit.angle) } else { "" },
     @note(index),
   ]
 }

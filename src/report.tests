@@ -63,15 +63,6 @@ test "an empty list says so" {
   expect report_on([]) == "\nNo listed peak is within range.\n"
 }
 
-test "compass points wrap at north" {
-  expect [0.0, 11.0, 12.0, 225.0, 349.0, 360.0].map(compass_point)
-    == ["N", "N", "NNE", "SW", "N", "N"]
-}
-
-test "an angle that rounds to level has no sign" {
-  expect [-0.004, -0.006, 1.0].map(angle_text) == ["0.00°", "-0.01°", "1.00°"]
-}
-
 // Returns sightings of peaks that share a few names, some of them off the grid.
 fn any_sightings(edit rng: random.Rng, ground: Grid, eye: Eye) -> List<Sighting> {
   names = ["Ossa", "Hidden (1)", "富士山", "Cafe\u{301}", "Mount Pelion East"]

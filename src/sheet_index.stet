@@ -2,6 +2,7 @@
 import markup
 import unicode
 import ./earth { Polar }
+import ./format
 import ./report
 import ./sheet_plan { Page }
 import ./survey { Sighting }
@@ -29,14 +30,14 @@ fn entries(pages: [Page], sightings: [Sighting]) -> List<Entry> {
 }
 
 fn bearing_cell(summit: Polar, declination: F64) -> Text {
-  if report.has_direction(summit) { report.bearing_text(summit.bearing - declination) } else { "" }
+  if report.has_direction(summit) { format.bearing_text(summit.bearing - declination) } else { "" }
 }
 
 fn row_html(entry: Entry, sighting: Sighting, declination: F64?) -> Html {
   (peak, summit) = (sighting.peak, sighting.line.summit)
-  var cells: List<Text> = [report.peak_height_text(sighting), bearing_cell(summit, 0.0)]
+  var cells: List<Text> = [format.peak_height_text(sighting), bearing_cell(summit, 0.0)]
   if declination is some(east) { cells.push(bearing_cell(summit, east)) }
-  cells.append([report.length_text(summit.distance), "{entry.page}", entry.note])
+  cells.append([format.length_text(summit.distance), "{entry.page}", entry.note])
   others: List<Html> = cells.map(cell => "<td>{cell}</td>")
   "<tr><td class='name'>{peak.name}</td>{others}</tr>\n"
 }

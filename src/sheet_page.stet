@@ -3,8 +3,8 @@
 // Lengths are in tenths of a point, from the top left corner of the page's printed part.
 import markup
 import unicode
+import ./format
 import ./layers { Crest }
-import ./report
 import ./sheet_labels { Label, Pin, label_width }
 import ./sheet_plan { Page }
 import ./sheet_scales { Scale, across, compass_height, left, text_size }
@@ -78,7 +78,7 @@ const label_indent = 20
 data Caption { name: Text, details: Text }
 
 fn Caption.new(sighting: Sighting) -> Caption {
-  claim result.details.starts_with(" {report.peak_height_text(sighting)}, ")
+  claim result.details.starts_with(" {format.peak_height_text(sighting)}, ")
 
   (peak, distance) = (sighting.peak, sighting.line.summit.distance)
   name: Text = if unicode.grapheme_count(peak.name) > max_name_characters {
@@ -87,7 +87,7 @@ fn Caption.new(sighting: Sighting) -> Caption {
     peak.name
   }
 
-  Caption { name, details: " {report.peak_height_text(sighting)}, {report.length_text(distance)}" }
+  Caption { name, details: " {format.peak_height_text(sighting)}, {format.length_text(distance)}" }
 }
 
 fn Caption.length(self) -> Int { length_of(@name + @details, text_size, max_label_length) }
@@ -111,7 +111,7 @@ fn label_html(label: Label, caption: Caption, height: Int, bend: Int) -> Html {
 pub data Header { heading: Str, number: Int, count: Int }
 
 fn header_html(header: Header, page: Page, scale: Scale) -> Html {
-  (from, to) = (report.bearing_text(page.left), report.bearing_text(page.left + page.degrees))
+  (from, to) = (format.bearing_text(page.left), format.bearing_text(page.left + page.degrees))
   length = length_of(header.heading, heading_size, page_width - 1000)
   count = page.left_out.size.with_noun("peak", "peaks")
   left_out: Html = if page.left_out.is_empty() {

@@ -3,8 +3,8 @@
 // Lengths are in tenths of a point, from the top left corner of the page's printed part.
 import markup
 import ./earth
+import ./format
 import ./panorama
-import ./report
 import ./sheet_plan { Page }
 
 // The picture's left edge and width, which leave room for the scales' numbers.
@@ -85,7 +85,7 @@ const bearing_steps = [2, 10, 20]
 
 fn bearing_name(mark: Int) -> Text {
   bearing = degrees_of(mark.floor_mod(36_000))
-  if mark % 4500 == 0 { "{bearing}° {report.compass_point(bearing)}" } else { "{bearing}°" }
+  if mark % 4500 == 0 { "{bearing}° {format.compass_point(bearing)}" } else { "{bearing}°" }
 }
 
 fn compass_title(declination: F64?) -> Text {
