@@ -9,8 +9,9 @@ import ./earth { Eye }
 import ./format
 import ./grid { Grid }
 import ./grid_file
-import ./panorama { Frame, Span, Width }
+import ./panorama { Frame, Width }
 import ./peaks { Peak }
+import ./picture { Span }
 import ./projection
 import ./report
 import ./sheet
@@ -125,10 +126,8 @@ fn describe_picture(options: Options, ground: Grid, stand: Viewpoint, list: [Pea
   (eye, limits) = (options.eye_at(stand), options.limits())
   view = survey.look_around(ground, eye, list, limits, frame.bearings(), worker_count())
   ground.heights.text.fail_if_changed()
-  picture = panorama.draw(view, frame)
-  Output {
-    text: "{heading(stand, options)}\n{picture}" + report.list_peaks(ground, view.sightings),
-  }
+  strips = panorama.draw(view, frame)
+  Output { text: "{heading(stand, options)}\n{strips}" + report.list_peaks(ground, view.sightings) }
 }
 
 fn describe_sheet(

@@ -6,29 +6,21 @@ import ./flags { Flags, Mark }
 import ./format
 import ./layers { Crest, crest_near }
 import ./peaks { Peak }
+import ./picture { Span, fewest_pieces, left_end, max_stretch, skyline_angles }
 import ./survey { Sighting, View }
 
 pub type Width = Int where 40 <= it <= 500, "must be from 40 to 500"
-pub type Span = F64 where 1.0 <= it <= 360.0, "must be from 1 to 360"
 
 // The picture shows `span` degrees, centred on the bearing `facing`, in lines of `width` columns.
 pub data Frame { facing: F64, span: Span, width: Width, has_colour: Bool = false }
 
-const max_strip_degrees = 60.0
 const picture_rows = 12
 const label_lanes = 16
 const gutter = 8  // the columns for the scale of angles
 
-// Distant mountains are only a degree or two high, so heights are stretched, by up to this much.
-pub const max_stretch = 5.0
-
-fn Frame.strips(self) -> Int {
-  (@span / max_strip_degrees).ceil().to_int() else panic("a span is at most 360")
-}
+fn Frame.strips(self) -> Int { fewest_pieces(@span) }
 
 fn Frame.columns(self) -> Size { @width - gutter }
-
-fn Frame.left_edge(self) -> F64 { @facing - @span / 2.0 }
 
 fn Frame.rays(self) -> Size { @strips() * @columns() * dots_across }
 
@@ -36,15 +28,16 @@ fn Frame.degrees_per_dot(self) -> F64 { @span / F64(@rays()) }
 
 // Returns a bearing for the middle of each column of dots.
 pub fn Frame.bearings(self) -> List<F64> {
-  List.filled_by(
-    @rays(),
-    ray => (@left_edge() + (F64(ray) + 0.5) * @degrees_per_dot()).floor_mod(360.0),
-  )
+  left = left_end(@facing, @span)
+  List.filled_by(@rays(), ray => (left + (F64(ray) + 0.5) * @degrees_per_dot()).floor_mod(360.0))
 }
 
 // Returns the column of dots that a bearing is in, counted through all the strips.
+//
+// This allows nothing for rounding, so a bearing that's exactly at an end of the span may fall
+// outside it. `Slices.find` in `sheet_plan` does allow for it, and gives the sheet both ends.
 fn Frame.ray_of(self, bearing: F64) -> Int? {
-  offset = (bearing - @left_edge()).floor_mod(360.0)
+  offset = (bearing - left_end(@facing, @span)).floor_mod(360.0)
   if offset > @span { return none }
   (offset / @degrees_per_dot()).floor().to_int_clamped(0, @rays() - 1)
 }
@@ -77,11 +70,6 @@ fn draw_ridges(ridges: [List<Crest>], scale: Scale) -> Canvas {
   picture
 }
 
-// The summit underfoot has no place in the picture.
-pub fn is_drawn(sighting: Sighting) -> Bool {
-  sighting.line.verdict is :visible and not sighting.is_here
-}
-
 // At half the width, a flag always fits on one side of its pole.
 fn Frame.name_of(self, peak: Peak) -> Text { unicode.truncate(peak.name, @columns() / 2 - 1) }
 
@@ -102,7 +90,7 @@ fn marks_in(sightings: [Sighting], frame: Frame, strip: Int) -> List<Mark> {
   var marks = List<Mark>()
   for sighting in sightings {
     (peak, summit) = (sighting.peak, sighting.line.summit)
-    if is_drawn(sighting) and frame.ray_of(summit.bearing) is some(ray) and ray / across == strip {
+    if sighting.is_drawn() and frame.ray_of(summit.bearing) is some(ray) and ray / across == strip {
       marks.push(Mark {
         name: frame.name_of(peak),
         height: sighting.visible_height(),
@@ -209,7 +197,7 @@ fn strip_text(view: View, frame: Frame, strip: Int) -> Text {
   across = frame.columns() * dots_across
   ridges = view.ridges[strip * across..(strip + 1) * across]
   marks = marks_in(view.sightings, frame, strip)
-  skyline = ridges.filter_map(crests => crests.last().map(crest => F64(crest.angle)))
+  skyline = skyline_angles(ridges)
   scale = Scale.fitting(skyline + marks.map(mark => mark.angle), frame)
   raised = Flags(marks, frame.columns(), label_lanes)
   placed = raised.layout.labels[..]

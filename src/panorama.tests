@@ -60,7 +60,7 @@ fn expect_labelled(seed: u32) {
   expect text.lines().all(line => unicode.display_width(line) <= frame.width)
 
   // The scale stops at straight up, and a row is at most 15°, so only these can be in the top one.
-  overhead = view.sightings.count(one => is_drawn(one) and one.line.summit.angle > 75.0)
+  overhead = view.sightings.count(one => one.is_drawn() and one.line.summit.angle > 75.0)
   expect follow_poles(text) <= overhead
 }
 

@@ -4,7 +4,6 @@ import unicode
 import ./earth { Eye, Polar }
 import ./format
 import ./grid { Grid }
-import ./projection
 import ./survey { Sighting }
 import ./crossing { Crossing }
 import ./verdict { Verdict }
@@ -21,13 +20,12 @@ table section_of(found: Verdict) -> Section {
   :hidden(_)                   => :hidden
 }
 
-// A peak is only ever listed as visible, or as hidden, if that's its verdict.
+// A peak is only ever listed as visible, too close to call or hidden if that's its verdict.
 claim every found: Verdict {
   (section_of(found).title == "Visible") == (found is :visible)
+    and (section_of(found).title == "Too close to call") == found.is_too_close()
     and (section_of(found).title == "Hidden") == (found is :hidden(_))
 }
-
-pub fn is_too_close(sighting: Sighting) -> Bool { section_of(sighting.line.verdict) is :too_close }
 
 // Returns the indexes of a section's sightings, clockwise from north.
 fn members(sightings: [Sighting], section: Section) -> List<Int> {
@@ -133,19 +131,17 @@ fn Reporter.note(self, index: Int) -> Text {
   }
 }
 
-pub fn has_direction(summit: Polar) -> Bool { summit.distance >= projection.min_distance }
-
 fn Reporter.row(self, index: Int) -> List<Text> {
   require 0 <= index < @sightings.size
   claim result.size == 6 and result[0] == @sightings[index].peak.name and result[5] == @note(index)
   claim result[1] == format.peak_height_text(@sightings[index])
 
   (sighting, summit) = (@sightings[index], @sightings[index].line.summit)
-  has_angle = has_direction(summit) and sighting.height() is not none
+  has_angle = sighting.has_direction() and sighting.height() is not none
   [
     sighting.peak.name,
     format.peak_height_text(sighting),
-    if has_direction(summit) { format.bearing_text(summit.bearing) } else { "" },
+    if sighting.has_direction() { format.bearing_text(summit.bearing) } else { "" },
     format.length_text(summit.distance),
     if has_angle { format.angle_text(summit.angle) } else { "" },
     @note(index),

@@ -1,9 +1,7 @@
 // The index that follows the sheet's panorama.
 import markup
 import unicode
-import ./earth { Polar }
 import ./format
-import ./report
 import ./sheet_plan { Page }
 import ./survey { Sighting }
 
@@ -29,14 +27,15 @@ fn entries(pages: [Page], sightings: [Sighting]) -> List<Entry> {
   all.sorted_by(entry => (keys[entry.id][..], sightings[entry.id].line.summit.bearing, entry.id))
 }
 
-fn bearing_cell(summit: Polar, declination: F64) -> Text {
-  if report.has_direction(summit) { format.bearing_text(summit.bearing - declination) } else { "" }
+fn bearing_cell(sighting: Sighting, declination: F64) -> Text {
+  if not sighting.has_direction() { return "" }
+  format.bearing_text(sighting.line.summit.bearing - declination)
 }
 
 fn row_html(entry: Entry, sighting: Sighting, declination: F64?) -> Html {
   (peak, summit) = (sighting.peak, sighting.line.summit)
-  var cells: List<Text> = [format.peak_height_text(sighting), bearing_cell(summit, 0.0)]
-  if declination is some(east) { cells.push(bearing_cell(summit, east)) }
+  var cells: List<Text> = [format.peak_height_text(sighting), bearing_cell(sighting, 0.0)]
+  if declination is some(east) { cells.push(bearing_cell(sighting, east)) }
   cells.append([format.length_text(summit.distance), "{entry.page}", entry.note])
   others: List<Html> = cells.map(cell => "<td>{cell}</td>")
   "<tr><td class='name'>{peak.name}</td>{others}</tr>\n"

@@ -5,6 +5,7 @@ import markup
 import unicode
 import ./format
 import ./layers { Crest }
+import ./picture
 import ./sheet_labels { Label, Pin, label_width }
 import ./sheet_plan { Page }
 import ./sheet_scales { Scale, across, compass_height, left, text_size }
@@ -149,7 +150,7 @@ pub fn draw(
   top = foot + (bottom - foot) / 4
 
   summits = page.labelled.map(i => sightings[i].line.summit)
-  skyline = ridges.filter_map(crests => crests.last().map(crest => F64(crest.angle)))
+  skyline = picture.skyline_angles(ridges)
   scale = Scale.fitting(skyline + summits.map(summit => summit.angle), page, top, bottom)
   pins = List.filled_by(summits.size, id => {
     Pin { id, x: sheet_scales.x_of(page, summits[id].bearing), y: scale.y_of(summits[id].angle) }

@@ -1,10 +1,8 @@
 // Shares the span out among the sheet's pages, and chooses the peaks that each one labels.
-import ./panorama { Span }
-import ./report
+import ./picture { Span }
 import ./survey { Sighting }
 
 pub const max_labels = 80
-const max_page_degrees = 60.0
 const min_page_degrees = 1.0
 
 // A peak that's due north or south misses its bearing by less than this, to either side.
@@ -16,10 +14,10 @@ data Slices { left: F64, span: Span, first_pages: Size, per_page: Size }
   where first_pages >= 1 and per_page >= 1
 
 fn Slices.new(facing: F64, span: Span) -> Slices {
-  first_pages = (span / max_page_degrees).ceil().to_int() else panic("a span is at most 360")
+  first_pages = picture.fewest_pieces(span)
   var per_page = 1
   while span / F64(first_pages * per_page * 2) >= min_page_degrees { per_page *= 2 }
-  Slices { left: facing - span / 2.0, span, first_pages, per_page }
+  Slices { left: picture.left_end(facing, span), span, first_pages, per_page }
 }
 
 fn Slices.count(self) -> Int { @first_pages * @per_page }
@@ -27,6 +25,9 @@ fn Slices.count(self) -> Int { @first_pages * @per_page }
 fn Slices.degrees(self, slices: Int) -> F64 { @span * F64(slices) / F64(@count()) }
 
 // Returns none for a bearing that's outside the span.
+//
+// This allows for rounding, so a bearing that's exactly at an end of the span is inside it.
+// `Frame.ray_of` in `panorama` doesn't, so the terminal may leave out a label that the sheet has.
 fn Slices.find(self, bearing: F64) -> Int? {
   claim if result is some(slice) { 0 <= slice < @count() }
 
@@ -131,7 +132,7 @@ fn Planner.pages(self, first: Int, end: Int) -> List<Page> {
   claim every page in result { is_fair(page, @sightings) }
 
   inside = @within(first, end)
-  wanted = inside.filter(i => panorama.is_drawn(@sightings[i]))
+  wanted = inside.filter(i => @sightings[i].is_drawn())
   if wanted.size > max_labels and end - first > 1 {
     middle = first + (end - first) / 2
     return @pages(first, middle) + @pages(middle, end)
@@ -144,7 +145,7 @@ fn Planner.pages(self, first: Int, end: Int) -> List<Page> {
       degrees: @slices.degrees(end - first),
       labelled,
       left_out,
-      too_close: inside.filter(i => report.is_too_close(@sightings[i])),
+      too_close: inside.filter(i => @sightings[i].line.verdict.is_too_close()),
     },
   ]
 }

@@ -4,7 +4,7 @@
 import markup
 import ./earth
 import ./format
-import ./panorama
+import ./picture
 import ./sheet_plan { Page }
 
 // The picture's left edge and width, which leave room for the scales' numbers.
@@ -32,7 +32,7 @@ pub data Scale { top: Int, bottom: Int, top_angle: F64, per_degree: F64, stretch
 pub fn Scale.fitting(angles: [F64], page: Page, top: Int, bottom: Int) -> Scale {
   (low, high) = (angles.min() else 0.0, angles.max() else 0.0)
   (height, unstretched) = (F64(bottom - top), F64(across) / page.degrees)
-  most = min(0.75 * height / (high - low) / unstretched, panorama.max_stretch)
+  most = min(0.75 * height / (high - low) / unstretched, picture.max_stretch)
 
   // The stretch is rounded down to two digits, so that the page can state it exactly.
   places = 1 - whole(most.log10().floor())

@@ -7,6 +7,7 @@ import ./grid { Grid, KnownHeight }
 import ./layers { Crest, Layers }
 import ./peaks { Peak }
 import ./crossing { Crossing }
+import ./projection
 import ./source
 import ./sweep { Patch, Watcher }
 import ./verdict { Margin, Sightline }
@@ -22,6 +23,12 @@ pub fn Sighting.height(self) -> F64? { @peak.height else @under }
 
 // Returns the height by which a visible peak competes for a label.
 pub fn Sighting.visible_height(self) -> F64 { @height() else panic("a visible peak has a height") }
+
+// Says whether a peak should have a label. The summit underfoot has no place in a picture.
+pub fn Sighting.is_drawn(self) -> Bool { @line.verdict is :visible and not @is_here }
+
+// A peak that's right under the eye has no bearing or angle to show.
+pub fn Sighting.has_direction(self) -> Bool { @line.summit.distance >= projection.min_distance }
 
 fn is_in_range(eye: Eye, peak: Peak, range: F64) -> Bool {
   eye.look_at(peak.place(), 0.0).distance <= range

@@ -20,6 +20,8 @@ pub type Verdict =
   | uncharted(F64)     // too close to call: the grid has no heights at this distance
   | hidden(Crossing)
 
+pub fn Verdict.is_too_close(self) -> Bool { self is :grazing(_) | :uncharted(_) }
+
 // Returns how far off the angle of ground at this distance may be, if heights are off by `margin`.
 fn doubt(margin: Margin, distance: F64) -> F64 {
   angle_tolerance + (margin / max(distance, full_margin_distance)).to_degrees()
