@@ -19,6 +19,18 @@ Peak is csv.Csv
 
 pub fn Peak.place(self) -> Place { Place { latitude: @latitude, longitude: @longitude } }
 
+// Returns the height that a peak stands at, where the grid has the height `under`. A grid rounds
+// summits off, and a list may be wrong, so it's the higher of the two.
+pub fn Peak.height_over(self, under: F64) -> F64 {
+  if @height is some(listed) and not under > listed { listed } else { under }
+}
+
+// How far a summit's own hilltop reaches. Three rules go by it:
+// - In `verdict`, ground that's this close in front of a summit can't hide it.
+// - In `survey`, a walker who's this close to the nearest peak is at it, if it's visible.
+// - In `report`, a ridge that's this close to another peak is called by that peak's name.
+pub const summit_radius = 200.0
+
 // Gazetteers differ in what they call their columns.
 fn standard_heading(heading: Str) -> Text {
   word = heading.trim().lower_ascii()

@@ -4,6 +4,7 @@ import unicode
 import ./earth { Eye, Polar }
 import ./format
 import ./grid { Grid }
+import ./peaks
 import ./survey { Sighting }
 import ./crossing { Crossing }
 import ./verdict { Verdict }
@@ -98,7 +99,7 @@ fn Reporter.ridge_text(self, index: Int, ridge: Crossing) -> Text {
     else return "an unnamed ridge, {position}"
   peak = @sightings[nearest].peak
   offset = Eye { place: peak.place(), height: 0.0, refraction: 0.0 }.look_at(place, 0.0)
-  if nearest != index and offset.distance <= verdict.summit_radius {
+  if nearest != index and offset.distance <= peaks.summit_radius {
     return "{peak.name}, {position}"
   }
 

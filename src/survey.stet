@@ -48,7 +48,6 @@ pub spec fn leads_to(summit: Polar, eye: Eye, peak: Peak, under: F64?) -> Bool {
   }
 }
 
-// A grid rounds summits off, and a list may be wrong, so a peak gets the higher of its two heights.
 fn line_to(eye: Eye, peak: Peak, under: F64?) -> Sightline {
   claim leads_to(result.summit, eye, peak, under)
 
@@ -56,13 +55,16 @@ fn line_to(eye: Eye, peak: Peak, under: F64?) -> Sightline {
   claim (result.verdict is :visible) == (under is not none)
   claim if peak.height is none and under is none { result.summit.angle == F64.infinity() }
 
-  shown = peak.height else under else {
+  if under is some(ground) {
+    return Sightline(eye.look_at(peak.place(), peak.height_over(ground)), true)
+  }
+
+  listed = peak.height else {
     // It may be above any ground, so its line is made too steep for any to hide it.
     return Sightline(Polar { ..eye.look_at(peak.place(), 0.0), angle: F64.infinity() }, false)
   }
 
-  height = if under is some(ground) and ground > shown { ground } else { shown }
-  Sightline(eye.look_at(peak.place(), height), under is not none)
+  Sightline(eye.look_at(peak.place(), listed), false)
 }
 
 fn heights_under(ground: Grid, list: [Peak]) -> List<KnownHeight?> {
@@ -154,7 +156,7 @@ fn is_here(line: Sightline, nearest: F64) -> Bool {
   distance = line.summit.distance
   is_nearest = not nearest < distance - distance_rounding
   line.verdict is :visible
-    and (distance <= here_radius or (is_nearest and distance <= verdict.summit_radius))
+    and (distance <= here_radius or (is_nearest and distance <= peaks.summit_radius))
 }
 
 fn nearest_distance(lines: [Sightline]) -> F64 {

@@ -1,11 +1,8 @@
 // Decides whether a peak can be seen, from the ground under the line to it.
 import ./earth { Polar }
+import ./peaks { summit_radius }
 import ./projection { angle_tolerance }
 import ./crossing { Crossing }
-
-// Ground this close in front of a summit is the same hilltop, which a list and a grid never quite
-// agree about. It can't hide the summit.
-pub const summit_radius = 200.0
 
 // Ground near the eye shares its errors with the ground underfoot. So within this distance, the
 // margin shrinks in step with the distance.
@@ -70,6 +67,7 @@ fn judge(summit: Polar, ground: Crossing, margin: Margin) -> Verdict {
   is_below = ground.angle < summit.angle - doubt(margin, ground.distance)
   is_above = ground.angle > summit.angle + doubt(margin, ground.distance)
   if summit.distance - ground.distance <= summit_radius {
+    // This is the summit's own hilltop, which a list and a grid never quite agree about.
     if is_above { :grazing(ground) } else { :visible }
   } else if is_above {
     :hidden(ground)

@@ -30,7 +30,6 @@ pub fn locate(ground: Grid, list: [Peak], wanted: Str) -> Viewpoint {
   found = peaks.named(list, wanted)
   if found.size > 1 { fail Problem.ambiguous }
   peak = found.first() else fail Problem.unknown
-  under = height_under(ground, peak.place())
-  ground_height = if peak.height is some(listed) { max(listed, under) } else { under }
+  ground_height = peak.height_over(height_under(ground, peak.place()))
   Viewpoint { title: peak.name, place: peak.place(), ground_height }
 }
