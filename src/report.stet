@@ -138,7 +138,7 @@ fn Reporter.row(self, index: Int) -> List<Text> {
   claim result[1] == format.peak_height_text(@sightings[index])
 
   (sighting, summit) = (@sightings[index], @sightings[index].line.summit)
-  has_angle = sighting.has_direction() and sighting.height() is not none
+  has_angle = sighting.has_direction() and sighting.line.has_height()
   [
     sighting.peak.name,
     format.peak_height_text(sighting),

@@ -53,17 +53,13 @@ fn line_to(eye: Eye, peak: Peak, under: F64?) -> Sightline {
 
   // A peak with no height under it isn't called visible.
   claim (result.verdict is :visible) == (under is not none)
-  claim if peak.height is none and under is none { result.summit.angle == F64.infinity() }
+  claim result.has_height() == (peak.height is not none or under is not none)
 
   if under is some(ground) {
     return Sightline(eye.look_at(peak.place(), peak.height_over(ground)), true)
   }
 
-  listed = peak.height else {
-    // It may be above any ground, so its line is made too steep for any to hide it.
-    return Sightline(Polar { ..eye.look_at(peak.place(), 0.0), angle: F64.infinity() }, false)
-  }
-
+  listed = peak.height else return Sightline.without_height(eye.look_at(peak.place(), 0.0))
   Sightline(eye.look_at(peak.place(), listed), false)
 }
 
@@ -201,11 +197,14 @@ pub fn look_around(
     }
   }
 
-  // A peak with no height in the list or the grid is never called visible or hidden.
+  // A line has no height just if the list and the grid have none, and it's then never called
+  // visible or hidden.
   claim if succeeds {
     every sighting in result.sightings {
       if sighting.peak.height is none and sighting.under is none {
-        sighting.line.verdict is :uncharted(_)
+        not sighting.line.has_height() and sighting.line.verdict is :uncharted(_)
+      } else {
+        sighting.line.has_height()
       }
     }
   }

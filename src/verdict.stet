@@ -166,15 +166,31 @@ pub type Sightline { pub readonly summit: Polar, pub readonly verdict: Verdict }
   claim if @verdict is :hidden(ground) | :grazing(ground) { ground.is_on(@summit.bearing) }
   claim is_comparable(@verdict)
 
-  // A summit whose height isn't known has an infinite angle, and is always too close to call.
-  claim if @summit.angle == F64.infinity() { @verdict is :uncharted(_) }
+  // A summit whose height isn't known is always too close to call.
+  claim if not @has_height() { @verdict is :uncharted(_) }
+
+// A summit with no height may be above any ground, so its line is too steep for any to hide it.
+const no_height_angle = F64.infinity()
+
+// Says whether the summit's height is known. If not, only its bearing and distance mean anything.
+pub fn Sightline.has_height(self) -> Bool { @summit.angle != no_height_angle }
 
 // `is_charted` says whether the grid has heights under the summit itself.
 pub fn Sightline.new(summit: Polar, is_charted: Bool) -> Sightline {
   require not summit.distance.is_nan()
-  require not (is_charted and summit.angle == F64.infinity())
+  require summit.angle != no_height_angle
 
   Sightline { summit, verdict: if is_charted { :visible } else { :uncharted(summit.distance) } }
+}
+
+// Returns the line to a summit that's somewhere over this place.
+pub fn Sightline.without_height(place: Polar) -> Sightline {
+  require not place.distance.is_nan()
+
+  Sightline {
+    summit: Polar { ..place, angle: no_height_angle },
+    verdict: :uncharted(place.distance),
+  }
 }
 
 pub fn Sightline.meet(edit self, ground: Crossing, margin: Margin) {
