@@ -20,13 +20,13 @@ pub data End { bearing: F64, distance: F64, angle: F64, spot: Spot }
 const wide_angle = 175.0
 
 // One that looks wider than this runs through the eye, and more digits would only be noise.
-const straight_angle = 179.999
+const through_eye_angle = 179.999
 
 // Returns an edge's ends with exact bearings, if it needs them and the ray is still between them.
 pub inline fn sharpened(ground: Grid, eye: Eye, left: End, right: End, bearing: F64) -> (End, End) {
   if right.bearing - left.bearing <= wide_angle { return (left, right) }
   (a, b) = (left.exactly(ground, eye), right.exactly(ground, eye))
-  is_between = a.bearing <= bearing <= b.bearing and b.bearing - a.bearing < straight_angle
+  is_between = a.bearing <= bearing <= b.bearing and b.bearing - a.bearing < through_eye_angle
   if is_between { (a, b) } else { (left, right) }
 }
 
@@ -39,7 +39,7 @@ fn End.exactly(self, ground: Grid, eye: Eye) -> End {
 const small_angle = 0.1
 
 // A ray that's aimed right at a point may miss it by this much, as both bearings are F32s.
-const bearing_rounding = 0.00004
+const ray_rounding = 0.00004
 
 fn mix(from: F64, to: F64, share: F64) -> F64 { from + (to - from) * share }
 
@@ -47,20 +47,20 @@ fn mix(from: F64, to: F64, share: F64) -> F64 { from + (to - from) * share }
 // runs through the eye.
 pub fn cross(edge: Int, left: End, right: End, bearing: F64) -> Crossing? {
   claim if result is some(found) { identical(found.bearing, bearing) and found.edge == edge }
-  claim (result is none) == (right.bearing - left.bearing >= straight_angle)
+  claim (result is none) == (right.bearing - left.bearing >= through_eye_angle)
 
   (before, after, across) =
     (bearing - left.bearing, right.bearing - bearing, right.bearing - left.bearing)
 
   // Such an edge makes no triangle with the eye, so the areas below would be all rounding. A ray
   // that runs along it loses nothing: it looks highest at its end, where the ray meets other edges.
-  if across >= straight_angle { return none }
+  if across >= through_eye_angle { return none }
 
   // A ray through one end needs no height from the other. If it runs through both, the gap counts.
   if left.angle.is_nan() != right.angle.is_nan() {
     (missing, known) = if left.angle.is_nan() { (left, right) } else { (right, left) }
     for end in [missing, known] {
-      if (end.bearing - bearing).abs() <= bearing_rounding { return end.crossing(edge, bearing) }
+      if (end.bearing - bearing).abs() <= ray_rounding { return end.crossing(edge, bearing) }
     }
   }
 

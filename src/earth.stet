@@ -73,11 +73,11 @@ pub fn Eye.look_at(self, place: Place, height: F64) -> Polar {
   chord = place.position(0.0).minus(@place.position(0.0))
   sight = place.position(height).minus(@place.position(@height))
   distance = chord.dot(chord).sqrt()
-  straight_angle = sight.dot(up).atan2(sight.dot(east).hypot(sight.dot(north))).to_degrees()
+  unbent_angle = sight.dot(up).atan2(sight.dot(east).hypot(sight.dot(north))).to_degrees()
   Polar {
     bearing: chord.dot(east).atan2(chord.dot(north)).to_degrees().floor_mod(360.0),
     distance,
-    angle: straight_angle + distance * @lift_per_metre(),
+    angle: unbent_angle + distance * @lift_per_metre(),
   }
 }
 

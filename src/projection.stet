@@ -209,8 +209,8 @@ inline fn Tile.find_angles(edit self, row: Row, terms: RowTerms) {
   for k in 0..tile_columns {
     at = row * tile_columns + k
     size = acute_angle(@rises[at].abs(), @levels[at], @angles[at])
-    straight_angle = if @rises[at] < 0.0 { -size } else { size }
-    angles[k] = @distances[at].mul_add(terms.lift_per_metre, straight_angle)
+    unbent_angle = if @rises[at] < 0.0 { -size } else { size }
+    angles[k] = @distances[at].mul_add(terms.lift_per_metre, unbent_angle)
   }
 
   store(edit @angles, row, angles)

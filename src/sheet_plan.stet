@@ -6,7 +6,7 @@ pub const max_labels = 80
 const min_page_degrees = 1.0
 
 // A peak that's due north or south misses its bearing by less than this, to either side.
-const bearing_rounding = 0.000_000_1
+const meridian_rounding = 0.000_000_1
 
 // The span, cut into slices as narrow as a page may be. Each page is a run of whole slices, so no
 // rounding can put a peak on two pages, or between them.
@@ -31,8 +31,8 @@ fn Slices.degrees(self, slices: Int) -> F64 { @span * F64(slices) / F64(@count()
 fn Slices.find(self, bearing: F64) -> Int? {
   claim if result is some(slice) { 0 <= slice < @count() }
 
-  offset = (bearing - @left + bearing_rounding).floor_mod(360.0)
-  if offset > @span + 2.0 * bearing_rounding { return none }
+  offset = (bearing - @left + meridian_rounding).floor_mod(360.0)
+  if offset > @span + 2.0 * meridian_rounding { return none }
   (offset / @degrees(1)).floor().to_int_clamped(0, @count() - 1)
 }
 
