@@ -30,35 +30,32 @@ pub spec fn stands_in_front(ground: Crossing, summit: Polar) -> Bool {
 
 // Returns the verdict on a summit if there were no other ground than this.
 fn judge(summit: Polar, ground: Crossing, margin: Margin) -> Verdict {
-  claim if result is :hidden(by) { identical(by, ground) and stands_in_front(ground, summit) }
-
-  // Nearer ground that lets a summit be seen has a height, and is below it or is its own hilltop.
-  claim if result is :visible and ground.distance < summit.distance {
-    not ground.angle.is_nan()
-      and (ground.angle < summit.angle or summit.distance - ground.distance <= summit_radius)
-  }
-
-  // Ground with a height is only too close to call if it's within its doubt, or on the hilltop.
-  spec leeway = doubt(margin, ground.distance)
-  claim if result is :grazing(by) {
-    identical(by, ground)
-      and not ground.angle < summit.angle - leeway
-      and (summit.distance - ground.distance <= summit_radius
-        or not ground.angle > summit.angle + leeway)
-  }
-
-  // Ground that's within its doubt of the line settles nothing, and the hilltop hides nothing.
+  spec is_nearer = ground.distance < summit.distance
+  spec is_gap = ground.angle.is_nan()
   spec is_hilltop = summit.distance - ground.distance <= 200.0
-  claim if result is :hidden(_) { ground.angle > summit.angle + leeway and not is_hilltop }
-  claim if result is :visible and ground.distance < summit.distance {
-    ground.angle < summit.angle - leeway
-      or (is_hilltop and not ground.angle > summit.angle + leeway)
+  spec leeway = doubt(margin, ground.distance)
+  spec is_well_over = ground.angle > summit.angle + leeway
+  spec is_well_under = ground.angle < summit.angle - leeway
+
+  // Hidden: the ground is nearer and higher, by more than its doubt, and isn't the hilltop.
+  claim if result is :hidden(by) {
+    identical(by, ground) and stands_in_front(ground, summit) and is_well_over and not is_hilltop
   }
 
-  claim (result is :uncharted(_)) == (ground.distance < summit.distance and ground.angle.is_nan())
+  // Grazing: nearer ground is within its doubt of the line, or is the hilltop and is above that.
+  claim if result is :grazing(by) {
+    identical(by, ground) and is_nearer and not is_well_under and is_well_over == is_hilltop
+  }
 
-  // Ground that isn't nearer has no say.
-  claim if not ground.distance < summit.distance { result is :visible }
+  // Uncharted: nearer ground has no height.
+  claim (result is :uncharted(_)) == (is_nearer and is_gap)
+
+  // Visible: the ground isn't nearer, and so has no say. Or it has a height, and is lower by more
+  // than its doubt, or is the hilltop and is no more than its doubt above the line.
+  claim (result is :visible)
+    == (not is_nearer
+      or (not is_gap
+        and ((ground.angle < summit.angle and is_well_under) or (is_hilltop and not is_well_over))))
 
   if not ground.distance < summit.distance { return :visible }
   if ground.angle.is_nan() { return :uncharted(ground.distance) }
