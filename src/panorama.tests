@@ -1,6 +1,6 @@
 import random
 import ./earth
-import ./worlds
+import ./worlds { near_limits, peak_at }
 
 // Names of several widths, some with letters that take two columns or none.
 const endings: List<Text> = [
@@ -30,18 +30,13 @@ fn expect_labelled(seed: u32) {
   var rng = random.new(seed)
   (ground, eye) = worlds.any_world(edit rng)
   list = List.filled_by(rng.below(60), i => {
-    place = ground.place_of(worlds.any_spot(edit rng, ground))
-    Peak {
-      name: "<{i}>{endings[rng.below(endings.size)]}",
-      latitude: place.latitude,
-      longitude: place.longitude,
-      height: 480.0 + 700.0 * rng.float(),
-    }
+    spot = worlds.any_spot(edit rng, ground)
+    name = "<{i}>{endings[rng.below(endings.size)]}"
+    peak_at(ground, spot, 480.0 + 700.0 * rng.float(), name)
   })
 
   frame = any_frame(edit rng)
-  limits = survey.Limits { range: 20_000.0, margin: 5.0 }
-  view = survey.look_around(ground, eye, list, limits, frame.bearings())
+  view = survey.look_around(ground, eye, list, near_limits, frame.bearings())
   text = draw(view, frame)
 
   var unlabelled = 0

@@ -1,23 +1,16 @@
 import random
 import ./grid { Spot }
-import ./peaks { Peak }
-import ./worlds
+import ./worlds { eye_at, near_limits, peak_at, usual_limits }
 
 // Reports from the north end of a plain that has a wall 300 m high across its row 40.
 fn report_on(places: [(Str, F64, F64, F64)]) -> Text {
   ground = worlds.shaped(100, 41, (row, _) => if row == 40 { 300.0 } else { 0.0 })
   list = places.map(((name, row, column, height)) => {
-    place = ground.place_of(Spot { row, column })
-    Peak { name, latitude: place.latitude, longitude: place.longitude, height }
+    peak_at(ground, Spot { row, column }, height, name)
   })
 
-  eye = Eye {
-    place: ground.place_of(Spot { row: 0.0, column: 20.0 }),
-    height: 100.0,
-    refraction: 0.13,
-  }
-
-  limits = survey.Limits { range: 50_000.0, margin: 5.0 }
+  eye = eye_at(ground, 0.0, 20.0, 100.0)
+  limits = survey.Limits { ..usual_limits, range: 50_000.0 }
   list_peaks(ground, survey.look_around(ground, eye, list, limits).sightings)
 }
 
@@ -68,17 +61,11 @@ fn any_sightings(edit rng: random.Rng, ground: Grid, eye: Eye) -> List<Sighting>
   names = ["Ossa", "Hidden (1)", "富士山", "Cafe\u{301}", "Mount Pelion East"]
   list = List.filled_by(1 + rng.below(30), _ => {
     spot = worlds.any_spot(edit rng, ground)
-    place = ground.place_of(Spot { ..spot, row: spot.row * 1.1 })
     height = 480.0 + 500.0 * rng.float().powi(3)
-    Peak {
-      name: names[rng.below(names.size)],
-      latitude: place.latitude,
-      longitude: place.longitude,
-      height,
-    }
+    peak_at(ground, Spot { ..spot, row: spot.row * 1.1 }, height, names[rng.below(names.size)])
   })
 
-  survey.look_around(ground, eye, list, survey.Limits { range: 20_000.0, margin: 5.0 }).sightings
+  survey.look_around(ground, eye, list, near_limits).sightings
 }
 
 test "the printed list has each peak once, under the heading for its verdict" (seed: u32) {

@@ -7,7 +7,7 @@ import ./printed { select }
 import ./report
 import ./sheet_scales
 import ./sightings
-import ./worlds
+import ./worlds { eye_at, near_limits, peak_at }
 
 // Returns the rows under one of the list's headings, as their cells.
 fn section(list: Str, title: Str) -> List<List<Text>> {
@@ -24,13 +24,12 @@ test "the sheet agrees with the list, and with the terminal's counts" (seed: u32
   changes = [2, 100][rng.below(2)]
   list = List.filled_by(rng.below(200), i => {
     if rng.below(changes) == 0 { spot = worlds.any_spot(edit rng, ground) }
-    place = ground.place_of(spot)
     height: F64? = if rng.below(4) == 0 { none } else { 480.0 + 900.0 * rng.float() }
-    Peak { name: "<{i}>", latitude: place.latitude, longitude: place.longitude, height }
+    peak_at(ground, spot, height, "<{i}>")
   })
 
   (facing, span) = (sightings.any_facing(edit rng), sightings.any_span(edit rng))
-  found = survey.look_around(ground, eye, list, survey.Limits { range: 20_000.0, margin: 5.0 })
+  found = survey.look_around(ground, eye, list, near_limits)
   pages = sheet_plan.plan(found.sightings, facing, span)
   no_ridges = List<List<Crest>>.filled(pages.size * rays, [])
   all = printed.elements(draw("From Home", pages, found.sightings, no_ridges))
@@ -77,18 +76,12 @@ test "the sheet agrees with the list, and with the terminal's counts" (seed: u32
 test "a blank height is just as if the grid's had been listed, but for its mark" (seed: u32) {
   var rng = random.new(seed), blank = List<Peak>(), filled = List<Peak>(), marked = List<Text>()
   (ground, eye) = worlds.any_world(edit rng)
-  var place = ground.place_of(worlds.any_spot(edit rng, ground))
+  var spot = worlds.any_spot(edit rng, ground)
   changes = [2, 100][rng.below(2)]
   for i in 0..rng.below(150) {
-    if rng.below(changes) == 0 { place = ground.place_of(worlds.any_spot(edit rng, ground)) }
-    under = ground.height_at(ground.spot_of(place)) else continue
-    peak = Peak {
-      name: "<{i}>",
-      latitude: place.latitude,
-      longitude: place.longitude,
-      height: under,
-    }
-
+    if rng.below(changes) == 0 { spot = worlds.any_spot(edit rng, ground) }
+    under = ground.height_at(ground.spot_of(ground.place_of(spot))) else continue
+    peak = peak_at(ground, spot, under, "<{i}>")
     if rng.below(2) == 0 {
       blank.push(Peak { ..peak, height: none })
       filled.push(peak)
@@ -101,9 +94,9 @@ test "a blank height is just as if the grid's had been listed, but for its mark"
   }
 
   frame = panorama.Frame { facing: 180.0, span: 360.0, width: 40 }
-  limits = survey.Limits { range: 20_000.0, margin: 5.0 }
-  views =
-    [blank, filled].map(list => survey.look_around(ground, eye, list, limits, frame.bearings()))
+  views = [blank, filled].map(
+    list => survey.look_around(ground, eye, list, near_limits, frame.bearings())
+  )
   expect views[0].sightings.map(one => one.line) == views[1].sightings.map(one => one.line)
   expect panorama.draw(views[0], frame) == panorama.draw(views[1], frame)
   expect sheet_plan.plan(views[0].sightings, 180.0, 360.0)
@@ -123,13 +116,11 @@ test "each page has the ridges on its own bearings" {
   // The only high ground is a hill to the south-east.
   ground =
     worlds.shaped(41, 41, (row, column) => if (row, column) == (30, 33) { 300.0 } else { 0.0 })
-  place = ground.place_of(grid.Spot { row: 20.0, column: 20.0 })
-  eye = earth.Eye { place, height: 2.0, refraction: 0.13 }
+  eye = eye_at(ground, 20.0, 20.0)
   hill = eye.look_at(ground.place_of(grid.Spot { row: 30.0, column: 33.0 }), 300.0)
   pages = sheet_plan.plan([], 180.0, 360.0)
-  limits = survey.Limits { range: 20_000.0, margin: 5.0 }
-  ridges = survey.ridges_along(ground, eye, limits, bearings(pages), 2, each(1000, 16_000))
-  expect ridges == survey.look_around(ground, eye, [], limits, bearings(pages)).ridges
+  ridges = survey.ridges_along(ground, eye, near_limits, bearings(pages), 2, each(1000, 16_000))
+  expect ridges == survey.look_around(ground, eye, [], near_limits, bearings(pages)).ridges
 
   third = draw("From Home", pages, [], ridges).split_text("<svg class='page'").list()[3]
   lines = select(printed.elements("<svg {third}"), "ridges", "polyline")

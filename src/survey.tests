@@ -4,21 +4,13 @@ import ./grid { Spot }
 import ./plain_layers
 import ./plain_sweep
 import ./verdict { Verdict }
-import ./worlds
-
-const usual = Limits { range: 200_000.0, margin: 5.0 }
-
-fn peak_at(ground: Grid, spot: Spot, height: F64) -> Peak {
-  place = ground.place_of(spot)
-  Peak { name: "Peak", latitude: place.latitude, longitude: place.longitude, height }
-}
+import ./worlds { eye_at, peak_at, usual_limits }
 
 // Looks due south along the middle of the grid, from its first row to a peak on its last but one.
 fn look_south(ground: Grid, eye_height: F64, peak_height: F64, refraction: F64 = 0.13) -> Verdict {
-  place = ground.place_of(Spot { row: 0.0, column: 1.0 })
   peak = peak_at(ground, Spot { row: F64(ground.rows - 2), column: 1.0 }, peak_height)
-  eye = Eye { place, height: eye_height, refraction }
-  look_around(ground, eye, [peak], Limits { ..usual, margin: 0.5 }).sightings[0].line.verdict
+  eye = Eye { ..eye_at(ground, 0.0, 1.0, eye_height), refraction }
+  look_around(ground, eye, [peak], Limits { ..usual_limits, margin: 0.5 }).sightings[0].line.verdict
 }
 
 test "a wall hides what's behind it, and not what's in front" {
@@ -44,9 +36,8 @@ test "a peak on the grid's last point is visible, on any side" {
   ground = worlds.shaped(11, 11, (_, _) => 0.0)
   (along, side) = (F64(each(0..=10)), each(0.0, 10.0))
   spot = each(Spot { row: along, column: side }, Spot { row: side, column: along })
-  place = ground.place_of(Spot { row: 5.0, column: 5.0 })
-  eye = Eye { place, height: 50.0, refraction: 0.13 }
-  view = look_around(ground, eye, [peak_at(ground, spot, 300.0)], usual)
+  eye = eye_at(ground, 5.0, 5.0, 50.0)
+  view = look_around(ground, eye, [peak_at(ground, spot, 300.0)], usual_limits)
   expect view.sightings[0].line.verdict is :visible
 }
 
@@ -70,8 +61,8 @@ test "a peak stands at the higher of its two heights, even by a metre" {
   ground = worlds.shaped(5, 5, (_, _) => 100.0)
   (listed, expected) = each((99.0, 100.0), (101.0, 101.0))
   peak = peak_at(ground, Spot { row: 4.0, column: 2.0 }, listed)
-  eye = Eye { place: ground.north_west, height: 102.0, refraction: 0.13 }
-  expect look_around(ground, eye, [peak], usual).sightings[0].line.summit
+  eye = eye_at(ground, 0.0, 0.0, 102.0)
+  expect look_around(ground, eye, [peak], usual_limits).sightings[0].line.summit
     == eye.look_at(peak.place(), expected)
 }
 
@@ -81,26 +72,29 @@ test "each sighting has the grid's height under its own peak, however many jobs 
     peak_at(ground, Spot { row: F64(i / 10), column: F64(i % 10) }, 500.0)
   })
 
-  eye = Eye { place: ground.north_west, height: 102.0, refraction: 0.13 }
-  expect look_around(ground, eye, list, usual).sightings.map(sighting => sighting.under)
+  eye = eye_at(ground, 0.0, 0.0, 102.0)
+  expect look_around(ground, eye, list, usual_limits).sightings.map(sighting => sighting.under)
     == List<KnownHeight?>.filled_by(list.size, i => if i < 200 { F64(i) } else { none })
 }
 
 test "a peak that's exactly at the range is within it" {
   ground = worlds.shaped(5, 5, (_, _) => 100.0)
   peak = peak_at(ground, Spot { row: 4.0, column: 2.0 }, 100.0)
-  eye = Eye { place: ground.north_west, height: 102.0, refraction: 0.13 }
+  eye = eye_at(ground, 0.0, 0.0, 102.0)
   range = eye.look_at(peak.place(), 100.0).distance
-  expect look_around(ground, eye, [peak], Limits { ..usual, range }).sightings.size == 1
-  expect look_around(ground, eye, [peak], Limits { ..usual, range: range - 1e-6 }).sightings.size
-    == 0
+  expect look_around(ground, eye, [peak], Limits { ..usual_limits, range }).sightings.size == 1
+  expect look_around(ground, eye, [peak], Limits {
+    ..usual_limits,
+    range: range - 1e-6,
+  }).sightings.size == 0
 }
 
 test "the summit underfoot is visible, and a peak off the grid is too close to call" {
   ground = worlds.shaped(5, 5, (_, _) => 100.0)
   list = [2.0, 4.2, 40.0].map(row => peak_at(ground, Spot { row, column: 2.0 }, 100.0))
-  eye = Eye { place: list[0].place(), height: 102.0, refraction: 0.13 }
-  verdicts = look_around(ground, eye, list, usual).sightings.map(sighting => sighting.line.verdict)
+  eye = eye_at(ground, 2.0, 2.0, 102.0)
+  verdicts =
+    look_around(ground, eye, list, usual_limits).sightings.map(sighting => sighting.line.verdict)
   expect verdicts[..] is [:visible, :uncharted(_), :uncharted(_)]
 }
 
@@ -112,13 +106,8 @@ fn which_are_here(offsets: [(F64, F64)]) -> List<Bool> {
     peak_at(ground, Spot { row: 4.0 - north / 111.07, column: 4.0 + east / 82.85 }, 30.0)
   })
 
-  eye = Eye {
-    place: ground.place_of(Spot { row: 4.0, column: 4.0 }),
-    height: 2.0,
-    refraction: 0.13,
-  }
-
-  look_around(ground, eye, list, usual).sightings.map(sighting => sighting.is_here)
+  eye = eye_at(ground, 4.0, 4.0)
+  look_around(ground, eye, list, usual_limits).sightings.map(sighting => sighting.is_here)
 }
 
 test "the walker is at each visible peak within 50 m, and at the nearest if it's within 200 m" {
@@ -138,14 +127,9 @@ test "a nearer peak stops \"you are here\" even if it's too close to call, but o
 test "two walls make two layers, beside a peak's own ray" {
   ground =
     worlds.shaped(60, 9, (row, _) => if row == 10 { 50.0 } else if row == 40 { 400.0 } else { 0.0 })
-  eye = Eye {
-    place: ground.place_of(Spot { row: 0.0, column: 4.0 }),
-    height: 100.0,
-    refraction: 0.13,
-  }
-
+  eye = eye_at(ground, 0.0, 4.0, 100.0)
   list = [peak_at(ground, Spot { row: 50.0, column: 4.0 }, 100.0)]
-  view = look_around(ground, eye, list, usual, [181.0, 0.0])
+  view = look_around(ground, eye, list, usual_limits, [181.0, 0.0])
   expect view.ridges[0].map(crest => (crest.distance / 111.1).round()) == [10.0, 40.0]
   expect view.ridges[1].is_empty()
   expect view.sightings[0].line.verdict is :hidden(_)
@@ -200,7 +184,7 @@ test "each peak within range gets one verdict, which the plain version bears out
   })
 
   range = [900.0, 20_000.0][rng.below(2)]
-  sightings = look_around(ground, eye, list, Limits { ..usual, range }).sightings
+  sightings = look_around(ground, eye, list, Limits { ..usual_limits, range }).sightings
   expect sightings.map(sighting => sighting.peak)
     == list.filter(peak => eye.look_at(peak.place(), peak.height else 0.0).distance <= range)
 
@@ -233,7 +217,10 @@ test "an even slope hides no peak that stands on it, in line with the grid or no
     })
 
     eye = Eye { place, height: under + 2.0, refraction: 0.13 }
-    for sighting in look_around(ground, eye, list, Limits { ..usual, margin: 0.0 }).sightings {
+    for sighting in look_around(ground, eye, list, Limits {
+      ..usual_limits,
+      margin: 0.0,
+    }).sightings {
       expect sighting.line.verdict is not (:hidden(_) | :grazing(_))
     }
   }
@@ -244,10 +231,10 @@ test "a peak with no height at all is neither visible nor hidden, on any ground"
   (ground, eye) = worlds.any_world(edit rng)
   list = List.filled_by(25, _ => {
     spot = worlds.any_spot(edit rng, ground)
-    Peak { ..peak_at(ground, Spot { ..spot, row: spot.row * 2.0 }, 0.0), height: none }
+    peak_at(ground, Spot { ..spot, row: spot.row * 2.0 }, none)
   })
 
-  sightings = look_around(ground, eye, list, usual).sightings
+  sightings = look_around(ground, eye, list, usual_limits).sightings
   expect sightings.map(sighting => sighting.peak) == list
   for sighting in sightings {
     expect sighting.height() == ground.height_at(ground.spot_of(sighting.peak.place()))
@@ -269,9 +256,9 @@ test "a verdict needs no heights but those under the line to the peak" (seed: u3
   heights = List.filled_by(rows * columns, _ => 300.0 * rng.float().powi(4))
   whole = worlds.shaped(rows, columns, (row, column) => heights[row * columns + column])
   (from, to) = (worlds.any_point(edit rng, whole), worlds.any_point(edit rng, whole))
-  eye = Eye { place: whole.place_of(from), height: 302.0, refraction: 0.13 }
+  eye = eye_at(whole, from.row, from.column, 302.0)
   list = [peak_at(whole, to, 100.0 * rng.float())]
-  expected = look_around(whole, eye, list, usual).sightings[0].line
+  expected = look_around(whole, eye, list, usual_limits).sightings[0].line
 
   (edges, summit) = (worlds.plain_edges(whole, eye), expected.summit)
   under = worlds.plain_crossings(edges, summit.bearing, summit.distance - 0.001)
@@ -281,7 +268,7 @@ test "a verdict needs no heights but those under the line to the peak" (seed: u3
     if is_needed { heights[row * columns + column] } else { F64.nan() }
   })
 
-  match (look_around(bare, eye, list, usual).sightings[0].line.verdict, expected.verdict) {
+  match (look_around(bare, eye, list, usual_limits).sightings[0].line.verdict, expected.verdict) {
     (:hidden(a), :hidden(b)) | (:grazing(a), :grazing(b)) =>
       expect (a.angle - b.angle).abs() <= 0.001
     (:uncharted(_), :uncharted(_)) => expect under.any(crossing => crossing.angle.is_nan())

@@ -1,6 +1,6 @@
 import random
 import ./plain_sweep
-import ./worlds
+import ./worlds { eye_at }
 
 // A watcher that wants every crossing.
 type Hoard { rays: List<List<Crossing>>, patches: List<(Int, Patch)> = [] }
@@ -160,10 +160,6 @@ test "each crossing is real ground on its ray, even along a line that the eye st
 
 fn cell_of(crossing: Crossing) -> (F64, F64) {
   ((crossing.spot.row + 1e-9).floor(), (crossing.spot.column + 1e-9).floor())
-}
-
-fn eye_at(ground: Grid, row: F64, column: F64) -> Eye {
-  Eye { place: ground.place_of(Spot { row, column }), height: 2.0, refraction: 0.13 }
 }
 
 test "a lone ray straight through a line of points meets each of them" {

@@ -1,10 +1,12 @@
-// Made-up ground for the tests, and a plain version of the sweep.
+// Made-up ground for the tests, and peaks and eyes to put on it.
 import random
 import ./earth { Eye, Place, Polar }
 import ./projection { Meridians, RowTerms, Tile, tile_columns, tile_rows }
 import ./grid { Grid, Spot }
 import ./grid_file
 import ./crossing { Crossing }
+import ./peaks { Peak }
+import ./survey { Limits }
 
 // Returns a grid with points 0.001° apart, about 111 m by 83 m, whose first is at 42° S, 146° E.
 pub fn shaped(rows: Size, columns: Size, height: fn(Int, Int) -> F64) -> Grid {
@@ -24,6 +26,22 @@ pub fn heights_of(ground: Grid) -> List<F32> {
   ground.heights.read(0, edit heights, edit reader)
   heights
 }
+
+pub fn peak_at(ground: Grid, spot: Spot, height: F64?, name: Str = "Peak") -> Peak {
+  place = ground.place_of(spot)
+  Peak { name, latitude: place.latitude, longitude: place.longitude, height }
+}
+
+// Returns an eye that's `height` above sea level, on a normal day.
+pub fn eye_at(ground: Grid, row: F64, column: F64, height: F64 = 2.0) -> Eye {
+  Eye { place: ground.place_of(Spot { row, column }), height, refraction: 0.13 }
+}
+
+// The command's defaults.
+pub const usual_limits = Limits { range: 200_000.0, margin: 5.0 }
+
+// These take in all of `any_world`.
+pub const near_limits = Limits { ..usual_limits, range: 20_000.0 }
 
 pub fn any_spot(edit rng: random.Rng, ground: Grid) -> Spot {
   Spot { row: rng.float() * F64(ground.rows - 1), column: rng.float() * F64(ground.columns - 1) }
