@@ -30,7 +30,8 @@ test "both ends of the span are on the sheet, and a join is on the later page" {
   expect plan(crowd, 180.0, 360.0).map(page => page.labelled) == [[0, 1], [2, 3], [], [], [], [4]]
 }
 
-// The ticket's rule, as it's worded. The peaks are those at these offsets from the span's left.
+// Halves a page that has over 80 peaks, again and again, but never to under 1°. The peaks are those
+// at these offsets from the span's left.
 fn plain_pages(offsets: [F64], from: F64, degrees: F64) -> List<(F64, F64)> {
   half = degrees / 2.0
   if offsets.count(at => from <= at < from + degrees) <= 80 or half < 1.0 {

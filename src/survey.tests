@@ -1,8 +1,9 @@
 import random
 import ./earth { Place }
 import ./grid { Spot }
+import ./plain_geometry
 import ./plain_layers
-import ./plain_sweep
+import ./untiled_sweep
 import ./verdict { Verdict }
 import ./worlds { eye_at, peak_at, usual_limits }
 
@@ -135,10 +136,15 @@ test "two walls make two layers, beside a peak's own ray" {
   expect view.sightings[0].line.verdict is :hidden(_)
 }
 
-// The rules in NOTES.md, from the plain crossings. Each bound allows for the angles' tolerance.
-fn expect_fair(ground: Grid, eye: Eye, edges: [(worlds.Point, worlds.Point)], line: Sightline) {
+// The rules in NOTES.md, from the plain geometry. Each bound allows for the angles' tolerance.
+fn expect_fair(
+  ground: Grid,
+  eye: Eye,
+  edges: [(plain_geometry.Point, plain_geometry.Point)],
+  line: Sightline,
+) {
   summit = line.summit
-  nearer = worlds.plain_crossings(edges, summit.bearing, summit.distance)
+  nearer = plain_geometry.crossings(edges, summit.bearing, summit.distance)
   var has_gap = false, may_block = false, must_block = false
   for crossing in nearer {
     has_gap = has_gap or crossing.angle.is_nan()
@@ -157,7 +163,7 @@ fn expect_fair(ground: Grid, eye: Eye, edges: [(worlds.Point, worlds.Point)], li
 
   // A line through a grid point may have a gap on one side of it, within the rounding of a bearing.
   crosses_gap = has_gap and [-0.0001, 0.0001].all(turn => {
-    beside = worlds.plain_crossings(edges, summit.bearing + turn, summit.distance)
+    beside = plain_geometry.crossings(edges, summit.bearing + turn, summit.distance)
     beside.any(crossing => crossing.angle.is_nan())
   })
 
@@ -176,7 +182,7 @@ fn expect_fair(ground: Grid, eye: Eye, edges: [(worlds.Point, worlds.Point)], li
   }
 }
 
-test "each peak within range gets one verdict, which the plain version bears out" (seed: u32) {
+test "each peak within range gets one verdict, which the plain geometry bears out" (seed: u32) {
   var rng = random.new(seed)
   (ground, eye) = worlds.any_world(edit rng)
   list = List.filled_by(rng.below(25), _ => {
@@ -188,7 +194,7 @@ test "each peak within range gets one verdict, which the plain version bears out
   expect sightings.map(sighting => sighting.peak)
     == list.filter(peak => eye.look_at(peak.place(), peak.height else 0.0).distance <= range)
 
-  edges = worlds.plain_edges(ground, eye)
+  edges = plain_geometry.edges_of(ground, eye)
   for sighting in sightings {
     expect sighting.line.summit.bearing == eye.look_at(sighting.peak.place(), 0.0).bearing
     expect_fair(ground, eye, edges, sighting.line)
@@ -260,8 +266,8 @@ test "a verdict needs no heights but those under the line to the peak" (seed: u3
   list = [peak_at(whole, to, 100.0 * rng.float())]
   expected = look_around(whole, eye, list, usual_limits).sightings[0].line
 
-  (edges, summit) = (worlds.plain_edges(whole, eye), expected.summit)
-  under = worlds.plain_crossings(edges, summit.bearing, summit.distance - 0.001)
+  (edges, summit) = (plain_geometry.edges_of(whole, eye), expected.summit)
+  under = plain_geometry.crossings(edges, summit.bearing, summit.distance - 0.001)
   needed = under.flat_map(crossing => points_under(crossing.spot)) + [to]
   bare = worlds.shaped(rows, columns, (row, column) => {
     is_needed = needed.has(Spot { row: F64(row), column: F64(column) })
@@ -279,16 +285,16 @@ test "a verdict needs no heights but those under the line to the peak" (seed: u3
 test "passing over low ground changes no verdict and no ridge" (seed: u32) {
   var rng = random.new(seed)
   (ground, eye) = worlds.any_hills(edit rng)
-  expect_as_plain(edit rng, ground, eye)
+  expect_as_untiled(edit rng, ground, eye)
 }
 
 test "passing over unbroken ground, far from the grid's edges, changes no verdict and no ridge" {
   var rng = random.new(each(0..24))
   (ground, eye) = worlds.any_wide_hills(edit rng)
-  expect_as_plain(edit rng, ground, eye)
+  expect_as_untiled(edit rng, ground, eye)
 }
 
-fn expect_as_plain(edit rng: random.Rng, ground: Grid, eye: Eye) {
+fn expect_as_untiled(edit rng: random.Rng, ground: Grid, eye: Eye) {
   limits = Limits {
     range: worlds.any_range(edit rng, ground),
     margin: [0.0, 5.0, 300.0][rng.below(3)],
@@ -301,11 +307,11 @@ fn expect_as_plain(edit rng: random.Rng, ground: Grid, eye: Eye) {
   bearings = List.filled_by(10, _ => rng.float() * 360.0) + [0.0, 90.0]
   view = look_around(ground, eye, list, limits, bearings, 1 + rng.below(3))
   summits = view.sightings.map(sighting => sighting.line.summit.bearing)
-  plain = plain_sweep.crossings(ground, eye, limits.range, bearings + summits)
-  for ray, found in view.ridges { expect found == plain_layers.ridges(plain[ray]) }
+  untiled = untiled_sweep.crossings(ground, eye, limits.range, bearings + summits)
+  for ray, found in view.ridges { expect found == plain_layers.ridges(untiled[ray]) }
   for i, sighting in view.sightings {
     var line = line_to(eye, sighting.peak, ground.height_at(ground.spot_of(sighting.peak.place())))
-    for crossing in plain[bearings.size + i] { line.meet(crossing, limits.margin) }
+    for crossing in untiled[bearings.size + i] { line.meet(crossing, limits.margin) }
     expect sighting.line.verdict == line.verdict
   }
 }

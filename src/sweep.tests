@@ -1,5 +1,6 @@
 import random
-import ./plain_sweep
+import ./plain_geometry
+import ./untiled_sweep
 import ./worlds { eye_at }
 
 // A watcher that wants every crossing.
@@ -29,15 +30,15 @@ fn crossings(ground: Grid, eye: Eye, range: F64, bearings: [F64]) -> List<List<C
   hoard.rays.map(found => found.sorted_by(crossing => crossing.distance))
 }
 
-test "the tiles have exactly the crossings that the plain sweep finds" (seed: u32) {
+test "the tiles have exactly the crossings that the untiled sweep finds" (seed: u32) {
   var rng = random.new(seed)
   (ground, eye) = worlds.any_hills(edit rng)
   range = worlds.any_range(edit rng, ground)
   bearings = List.filled_by(6, _ => rng.float() * 360.0) + [0.0, 90.0, 180.0, 270.0, 360.0]
-  plain = plain_sweep.crossings(ground, eye, range, bearings)
+  untiled = untiled_sweep.crossings(ground, eye, range, bearings)
   for ray, found in crossings(ground, eye, range, bearings) {
     // As text, one NaN equals another.
-    expect "{found.sorted_by(crossing => crossing.edge)}" == "{plain[ray]}"
+    expect "{found.sorted_by(crossing => crossing.edge)}" == "{untiled[ray]}"
   }
 }
 
@@ -106,28 +107,28 @@ fn is_between(value: F64, a: F64, b: F64, tolerance: F64) -> Bool {
   min(a, b) - tolerance <= value <= max(a, b) + tolerance
 }
 
-test "the sweep finds the crossings that trying every edge does" (seed: u32) {
-  expect_as_every_edge(seed)
+test "the sweep finds the crossings that the plain geometry does" (seed: u32) {
+  expect_as_plain_geometry(seed)
 }
 
 // In this world, a ray crosses an edge 1.2 m from the eye, and that edge passes 8 cm from it.
 test "an edge that passes right by the eye keeps the tolerance" {
-  expect_as_every_edge(846_331_432)
+  expect_as_plain_geometry(846_331_432)
 }
 
-fn expect_as_every_edge(seed: u32) {
+fn expect_as_plain_geometry(seed: u32) {
   var rng = random.new(seed)
   (ground, eye) = worlds.any_world(edit rng)
   range = [40.0, 500.0, 3000.0, 20_000.0][rng.below(4)]
   bearings = List.filled_by(1 + rng.below(12), _ => rng.float() * 360.0) + [0.0, 180.0, 360.0]
-  edges = worlds.plain_edges(ground, eye)
+  edges = plain_geometry.edges_of(ground, eye)
   for ray, found in crossings(ground, eye, range, bearings) {
-    left = worlds.plain_crossings(edges, bearings[ray] - slack, range)
-    right = worlds.plain_crossings(edges, bearings[ray] + slack, range)
+    left = plain_geometry.crossings(edges, bearings[ray] - slack, range)
+    right = plain_geometry.crossings(edges, bearings[ray] + slack, range)
 
     // A ray through a grid point may pass on either side, and has a test of its own below.
     beside = [-2.0 * slack, 2.0 * slack].map(turn => {
-      worlds.plain_crossings(edges, bearings[ray] + turn, range)
+      plain_geometry.crossings(edges, bearings[ray] + turn, range)
     })
 
     if (beside + [right]).any(other => other.map(cell_of) != left.map(cell_of)) { continue }
@@ -154,7 +155,7 @@ test "each crossing is real ground on its ray, even along a line that the eye st
   })
 
   for found in crossings(ground, eye, 20_000.0, bearings).flat_map(ray => ray) {
-    if not found.angle.is_nan() { worlds.expect_real(ground, eye, found) }
+    if not found.angle.is_nan() { plain_geometry.expect_real(ground, eye, found) }
   }
 }
 

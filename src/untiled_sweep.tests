@@ -1,4 +1,5 @@
-// The plain version of `sweep`, which works out every crossing of every ray, row by row.
+// Checks the sweep's tiles and short cuts, by doing without them: it works out every crossing of
+// every ray, row by row. It has the sweep's own arithmetic, so the two agree exactly.
 import ./crossing { Crossing, End }
 import ./earth { Eye }
 import ./grid { Grid, Spot }
