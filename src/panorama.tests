@@ -54,15 +54,19 @@ fn expect_labelled(seed: u32) {
   expect counts.sum() == unlabelled
   expect text.lines().all(line => unicode.display_width(line) <= frame.width)
 
-  // The scale stops at straight up, and a row is at most 15°, so only these can be in the top one.
-  overhead = view.sightings.count(one => one.is_drawn() and one.line.summit.angle > 75.0)
-  expect follow_poles(text) <= overhead
+  // The scale stops at straight up, and a row is at most 15°. So a pole may only end in the top row
+  // if its own summit is over 75° up.
+  for id in follow_poles(text) { expect view.sightings[id].line.summit.angle > 75.0 }
 }
 
+// `id` is the number in its flag's name, as in "<7>".
+data Pole { column: Int, id: Int }
+
 // Follows each flag's pole down to the picture, by the columns that a terminal would show. Returns
-// how many meet a summit's dots in its top row. The others have to carry on through that row.
-fn follow_poles(text: Str) -> Int {
-  var poles = List<Int>(), ended = 0
+// the ids of those that meet a summit's dots in its top row. The others have to carry on through
+// it.
+fn follow_poles(text: Str) -> List<Int> {
+  var poles = List<Pole>(), ended = List<Int>()
   for line in text.lines() {
     var column = 0, bars = List<Int>(), corners = List<Int>(), dots = List<Int>()
     for c in line.chars {
@@ -72,13 +76,19 @@ fn follow_poles(text: Str) -> Int {
       column += unicode.char_width(c)
     }
 
+    columns = poles.map(pole => pole.column)
     if corners.is_empty() {
-      expect poles.is_empty() or bars == poles.filter(pole => not dots.has(pole))
-      ended += poles.count(pole => dots.has(pole))
+      expect poles.is_empty() or bars == columns.filter(at => not dots.has(at))
+      ended.append(poles.filter(pole => dots.has(pole.column)).map(pole => pole.id))
       poles.clear()
     } else {
-      expect bars == poles
-      poles = (poles + corners).sorted()
+      expect bars == columns
+
+      // Each flag has one corner and one name, so they come in the same order.
+      ids = line.split('<').filter_map(part => part.cut('>').0.to_int())
+      expect ids.size == corners.size
+      for i, id in ids { poles.push(Pole { column: corners[i], id }) }
+      poles.sort_by(pole => pole.column)
     }
   }
 
