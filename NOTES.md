@@ -44,8 +44,8 @@
 - Two rows of the list are two peaks, even if they're alike. `--from` refuses a name that's on both.
 - A height more than 12,000 m from sea level is refused, in the list or the grid, as is a name with
   control characters.
-- A peak, and a viewpoint that's named for one, stands at the higher of its listed height and the
-  grid's. The list prints the listed height.
+- A viewpoint that's named for a peak stands as the peak does, at the higher of its two heights. The
+  list prints the listed height, even if the grid's is higher.
 - A height is blank if its cell is empty or has only spaces or tabs, in quotes or not. Spaces and tabs
   around any cell are ignored. The grid's height, with `--sea` and unrounded, then serves as the listed
   height in all of these rules. The "From" heading never has a `~`.
@@ -59,8 +59,9 @@
 - Ground within 200 m in front of a summit is its own hilltop. It never hides the summit, and makes
   it too close to call only if it's above the line by more than the margin. So a wider margin can
   make a peak visible.
-- A peak that's off the grid, or behind missing heights, is too close to call, unless known ground
-  hides it. A line right through a grid point (to 0.00004°) needs only that point's height.
+- A peak that's off the grid, or behind missing heights, is too close to call, unless it has a height
+  and known ground hides it. A line right through a grid point (to 0.00004°) needs only that point's
+  height.
 - Of the ground that hides a peak, the highest in the view is blamed. It's named for the nearest peak
   that's listed and in range, if one is within 3 km. Within 200 m of another peak, it's called by
   that peak's name alone.
@@ -89,9 +90,8 @@
   set narrower, and a pile of accents is cut off at its label's edge.
 - Labels' lines cross no other line or label. Where they run together on one bearing, the labels go
   from left to right as the summits go from top to bottom.
-- The index leaves out "you are here". It ignores the case of names, and sorts equal ones by true
-  bearing. Letters are in Unicode's order, not a language's. A peak with no label has the page that
-  its bearing is on.
+- The index ignores the case of names, and sorts equal ones by true bearing. Letters are in Unicode's
+  order, not a language's. A peak with no label has the page that its bearing is on.
 - `--declination` is from -180 to 180, and needs `--sheet`. A magnetic bearing is the true one less
   the declination, from 0 up to 360.
 - With `--sheet`, `--width` and `--colour` do nothing.

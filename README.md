@@ -1,67 +1,96 @@
 # Names Along the Skyline
 
-Draws the view from a summit out of a height grid, labels the peaks that can really be seen, and says
-which ridge hides each of the others. It allows for the earth's curve and the bending of light.
+From a summit, a walker sees ridge behind ridge and wants their names. This command takes a grid of
+heights, a list of peaks and a viewpoint. It draws the view, labels the peaks that can be seen, and says
+which ridge hides each of the others. It allows for the earth's curve and the bending of light. The
+view is printed in the terminal, or saved as a sheet to print and carry.
+
+## Try it
+
+Run these from the top of the project. They need `stet` and Python 3.
 
     stet build -o tmp/skyline
     python3 demo/make_grid.py > tmp/demo.asc
-    tmp/skyline tmp/demo.asc demo/peaks.csv --from "Mount Oakleigh" --facing 185 --span 50 --width 88 --range 30
+    tmp/skyline tmp/demo.asc demo/peaks.csv --from "Mount Oakleigh" --facing 185 --span 50 --width 88 --range 15
 
 ```text
-From Mount Oakleigh, 1286 m, looking out to 30 km
+From Mount Oakleigh, 1286 m, looking out to 15 km
 
-                     ┌Mount Massif   ┌Mount Gould
-                     │  ┌Mount Geryon│      ┌Mount Ossa            Mount Thetis┐
-       │             │  │            │      │                                  │
-  2.39°┤             │  │            │    ⢠⠒⠓⢆                                 │
-       │             │  │            │   ⢠⠃  ⠈⢆                                │
-       │             │  │            │  ⢠⠃    ⠈⢆                               ⣀⡀
-  1.22°┤             ⢀⡀ │            │ ⢀⠎      ⠘⡄                           ⢀⠔⠉ ⠈⠢⡀
-       │           ⢀⠎⠁⠈⠒⠉⠣⡀          │⢀⠎        ⠘⡄                         ⢀⠎     ⠑⡄
-       │          ⢠⠊      ⠈⠢⡀       ⡠⢒⠎          ⠸⡀                       ⢠⠃       ⠘⢄
-  0.06°┤       ⣀⣀⡴⠁         ⠑⢄    ⢀⠜⢀⠎            ⠱⡀                     ⡠⠃         ⠈⠢⡀
-       │⢖⠢⠤⠔⠒⠒⠉⡠⠊            ⠈⠢⡀ ⡠⠃⢀⠎              ⠱⡀                   ⡰⠁            ⠈⠢
-       │⠘⡄ ⢀⡠⠔⠉                ⠈⠊ ⢠⠃                ⠑⡤⠤⠤⠤⠤⠤⠤⠤⠤⠤⠒⠒⠢⠤⠤⠤⢄⣀⡔⠁
- -1.11°┤ ⠘⡎⠁                     ⡰⠁                  ⠘⢄              ⢀⠜
-       │  ⠈⢆                   ⡠⠊                     ⠈⢆            ⢠⠊
+                     ┌Mount Massif
+                     │  ┌Mount Geryon       ┌Mount Ossa            Mount Thetis┐
+       │             │  │                   │                                  │
+  2.34°┤             │  │                 ⡠⠒⠓⢢                                 │
+       │             │  │                ⡔⠁   ⠱⡀                               │
+       │             ⢀⡀ │              ⢀⠎      ⠑⡄                            ⡠⠒⠉⠑⠢⡀
+  0.76°┤           ⡠⠊⠁⠈⠑⠉⠑⢄⡀          ⢠⠊        ⠘⢄                         ⡠⠊     ⠘⢄
+       │         ⢀⠔⠁       ⠈⠢⡀       ⡰⠁          ⠈⢢                      ⢀⠜         ⠑⢄
+       │⢄     ⢀⡠⠒⠁           ⠈⠢⡀   ⢀⠎              ⠱⡀                   ⡠⠃            ⠑⠢
+ -0.83°┤⠈⢢⣀⠤⠔⠊⠁                ⠈⠒⢄⡰⠁                ⠈⢆                ⢀⠜
+       │  ⠑⢄                   ⢀⠤⠊                    ⠑⢄            ⢀⠔⠁
+       │    ⠣⡀               ⣀⠔⠁                        ⠑⢄⠤⠤⠤⠤⢄⢄⠤⠤⣀⡔⠁
+ -2.41°┤     ⠘⢄          ⣀⠤⠒⠉                             ⠑⢄⡀   ⢀⡠⠊
+       │       ⠣⡀       ⠈                                   ⠈⠉⠒⠒⠁
        └┬───────┬───────┬───────┬───────┬───────┬───────┬───────┬───────┬───────┬──────┬
         160°    165°    170°    175°    S       185°    190°    195°    200°    205°
 
-Visible (15)        Height  Bearing  Distance   Angle
+Visible (12)        Height  Bearing  Distance   Angle
 Mount Oakleigh      1286 m                0 m          you are here
-King Davids Peak    1499 m    93.5°   20.4 km   0.51°
-…
+Mount Pillinger     1280 m    94.2°    7.6 km  -0.09°
+Cathedral Mountain  1406 m   145.9°   11.3 km   0.56°
+Mount Pelion East   1461 m   156.7°    6.3 km   1.55°
+Mount Massif        1514 m   168.7°   11.4 km   1.09°
+Mount Geryon        1516 m   170.4°   13.0 km   0.96°
+Mount Ossa          1617 m   182.6°    7.3 km   2.54°
+Mount Thetis        1482 m   204.7°    7.3 km   1.49°
+Mount Achilles      1363 m   222.3°    7.7 km   0.53°
+Mount Pelion West   1560 m   238.5°    5.7 km   2.69°
+Barn Bluff          1559 m   313.5°   13.1 km   1.14°
+Mount Emmett        1410 m   341.4°   11.2 km   0.58°
 
-Hidden (5)       Height  Bearing  Distance   Angle  Behind
-Mount Jerusalem  1459 m    93.3°   23.6 km   0.32°  King Davids Peak, 20.4 km away at -41.8154,146.2820
-Mount Ida        1241 m   158.0°   25.9 km  -0.21°  Mount Pelion East, 6.3 km away at -41.8580,146.0656
-Mount Olympus    1472 m   167.6°   27.4 km   0.28°  the ridge 223 m E of Mount Massif, 11.5 km away at -41.9060,146.0667
-…
+Hidden (1)     Height  Bearing  Distance  Angle  Behind
+The Acropolis  1481 m   171.0°   14.4 km  0.71°  Mount Geryon, 12.9 km away at -41.9200,146.0613
 ```
 
-Leave out `--facing` and `--span` for the whole horizon. On a terminal, ridges are coloured by
-distance. The demo's peaks are roughly in their places, but its ground is invented: don't walk by it.
+The demo's peaks are roughly in their places, but its ground is invented, so don't walk by it.
+
+The picture shows `--span` degrees around the bearing `--facing`. Leave both out for the whole horizon.
+On a terminal, ridges are coloured by distance. The list has the peaks within `--range` kilometres, in
+every direction. It has a third section, "Too close to call", if a line of sight passes very near the
+ground, or over ground that the grid doesn't have.
+
+## Before you rely on it
+
+The program hasn't been compared with a real height grid or a photograph. These limits are known:
+
+- `--sea` also turns an inland gap in the grid into sea, and a peak may then be called visible through it.
+- A sharp ridge that runs diagonally across the grid has notches, which a peak may show through.
+- A peak whose height is marked with `~` may be called hidden only because the grid rounds its summit off.
+- A listed height in feet is believed, as if it were in metres. So is a file that's cut short within its
+  last number.
+- A grid that's being written during a run, by one long write or through a memory mapping, can give a
+  mixed answer.
+- In the terminal, a peak exactly at the span's left end may get no label. The list and the sheet still
+  have it.
 
 ## A sheet to print and carry
 
-    tmp/skyline tmp/demo.asc demo/peaks.csv --from "Mount Oakleigh" --range 30 --sheet view.html --declination 14.5
+    tmp/skyline tmp/demo.asc demo/peaks.csv --from "Mount Oakleigh" --range 15 --sheet tmp/view.html --declination 14.5
+
+Once the sheet is saved, this prints the same heading and list, with a line in place of the picture:
 
 ```text
-From Mount Oakleigh, 1286 m, looking out to 30 km
-
-Wrote view.html: panorama pages 6, labels 14, left out 0
-
-Visible (15)        Height  Bearing  Distance   Angle
-…
+Wrote tmp/view.html: panorama pages 6, labels 11, left out 0
 ```
 
-Open `view.html` in a browser, and print it on A4 landscape at 100%. It has no scripts, needs nothing
-else, and is all black and white.
+Open `tmp/view.html` in a browser, and print it on A4 landscape at 100%. It has no scripts, needs nothing
+else, and is all black and white. Its pages have been looked at as SVG, but not yet in a browser or on
+paper.
 
 - **The panorama** covers `--facing` and `--span`, with up to 60° and 80 labels on a page. A crowded
   page is halved, but never to under 1°. If it's still too full, the highest peaks get the labels, and
   it says how many were left out.
-- **The index** follows it, with the span's peaks that are visible or too close to call, by name.
+- **The index** follows it, with the span's peaks that are visible or too close to call, by name. It
+  leaves out "you are here".
 - **`--declination N`**, with east positive, adds magnetic bearings to each page and to the index.
   Every other bearing stays true.
 
@@ -98,6 +127,73 @@ before the program starts.
 option, a file that can't be read or a `--sheet` file that mustn't be replaced, and 3 if the output or
 the sheet can't be written.
 
+## What is proved, and what is only tested
+
+A proof holds for every input, but a test only tries some. Here the proofs cover the program's
+decisions, such as which verdict some ground leads to, and which peaks get a label.
+
+**No proof covers the geometry.** The proofs take each bearing, distance and angle as given, so a
+verdict can still be wrong. Nor does any proof rule out a crash.
+
+### Proved
+
+- **The list.** Each listed peak within range gets one verdict, on the line to its own summit, and has
+  one row, with its name, in that verdict's section.
+- **Hidden.** A peak is only hidden by ground that was worked out to be nearer than it, and higher in
+  the view by more than the margin.
+- **Visible.** A peak isn't visible if ground that's found in front of it has no height, is above the
+  line of sight or is within the margin of it. Its own hilltop, the last 200 m, may be as much as the
+  margin above the line.
+- **Heights.** A peak is judged at the higher of its listed height and the grid's, or at the only one
+  that it has. With neither, it's too close to call. The text that's made for its height starts with
+  `~` exactly when it's the grid's. No peak is read from the list with a height of -9999.
+- **"You are here".** A visible peak counts as this exactly if it's within 50 m, or is within 200 m
+  and no listed peak is nearer. It's then not chosen for a label.
+- **The search.** The same ground gives the same verdict, in any order and on any number of cores.
+  Within each small tile of the grid, ground is only skipped if it couldn't change a verdict, given the
+  limits that were worked out for how near and how high it can look.
+- **The terminal's picture.** Only a visible peak gets a label, in the column that was worked out for
+  it. No label or pole is laid over another, or off the side. On each bearing, each ridge is higher in
+  the view than the one in front.
+- **The sheet.** It's planned from the list's verdicts. Each visible peak that's found to be in the
+  span, except "you are here", is chosen for one label, or is left out of a page that has 80 at least
+  as high. Each of those, and each in the span that's too close to call, has one entry in the index. A
+  page's labels get boxes that are in their summits' order, and don't overlap or run off its sides.
+- **The sheet's file.** No other file is changed. It's saved all or nothing, before the list is printed,
+  and only after a check that it's neither the grid nor the peak list. An ordinary file is only replaced
+  if it was empty or started with `<!doctype html>`.
+- **The grid.** It's only accepted if the check reached the end of the file, counted its rows times its
+  columns of heights, and found none bad. A run looks for a change in the file before it draws, and
+  tries four times before it gives up.
+
+### Only tested
+
+- **The geometry.** The fast bearings and angles are within 0.001° of a plain version's, from 1 m to
+  1,000 km, and that version matches a published survey example. Ground that a line of sight meets is
+  within 5 cm of where it's said to be, on grids with points up to 1 km apart. The margin comes to
+  `--margin` metres, and shrinks near the eye.
+- **Finding all of the ground.** The tiles cover the range, the limits for skipping ground hold, and
+  every core's findings are gathered. Verdicts and ridges match those of a sweep that skips nothing.
+  Verdicts also agree with separate slow geometry, and with the surveyor's rule on 13 million points.
+- **Reading the inputs.** The grid's numbers and the peak list are read correctly, and -9999 is taken
+  as no height. A swapped header and other kinds of damage are refused. The viewpoint and the grid's
+  height under each peak are found.
+- **Making the choices.** A bearing is put in the right column or on the right page, and a crowded page
+  is halved. Ties are settled, the index is sorted and ridges get the right names. A peak gets a label
+  in the terminal if there's room, though some may go unused where labels would stack over 16 deep.
+- **Drawing and printing.** The list's numbers, notes and `~` marks are printed, and names are measured
+  correctly. The sheet, read back from its HTML, agrees with the list. Its text is in its boxes, its
+  labels' lines cross nothing and end on their summits, and its scales and magnetic bearings are right.
+- **Trouble with files.** A grid that's rewritten, replaced or removed during a run gives the old answer,
+  the new one or exit code 2, if its size, times or identity show the change. An earlier sheet does get
+  replaced. A kill, a power cut or a failing disk leaves the old file or a whole sheet.
+
+Two more things are checked on every run: the cores' shares of the grid's text join up, and each
+bearing that's searched is from 0 to 360.
+
+Nothing protects a file or a link that another program changes just after the check on the sheet's file.
+A power cut on a FAT or exFAT disk, such as a USB stick, can lose the old sheet as well as the new.
+
 ## How it works
 
 The grid stays in its file. `pages` checks every height and keeps a small index, and `heights` then
@@ -110,7 +206,12 @@ which `verdict` judges, and each column of dots has one, from which `layers` pic
 `labels`, `flags`, `panorama` and `report` make the output.
 
 For a sheet, `sheet_plan` chooses the pages from the verdicts, and a second sweep finds their ridges.
-`sheet` and the other `sheet_` modules draw it.
+`sheet` and its `sheet_` helpers draw it, and `sheet_file` saves it. The terminal and the sheet share
+`picture`, for the span and its limits, and `format`, for the way that numbers are written.
+
+Each module's tests are beside it. Those of the whole command are in `src/main.tests` and, by subject,
+in `src/main_*.tests`. The scripts in `test/` run the built program. To check everything, run
+`stet prove --thorough` and then `stet test --thorough --scripts`. NOTES.md has the finer rules.
 
 These are the times for a grid the size of Tasmania at one second of arc (155 million points), with
 3,000 peaks and `--sea`, on four cores with AVX-512 and with the file already in the system's cache.
@@ -127,90 +228,3 @@ Without AVX-512, the whole horizon takes about 40% longer. With 100,000 peaks it
 
 A sheet of the whole horizon takes two to three times as long as the picture. The longest there can
 be, with 192 pages, takes about ten times as long for 100,000 peaks, and 160 MB.
-
-## What's proved, and what's tested
-
-**No proof covers the geometry.** Every bearing, distance and angle is only tested, as is where a line
-of sight meets the ground. The proofs take those numbers as given, so a verdict can still be wrong.
-Reading the peak list and finding the viewpoint are only tested too, and no proof rules out a crash.
-
-Proved, with where each proof stops:
-
-- **The list.** Each listed peak within `--range` gets one verdict, on the line to its own summit. It
-  has one row, with its name, in that verdict's section. The rest of the printed row is only tested.
-- **"You are here".** A visible peak gets that note exactly if it's within 50 m, or is within 200 m and
-  no listed peak is nearer. It then has no label, in the terminal or on the sheet. That the note reaches
-  the printed list is only tested.
-- **Blank heights.** A peak is judged at the higher of its listed height and the grid's, or at the only
-  one that it has. With neither, it's never called visible or hidden. The text that's made for its
-  height, for the list and for its label on the sheet, starts with `~` exactly when it's the grid's.
-  That this text reaches the printed list, label and index is only tested. So are looking up the
-  grid's height, and using it for `--from` and for choosing the terminal's labels. No peak is read from
-  the list with a height of -9999. That it's then blank, and is missing in a grid, is only tested.
-- **Hidden.** A peak is called hidden only by ground that was worked out to be nearer than it, and
-  higher in the view. That this ground really lies between the eye and the peak is only tested.
-- **Visible.** A peak isn't called visible if ground that's found in front of it has no height, or
-  reaches the line of sight. The last 200 m, which are its own hilltop, may be a little above the line.
-- **The margin.** Ground that's within the margin of the line neither hides a peak nor, unless it's the
-  hilltop, lets it be called visible. The hilltop may be at most the margin above the line. That the
-  margin comes to `--margin` metres, and shrinks within 1 km of the eye, is only tested.
-- **Skipping low ground.** The grid is searched in small tiles. Within a tile, ground is skipped only
-  if it couldn't change a peak's verdict or the ridge to blame. That relies on limits for how near and
-  how high the ground between two grid points can look, which are only tested. So are that the tiles
-  cover all the ground in range, and that every core's findings are gathered.
-- **The order of the work.** The same ground gives the same verdict, in any order and on any number of
-  cores. It blames the same ridge too. Choosing between two that look exactly as high is only tested.
-- **The terminal's labels.** Only a visible peak gets a label, in the column that was worked out for
-  its bearing. No label or pole is written over by another, or runs off the side. Measuring a name's
-  width and printing the lines are only tested. So is that a peak gets a label whenever there's room,
-  though some room may go unused where labels would stack more than 16 deep.
-- **The sheet's peaks.** The sheet uses the same verdicts as the list. Each visible peak in the span,
-  except "you are here", is chosen for one label or is left out of one page, and no other peak is. A
-  page has at most 80 labels, and only leaves a peak out if it has 80 that are at least as high. Those
-  peaks, and the span's that are too close to call, have one entry each in the index. Only tested:
-  whether a bearing is in the span and on which page, halving a page, ties in height, the index's
-  order, and writing the labels, rows and counts out.
-- **The sheet's labels.** Each label gets one box. A page's boxes don't overlap or run off its sides,
-  and are in the same order as their summits. Only tested: that the text is drawn in its box, the
-  boxes' height, and that the labels' lines cross nothing and end on their summits.
-- **The sheet's file.** It's the only file that's changed, by one all-or-nothing save of the whole
-  sheet, after a check that it's neither the grid nor the peak list. An ordinary file is only replaced
-  if it was empty or started with `<!doctype html>`. That such a file does get replaced is only tested.
-  The heading and the list aren't printed until it's saved. That doesn't cover a file or a link that
-  another program changes just after the check, or a power cut on a FAT or exFAT disk, such as a USB
-  stick, which can lose the old sheet too.
-- **Ridges.** On each bearing, each ridge is higher in the view than the one in front.
-- **The grid.** It's only accepted if the check reached the end of the file, counted exactly its rows
-  times its columns of heights, and found none bad. Counting, checking and reading the numbers
-  themselves are only tested.
-- **A grid that changes.** Once a grid is accepted, a core's search only gives an error if the system
-  refuses the file or it's seen to change. The file is checked again before anything is drawn, and a
-  run tries four times before it gives up. Noticing a change is only tested. It goes by the file's
-  size, times and identity, so a write through a memory mapping can be missed and give a mixed answer.
-
-Checked on every run: the cores' shares of the grid's text join up, with none left out, and each
-bearing that's searched is from 0 to 360.
-
-Only tested:
-
-- The SIMD bearings and angles are within 0.001° of the plain version's, from 1 m to 1,000 km. The
-  plain version is tested against a published survey example.
-- The sweep and the verdicts agree with a slow version that tries every edge, on generated ground, and
-  with the surveyor's rule on a tile of 13 million points.
-- Ground that a line of sight meets is really on that line, within 5 cm of the distance and position
-  given, on grids with points up to 1 km apart. That includes a line along a row or a column.
-- A blank height gives the same verdicts, picture, pages and rows as listing the grid's, but for its `~`.
-- A verdict needs no heights but those under the line to its peak.
-- Passing over low ground changes none of the picture's ridges, and nor does the number of cores. The
-  tests compare ridges and verdicts exactly with a plain sweep that works out every crossing.
-- The SIMD readers give the same heights as reading a word at a time, and refuse the same word.
-- A grid that's rewritten, replaced or removed before any one of a run's file operations gives the old
-  answer, the new one or exit code 2, and never a mixture, if its size, times or identity show it.
-- The sheet, read back from its HTML, agrees with the printed list, and shows names as they're written.
-  Its scales and magnetic bearings are right.
-- A kill, a power cut or a failing disk at any file operation leaves the old file or a whole sheet.
-- A grid is refused for a swapped header just when its lines say so.
-- Ridges get the right names, and damaged files are refused.
-
-It hasn't been compared with a real height grid or a photograph. The sheet's pages have been looked at
-as SVG, but not in a browser or on paper.
